@@ -1,0 +1,6 @@
+# Three Legs in the Orchard
+
+A board game for two to four players, served over TCP to any line-by-line client.
+
+    stet build
+    tmp/main --listen 127.0.0.1:7300

@@ -1,0 +1,108 @@
+// The state that all connections share: the clients, what each has yet to be sent, and the rooms.
+// A change runs on a draft, so a command that's refused leaves everything as it was.
+import shared_state { SharedState, Table, Tx, Visitor }
+import tasks
+import ./command { Command, Name }
+import ./room { ClientId, Notice, Refusal, Room }
+
+pub const max_outbox_size = 64 << 10  // A client that falls further behind is disconnected.
+const output_added = tasks.Notify.new()
+
+pub shared port Shared = SharedState<Lobby>
+
+// What a client has yet to be sent. If `is_last` is set, its connection ends after that.
+pub data Outbox { text: Text = "", is_last: Bool = false }
+
+data Client { outbox: Outbox = Outbox {}, room: Name? = none }
+
+// A room closes when its last client goes, so the listener's limit on connections bounds both
+// tables.
+pub type Lobby {
+  clients: Table<ClientId, Client> = Table(),
+  rooms: Table<Name, Room> = Table(),
+  clients_ever: Int = 0,
+}
+
+fn Lobby.visit_tables(edit self, edit visitor: Visitor) {
+  @clients.visit(edit visitor)
+  @rooms.visit(edit visitor)
+}
+
+pub fn new() -> SharedState<Lobby> { shared_state.new(Lobby {}, Lobby.visit_tables) }
+
+pub fn Lobby.connect(edit self) -> ClientId {
+  @clients_ever += 1
+  client = ClientId(@clients_ever)
+  @clients.put(client, Client {})
+  client
+}
+
+pub fn Lobby.disconnect(edit self, edit tx: Tx, client: ClientId) {
+  if @is_seated(client) {
+    @leave(edit tx, client) catch _ { panic("the client has a seat") }
+  }
+
+  @clients.remove(client)
+}
+
+pub fn Lobby.is_seated(self, client: ClientId) -> Bool { @clients.at(client).room is not none }
+
+pub fn Lobby.run(edit self, edit tx: Tx, client: ClientId, request: Command) {
+  match request {
+    :help => @tell(edit tx, client, command.help())
+    :join(room_name, name) => @join(edit tx, client, room_name, name)
+    :leave => @leave(edit tx, client)
+    :quit => {
+      if @is_seated(client) { @leave(edit tx, client) }
+      @dismiss(edit tx, client, "Goodbye.")
+    }
+  }
+}
+
+fn Lobby.join(edit self, edit tx: Tx, client: ClientId, room_name: Name, name: Name) {
+  if @is_seated(client) { fail Refusal.seated }
+  if not @rooms.has(room_name) { @rooms.put(room_name, Room.new(room_name)) }
+  @clients.at_to_edit(client).room = room_name
+  @change_room(edit tx, room_name, (room, notices) => room.join(edit notices, client, name))
+}
+
+fn Lobby.leave(edit self, edit tx: Tx, client: ClientId) {
+  room_name = @clients.at_to_edit(client).room.take() else fail Refusal.not_seated
+  @change_room(edit tx, room_name, (room, notices) => room.leave(edit notices, client))
+}
+
+// Every change to a room goes through here, so its notices are sent and no room is left deserted.
+fn Lobby.change_room<E>(
+  edit self,
+  edit tx: Tx,
+  name: Name,
+  change: fn(edit Room, edit List<Notice>) fails E,
+) fails E {
+  var notices = List<Notice>()
+  change(edit @rooms.at_to_edit(name), edit notices)
+  if @rooms.at(name).is_deserted() { @rooms.remove(name) }
+  for notice in notices { @tell(edit tx, notice.to, notice.text) }
+}
+
+pub fn Lobby.tell(edit self, edit tx: Tx, client: ClientId, text: Str) {
+  edit outbox = @clients.at_to_edit(client).outbox
+  if outbox.is_last { return }
+  outbox.is_last = outbox.text.size + text.size >= max_outbox_size
+  outbox.text.add(if outbox.is_last { "You fell too far behind.\n" } else { "{text}\n" })
+  tx.wake_all(output_signal(client))
+}
+
+// Tells a client one last thing, after which its connection ends.
+pub fn Lobby.dismiss(edit self, edit tx: Tx, client: ClientId, text: Str) {
+  @tell(edit tx, client, text)
+  @clients.at_to_edit(client).outbox.is_last = true
+}
+
+pub fn output_signal(client: ClientId) -> tasks.Notify { output_added.derive(Int(client)) }
+
+pub fn Lobby.has_output(self, client: ClientId) -> Bool { @clients.at(client).outbox.text != "" }
+
+pub fn Lobby.take_output(edit self, client: ClientId) -> Outbox {
+  edit outbox = @clients.at_to_edit(client).outbox
+  Outbox { text: replace(edit outbox.text, ""), is_last: outbox.is_last }
+}

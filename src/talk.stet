@@ -1,0 +1,95 @@
+// Handles one connection: it runs each line that arrives, and sends whatever is in its outbox.
+import net
+import shared_state
+import tasks
+import server/listener
+import ./command { ParseError }
+import ./lobby { Shared, max_outbox_size, output_signal }
+import ./room { ClientId, Refusal }
+
+const max_line_size = 256
+const idle_time_without_seat = 10m
+
+const welcome = """
+  Welcome to Three Legs in the Orchard.
+  Type join ROOM NAME to sit down, or help.
+
+  """
+
+pub const options: listener.Options = listener.Options {
+  shutdown_timeout: 4s,
+  read_timeout: idle_time_without_seat,
+  files_per_connection: 0,
+  memory_per_connection: 2 * max_outbox_size,
+  limits: tasks.Limits { cpu: :per_slice(10s), memory: 8 << 20 },
+}
+
+// However the connection ends, even in a panic, the lobby hears of it.
+unique type Presence { client: ClientId } cleanup disconnect(client)
+
+fn disconnect(client: ClientId) {
+  shared_state.change(Shared, (state, tx) => state.disconnect(edit tx, client))
+}
+
+pub fn handle_connection(edit connection: listener.Connection) {
+  presence = Presence { client: shared_state.change(Shared, (state, _) => state.connect()) }
+  connection.send(welcome)
+  var is_first_line = true
+  loop {
+    client = presence.client
+    outbox = shared_state.change(Shared, (state, _) => state.take_output(client))
+    connection.send(outbox.text)
+    if outbox.is_last { return }
+
+    // A player with a seat may have a long wait for the others.
+    is_seated = shared_state.read(Shared, state => state.is_seated(client))
+    connection.idle_timeout = if is_seated { forever } else { idle_time_without_seat }
+    connection.mark_idle()
+    line = connection.read_line_or(
+      max_line_size,
+      output_signal(client),
+      () => shared_state.read(Shared, state => state.has_output(client)),
+    ) else continue
+
+    text = line.utf8_lossy()
+    if text.is_blank() { continue }
+    run_line(client, text, is_first_line)
+    is_first_line = false
+  }
+}
+
+fn run_line(client: ClientId, line: Str, is_first_line: Bool) {
+  request = command.parse(line) catch e {
+    // People make typos, but a client that opens with one may be speaking some other protocol.
+    if is_first_line and e is :unknown_command {
+      return dismiss(client, "No: that isn't a command. Connect again, and type help.")
+    }
+
+    return refuse(client, "{e}")
+  }
+
+  shared_state.change(Shared, (state, tx) => state.run(edit tx, client, request)) catch e {
+    refuse(client, "{e}")
+  }
+}
+
+fn refuse(client: ClientId, reason: Str) {
+  shared_state.change(Shared, (state, tx) => state.tell(edit tx, client, "No: {reason}"))
+}
+
+fn dismiss(client: ClientId, text: Str) {
+  shared_state.change(Shared, (state, tx) => state.dismiss(edit tx, client, text))
+}
+
+// The listener calls this whenever a connection ends, unless handle_connection returned normally.
+pub fn send_goodbye(socket: net.Conn, reason: listener.EndReason) {
+  goodbye = match reason {
+    :full => "The server is full. Try again later.\n"
+    :draining => "The server is shutting down.\n"
+    :idle => "You were silent for too long.\n"
+    :too_long => "That line was too long.\n"
+    :stopped(_) | :closed | :aborted => return
+  }
+
+  _ = Net.write(socket, goodbye)
+}
