@@ -1,0 +1,75 @@
+// Points and triangles on the orchard's grid. Everything is decided in whole numbers, so nothing is
+// ever rounded.
+
+pub const columns = 12
+pub const rows = 9
+
+pub type Column = Int where 0 <= it < columns
+pub type Row = Int where 0 <= it < rows
+
+pub data Point { x: Column, y: Row }
+
+// A point is written as a column's letter and a row's number, from a1 to l9.
+pub Point is Shown {
+  fn text(self) -> Text { "{column_letter(@x)}{@y + 1}" }
+}
+
+pub fn column_letter(x: Column) -> Char { Char(u8(Int('a') + x)) }
+
+pub fn Point.parse(word: Str) -> Point? {
+  [letter, digit] = word.bytes else return none
+  Point { x: try Column.of(Int(letter) - Int('a')), y: try Row.of(Int(digit) - Int('1')) }
+}
+
+// Twice the area of a, b, c. It's positive if c is on the left of the line from a to b, negative if
+// it's on the right, and 0 if it's on the line.
+fn turn(a: Point, b: Point, c: Point) -> Int {
+  (b.x - a.x) * (c.y - a.y) - (b.y - a.y) * (c.x - a.x)
+}
+
+// The corners go counterclockwise, so the inside is on the left of each side.
+pub type Triangle { pub readonly a: Point, pub readonly b: Point, pub readonly c: Point }
+  claim turn(@a, @b, @c) > 0
+
+// Returns none if the points are in a straight line, which they are if any two are the same.
+pub fn Triangle.of(a: Point, b: Point, c: Point) -> Triangle? {
+  claim (result is none) == are_in_line(a, b, c)
+  claim if result is some(triangle) {
+    triangle.corners() == [a, b, c] or triangle.corners() == [a, c, b]
+  }
+
+  match turn(a, b, c).sign() {
+    0 => none
+    1 => Triangle { a, b, c }
+    else => Triangle { a, b: c, c: b }
+  }
+}
+
+pub fn Triangle.corners(self) -> [Point; 3] { [@a, @b, @c] }
+
+pub type Place = inside | on_edge | outside
+
+// A corner counts as being on an edge.
+pub fn Triangle.place_of(self, point: Point) -> Place {
+  least = min(turn(@a, @b, point), min(turn(@b, @c, point), turn(@c, @a, point)))
+  if least > 0 { :inside } else if least == 0 { :on_edge } else { :outside }
+}
+
+// Whether the two share any area. Triangles that only touch don't.
+pub fn Triangle.overlaps(self, other: Triangle) -> Bool {
+  not @has_side_that_excludes(other) and not other.has_side_that_excludes(self)
+}
+
+// Two triangles share no area exactly when a side of one has all of the other on or beyond it.
+fn Triangle.has_side_that_excludes(self, other: Triangle) -> Bool {
+  excludes(@a, @b, other) or excludes(@b, @c, other) or excludes(@c, @a, other)
+}
+
+fn excludes(from: Point, to: Point, other: Triangle) -> Bool {
+  turn(from, to, other.a) <= 0 and turn(from, to, other.b) <= 0 and turn(from, to, other.c) <= 0
+}
+
+// Seen from a, the other two have the same slope.
+pub spec fn are_in_line(a: Point, b: Point, c: Point) -> Bool {
+  (b.y - a.y) * (c.x - a.x) == (c.y - a.y) * (b.x - a.x)
+}
