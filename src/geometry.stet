@@ -1,5 +1,6 @@
 // Points and triangles on the orchard's grid. Everything is decided in whole numbers, so nothing is
 // ever rounded.
+part geometry_proofs
 
 pub const columns = 12
 pub const rows = 9
@@ -51,12 +52,21 @@ pub type Place = inside | on_edge | outside
 
 // A corner counts as being on an edge.
 pub fn Triangle.place_of(self, point: Point) -> Place {
+  claim (result == :inside) == surrounds(self, point)
+  claim (result != :outside) == covers(self, point)
+
+  proof sides_decide_place(self, point)
+
   least = min(turn(@a, @b, point), min(turn(@b, @c, point), turn(@c, @a, point)))
   if least > 0 { :inside } else if least == 0 { :on_edge } else { :outside }
 }
 
 // Whether the two share any area. Triangles that only touch don't.
 pub fn Triangle.overlaps(self, other: Triangle) -> Bool {
+  claim if share_area(self, other) { result }
+
+  proof shared_area_leaves_no_gap(self, other)
+
   not @has_side_that_excludes(other) and not other.has_side_that_excludes(self)
 }
 
@@ -72,4 +82,45 @@ fn excludes(from: Point, to: Point, other: Triangle) -> Bool {
 // Seen from a, the other two have the same slope.
 pub spec fn are_in_line(a: Point, b: Point, c: Point) -> Bool {
   (b.y - a.y) * (c.x - a.x) == (c.y - a.y) * (b.x - a.x)
+}
+
+// The claims describe a triangle without its sides. Hang a weight on each corner, and they balance
+// at some spot, which needn't be on the grid. The spots inside the triangle are those where three
+// positive weights can balance. Allowing weights of 0 adds the edges.
+pub spec data Weights { a: Int, b: Int, c: Int }
+
+pub spec fn total(w: Weights) -> Int { w.a + w.b + w.c }
+pub spec fn are_positive(w: Weights) -> Bool { w.a > 0 and w.b > 0 and w.c > 0 }
+pub spec fn are_allowed(w: Weights) -> Bool { w.a >= 0 and w.b >= 0 and w.c >= 0 and total(w) > 0 }
+
+// The spot where the weights balance is (moment_x / total, moment_y / total).
+pub spec fn moment_x(t: Triangle, w: Weights) -> Int { w.a * t.a.x + w.b * t.b.x + w.c * t.c.x }
+pub spec fn moment_y(t: Triangle, w: Weights) -> Int { w.a * t.a.y + w.b * t.b.y + w.c * t.c.y }
+
+pub spec fn balances_at(t: Triangle, w: Weights, point: Point) -> Bool {
+  moment_x(t, w) == total(w) * point.x and moment_y(t, w) == total(w) * point.y
+}
+
+pub spec fn surrounds(t: Triangle, point: Point) -> Bool {
+  any w: Weights { are_positive(w) and balances_at(t, w, point) }
+}
+
+pub spec fn covers(t: Triangle, point: Point) -> Bool {
+  any w: Weights { are_allowed(w) and balances_at(t, w, point) }
+}
+
+// Weights can be scaled without moving their spot, so nothing is lost by asking for equal totals.
+pub spec fn meet_inside(s: Triangle, v: Weights, t: Triangle, w: Weights) -> Bool {
+  are_positive(v)
+    and are_positive(w)
+    and total(v) == total(w)
+    and moment_x(s, v) == moment_x(t, w)
+    and moment_y(s, v) == moment_y(t, w)
+}
+
+// Some spot is inside both triangles.
+pub spec fn share_area(s: Triangle, t: Triangle) -> Bool {
+  any v: Weights {
+    any w: Weights { meet_inside(s, v, t, w) }
+  }
 }
