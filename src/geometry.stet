@@ -22,6 +22,10 @@ pub fn Point.parse(word: Str) -> Point? {
   Point { x: try Column.of(Int(letter) - Int('a')), y: try Row.of(Int(digit) - Int('1')) }
 }
 
+pub fn Point.squared_distance(self, other: Point) -> Int {
+  (other.x - @x) * (other.x - @x) + (other.y - @y) * (other.y - @y)
+}
+
 // Twice the area of a, b, c. It's positive if c is on the left of the line from a to b, negative if
 // it's on the right, and 0 if it's on the line.
 fn turn(a: Point, b: Point, c: Point) -> Int {
