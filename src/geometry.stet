@@ -52,6 +52,8 @@ pub fn Triangle.of(a: Point, b: Point, c: Point) -> Triangle? {
 
 pub fn Triangle.corners(self) -> [Point; 3] { [@a, @b, @c] }
 
+pub fn Triangle.twice_area(self) -> Int { turn(@a, @b, @c) }
+
 pub type Place = inside | on_edge | outside
 
 // A corner counts as being on an edge.

@@ -1,9 +1,4 @@
-fn point(word: Str) -> Point { Point.parse(word) else panic("{word} isn't a point") }
-
-fn triangle(corners: Str) -> Triangle {
-  [a, b, c] = corners.words().map(point) else panic("a triangle has three corners")
-  Triangle.of(a, b, c) else panic("{corners} are in a line")
-}
+import ./fixtures { point, triangle }
 
 test "a point reads back as it's written" (at: Point) { expect Point.parse("{at}") == at }
 

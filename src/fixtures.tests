@@ -1,0 +1,22 @@
+// Helpers that the other tests share.
+import ./geometry { Point, Triangle, columns, rows }
+import ./orchard { Crop, Orchard, Spot, index_of }
+
+pub fn point(word: Str) -> Point { Point.parse(word) else panic("{word} isn't a point") }
+
+pub fn three_points(words: Str) -> [Point; 3] {
+  [a, b, c] = words.words().map(point) else panic("{words} aren't three points")
+  [a, b, c]
+}
+
+pub fn triangle(corners: Str) -> Triangle {
+  [a, b, c] = three_points(corners)
+  Triangle.of(a, b, c) else panic("{corners} are in a line")
+}
+
+// Level grass, with a tree for each crop.
+pub fn meadow(crops: [Crop] = []) -> Orchard {
+  var spots = [Spot { height: 0 }; columns * rows]
+  for crop in crops { spots[index_of(crop.tree)].cover = :tree }
+  Orchard { spots, crops }
+}

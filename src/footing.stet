@@ -1,0 +1,87 @@
+// Where a ladder may stand, and which branches it reaches from there.
+import ./geometry { Point, Triangle, are_in_line }
+import ./orchard { Branch, Orchard }
+
+pub const max_span = 5       // the most steps between two feet, as the crow flies
+pub const max_firm_drop = 2  // the most that a ladder's feet can differ in height and not be steep
+
+pub type BadFooting = in_line | on_rock(Point) | on_trunk(Point) | too_wide(Point, Point)
+
+BadFooting is Shown {
+  fn text(self) -> Text {
+    match self {
+      :in_line => "those three legs are in a straight line."
+      :on_rock(foot) => "there's a rock at {foot}."
+      :on_trunk(foot) => "there's a tree trunk at {foot}."
+      :too_wide(a, b) => "{a} and {b} are more than {max_span} steps apart."
+    }
+  }
+}
+
+pub spec fn can_stand(orchard: Orchard, a: Point, b: Point, c: Point) -> Bool {
+  not are_in_line(a, b, c)
+    and orchard.spot(a).cover == :grass
+    and orchard.spot(b).cover == :grass
+    and orchard.spot(c).cover == :grass
+    and is_within_span(a, b)
+    and is_within_span(b, c)
+    and is_within_span(c, a)
+}
+
+pub spec fn is_within_span(a: Point, b: Point) -> Bool {
+  (a.x - b.x) * (a.x - b.x) + (a.y - b.y) * (a.y - b.y) <= 25
+}
+
+// Returns the triangle that a ladder with these feet stands on.
+pub fn stand(orchard: Orchard, a: Point, b: Point, c: Point) -> Triangle fails BadFooting {
+  claim succeeds == can_stand(orchard, a, b, c)
+  claim if are_in_line(a, b, c) { fails :in_line }
+  claim if succeeds { Triangle.of(a, b, c) == result }
+
+  stance = Triangle.of(a, b, c) else fail BadFooting.in_line
+  check_ground(orchard, a)
+  check_ground(orchard, b)
+  check_ground(orchard, c)
+  check_span(a, b)
+  check_span(b, c)
+  check_span(c, a)
+  stance
+}
+
+fn check_ground(orchard: Orchard, foot: Point) {
+  match orchard.spot(foot).cover {
+    :grass => {}
+    :rock => fail BadFooting.on_rock(foot)
+    :tree => fail BadFooting.on_trunk(foot)
+  }
+}
+
+fn check_span(a: Point, b: Point) {
+  if a.squared_distance(b) > max_span * max_span { fail BadFooting.too_wide(a, b) }
+}
+
+// A thin stance is less than half as wide as its longest side. The width is twice the area divided
+// by that side, so multiplying through by the side leaves whole numbers.
+pub fn is_thin(stance: Triangle) -> Bool {
+  [a, b, c] = stance.corners()
+  longest_squared = max(a.squared_distance(b), max(b.squared_distance(c), c.squared_distance(a)))
+  2 * stance.twice_area() < longest_squared
+}
+
+pub fn is_steep(orchard: Orchard, stance: Triangle) -> Bool {
+  claim result == any high in stance.corners() {
+    any low in stance.corners() { orchard.spot(high).height - orchard.spot(low).height > 2 }
+  }
+
+  a = orchard.spot(stance.a).height
+  b = orchard.spot(stance.b).height
+  c = orchard.spot(stance.c).height
+  max(a, max(b, c)) - min(a, min(b, c)) > max_firm_drop
+}
+
+pub fn reaches(orchard: Orchard, stance: Triangle, branch: Branch) -> Bool {
+  match branch {
+    :low => true
+    :high => not is_thin(stance) and not is_steep(orchard, stance)
+  }
+}
