@@ -1,6 +1,6 @@
 // Where a ladder may stand, and which branches it reaches from there.
 import ./geometry { Point, Triangle, are_in_line }
-import ./orchard { Branch, Orchard }
+import ./orchard { Branch, Crop, Orchard }
 
 pub const max_span = 5       // the most steps between two feet, as the crow flies
 pub const max_firm_drop = 2  // the most that a ladder's feet can differ in height and not be steep
@@ -79,9 +79,14 @@ pub fn is_steep(orchard: Orchard, stance: Triangle) -> Bool {
   max(a, max(b, c)) - min(a, min(b, c)) > max_firm_drop
 }
 
-pub fn reaches(orchard: Orchard, stance: Triangle, branch: Branch) -> Bool {
+fn reaches(orchard: Orchard, stance: Triangle, branch: Branch) -> Bool {
   match branch {
     :low => true
     :high => not is_thin(stance) and not is_steep(orchard, stance)
   }
+}
+
+// Whether a ladder on this stance gets the crop, once it's ripe.
+pub fn can_pick(orchard: Orchard, stance: Triangle, crop: Crop) -> Bool {
+  stance.place_of(crop.tree) == :inside and reaches(orchard, stance, crop.branch)
 }

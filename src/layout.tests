@@ -1,3 +1,6 @@
+import ./fixtures { meadow, point }
+import ./orchard { Branch }
+
 test "a number names one orchard" {
   expect generate(7) == generate(7)
   expect generate(7) != generate(8)
@@ -24,4 +27,22 @@ test "each tree is inside the border, and has one crop on each level" (number: O
 test "three crops ripen in every round" (number: OrchardNumber) {
   crops = generate(number).crops
   for round in 1..=12 { expect crops.count(crop => crop.ripens == round) == 3 }
+}
+
+test "only the low branches of a tree on a steep bank can be picked" {
+  crop = Crop { tree: point("f5"), branch: :high, fruit: 4, ripens: 1 }
+  var orchard = meadow([crop])
+  expect can_be_picked(orchard, crop)
+
+  for at in all_points() {
+    orchard.spots[index_of(at)].height = if at.y < 4 { 0 } else if at.y == 4 { 2 } else { 4 }
+  }
+
+  expect not can_be_picked(orchard, crop)
+  expect can_be_picked(orchard, Crop { ..crop, branch: :low })
+}
+
+test "every crop in an orchard can be picked" (number: OrchardNumber) {
+  orchard = generate(number)
+  expect orchard.crops.all(crop => can_be_picked(orchard, crop))
 }
