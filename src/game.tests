@@ -1,0 +1,92 @@
+import ./fixtures { meadow, point, three_points, triangle }
+import ./orchard { Crop }
+
+fn new_game(player_count: Int = 2, crops: [Crop] = []) -> Game {
+  names: List<Text> = ["ann", "bo", "cy", "di"]
+  Game.new(meadow(crops), names[..player_count])
+}
+
+fn plant(feet: Str) -> Move {
+  [a, b, c] = three_points(feet)
+  :plant(a, b, c)
+}
+
+fn swing(from: Str, to: Str, number: Int? = none) -> Move { :swing(number, point(from), point(to)) }
+
+// The others pass until it's this seat's turn.
+fn Game.play_next(edit self, seat: Seat, move: Move) {
+  while @mover() != seat { @play(@mover(), :pass) }
+  @play(seat, move)
+}
+
+test "everyone moves once a round, and the lead rotates, for twelve rounds" {
+  (player_count, first_three_rounds) = each((2, "011001"), (3, "012120201"), (4, "012312302301"))
+  var game = new_game(player_count), order = ""
+  while not game.is_over {
+    order.add("{game.mover()}")
+    game.play(game.mover(), :pass)
+  }
+
+  expect order.starts_with(first_three_rounds) and order.size == 12 * player_count
+  expect game.play(game.mover(), :pass) fails Foul.game_over
+}
+
+test "a refused move doesn't use up the turn" {
+  var game = new_game()
+  expect game.play(1, plant("a1 e1 c4")) fails Foul.not_your_turn
+  expect game.play(0, plant("a1 b2 c3")) fails BadFooting.in_line
+  expect game == new_game()
+}
+
+test "ladders may touch, but can't overlap, even if they have one owner" {
+  var game = new_game()
+  game.play(0, plant("a1 e1 c4"))
+  seat = each(0, 1)
+  expect game.play_next(seat, plant("b2 f2 d5")) fails Foul.overlap(Ladder {
+    owner: 0,
+    number: 1,
+    ..,
+  })
+
+  game.play(seat, plant("e1 c4 g4"))
+  expect game.ladders.size == 2
+}
+
+test "two players have three ladders each, and more players have two" {
+  (player_count, limit) = each((2, 3), (3, 2), (4, 2))
+  var game = new_game(player_count)
+  for row in 1..=limit { game.play_next(0, plant("a{row} b{row} a{row + 1}")) }
+  expect game.play_next(0, plant("h1 k1 i3")) fails Foul.no_ladders_left
+}
+
+test "a swing moves one leg of your own ladder, and may cross where the ladder stood" {
+  var game = new_game()
+  game.play(0, plant("a4 e4 c7"))
+  expect game.play(1, swing("c7", "c6")) fails Foul.no_such_foot(point("c7"))
+  expect game.play_next(0, swing("c7", "c7")) fails Foul.foot_unmoved
+  expect game.play(0, swing("c7", each("c4", "a4"))) fails BadFooting.in_line
+
+  game.play(0, swing("c7", "c6"))
+  game.play_next(0, swing("c6", "c1"))
+  expect game.ladders.size == 1
+  expect Set.of(game.ladders[0].stance.corners()) == Set.of(three_points("a4 e4 c1"))
+}
+
+test "a swing can't land on another ladder" {
+  var game = new_game()
+  game.play(0, plant("a1 e1 c4"))
+  game.play(1, plant("e1 c4 g4"))
+  expect game.play_next(1, swing("g4", "b2")) fails Foul.overlap(Ladder { owner: 0, number: 1, .. })
+}
+
+test "a foot that two of your ladders share needs a ladder's number" {
+  var game = new_game()
+  game.play(0, plant("a1 e1 c4"))
+  game.play_next(0, plant("e1 c4 g4"))
+  expect game.play_next(0, swing("c4", "d5")) fails Foul.shared_foot(point("c4"))
+  expect game.play(0, swing("c4", "d5", 3)) fails Foul.no_such_foot(point("c4"))
+
+  game.play(0, swing("c4", "d5", 2))
+  expect game.ladders[0].stance == triangle("a1 e1 c4")
+  expect game.ladders[1].stance.corners().has(point("d5"))
+}
