@@ -1,8 +1,8 @@
-// The rules of one game: whose turn it is, and where the ladders stand.
+// The rules of one game: whose turn it is, where the ladders stand, and who has picked what.
 import arrays
-import ./footing { BadFooting, can_stand }
-import ./geometry { Point, Triangle, share_area }
-import ./orchard { Orchard, Round, rounds }
+import ./footing { BadFooting, can_pick, can_stand, is_steep, is_thin }
+import ./geometry { Point, Triangle, share_area, surrounds }
+import ./orchard { Crop, Orchard, Round, rounds }
 
 pub const min_players = 2
 pub const max_players = 4
@@ -30,11 +30,13 @@ pub type Game {
   pub readonly orchard: Orchard,
   pub readonly players: List<Player>,
   pub readonly ladders: List<Ladder> = [],
+  pub readonly pickers: List<Seat?>,  // who has each of the orchard's crops
   pub readonly round: Round = 1,
   pub readonly is_over: Bool = false,
   turns_this_round: Seat = 0,
 }
   claim min_players <= @players.size <= max_players
+  claim @pickers.size == @orchard.crops.size
   claim every ladder in @ladders {
     can_stand(@orchard, ladder.stance.a, ladder.stance.b, ladder.stance.c)
   }
@@ -44,8 +46,10 @@ pub type Game {
 
 pub fn Game.new(take orchard: Orchard, names: [Text]) -> Game {
   require min_players <= names.size <= max_players
+  claim result.ladders.is_empty() and every picker in result.pickers { picker is none }
 
-  Game { orchard, players: names.map(name => Player { name }) }
+  pickers = List<Seat?>.filled(orchard.crops.size, none)
+  Game { orchard, players: names.map(name => Player { name }), pickers }
 }
 
 // More players crowd the orchard, so each gets fewer.
@@ -125,11 +129,37 @@ fn Game.fit(self, a: Point, b: Point, c: Point, lifted: Size?) -> Triangle {
   stance
 }
 
+// The crop is ripe, and one of the seat's ladders has it strictly inside and within reach.
+pub spec fn has_earned(game: Game, seat: Seat, round: Round, crop: Crop) -> Bool {
+  crop.ripens <= round and any ladder in game.ladders {
+    ladder.owner == seat
+      and surrounds(ladder.stance, crop.tree)
+      and (crop.branch == :low
+        or not (is_thin(ladder.stance) or is_steep(game.orchard, ladder.stance)))
+  }
+}
+
+// Makes the move, and then all of the player's ladders pick, even after a pass.
 pub fn Game.play(edit self, seat: Seat, move: Move) fails Foul | BadFooting {
   claim if fails { identical(self, old self) }
   claim if succeeds { not old @is_over and seat == (old self).mover() }
   claim @orchard == old @orchard
   claim every at, ladder in old @ladders { ladder.owner == seat or @ladders.get(at) == ladder }
+  claim every at, picker in old @pickers {
+    if picker is not none { @pickers[at] == picker }
+  }
+
+  claim if succeeds {
+    every at, picker in old @pickers {
+      if picker is none {
+        if has_earned(self, seat, old @round, @orchard.crops[at]) {
+          @pickers[at] == seat
+        } else {
+          @pickers[at] is none
+        }
+      }
+    }
+  }
 
   if @is_over { fail Foul.game_over }
   if seat != @mover() { fail Foul.not_your_turn }
@@ -137,7 +167,25 @@ pub fn Game.play(edit self, seat: Seat, move: Move) fails Foul | BadFooting {
     if replaces is some(at) { @ladders[at] = ladder } else { @ladders.push(ladder) }
   }
 
+  @pickers = @pickers_after_turn(seat)
   @end_turn()
+}
+
+fn Game.pickers_after_turn(self, seat: Seat) -> List<Seat?> {
+  List.filled_by(@pickers.size, at => {
+    if @pickers[at] is none and @gathers(seat, @orchard.crops[at]) {
+      some(seat)
+    } else {
+      @pickers[at]
+    }
+  })
+}
+
+fn Game.gathers(self, seat: Seat, crop: Crop) -> Bool {
+  claim result == has_earned(self, seat, @round, crop)
+
+  crop.ripens <= @round
+    and @ladders.any(ladder => ladder.owner == seat and can_pick(@orchard, ladder.stance, crop))
 }
 
 fn Game.end_turn(edit self) {
@@ -150,3 +198,24 @@ fn Game.end_turn(edit self) {
     @is_over = true
   }
 }
+
+// The crops that a seat has picked. With none, those that are still on the trees, ripe or not.
+pub fn Game.crops_held_by(self, holder: Seat?) -> List<Crop> {
+  var crops = List<Crop>()
+  for at, crop in @orchard.crops {
+    if @pickers[at] == holder { crops.push(crop) }
+  }
+
+  crops
+}
+
+// Baskets aren't stored, so they can't disagree with what's been picked.
+pub fn Game.basket(self, seat: Seat) -> Int { @crops_held_by(seat).sum(crop => crop.fruit) }
+
+// The seats with the fullest basket, which share the win.
+pub fn Game.leaders(self) -> List<Seat> {
+  seats = @seats()
+  seats.filter(seat => seats.all(other => @basket(other) <= @basket(seat)))
+}
+
+pub fn Game.seats(self) -> List<Seat> { List.filled_by(@players.size, seat => Seat(seat)) }

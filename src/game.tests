@@ -1,5 +1,5 @@
 import ./fixtures { meadow, point, three_points, triangle }
-import ./orchard { Crop }
+import ./orchard { Branch, Crop }
 
 fn new_game(player_count: Int = 2, crops: [Crop] = []) -> Game {
   names: List<Text> = ["ann", "bo", "cy", "di"]
@@ -89,4 +89,52 @@ test "a foot that two of your ladders share needs a ladder's number" {
   game.play(0, swing("c4", "d5", 2))
   expect game.ladders[0].stance == triangle("a1 e1 c4")
   expect game.ladders[1].stance.corners().has(point("d5"))
+}
+
+fn crop(tree: Str, branch: Branch, fruit: Int, ripens: Int = 1) -> Crop {
+  Crop { tree: point(tree), branch, fruit, ripens }
+}
+
+test "a ladder picks what's inside it, and leaves what's on an edge or outside" {
+  on_edge = crop("c1", :low, 2)
+  outside = crop("a4", :low, 4)
+  var game = new_game(2, [crop("c2", :low, 1), on_edge, outside, crop("c3", :high, 8)])
+  game.play(0, plant("a1 e1 c4"))
+  expect game.basket(0) == 9 and game.basket(1) == 0
+  expect game.crops_held_by(none) == [on_edge, outside]
+}
+
+test "fruit on an edge stays there, even between two of your own ladders" {
+  var game = new_game(2, [crop("c4", :low, 3)])
+  game.play(0, plant("a4 e4 c7"))
+  game.play_next(0, plant("a4 e4 c1"))
+  expect game.basket(0) == 0
+}
+
+test "the high branches wait until a thin stance is widened" {
+  var game = new_game(2, [crop("c2", :low, 1), crop("c2", :high, 5)])
+  game.play(0, plant("a1 f1 c3"))
+  expect game.basket(0) == 1
+  game.play_next(0, swing("c3", "c4"))
+  expect game.basket(0) == 6
+}
+
+test "a waiting ladder picks a crop once, on its owner's turn in the round that it ripens" {
+  var game = new_game(2, [crop("c2", :high, 5, ripens: 2)])
+  game.play(0, plant("a1 e1 c4"))
+  game.play(1, :pass)
+  game.play(1, :pass)
+  expect game.basket(0) == 0 and game.leaders() == [0, 1]
+
+  game.play(0, :pass)
+  expect game.basket(0) == 5
+  while not game.is_over { game.play(game.mover(), :pass) }
+  expect game.basket(0) == 5 and game.leaders() == [0]
+}
+
+test "the very last turn still picks" {
+  var game = new_game(2, [crop("c2", :low, 2, ripens: 12)])
+  for _ in 0..23 { game.play(game.mover(), :pass) }
+  game.play(0, plant("a1 e1 c4"))
+  expect game.is_over and game.basket(0) == 2
 }
