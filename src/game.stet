@@ -9,7 +9,7 @@ pub const max_players = 4
 
 pub type Seat = Int where 0 <= it < max_players
 
-pub data Player { name: Text }
+pub data Player { name: Text, has_resigned: Bool = false }
 
 // Each player's ladders are numbered from 1, in the order that they were planted.
 pub data Ladder { owner: Seat, number: Int, stance: Triangle }
@@ -188,7 +188,23 @@ fn Game.gathers(self, seat: Seat, crop: Crop) -> Bool {
     and @ladders.any(ladder => ladder.owner == seat and can_pick(@orchard, ladder.stance, crop))
 }
 
+// Takes a player's ladders away, and ends the game if there's nobody left to play against.
+pub fn Game.resign(edit self, seat: Seat) {
+  require seat < @players.size
+  claim @orchard == old @orchard and @pickers == old @pickers
+  claim @ladders == (old @ladders).filter(ladder => ladder.owner != seat)
+
+  @players[seat].has_resigned = true
+  @ladders.retain(ladder => ladder.owner != seat)
+  if @contenders().size < min_players { @is_over = true } else if seat == @mover() { @end_turn() }
+}
+
 fn Game.end_turn(edit self) {
+  @advance()
+  while not @is_over and @players[@mover()].has_resigned { @advance() }
+}
+
+fn Game.advance(edit self) {
   if @turns_this_round + 1 < @players.size {
     @turns_this_round += 1
   } else if @round < rounds {
@@ -212,10 +228,12 @@ pub fn Game.crops_held_by(self, holder: Seat?) -> List<Crop> {
 // Baskets aren't stored, so they can't disagree with what's been picked.
 pub fn Game.basket(self, seat: Seat) -> Int { @crops_held_by(seat).sum(crop => crop.fruit) }
 
-// The seats with the fullest basket, which share the win.
+// The seats with the fullest basket, which share the win. A player who resigned can't win.
 pub fn Game.leaders(self) -> List<Seat> {
-  seats = @seats()
+  seats = @contenders()
   seats.filter(seat => seats.all(other => @basket(other) <= @basket(seat)))
 }
+
+fn Game.contenders(self) -> List<Seat> { @seats().filter(seat => not @players[seat].has_resigned) }
 
 pub fn Game.seats(self) -> List<Seat> { List.filled_by(@players.size, seat => Seat(seat)) }

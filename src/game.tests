@@ -138,3 +138,33 @@ test "the very last turn still picks" {
   game.play(0, plant("a1 e1 c4"))
   expect game.is_over and game.basket(0) == 2
 }
+
+test "a player who resigns frees their ground, and has no more turns" {
+  var game = new_game(3), order = ""
+  game.play(0, plant("a1 e1 c4"))
+  game.play(1, plant("h1 l1 j4"))
+  game.resign(0)
+  expect game.ladders.map(ladder => ladder.owner) == [1]
+
+  game.play(2, plant("a1 e1 c4"))
+  while not game.is_over {
+    order.add("{game.mover()}")
+    game.play(game.mover(), :pass)
+  }
+
+  expect order.starts_with("122112") and order.size == 22 and not order.contains("0")
+}
+
+test "resigning on your turn passes it on" {
+  var game = new_game(4)
+  game.resign(1)
+  game.resign(0)
+  expect game.mover() == 2 and not game.is_over
+}
+
+test "the last player left wins, even with the smaller basket" {
+  var game = new_game(2, [crop("c2", :low, 3)])
+  game.play(0, plant("a1 e1 c4"))
+  game.resign(0)
+  expect game.is_over and game.leaders() == [1]
+}
