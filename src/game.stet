@@ -225,6 +225,10 @@ pub fn Game.crops_held_by(self, holder: Seat?) -> List<Crop> {
   crops
 }
 
+pub fn Game.ripe_crops(self) -> List<Crop> {
+  @crops_held_by(none).filter(crop => crop.ripens <= @round)
+}
+
 // Baskets aren't stored, so they can't disagree with what's been picked.
 pub fn Game.basket(self, seat: Seat) -> Int { @crops_held_by(seat).sum(crop => crop.fruit) }
 

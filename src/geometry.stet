@@ -67,6 +67,13 @@ pub fn Triangle.place_of(self, point: Point) -> Place {
   if least > 0 { :inside } else if least == 0 { :on_edge } else { :outside }
 }
 
+// Whether the spot (x / scale, y / scale) is inside or on an edge. This is for drawing.
+pub fn Triangle.covers_fraction(self, x: Int, y: Int, scale: Int) -> Bool {
+  [(@a, @b), (@b, @c), (@c, @a)].all(((from, to)) => {
+    (to.x - from.x) * (y - scale * from.y) >= (to.y - from.y) * (x - scale * from.x)
+  })
+}
+
 // Whether the two share any area. Triangles that only touch don't.
 pub fn Triangle.overlaps(self, other: Triangle) -> Bool {
   claim if share_area(self, other) or share_area(other, self) { result }

@@ -27,3 +27,5 @@ pub fn all_points() -> List<Point> {
 }
 
 pub fn Orchard.spot(self, point: Point) -> Spot { @spots[index_of(point)] }
+
+pub fn Orchard.crops_of(self, round: Round) -> List<Crop> { @crops.filter(crop => crop.ripens == round) }

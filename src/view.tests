@@ -1,0 +1,60 @@
+import ./fixtures { three_points }
+import ./layout
+
+fn Game.plant(edit self, feet: Str) {
+  [a, b, c] = three_points(feet)
+  @play(@mover(), :plant(a, b, c))
+}
+
+fn sample_game() -> Game {
+  var game = Game.new(layout.generate(7), ["ann", "bo"])
+  game.plant("e3 g5 h1")
+  game.plant("d6 e8 f6")
+  game
+}
+
+// Ann's steep ladder has picked only the low fruit at g2. Bo's will pick e7 on bo's next turn.
+test "the board shows the ground, the ladders, the baskets and what ripens soon" {
+  expect board(sample_game()) == """
+    Round 2 of 12
+        a    b    c    d    e    f    g    h    i    j    k    l
+    9|  9    9    9    8    7    7    5    3    2    3    5    6  |9
+     |                                                            |
+    8|  7    8    8    7   [6]   @    4    @    1    2  (2@-)  5  |8
+     |                     ~~~                                    |
+    7|  6    7    @    6  (2@4)  5    4    2    1    2    4    #  |7
+     |                   ~~~~~~~                                  |
+    6|  5    6    #   [6]~~~5~~~[4]   @    4    @    3    @    6  |6
+     |                                                            |
+    5|  4    @    5    5    @    #   [5]   5    6    6    6    7  |5
+     |                              :::                           |
+    4|  3    3    4    4    4    5::::5:   @    #    @    7    7  |4
+     |                         :::::::::                          |
+    3|  2    #    3    @   [3]:(-@6)::4::  4    @    5    6    6  |3
+     |                          ::::::::::                        |
+    2|  1    @    1    2    @    3  (-@3): 3    4    4    4    5  |2
+     |                                  :::                       |
+    1|  0    0    0    1    #    1    #   [2]   3    3    3    4  |1
+        a    b    c    d    e    f    g    h    i    j    k    l
+    0-9 height   [ ] foot   # rock   @ tree   (2@5) ripe fruit: 2 low, 5 high
+    ::: ann has 1 fruit; ladder 1 at e3 h1 g5 (steep); 2 ladders to plant
+    ~~~ bo has 0 fruit; ladder 1 at d6 f6 e8 (firm); 2 ladders to plant
+    Ripe now: 6 high at f3, 3 high at g2, 4 high at e7, 2 low at e7, 2 low at k8
+    Round 3:  6 high at d3, 6 high at h8, 3 low at h8
+    Round 4:  2 low at e5, 3 high at h4, 6 high at i6
+    """
+}
+
+test "the schedule runs to the last round" {
+  lines = schedule(sample_game())
+  expect lines.lines().size == 11 and lines.contains("\nRound 12: ")
+}
+
+test "a finished game has no rounds to come, and says who resigned" {
+  var game = sample_game()
+  while not game.is_over { game.play(game.mover(), :pass) }
+  game.resign(0)
+  expect schedule(game).lines().size == 1
+  expect list_crops(game.crops_held_by(0)) == "1 low at g2, 1 low at f3"
+  expect baskets(game).starts_with("::: ann has 2 fruit; resigned\n")
+}
