@@ -1,4 +1,7 @@
 // Turns a line that a player typed into a command.
+import ./game { Move }
+import ./geometry { Point }
+import ./layout { OrchardNumber, max_number }
 
 const max_name_size = 16
 
@@ -7,9 +10,12 @@ pub type Name = Text where 1 <= it.size <= max_name_size and it.bytes.all(is_nam
 
 fn is_name_byte(byte: u8) -> Bool { byte is 'a'..='z' | '0'..='9' | '-' | '_' }
 
-pub type Command = help | join(room: Name, name: Name) | leave | quit
+pub type Command = help | join(room: Name, name: Name) | leave | quit | in_room(RoomCommand)
 
-pub type ParseError = unknown_command | misused(Verb) | bad_name
+// The commands that need a seat. Without a number, `start` picks an orchard at random.
+pub type RoomCommand = start(OrchardNumber?) | play(Move) | board | schedule | baskets
+
+pub type ParseError = unknown_command | misused(Verb) | bad_name | bad_point | bad_orchard
 
 ParseError is Shown {
   fn text(self) -> Text {
@@ -17,15 +23,24 @@ ParseError is Shown {
       :unknown_command => "that isn't a command. Type help for the list."
       :misused(verb) => "write it as: {verb.usage}"
       :bad_name => "a name is 1 to {max_name_size} letters, digits, - or _."
+      :bad_point => "a point is a column and a row, from a1 to l9."
+      :bad_orchard => "orchards are numbered from 0 to {max_number}."
     }
   }
 }
 
-pub table Verb | usage: Str       | purpose: Str {
-  join         | "join ROOM NAME" | "sit down in a room, which is opened if it's new"
-  leave        | "leave"          | "give up your seat"
-  help         | "help"           | "show this list"
-  quit         | "quit"           | "give up your seat and disconnect"
+pub table Verb | usage: Str               | purpose: Str {
+  join         | "join ROOM NAME"         | "sit down in a room, which is opened if it's new"
+  start        | "start [ORCHARD]"        | "start a game for the room, on a numbered or a random orchard"
+  plant        | "plant FOOT FOOT FOOT"   | "plant a ladder, as in: plant e3 g5 h1"
+  swing        | "swing [LADDER] FROM TO" | "swing one leg, as in: swing h1 g1"
+  pass         | "pass"                   | "leave your ladders where they are, and still pick"
+  board        | "board"                  | "show the orchard"
+  schedule     | "schedule"               | "show when each crop ripens"
+  baskets      | "baskets"                | "show everyone's fruit and ladders"
+  leave        | "leave"                  | "give up your seat"
+  help         | "help"                   | "show this list"
+  quit         | "quit"                   | "give up your seat and disconnect"
 }
 
 pub fn help() -> Text {
@@ -39,6 +54,12 @@ pub fn parse(line: Str) -> Command {
   verb = Verb.from_name(words.first() else "") else fail ParseError.unknown_command
   match (verb, words[1..]) {
     (:join, [room, name]) => :join(parse_name(room), parse_name(name))
+    (:start, []) => :in_room(:start(none))
+    (:start, [number]) => :in_room(:start(parse_orchard(number)))
+    (:plant | :swing | :pass, rest) => :in_room(:play(parse_move(verb, rest)))
+    (:board, []) => :in_room(:board)
+    (:schedule, []) => :in_room(:schedule)
+    (:baskets, []) => :in_room(:baskets)
     (:leave, []) => :leave
     (:help, []) => :help
     (:quit, []) => :quit
@@ -47,3 +68,23 @@ pub fn parse(line: Str) -> Command {
 }
 
 fn parse_name(word: Str) -> Name { Name.of(word) else fail ParseError.bad_name }
+
+fn parse_move(verb: Verb, words: [Str]) -> Move {
+  match (verb, words) {
+    (:plant, [a, b, c]) => :plant(parse_point(a), parse_point(b), parse_point(c))
+    (:swing, [from, to]) => :swing(none, parse_point(from), parse_point(to))
+    (:swing, [ladder, from, to]) => {
+      number = ladder.to_int() else fail ParseError.misused(verb)
+      :swing(number, parse_point(from), parse_point(to))
+    }
+    (:pass, []) => :pass
+    else => fail ParseError.misused(verb)
+  }
+}
+
+fn parse_point(word: Str) -> Point { Point.parse(word) else fail ParseError.bad_point }
+
+fn parse_orchard(word: Str) -> OrchardNumber {
+  number = word.to_int() else fail ParseError.bad_orchard
+  OrchardNumber.of(number) else fail ParseError.bad_orchard
+}

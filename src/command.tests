@@ -1,3 +1,5 @@
+import ./fixtures { point }
+
 test "case and spacing don't matter" { expect parse("  JOIN  Shed\tAnn ") == :join("shed", "ann") }
 
 test "a line that can't be read says why" {
@@ -14,4 +16,19 @@ test "a name is short and plain" {
 
 test "any line is read or refused" (line: Text) {
   _ = parse(line) catch _ { return }
+}
+
+test "moves name their points, and a swing may name its ladder" {
+  (a, b, c) = (point("a1"), point("e1"), point("c4"))
+  expect parse("plant A1 e1 c4") == :in_room(:play(:plant(a, b, c)))
+  expect parse("swing a1 e1") == :in_room(:play(:swing(none, a, b)))
+  expect parse("swing 2 a1 e1") == :in_room(:play(:swing(2, a, b)))
+  expect parse("plant a1 e1") fails :misused(:plant)
+  expect parse("swing a1 e1 c4") fails :misused(:swing)
+  expect parse("plant a1 e1 m4") fails :bad_point
+}
+
+test "an orchard's number has to be in range" {
+  expect parse("start 999999") == :in_room(:start(999_999))
+  expect parse("start {each("1000000", "-1", "x", "9".repeat(30))}") fails :bad_orchard
 }

@@ -240,4 +240,8 @@ pub fn Game.leaders(self) -> List<Seat> {
 
 fn Game.contenders(self) -> List<Seat> { @seats().filter(seat => not @players[seat].has_resigned) }
 
+pub fn Game.seat_of(self, name: Str) -> Seat? {
+  @seats().first_where(seat => @players[seat].name == name)
+}
+
 pub fn Game.seats(self) -> List<Seat> { List.filled_by(@players.size, seat => Seat(seat)) }

@@ -11,6 +11,8 @@ const rock_count = 7
 pub const max_number = 999_999
 pub type OrchardNumber = Int where 0 <= it <= max_number
 
+pub fn random_number() -> OrchardNumber { Random.below(max_number + 1) }
+
 // The schedule mustn't promise fruit that no ladder could get. About half of all drafts do, usually
 // with a tree on a steep bank.
 pub fn generate(number: OrchardNumber) -> Orchard {

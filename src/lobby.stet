@@ -56,6 +56,10 @@ pub fn Lobby.run(edit self, edit tx: Tx, client: ClientId, request: Command) {
       if @is_seated(client) { @leave(edit tx, client) }
       @dismiss(edit tx, client, "Goodbye.")
     }
+    :in_room(inner) => {
+      room_name = copy (@clients.at(client).room else fail Refusal.not_seated)
+      @change_room(edit tx, room_name, (room, notices) => room.run(edit notices, client, inner))
+    }
   }
 }
 

@@ -28,7 +28,7 @@ test "players hear who comes and goes in their own room" with scenarios {
     seat(["ann"])
     _ = say("cy", "join barn cy")
     _ = say("bo", "join shed bo")
-    expect hear("ann") == "bo joins shed. Seated: ann, bo.\n"
+    expect hear("ann") == "bo joins shed. Seated: ann, bo.\nType start when everyone is here.\n"
     expect say("bo", "leave") == "bo leaves shed.\n"
     expect say("bo", "leave") == "No: you need a seat first. Type join ROOM NAME.\n"
     expect hear("ann") == "bo leaves shed.\n"
@@ -94,5 +94,87 @@ test "a shutdown doesn't wait for an idle player" with scenarios {
     expect since.exit_codes() == [0]
     expect checkpoint().at - since.at < 1000
     expect hear("ann") == "The server is shutting down.\n"
+  })
+}
+
+// Starts a game in orchard 7, which src/view.tests shows.
+fn start_game(names: [Str]) {
+  seat(names)
+  expect say(names[0], "start 7").starts_with("The game begins, in orchard 7.\nRound 1 of 12\n")
+  for name in names[1..] { expect hear(name).ends_with("Waiting for {names[0]}.\n") }
+}
+
+test "a game needs two players, and takes no more once it has begun" with scenarios {
+  with_server(() => {
+    expect say("ann", "start").ends_with("No: you need a seat first. Type join ROOM NAME.\n")
+    seat(["ann"])
+    expect say("ann", "start") == "No: a game needs at least 2 players.\n"
+    expect say("ann", "pass") == "No: no game is being played. Type start.\n"
+    seat(["bo"])
+    expect say("bo", "start").ends_with("Waiting for ann.\n")
+    expect say("bo", "start") == "No: a game is being played in that room.\n"
+    expect say("cy", "join shed cy").ends_with("No: a game is being played in that room.\n")
+  })
+}
+
+test "everyone hears each move, and only the mover hears a refusal" with scenarios {
+  with_server(() => {
+    start_game(["ann", "bo"])
+    expect say("bo", "pass") == "No: it's ann's turn.\n"
+    expect say("ann", "plant a1 b1 c1") == "No: those three legs are in a straight line.\n"
+    expect say("ann", "plant e1 e3 g5") == "No: there's a rock at e1.\n"
+
+    report = "ann plants ladder 1 at e3 h1 g5 (steep).\nann picks 1 low at g2, and has 1 fruit.\n"
+    expect say("ann", "plant e3 g5 h1") == "{report}Waiting for bo.\n"
+    heard = hear("bo")
+    expect heard.starts_with("{report}Round 1 of 12\n")
+    expect heard.ends_with("Your turn, bo: plant, swing or pass.\n")
+
+    expect say("bo", "plant f1 f2 h2")
+      == "No: that would overlap ann's ladder 1 at e3 h1 g5 (steep).\n"
+    expect say("bo", "pass").contains("Round 2 begins. Newly ripe: 4 high at e7, 2 low at e7, ")
+    _ = say("bo", "pass")
+    expect say("ann", "swing h1 h2").contains(
+      "ann swings h1 to h2: ladder 1 at e3 h2 g5 (firm).\nann picks 6 high at f3, and has 7 fruit.\n"
+    )
+    _ = hear("bo")
+    expect say("bo", "baskets").starts_with("::: ann has 7 fruit; ")
+    expect say("bo", "schedule").starts_with("Ripe now: 3 high at g2, ")
+    expect say("bo", "board").starts_with("Round 3 of 12\n")
+  })
+}
+
+test "a game ends after twelve rounds, and the next has a new leader" with scenarios {
+  with_server(() => {
+    start_game(["ann", "bo"])
+    for turn in 0..24 {
+      _ = say(if turn % 4 is 0 | 3 { "ann" } else { "bo" }, "pass")
+    }
+
+    expect hear("bo").ends_with("Game over: ann and bo share the win.\nType start to play again.\n")
+    expect say("ann", "start").ends_with("Waiting for bo.\n")
+  })
+}
+
+test "a game goes on without a player who leaves, until only one is left" with scenarios {
+  with_server(() => {
+    start_game(["ann", "bo", "cy"])
+    expect say("ann", "leave") == "ann leaves shed.\n"
+    expect hear("cy") == "ann leaves shed.\nWaiting for bo.\n"
+    _ = say("bo", "quit")
+    expect hear("cy").contains("Game over: cy wins.\n")
+  })
+}
+
+test "players who all move at once are taken in turn, and hear the same game" with scenarios {
+  with_server(() => {
+    names = ["ann", "bo", "cy"]
+    start_game(names)
+    replies = simulate(only: [], () => tasks.map(names, name => say(name, "plant e3 g5 h1")))
+    for reply in replies {
+      expect reply.count(" plants ") == 1 and reply.contains("ann plants ")
+    }
+
+    expect replies.map(reply => reply.count("No: ")) == [0, 1, 1]
   })
 }

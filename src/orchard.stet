@@ -28,4 +28,6 @@ pub fn all_points() -> List<Point> {
 
 pub fn Orchard.spot(self, point: Point) -> Spot { @spots[index_of(point)] }
 
-pub fn Orchard.crops_of(self, round: Round) -> List<Crop> { @crops.filter(crop => crop.ripens == round) }
+pub fn Orchard.crops_of(self, round: Round) -> List<Crop> {
+  @crops.filter(crop => crop.ripens == round)
+}

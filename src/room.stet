@@ -1,8 +1,10 @@
 // A room seats the players of one game. Its methods do no input or output: they add what each
 // client should be told to a list of notices.
-import ./command { Name }
-
-const max_members = 4
+import ./command { Name, RoomCommand }
+import ./footing { BadFooting }
+import ./game { Foul, Game, Move, Seat, max_players, min_players }
+import ./layout { OrchardNumber }
+import ./view
 
 pub type ClientId = distinct Int
 
@@ -11,17 +13,31 @@ pub data Notice { to: ClientId, text: Text }
 
 data Member { name: Name, client: ClientId }
 
-pub type Room { name: Name, members: List<Member> = [] }
+// A game is dropped as soon as it's over. Nobody joins during one, so every member has a seat in
+// it.
+pub type Room { name: Name, members: List<Member> = [], game: Game? = none }
 
-pub type Refusal = room_full | name_taken | seated | not_seated
+pub type Refusal =
+  | room_full
+  | name_taken
+  | seated
+  | not_seated
+  | game_on
+  | no_game
+  | too_few
+  | illegal_move(Text)
 
 Refusal is Shown {
   fn text(self) -> Text {
     match self {
-      :room_full => "that room already has {max_members} players."
+      :room_full => "that room already has {max_players} players."
       :name_taken => "someone in that room has that name."
       :seated => "you already have a seat. Type leave first."
       :not_seated => "you need a seat first. Type join ROOM NAME."
+      :game_on => "a game is being played in that room."
+      :no_game => "no game is being played. Type start."
+      :too_few => "a game needs at least {min_players} players."
+      :illegal_move(reason) => reason
     }
   }
 }
@@ -31,16 +47,94 @@ pub fn Room.new(name: Name) -> Room { Room { name } }
 pub fn Room.is_deserted(self) -> Bool { @members.is_empty() }
 
 pub fn Room.join(edit self, edit notices: List<Notice>, client: ClientId, name: Name) {
-  if @members.size >= max_members { fail Refusal.room_full }
+  if @game is not none { fail Refusal.game_on }
+  if @members.size >= max_players { fail Refusal.room_full }
   if @members.any(member => member.name == name) { fail Refusal.name_taken }
   @members.push(Member { name, client })
   @announce(edit notices, "{name} joins {@name}. Seated: {@names()}.")
+  if @members.size == min_players { @announce(edit notices, "Type start when everyone is here.") }
 }
 
 pub fn Room.leave(edit self, edit notices: List<Notice>, client: ClientId) {
   at = @position_of(client)
   @announce(edit notices, "{@members[at].name} leaves {@name}.")
-  _ = @members.remove(at)
+  member = @members.remove(at)
+  before = copy (@game else return)
+  edit game = @game else return
+  game.resign(seat_in(game, member))
+  @report_progress(edit notices, before)
+}
+
+pub fn Room.run(edit self, edit notices: List<Notice>, client: ClientId, request: RoomCommand) {
+  member = @members[@position_of(client)]
+  match request {
+    :start(number) => @start(edit notices, number else layout.random_number())
+    :play(move) => @play(edit notices, member, move)
+    :board => member.tell(edit notices, "{view.board(@current_game())}\n{@prompt(member)}")
+    :schedule => member.tell(edit notices, view.schedule(@current_game()))
+    :baskets => member.tell(edit notices, view.baskets(@current_game()))
+  }
+}
+
+fn Room.start(edit self, edit notices: List<Notice>, number: OrchardNumber) {
+  if @game is not none { fail Refusal.game_on }
+  if @members.size < min_players { fail Refusal.too_few }
+  game = Game.new(layout.generate(number), @members.map(member => Text(member.name)))
+  @announce(edit notices, "The game begins, in orchard {number}.\n{view.board(game)}")
+  @game = game
+  for member in @members { member.tell(edit notices, @prompt(member)) }
+}
+
+fn Room.play(edit self, edit notices: List<Notice>, member: Member, move: Move) {
+  before = copy @current_game()
+  seat = seat_in(before, member)
+  var after = copy before
+  after.play(seat, move) catch e {
+    fail Refusal.illegal_move(match e {
+      Foul(foul) => view.explain(before, foul)
+      BadFooting(bad) => "{bad}"
+    })
+  }
+
+  @announce(edit notices, view.move_report(before, after, seat, move))
+  @game = after
+  @report_progress(edit notices, before)
+}
+
+// Tells everyone what follows a move or a resignation: the result, or a new round or turn.
+fn Room.report_progress(edit self, edit notices: List<Notice>, before: Game) {
+  game = @game else panic("a game has just changed")
+  if game.is_over { return @finish(edit notices, view.outcome(game)) }
+  if game.round == before.round and game.mover() == before.mover() { return }
+  if game.round != before.round { @announce(edit notices, view.new_round(game)) }
+  for member in @members {
+    if seat_in(game, member) == game.mover() { member.tell(edit notices, view.board(game)) }
+    member.tell(edit notices, @prompt(member))
+  }
+}
+
+fn Room.finish(edit self, edit notices: List<Notice>, outcome: Str) {
+  @game = none
+  @announce(edit notices, "{outcome}\nType start to play again.")
+
+  // Going first is worth a little, so someone else does next time.
+  @members.push(@members.remove(0))
+}
+
+fn Room.prompt(self, member: Member) -> Text {
+  game = @game else panic("there are only turns during a game")
+  mover = game.players[game.mover()].name
+  if mover == member.name {
+    "Your turn, {mover}: plant, swing or pass."
+  } else {
+    "Waiting for {mover}."
+  }
+}
+
+fn Room.current_game(self) -> read Game { @game else fail Refusal.no_game }
+
+fn seat_in(game: Game, member: Member) -> Seat {
+  game.seat_of(member.name) else panic("every member has a seat in the game")
 }
 
 fn Room.names(self) -> Text { @members.map(member => Text(member.name)).join(", ") }
@@ -51,5 +145,9 @@ fn Room.position_of(self, client: ClientId) -> Int {
 }
 
 fn Room.announce(self, edit notices: List<Notice>, text: Str) {
-  for member in @members { notices.push(Notice { to: member.client, text }) }
+  for member in @members { member.tell(edit notices, text) }
+}
+
+fn Member.tell(self, edit notices: List<Notice>, text: Str) {
+  notices.push(Notice { to: @client, text })
 }

@@ -1,6 +1,6 @@
 // What players are shown of a game. Each text is one or more lines, without the last line's end.
 import ./footing { is_steep, is_thin }
-import ./game { Game, Ladder, Seat }
+import ./game { Foul, Game, Ladder, Move, Seat }
 import ./geometry { Point, column_letter, columns, rows }
 import ./orchard { Branch, Crop, Round, all_points, rounds }
 
@@ -114,4 +114,45 @@ pub fn schedule(game: Game, rounds_ahead: Int = rounds) -> Text {
 pub fn list_crops(crops: [Crop]) -> Text {
   if crops.is_empty() { return "nothing" }
   crops.map(crop => "{crop.fruit} {crop.branch.name} at {crop.tree}").join(", ")
+}
+
+// Tells everyone what a move did, given the game before and after it.
+pub fn move_report(before: Game, after: Game, seat: Seat, move: Move) -> Text {
+  name = after.players[seat].name
+  moved = after.ladders.first_where(ladder => not before.ladders.has(ladder))
+  action = match (move, moved) {
+    (:plant(_, _, _), some(ladder)) => "{name} plants {describe(after, ladder)}."
+    (:swing(_, from, to), some(ladder)) =>
+      "{name} swings {from} to {to}: {describe(after, ladder)}."
+    (:pass, _) => "{name} passes."
+    else => panic("planting or swinging always changes a ladder")
+  }
+
+  picked = after.crops_held_by(seat).filter(crop => before.ripe_crops().has(crop))
+  if picked.is_empty() { return action }
+  "{action}\n{name} picks {list_crops(picked)}, and has {after.basket(seat)} fruit."
+}
+
+pub fn new_round(game: Game) -> Text {
+  "Round {game.round} begins. Newly ripe: {list_crops(game.orchard.crops_of(game.round))}."
+}
+
+pub fn outcome(game: Game) -> Text {
+  names = game.leaders().map(seat => game.players[seat].name)
+  verdict = if names.size == 1 { "wins" } else { "share the win" }
+  "{baskets(game)}\nGame over: {names.join(" and ")} {verdict}."
+}
+
+pub fn explain(game: Game, foul: Foul) -> Text {
+  match foul {
+    :game_over => "the game is over."
+    :not_your_turn => "it's {game.players[game.mover()].name}'s turn."
+    :no_ladders_left => "all your ladders are planted. Swing a leg, or pass."
+    :no_such_foot(foot) => "you have no such leg at {foot}."
+    :shared_foot(foot) =>
+      "more than one of your ladders stands on {foot}. Type swing LADDER FROM TO."
+    :foot_unmoved => "a leg has to swing to a new point."
+    :overlap(other) =>
+      "that would overlap {game.players[other.owner].name}'s {describe(game, other)}."
+  }
 }
