@@ -13,7 +13,7 @@ fn is_name_byte(byte: u8) -> Bool { byte is 'a'..='z' | '0'..='9' | '-' | '_' }
 pub type Command = help | join(room: Name, name: Name) | leave | quit | in_room(RoomCommand)
 
 // The commands that need a seat. Without a number, `start` picks an orchard at random.
-pub type RoomCommand = start(OrchardNumber?) | play(Move) | board | schedule | baskets
+pub type RoomCommand = start(OrchardNumber?) | play(Move) | test(Move) | board | schedule | baskets
 
 pub type ParseError = unknown_command | misused(Verb) | bad_name | bad_point | bad_orchard
 
@@ -35,6 +35,7 @@ pub table Verb | usage: Str               | purpose: Str {
   plant        | "plant FOOT FOOT FOOT"   | "plant a ladder, as in: plant e3 g5 h1"
   swing        | "swing [LADDER] FROM TO" | "swing one leg, as in: swing h1 g1"
   pass         | "pass"                   | "leave your ladders where they are, and still pick"
+  test         | "test MOVE"              | "see what a plant or a swing would do, on anyone's turn"
   board        | "board"                  | "show the orchard"
   schedule     | "schedule"               | "show when each crop ripens"
   baskets      | "baskets"                | "show everyone's fruit and ladders"
@@ -57,6 +58,8 @@ pub fn parse(line: Str) -> Command {
     (:start, []) => :in_room(:start(none))
     (:start, [number]) => :in_room(:start(parse_orchard(number)))
     (:plant | :swing | :pass, rest) => :in_room(:play(parse_move(verb, rest)))
+    (:test, ["plant", ..]) => :in_room(:test(parse_move(:plant, words[2..])))
+    (:test, ["swing", ..]) => :in_room(:test(parse_move(:swing, words[2..])))
     (:board, []) => :in_room(:board)
     (:schedule, []) => :in_room(:schedule)
     (:baskets, []) => :in_room(:baskets)

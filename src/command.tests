@@ -32,3 +32,8 @@ test "an orchard's number has to be in range" {
   expect parse("start 999999") == :in_room(:start(999_999))
   expect parse("start {each("1000000", "-1", "x", "9".repeat(30))}") fails :bad_orchard
 }
+
+test "only a plant or a swing can be tested" {
+  expect parse("test swing a1 e1") == :in_room(:test(:swing(none, point("a1"), point("e1"))))
+  expect parse(each("test", "test pass")) fails :misused(:test)
+}

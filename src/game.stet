@@ -24,6 +24,7 @@ pub type Foul =
   | no_such_foot(Point)
   | shared_foot(Point)
   | foot_unmoved
+  | footing(BadFooting)
   | overlap(Ladder)
 
 pub type Game {
@@ -79,7 +80,7 @@ pub spec fn is_legal(game: Game, seat: Seat, placement: Placement) -> Bool {
 }
 
 // Works out what a move would do to the ladders, whoever's turn it is. It's none for a pass.
-pub fn Game.plan(self, seat: Seat, move: Move) -> Placement? fails Foul | BadFooting {
+pub fn Game.plan(self, seat: Seat, move: Move) -> Placement? fails Foul {
   claim if succeeds and result is some(placement) { is_legal(self, seat, placement) }
 
   match move {
@@ -121,7 +122,7 @@ fn Ladder.answers_to(self, seat: Seat, number: Int?, foot: Point) -> Bool {
 fn Game.fit(self, a: Point, b: Point, c: Point, lifted: Size?) -> Triangle {
   claim if succeeds { fits(self, result, lifted) }
 
-  stance = footing.stand(@orchard, a, b, c)
+  stance = footing.stand(@orchard, a, b, c) catch e { fail Foul.footing(e) }
   for at, other in @ladders {
     if lifted != at and stance.overlaps(other.stance) { fail Foul.overlap(other) }
   }
@@ -140,7 +141,7 @@ pub spec fn has_earned(game: Game, seat: Seat, round: Round, crop: Crop) -> Bool
 }
 
 // Makes the move, and then all of the player's ladders pick, even after a pass.
-pub fn Game.play(edit self, seat: Seat, move: Move) fails Foul | BadFooting {
+pub fn Game.play(edit self, seat: Seat, move: Move) fails Foul {
   claim if fails { identical(self, old self) }
   claim if succeeds { not old @is_over and seat == (old self).mover() }
   claim @orchard == old @orchard

@@ -34,7 +34,7 @@ test "everyone moves once a round, and the lead rotates, for twelve rounds" {
 test "a refused move doesn't use up the turn" {
   var game = new_game()
   expect game.play(1, plant("a1 e1 c4")) fails Foul.not_your_turn
-  expect game.play(0, plant("a1 b2 c3")) fails BadFooting.in_line
+  expect game.play(0, plant("a1 b2 c3")) fails Foul.footing(:in_line)
   expect game == new_game()
 }
 
@@ -64,7 +64,7 @@ test "a swing moves one leg of your own ladder, and may cross where the ladder s
   game.play(0, plant("a4 e4 c7"))
   expect game.play(1, swing("c7", "c6")) fails Foul.no_such_foot(point("c7"))
   expect game.play_next(0, swing("c7", "c7")) fails Foul.foot_unmoved
-  expect game.play(0, swing("c7", each("c4", "a4"))) fails BadFooting.in_line
+  expect game.play(0, swing("c7", each("c4", "a4"))) fails Foul.footing(:in_line)
 
   game.play(0, swing("c7", "c6"))
   game.play_next(0, swing("c6", "c1"))

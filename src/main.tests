@@ -178,3 +178,22 @@ test "players who all move at once are taken in turn, and hear the same game" wi
     expect replies.map(reply => reply.count("No: ")) == [0, 1, 1]
   })
 }
+
+test "a test of a move is private, costs nothing and works out of turn" with scenarios {
+  with_server(() => {
+    start_game(["ann", "bo"])
+    expect say("bo", "test plant e3 g5 h1") == """
+      That would be ladder 1 at e3 h1 g5 (steep).
+        6 high at f3: out of reach
+        3 high at g2: out of reach
+        1 low at g2: in reach, and ripe now
+        1 low at f3: in reach, and ripe in round 7
+
+      """
+    expect say("bo", "test plant e3 g3 f2").contains("6 high at f3: on an edge, so it would stay\n")
+    expect say("bo", "test plant a1 b1 a2").ends_with("There's no fruit to come inside it.\n")
+    expect say("bo", "test swing a1 b1") == "No: you have no such leg at a1.\n"
+    expect hear("ann") == ""
+    expect say("bo", "baskets").count("has 0 fruit; 3 ladders to plant") == 2
+  })
+}

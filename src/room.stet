@@ -1,7 +1,6 @@
 // A room seats the players of one game. Its methods do no input or output: they add what each
 // client should be told to a list of notices.
 import ./command { Name, RoomCommand }
-import ./footing { BadFooting }
 import ./game { Foul, Game, Move, Seat, max_players, min_players }
 import ./layout { OrchardNumber }
 import ./view
@@ -70,6 +69,7 @@ pub fn Room.run(edit self, edit notices: List<Notice>, client: ClientId, request
   match request {
     :start(number) => @start(edit notices, number else layout.random_number())
     :play(move) => @play(edit notices, member, move)
+    :test(move) => member.tell(edit notices, @forecast(member, move))
     :board => member.tell(edit notices, "{view.board(@current_game())}\n{@prompt(member)}")
     :schedule => member.tell(edit notices, view.schedule(@current_game()))
     :baskets => member.tell(edit notices, view.baskets(@current_game()))
@@ -89,17 +89,19 @@ fn Room.play(edit self, edit notices: List<Notice>, member: Member, move: Move) 
   before = copy @current_game()
   seat = seat_in(before, member)
   var after = copy before
-  after.play(seat, move) catch e {
-    fail Refusal.illegal_move(match e {
-      Foul(foul) => view.explain(before, foul)
-      BadFooting(bad) => "{bad}"
-    })
-  }
-
+  after.play(seat, move) catch e { fail illegal_move(before, e) }
   @announce(edit notices, view.move_report(before, after, seat, move))
   @game = after
   @report_progress(edit notices, before)
 }
+
+fn Room.forecast(self, member: Member, move: Move) -> Text {
+  game = @current_game()
+  placement = game.plan(seat_in(game, member), move) catch e { fail illegal_move(game, e) }
+  view.forecast(game, (placement else panic("a pass isn't tested")).ladder)
+}
+
+fn illegal_move(game: Game, foul: Foul) -> Refusal { :illegal_move(view.explain(game, foul)) }
 
 // Tells everyone what follows a move or a resignation: the result, or a new round or turn.
 fn Room.report_progress(edit self, edit notices: List<Notice>, before: Game) {

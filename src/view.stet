@@ -1,5 +1,5 @@
 // What players are shown of a game. Each text is one or more lines, without the last line's end.
-import ./footing { is_steep, is_thin }
+import ./footing { can_pick, is_steep, is_thin }
 import ./game { Foul, Game, Ladder, Move, Seat }
 import ./geometry { Point, column_letter, columns, rows }
 import ./orchard { Branch, Crop, Round, all_points, rounds }
@@ -152,7 +152,28 @@ pub fn explain(game: Game, foul: Foul) -> Text {
     :shared_foot(foot) =>
       "more than one of your ladders stands on {foot}. Type swing LADDER FROM TO."
     :foot_unmoved => "a leg has to swing to a new point."
+    :footing(fault) => "{fault}"
     :overlap(other) =>
       "that would overlap {game.players[other.owner].name}'s {describe(game, other)}."
   }
+}
+
+// Says what a ladder would pick, now or later, and why it would miss the other fruit that it
+// covers.
+pub fn forecast(game: Game, ladder: Ladder) -> Text {
+  var lines: List<Text> = ["That would be {describe(game, ladder)}."]
+  for crop in game.crops_held_by(none) {
+    fate = match ladder.stance.place_of(crop.tree) {
+      :outside => continue
+      :on_edge => "on an edge, so it would stay"
+      :inside if not can_pick(game.orchard, ladder.stance, crop) => "out of reach"
+      :inside if crop.ripens > game.round => "in reach, and ripe in round {crop.ripens}"
+      :inside => "in reach, and ripe now"
+    }
+
+    lines.push("  {list_crops([crop])}: {fate}")
+  }
+
+  if lines.size == 1 { lines.push("  There's no fruit to come inside it.") }
+  lines.join("\n")
 }
