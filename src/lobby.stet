@@ -6,6 +6,7 @@ import ./command { Command, Name }
 import ./room { ClientId, Notice, Refusal, Room }
 
 pub const max_outbox_size = 64 << 10  // A client that falls further behind is disconnected.
+const clock_check_interval = 1s
 const output_added = tasks.Notify.new()
 
 pub shared port Shared = SharedState<Lobby>
@@ -18,6 +19,7 @@ data Client { outbox: Outbox = Outbox {}, room: Name? = none }
 // A room closes when its last client goes, so the listener's limit on connections bounds both
 // tables.
 pub type Lobby {
+  turn_time: Duration,
   clients: Table<ClientId, Client> = Table(),
   rooms: Table<Name, Room> = Table(),
   clients_ever: Int = 0,
@@ -28,7 +30,9 @@ fn Lobby.visit_tables(edit self, edit visitor: Visitor) {
   @rooms.visit(edit visitor)
 }
 
-pub fn new() -> SharedState<Lobby> { shared_state.new(Lobby {}, Lobby.visit_tables) }
+pub fn new(turn_time: Duration) -> SharedState<Lobby> {
+  shared_state.new(Lobby { turn_time }, Lobby.visit_tables)
+}
 
 pub fn Lobby.connect(edit self) -> ClientId {
   @clients_ever += 1
@@ -65,7 +69,7 @@ pub fn Lobby.run(edit self, edit tx: Tx, client: ClientId, request: Command) {
 
 fn Lobby.join(edit self, edit tx: Tx, client: ClientId, room_name: Name, name: Name) {
   if @is_seated(client) { fail Refusal.seated }
-  if not @rooms.has(room_name) { @rooms.put(room_name, Room.new(room_name)) }
+  if not @rooms.has(room_name) { @rooms.put(room_name, Room.new(room_name, @turn_time)) }
   @clients.at_to_edit(client).room = room_name
   @change_room(edit tx, room_name, (room, notices) => room.join(edit notices, client, name))
 }
@@ -73,6 +77,29 @@ fn Lobby.join(edit self, edit tx: Tx, client: ClientId, room_name: Name, name: N
 fn Lobby.leave(edit self, edit tx: Tx, client: ClientId) {
   room_name = @clients.at_to_edit(client).room.take() else fail Refusal.not_seated
   @change_room(edit tx, room_name, (room, notices) => room.leave(edit notices, client))
+}
+
+// Keeps every game moving, until the server stops.
+pub fn enforce_clocks() {
+  while tasks.sleep(clock_check_interval) is :woke {
+    now = Clock.monotonic()
+    overdue =
+      shared_state.read(Shared, state => state.rooms.keys_where((_, room) => room.is_overdue(now)))
+    for name in overdue {
+      // A bug in one room mustn't stop the server.
+      tasks.isolated(
+        () => shared_state.change(Shared, (state, tx) => state.enforce_clock(edit tx, name))
+      ) catch why {
+        Log.line("the clock failed in room {name}: {why}")
+      }
+    }
+  }
+}
+
+fn Lobby.enforce_clock(edit self, edit tx: Tx, name: Name) {
+  if @rooms.has(name) {
+    @change_room(edit tx, name, (room, notices) => room.enforce_clock(edit notices))
+  }
 }
 
 // Every change to a room goes through here, so its notices are sent and no room is left deserted.

@@ -6,14 +6,17 @@ import server/listener
 import ./lobby { Shared }
 import ./talk
 
+type TurnTime = Duration where 1s <= it <= 24h
+
 data Options is cli.Cli {
-  listen: net.Address,  // where players connect
+  listen: net.Address,       // where players connect
+  turn_time: TurnTime = 3m,  // how long a player has for a move
 }
 
 // The exit code is 2 for a bad option, and 1 for any other failure.
 fn main() {
-  Options { listen: address } = cli.read<Options>("orchard")
-  with Shared = lobby.new() {
+  Options { listen: address, turn_time } = cli.read<Options>("orchard")
+  with Shared = lobby.new(turn_time) {
     has_listened = listener.serve(
       address.host,
       address.port,
@@ -21,6 +24,7 @@ fn main() {
       port => Console.line("listening on {address.line_with_port(port)}"),
       connection => talk.handle_connection(edit connection),
       talk.send_goodbye,
+      background: lobby.enforce_clocks,
     )
     if not has_listened { tasks.quit(1) }
   }

@@ -128,7 +128,7 @@ test "everyone hears each move, and only the mover hears a refusal" with scenari
     expect say("ann", "plant e3 g5 h1") == "{report}Waiting for bo.\n"
     heard = hear("bo")
     expect heard.starts_with("{report}Round 1 of 12\n")
-    expect heard.ends_with("Your turn, bo: plant, swing or pass.\n")
+    expect heard.ends_with("Your turn, bo: plant, swing or pass. You have 180 seconds.\n")
 
     expect say("bo", "plant f1 f2 h2")
       == "No: that would overlap ann's ladder 1 at e3 h1 g5 (steep).\n"
@@ -195,5 +195,30 @@ test "a test of a move is private, costs nothing and works out of turn" with sce
     expect say("bo", "test swing a1 b1") == "No: you have no such leg at a1.\n"
     expect hear("ann") == ""
     expect say("bo", "baskets").count("has 0 fruit; 3 ladders to plant") == 2
+  })
+}
+
+test "a player who runs out of time passes, and talking doesn't buy more" with scenarios {
+  with_server(() => {
+    start_game(["ann", "bo", "cy"])
+    wait(170s)
+    expect say("ann", "plant a1 b1 c1").starts_with("No: ")
+    _ = say("cy", "leave")
+    expect hear("bo") == "cy leaves shed.\n"
+
+    wait(10s)
+    heard = hear("bo")
+    expect heard.starts_with("ann is out of time.\nann passes.\n")
+    expect heard.ends_with("You have 180 seconds.\n")
+    expect say("ann", "pass").ends_with("No: it's bo's turn.\n")
+  })
+}
+
+test "a game that nobody plays still ends" with scenarios {
+  scenarios.run(main, settings: ["--listen", "127.0.0.1:8090", "--turn-time", "5s"], () => {
+    start_game(["ann", "bo"])
+    wait(3m)
+    heard = hear("ann")
+    expect heard.count("is out of time.") == 24 and heard.contains("Game over: ")
   })
 }

@@ -14,7 +14,13 @@ data Member { name: Name, client: ClientId }
 
 // A game is dropped as soon as it's over. Nobody joins during one, so every member has a seat in
 // it.
-pub type Room { name: Name, members: List<Member> = [], game: Game? = none }
+pub type Room {
+  name: Name,
+  turn_time: Duration,
+  members: List<Member> = [],
+  game: Game? = none,
+  turn_ends: MonotonicTime = MonotonicTime.distant_future(),
+}
 
 pub type Refusal =
   | room_full
@@ -41,7 +47,7 @@ Refusal is Shown {
   }
 }
 
-pub fn Room.new(name: Name) -> Room { Room { name } }
+pub fn Room.new(name: Name, turn_time: Duration) -> Room { Room { name, turn_time } }
 
 pub fn Room.is_deserted(self) -> Bool { @members.is_empty() }
 
@@ -82,6 +88,7 @@ fn Room.start(edit self, edit notices: List<Notice>, number: OrchardNumber) {
   game = Game.new(layout.generate(number), @members.map(member => Text(member.name)))
   @announce(edit notices, "The game begins, in orchard {number}.\n{view.board(game)}")
   @game = game
+  @start_clock()
   for member in @members { member.tell(edit notices, @prompt(member)) }
 }
 
@@ -93,6 +100,27 @@ fn Room.play(edit self, edit notices: List<Notice>, member: Member, move: Move) 
   @announce(edit notices, view.move_report(before, after, seat, move))
   @game = after
   @report_progress(edit notices, before)
+}
+
+fn Room.start_clock(edit self) { @turn_ends = Clock.monotonic() + @turn_time }
+
+// The clock is only checked every so often, so a turn may run a little over.
+fn Room.seconds_left(self) -> Int { max((@turn_ends - Clock.monotonic()).ms().ceil_div(1000), 0) }
+
+pub fn Room.is_overdue(self, now: MonotonicTime) -> Bool { @game is not none and now >= @turn_ends }
+
+// Passes for a player who has run out of time.
+pub fn Room.enforce_clock(edit self, edit notices: List<Notice>) {
+  if not @is_overdue(Clock.monotonic()) { return }
+  mover = @mover()
+  @announce(edit notices, "{mover.name} is out of time.")
+  @play(edit notices, mover, :pass) catch e { panic("the mover can always pass, but: {e}") }
+}
+
+fn Room.mover(self) -> Member {
+  game = @game else panic("there are only turns during a game")
+  @members.first_where(member => seat_in(game, member) == game.mover())
+    else panic("a player who has left gets no turns")
 }
 
 fn Room.forecast(self, member: Member, move: Move) -> Text {
@@ -108,6 +136,7 @@ fn Room.report_progress(edit self, edit notices: List<Notice>, before: Game) {
   game = @game else panic("a game has just changed")
   if game.is_over { return @finish(edit notices, view.outcome(game)) }
   if game.round == before.round and game.mover() == before.mover() { return }
+  @start_clock()
   if game.round != before.round { @announce(edit notices, view.new_round(game)) }
   for member in @members {
     if seat_in(game, member) == game.mover() { member.tell(edit notices, view.board(game)) }
@@ -124,10 +153,9 @@ fn Room.finish(edit self, edit notices: List<Notice>, outcome: Str) {
 }
 
 fn Room.prompt(self, member: Member) -> Text {
-  game = @game else panic("there are only turns during a game")
-  mover = game.players[game.mover()].name
+  mover = @mover().name
   if mover == member.name {
-    "Your turn, {mover}: plant, swing or pass."
+    "Your turn, {mover}: plant, swing or pass. You have {@seconds_left()} seconds."
   } else {
     "Waiting for {mover}."
   }
