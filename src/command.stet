@@ -10,7 +10,13 @@ pub type Name = Text where 1 <= it.size <= max_name_size and it.bytes.all(is_nam
 
 fn is_name_byte(byte: u8) -> Bool { byte is 'a'..='z' | '0'..='9' | '-' | '_' }
 
-pub type Command = help | join(room: Name, name: Name) | leave | quit | in_room(RoomCommand)
+pub type Command =
+  | help
+  | join(room: Name, name: Name)
+  | rejoin(room: Name, key: Text)
+  | leave
+  | quit
+  | in_room(RoomCommand)
 
 // The commands that need a seat. Without a number, `start` picks an orchard at random.
 pub type RoomCommand = start(OrchardNumber?) | play(Move) | test(Move) | board | schedule | baskets
@@ -39,6 +45,7 @@ pub table Verb | usage: Str               | purpose: Str {
   board        | "board"                  | "show the orchard"
   schedule     | "schedule"               | "show when each crop ripens"
   baskets      | "baskets"                | "show everyone's fruit and ladders"
+  rejoin       | "rejoin ROOM KEY"        | "get your seat back after losing your connection"
   leave        | "leave"                  | "give up your seat"
   help         | "help"                   | "show this list"
   quit         | "quit"                   | "give up your seat and disconnect"
@@ -63,6 +70,7 @@ pub fn parse(line: Str) -> Command {
     (:board, []) => :in_room(:board)
     (:schedule, []) => :in_room(:schedule)
     (:baskets, []) => :in_room(:baskets)
+    (:rejoin, [room, key]) => :rejoin(parse_name(room), key)
     (:leave, []) => :leave
     (:help, []) => :help
     (:quit, []) => :quit

@@ -42,8 +42,8 @@ pub fn Lobby.connect(edit self) -> ClientId {
 }
 
 pub fn Lobby.disconnect(edit self, edit tx: Tx, client: ClientId) {
-  if @is_seated(client) {
-    @leave(edit tx, client) catch _ { panic("the client has a seat") }
+  if @clients.at_to_edit(client).room.take() is some(name) {
+    @change_room(edit tx, name, (room, notices) => room.disconnect(edit notices, client))
   }
 
   @clients.remove(client)
@@ -55,6 +55,7 @@ pub fn Lobby.run(edit self, edit tx: Tx, client: ClientId, request: Command) {
   match request {
     :help => @tell(edit tx, client, command.help())
     :join(room_name, name) => @join(edit tx, client, room_name, name)
+    :rejoin(room_name, key) => @rejoin(edit tx, client, room_name, key)
     :leave => @leave(edit tx, client)
     :quit => {
       if @is_seated(client) { @leave(edit tx, client) }
@@ -72,6 +73,19 @@ fn Lobby.join(edit self, edit tx: Tx, client: ClientId, room_name: Name, name: N
   if not @rooms.has(room_name) { @rooms.put(room_name, Room.new(room_name, @turn_time)) }
   @clients.at_to_edit(client).room = room_name
   @change_room(edit tx, room_name, (room, notices) => room.join(edit notices, client, name))
+}
+
+fn Lobby.rejoin(edit self, edit tx: Tx, client: ClientId, room_name: Name, key: Str) {
+  if @is_seated(client) { fail Refusal.seated }
+  if not @rooms.has(room_name) { fail Refusal.wrong_key }
+  @clients.at_to_edit(client).room = room_name
+  displaced = @change_room(
+    edit tx,
+    room_name,
+    (room, notices) => room.rejoin(edit notices, client, key),
+  ) else return
+  @clients.at_to_edit(displaced).room = none
+  @dismiss(edit tx, displaced, "Your seat has moved to another connection.")
 }
 
 fn Lobby.leave(edit self, edit tx: Tx, client: ClientId) {
@@ -103,16 +117,17 @@ fn Lobby.enforce_clock(edit self, edit tx: Tx, name: Name) {
 }
 
 // Every change to a room goes through here, so its notices are sent and no room is left deserted.
-fn Lobby.change_room<E>(
+fn Lobby.change_room<R: Owned, E>(
   edit self,
   edit tx: Tx,
   name: Name,
-  change: fn(edit Room, edit List<Notice>) fails E,
-) fails E {
+  change: fn(edit Room, edit List<Notice>) -> R fails E,
+) -> R fails E {
   var notices = List<Notice>()
-  change(edit @rooms.at_to_edit(name), edit notices)
+  answer = change(edit @rooms.at_to_edit(name), edit notices)
   if @rooms.at(name).is_deserted() { @rooms.remove(name) }
   for notice in notices { @tell(edit tx, notice.to, notice.text) }
+  answer
 }
 
 pub fn Lobby.tell(edit self, edit tx: Tx, client: ClientId, text: Str) {

@@ -222,3 +222,68 @@ test "a game that nobody plays still ends" with scenarios {
     expect heard.count("is out of time.") == 24 and heard.contains("Game over: ")
   })
 }
+
+// Starts a game for ann and the others, and returns the line that gets ann's seat back.
+fn start_game_with_ann(others: [Str]) -> Text {
+  greeting = say("ann", "join shed ann")
+  rejoin = greeting.cut_text("type: ").1 else panic("ann wasn't given a key")
+  seat(others)
+  _ = say("ann", "start 7")
+  for name in others { _ = hear(name) }
+  rejoin.trim()
+}
+
+test "a player who is cut off gets their seat back with their key" with scenarios {
+  with_server(() => {
+    rejoin = start_game_with_ann(["bo"])
+    _ = say("ann", "plant e3 g5 h1")
+    close("ann")
+    wait(1s)
+    expect hear("bo").ends_with("ann is cut off, and has until their next turn ends to rejoin.\n")
+
+    heard = say("ann-again", rejoin)
+    expect heard.contains("ann has 1 fruit; ladder 1 at") and heard.ends_with("Waiting for bo.\n")
+    expect hear("bo") == "ann is back.\n"
+  })
+}
+
+test "a wrong key, or one for another room, gets no seat and ends the connection" with scenarios {
+  with_server(() => {
+    rejoin = start_game_with_ann(["bo"])
+    close("ann")
+    guess = each("rejoin shed {"0".repeat(32)}", "{rejoin[..20]}", rejoin.replace("shed", "barn"))
+    reply = write_bytes("thief", "{guess}\npass\n", 1s)
+    expect reply.bytes().ends_with("No: no seat in that room has that key.\n") and reply.is_closed()
+    expect not hear("bo").contains("ann passes")
+  })
+}
+
+test "when several connections use a key at once, one ends up with the seat" with scenarios {
+  with_server(() => {
+    rejoin = start_game_with_ann(["bo"])
+    replies = simulate(only: [], () => tasks.map_index(3, i => say("ann{i}", rejoin)))
+    expect replies.count(reply => reply.contains("Your seat has moved")) == 2
+    expect hear("ann").ends_with("Your seat has moved to another connection.\n")
+    expect hear("bo") == "ann is back.\n".repeat(3)
+  })
+}
+
+test "a player who stays cut off holds up one turn, and then loses the seat" with scenarios {
+  with_server(() => {
+    rejoin = start_game_with_ann(["bo", "cy"])
+    close("ann")
+    wait(182s)
+    expect hear("cy").ends_with("ann is out of time.\nann leaves shed.\nWaiting for bo.\n")
+    expect say("ann", rejoin).ends_with("No: no seat in that room has that key.\n")
+  })
+}
+
+test "a room closes when nobody in it is connected" with scenarios {
+  with_server(() => {
+    _ = start_game_with_ann(["bo"])
+    close("ann")
+    if each(true, false) { close("bo") } else { _ = say("bo", "leave") }
+    wait(1s)
+    expect say("cy", "join shed cy").contains("cy joins shed. Seated: cy.\n")
+  })
+}

@@ -1,5 +1,7 @@
 // A room seats the players of one game. Its methods do no input or output: they add what each
 // client should be told to a list of notices.
+import codec
+import sha256
 import ./command { Name, RoomCommand }
 import ./game { Foul, Game, Move, Seat, max_players, min_players }
 import ./layout { OrchardNumber }
@@ -10,7 +12,8 @@ pub type ClientId = distinct Int
 // The text is one or more lines, without the last line's end.
 pub data Notice { to: ClientId, text: Text }
 
-data Member { name: Name, client: ClientId }
+// A member who has lost their connection has no client, and can only get back in with the key.
+type Member { name: Name, key: Text, client: ClientId? }
 
 // A game is dropped as soon as it's over. Nobody joins during one, so every member has a seat in
 // it.
@@ -27,6 +30,7 @@ pub type Refusal =
   | name_taken
   | seated
   | not_seated
+  | wrong_key
   | game_on
   | no_game
   | too_few
@@ -39,6 +43,7 @@ Refusal is Shown {
       :name_taken => "someone in that room has that name."
       :seated => "you already have a seat. Type leave first."
       :not_seated => "you need a seat first. Type join ROOM NAME."
+      :wrong_key => "no seat in that room has that key."
       :game_on => "a game is being played in that room."
       :no_game => "no game is being played. Type start."
       :too_few => "a game needs at least {min_players} players."
@@ -49,19 +54,46 @@ Refusal is Shown {
 
 pub fn Room.new(name: Name, turn_time: Duration) -> Room { Room { name, turn_time } }
 
-pub fn Room.is_deserted(self) -> Bool { @members.is_empty() }
+pub fn Room.is_deserted(self) -> Bool { @members.all(member => member.client is none) }
 
 pub fn Room.join(edit self, edit notices: List<Notice>, client: ClientId, name: Name) {
   if @game is not none { fail Refusal.game_on }
   if @members.size >= max_players { fail Refusal.room_full }
   if @members.any(member => member.name == name) { fail Refusal.name_taken }
-  @members.push(Member { name, client })
+  member = Member { name, key: codec.hex(Random.bytes(16)), client }
+  @members.push(member)
   @announce(edit notices, "{name} joins {@name}. Seated: {@names()}.")
+  member.tell(edit notices, "If you're cut off during a game, type: rejoin {@name} {member.key}")
   if @members.size == min_players { @announce(edit notices, "Type start when everyone is here.") }
 }
 
-pub fn Room.leave(edit self, edit notices: List<Notice>, client: ClientId) {
+// Gives a seat to the client who has its key. Returns the client that had it until now, since the
+// server may not have noticed that a connection is dead.
+pub fn Room.rejoin(edit self, edit notices: List<Notice>, client: ClientId, key: Str) -> ClientId? {
+  at = @members.find_where(member => sha256.constant_time_eq(member.key, key))
+    else fail Refusal.wrong_key
+  displaced = replace(edit @members[at].client, client)
+  @announce(edit notices, "{@members[at].name} is back.")
+  if @game is not none { @run(edit notices, client, :board) }
+  displaced
+}
+
+// During a game, the seat is kept until its player runs out of time.
+pub fn Room.disconnect(edit self, edit notices: List<Notice>, client: ClientId) {
+  if @game is none { return @leave(edit notices, client) }
   at = @position_of(client)
+  @members[at].client = none
+  @announce(
+    edit notices,
+    "{@members[at].name} is cut off, and has until their next turn ends to rejoin.",
+  )
+}
+
+pub fn Room.leave(edit self, edit notices: List<Notice>, client: ClientId) {
+  @unseat(edit notices, @position_of(client))
+}
+
+fn Room.unseat(edit self, edit notices: List<Notice>, at: Int) {
   @announce(edit notices, "{@members[at].name} leaves {@name}.")
   member = @members.remove(at)
   before = copy (@game else return)
@@ -109,17 +141,19 @@ fn Room.seconds_left(self) -> Int { max((@turn_ends - Clock.monotonic()).ms().ce
 
 pub fn Room.is_overdue(self, now: MonotonicTime) -> Bool { @game is not none and now >= @turn_ends }
 
-// Passes for a player who has run out of time.
+// A player who runs out of time passes. One who is cut off as well loses their seat.
 pub fn Room.enforce_clock(edit self, edit notices: List<Notice>) {
   if not @is_overdue(Clock.monotonic()) { return }
-  mover = @mover()
+  at = @position_of_mover()
+  mover = @members[at]
   @announce(edit notices, "{mover.name} is out of time.")
+  if mover.client is none { return @unseat(edit notices, at) }
   @play(edit notices, mover, :pass) catch e { panic("the mover can always pass, but: {e}") }
 }
 
-fn Room.mover(self) -> Member {
+fn Room.position_of_mover(self) -> Int {
   game = @game else panic("there are only turns during a game")
-  @members.first_where(member => seat_in(game, member) == game.mover())
+  @members.find_where(member => seat_in(game, member) == game.mover())
     else panic("a player who has left gets no turns")
 }
 
@@ -150,10 +184,11 @@ fn Room.finish(edit self, edit notices: List<Notice>, outcome: Str) {
 
   // Going first is worth a little, so someone else does next time.
   @members.push(@members.remove(0))
+  @members.retain(member => member.client is not none)
 }
 
 fn Room.prompt(self, member: Member) -> Text {
-  mover = @mover().name
+  mover = @members[@position_of_mover()].name
   if mover == member.name {
     "Your turn, {mover}: plant, swing or pass. You have {@seconds_left()} seconds."
   } else {
@@ -179,5 +214,5 @@ fn Room.announce(self, edit notices: List<Notice>, text: Str) {
 }
 
 fn Member.tell(self, edit notices: List<Notice>, text: Str) {
-  notices.push(Notice { to: @client, text })
+  if @client is some(client) { notices.push(Notice { to: client, text }) }
 }

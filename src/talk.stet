@@ -69,6 +69,8 @@ fn run_line(client: ClientId, line: Str, is_first_line: Bool) {
   }
 
   shared_state.change(Shared, (state, tx) => state.run(edit tx, client, request)) catch e {
+    // Each guess at a key costs a connection.
+    if e is :wrong_key { return dismiss(client, "No: {e}") }
     refuse(client, "{e}")
   }
 }
