@@ -12,6 +12,8 @@ fn is_name_byte(byte: u8) -> Bool { byte is 'a'..='z' | '0'..='9' | '-' | '_' }
 
 pub type Command =
   | help
+  | rules
+  | rooms
   | join(room: Name, name: Name)
   | rejoin(room: Name, key: Text)
   | leave
@@ -36,6 +38,8 @@ ParseError is Shown {
 }
 
 pub table Verb | usage: Str               | purpose: Str {
+  rules        | "rules"                  | "explain the game"
+  rooms        | "rooms"                  | "list the rooms that have a free seat"
   join         | "join ROOM NAME"         | "sit down in a room, which is opened if it's new"
   start        | "start [ORCHARD]"        | "start a game for the room, on a numbered or a random orchard"
   plant        | "plant FOOT FOOT FOOT"   | "plant a ladder, as in: plant e3 g5 h1"
@@ -72,6 +76,8 @@ pub fn parse(line: Str) -> Command {
     (:baskets, []) => :in_room(:baskets)
     (:rejoin, [room, key]) => :rejoin(parse_name(room), key)
     (:leave, []) => :leave
+    (:rules, []) => :rules
+    (:rooms, []) => :rooms
     (:help, []) => :help
     (:quit, []) => :quit
     else => fail ParseError.misused(verb)

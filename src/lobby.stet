@@ -6,6 +6,8 @@ import ./command { Command, Name }
 import ./room { ClientId, Notice, Refusal, Room }
 
 pub const max_outbox_size = 64 << 10  // A client that falls further behind is disconnected.
+const max_rooms_listed = 50
+const rules: Str = embed "rules.txt"
 const clock_check_interval = 1s
 const output_added = tasks.Notify.new()
 
@@ -54,6 +56,8 @@ pub fn Lobby.is_seated(self, client: ClientId) -> Bool { @clients.at(client).roo
 pub fn Lobby.run(edit self, edit tx: Tx, client: ClientId, request: Command) {
   match request {
     :help => @tell(edit tx, client, command.help())
+    :rules => @tell(edit tx, client, rules.trim_end())
+    :rooms => @tell(edit tx, client, @list_rooms())
     :join(room_name, name) => @join(edit tx, client, room_name, name)
     :rejoin(room_name, key) => @rejoin(edit tx, client, room_name, key)
     :leave => @leave(edit tx, client)
@@ -66,6 +70,17 @@ pub fn Lobby.run(edit self, edit tx: Tx, client: ClientId, request: Command) {
       @change_room(edit tx, room_name, (room, notices) => room.run(edit notices, client, inner))
     }
   }
+}
+
+fn Lobby.list_rooms(self) -> Text {
+  names = @rooms.keys_where((_, room) => room.has_free_seat()).sorted()
+  if names.is_empty() {
+    return "No room has a free seat. Type join ROOM NAME to open one."
+  }
+
+  var lines = names.first_items(max_rooms_listed).map(name => "  {name}: {@rooms.at(name).names()}")
+  if names.size > lines.size { lines.push("  and {names.size - lines.size} more") }
+  "Rooms with a free seat:\n{lines.join("\n")}"
 }
 
 fn Lobby.join(edit self, edit tx: Tx, client: ClientId, room_name: Name, name: Name) {

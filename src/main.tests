@@ -287,3 +287,15 @@ test "a room closes when nobody in it is connected" with scenarios {
     expect say("cy", "join shed cy").contains("cy joins shed. Seated: cy.\n")
   })
 }
+
+test "a newcomer can read the rules, and find a room with a free seat" with scenarios {
+  with_server(() => {
+    expect say("new", "rules").contains("Fruit on an edge stays on the tree.")
+    start_game(["ann", "bo"])
+    expect say("new", "rooms").starts_with("No room has a free seat.")
+
+    for name in ["cy", "di"] { _ = say(name, "join barn {name}") }
+    for i in 0..4 { _ = say("p{i}", "join loft p{i}") }
+    expect say("new", "rooms") == "Rooms with a free seat:\n  barn: cy, di\n"
+  })
+}

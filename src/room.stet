@@ -54,6 +54,8 @@ Refusal is Shown {
 
 pub fn Room.new(name: Name, turn_time: Duration) -> Room { Room { name, turn_time } }
 
+pub fn Room.has_free_seat(self) -> Bool { @game is none and @members.size < max_players }
+
 pub fn Room.is_deserted(self) -> Bool { @members.all(member => member.client is none) }
 
 pub fn Room.join(edit self, edit notices: List<Notice>, client: ClientId, name: Name) {
@@ -202,7 +204,7 @@ fn seat_in(game: Game, member: Member) -> Seat {
   game.seat_of(member.name) else panic("every member has a seat in the game")
 }
 
-fn Room.names(self) -> Text { @members.map(member => Text(member.name)).join(", ") }
+pub fn Room.names(self) -> Text { @members.map(member => Text(member.name)).join(", ") }
 
 fn Room.position_of(self, client: ClientId) -> Int {
   @members.find_where(member => member.client == client)

@@ -12,7 +12,7 @@ const idle_time_without_seat = 10m
 
 const welcome = """
   Welcome to Three Legs in the Orchard.
-  Type join ROOM NAME to sit down, or help.
+  Type join ROOM NAME to sit down, or rooms, rules or help.
 
   """
 
