@@ -1,0 +1,94 @@
+import ./fixtures { three_points }
+import ./game { Move }
+
+type Few = Int where 0 <= it < 4
+type Action = join(Few) | rejoin(Few) | start | plant(Few) | pass | look | leave | hang_up
+type Step = act(who: Few, action: Action) | let_time_run_out
+
+// The first two overlap, and the last is in a line.
+const stances: List<Text> = ["e3 g5 h1", "f1 f2 h2", "d6 e8 f6", "a1 b1 c1"]
+
+fn plant(choice: Few) -> Move {
+  [a, b, c] = three_points(stances[choice])
+  :plant(a, b, c)
+}
+
+// The clients of one room, as four people's terminals would see them.
+type Crowd { clients: List<ClientId>, keys: List<Text> = List.filled(4, "none") }
+
+fn Crowd.request(self, action: Action) -> Command? {
+  match action {
+    :join(name) => :join("shed", "p{name}")
+    :rejoin(who) => :rejoin("shed", @keys[who])
+    :start => :in_room(:start(7))
+    :plant(choice) => :in_room(:play(plant(choice)))
+    :pass => :in_room(:play(:pass))
+    :look => :in_room(:board)
+    :leave => :leave
+    :hang_up => none
+  }
+}
+
+fn Crowd.act(edit self, edit lobby: Lobby, who: Few, action: Action) {
+  var tx = Tx.for_test()
+  if @request(action) is some(request) {
+    var draft = copy lobby
+    draft.run(edit tx, @clients[who], request) catch _ { return }
+    lobby = draft
+  } else {
+    lobby.disconnect(edit tx, @clients[who])
+    @clients[who] = lobby.connect()
+  }
+
+  output = lobby.take_output(@clients[who])
+  if output.text.cut_text("rejoin shed ").1 is some(rest) { @keys[who] = rest[..32] }
+}
+
+// A panic here would leave a room stuck, or a seat held by nobody.
+test "whatever players do, the clock ends their game and the room closes behind them" (
+  steps: List<Step>,
+) {
+  var lobby = Lobby { turn_time: 1m }, tx = Tx.for_test()
+  var crowd = Crowd { clients: List.filled_by(4, _ => lobby.connect()) }
+  for who in 0..3 { crowd.act(edit lobby, who, :join(who)) }
+  crowd.act(edit lobby, 0, :start)
+  for step in steps {
+    match step {
+      :act(who, action) => crowd.act(edit lobby, who, action)
+      :let_time_run_out => {
+        _ = tasks.sleep(1m)
+        lobby.enforce_clock(edit tx, "shed")
+      }
+    }
+
+    expect lobby.rooms.has("shed") == crowd.clients.any(client => lobby.is_seated(client))
+  }
+
+  for _ in 0..4 * 12 {
+    _ = tasks.sleep(1m)
+    lobby.enforce_clock(edit tx, "shed")
+  }
+
+  expect not lobby.rooms.any((_, room) => room.is_overdue(MonotonicTime.distant_future()))
+  for client in crowd.clients { lobby.disconnect(edit tx, client) }
+  expect lobby.rooms.is_empty() and lobby.clients.is_empty()
+}
+
+test "a client that never reads is cut off before its outbox grows large" {
+  var lobby = Lobby { turn_time: 1m }, tx = Tx.for_test()
+  client = lobby.connect()
+  for _ in 0..100 { lobby.tell(edit tx, client, "x".repeat(1000)) }
+  outbox = lobby.take_output(client)
+  expect outbox.is_last and outbox.text.ends_with("x\nYou fell too far behind.\n")
+  expect outbox.text.size < max_outbox_size + 100
+}
+
+test "a long list of rooms is cut short" {
+  var lobby = Lobby { turn_time: 1m }, tx = Tx.for_test()
+  for i in 0..53 {
+    client = lobby.connect()
+    lobby.run(edit tx, client, :join("room{i.zero_pad(2)}", "ann"))
+  }
+
+  expect lobby.list_rooms().ends_with("  room49: ann\n  and 3 more")
+}
