@@ -130,6 +130,13 @@ fn Game.fit(self, a: Point, b: Point, c: Point, lifted: Size?) -> Triangle {
   stance
 }
 
+pub spec fn has_room_to_plant(game: Game, seat: Seat, a: Point, b: Point, c: Point) -> Bool {
+  game.ladders_planted(seat) < game.ladders_each()
+    and can_stand(game.orchard, a, b, c)
+    and Triangle.of(a, b, c) is some(stance)
+    and every other in game.ladders { not stance.overlaps(other.stance) }
+}
+
 // The crop is ripe, and one of the seat's ladders has it strictly inside and within reach.
 pub spec fn has_earned(game: Game, seat: Seat, round: Round, crop: Crop) -> Bool {
   crop.ripens <= round and any ladder in game.ladders {
@@ -144,6 +151,14 @@ pub spec fn has_earned(game: Game, seat: Seat, round: Round, crop: Crop) -> Bool
 pub fn Game.play(edit self, seat: Seat, move: Move) fails Foul {
   claim if fails { identical(self, old self) }
   claim if succeeds { not old @is_over and seat == (old self).mover() }
+  claim if not old @is_over and seat == (old self).mover() {
+    match move {
+      :plant(a, b, c) => succeeds == has_room_to_plant(old self, seat, a, b, c)
+      :swing(_, _, _) => true
+      :pass => succeeds and @ladders == old @ladders
+    }
+  }
+
   claim @orchard == old @orchard
   claim every at, ladder in old @ladders { ladder.owner == seat or @ladders.get(at) == ladder }
   claim every at, picker in old @pickers {

@@ -168,3 +168,22 @@ test "the last player left wins, even with the smaller basket" {
   game.resign(0)
   expect game.is_over and game.leaders() == [1]
 }
+
+test "a swing changes one foot, or is refused" (from: Point, to: Point, foot: Seat) {
+  var game = new_game()
+  game.play(0, plant("d3 h3 f6"))
+  feet = game.ladders[0].stance.corners()
+  lifted = feet.get(foot) else from
+  kept = feet.filter(other => other != lifted)
+  is_allowed = kept.size == 2
+    and to != lifted
+    and Triangle.of(kept[0], kept[1], to) is not none
+    and kept.all(other => (other.x - to.x).pow(2) + (other.y - to.y).pow(2) <= 25)
+
+  game.play_next(0, :swing(none, lifted, to)) catch _ {
+    expect not is_allowed
+    return
+  }
+
+  expect is_allowed and Set.of(game.ladders[0].stance.corners()) == Set.of(kept + [to])
+}

@@ -60,11 +60,11 @@ test "the points inside and on the edges agree with Pick's theorem" {
   }
 }
 
-// Whether some direction has the two triangles' shadows apart, or only touching. On a grid this
-// small, every direction that could matter is tried.
-fn has_gap(first: Triangle, second: Triangle) -> Bool {
-  for dx in -3..=3 {
-    for dy in -3..=3 {
+// Whether some direction has the two triangles' shadows apart, or only touching. It tries every
+// direction that's square to a line between two points, on a grid that's `widest` steps across.
+fn has_gap(first: Triangle, second: Triangle, widest: Int) -> Bool {
+  for dx in -widest..=widest {
+    for dy in -widest..=widest {
       if dx == 0 and dy == 0 { continue }
       if first.corners()
           .all(p => second.corners().all(q => (q.x - p.x) * dx + (q.y - p.y) * dy >= 0)) {
@@ -79,6 +79,14 @@ fn has_gap(first: Triangle, second: Triangle) -> Bool {
 test "on a small grid, triangles overlap exactly when no line passes between them" {
   all = triangles_within(4, 4)
   for first in all {
-    for second in all { expect first.overlaps(second) == not has_gap(first, second) }
+    for second in all {
+      expect first.overlaps(second) == not has_gap(first, second, 3)
+    }
   }
+}
+
+test "on the whole grid too, overlap means that no line passes between" (points: [Point; 6]) {
+  first = Triangle.of(points[0], points[1], points[2]) else return
+  second = Triangle.of(points[3], points[4], points[5]) else return
+  expect first.overlaps(second) == not has_gap(first, second, columns - 1)
 }
