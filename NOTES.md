@@ -14,3 +14,17 @@ SPEC.md is a short brief, so these were decided without the owner.
 5. Fruit ripens when the schedule said it would, goes into one basket only, and stays there.
 6. Nobody moves out of turn or moves my ladders, and a refused move costs me nothing.
 7. A player who stalls, vanishes or sends rubbish can't hold up my game for good.
+
+## Other rules
+src/rules.txt, which the `rules` command prints, has the rules of play. It repeats the limits in the code, so change them together.
+- The orchard is 12 points by 9, with 18 trees and 7 rocks. Three crops ripen each round: a low one has 1 to 3 fruit, and a high one 3 to 6.
+- A ladder's sides may pass over rocks and trees. A player's own ladders can't overlap each other either.
+- Equal baskets share the win.
+- Anyone in a room may start its game, and nobody can join during one. The players stay seated afterward, and the order of play moves on by one for the next game.
+- A player who runs out of time passes, and still picks. The clock is checked once a second.
+- Leaving or quitting during a game resigns it: the player's ladders go, their basket stays but can't win, and the last player left wins.
+- A player who is cut off during a game keeps their seat until their next turn runs out, and gets it back by `rejoin` with the key that `join` gave them. The key also takes the seat from a connection that's still open. A wrong key ends the connection.
+- A room closes, along with its game, as soon as nobody in it is connected.
+- Commands and names ignore case. A name is 1 to 16 letters, digits, `-` or `_`, and only has to be unique in its room.
+- A connection is closed if its first line isn't a command, if a line is over 256 bytes, if it falls 64 KB behind in reading, or if it has no seat and is silent for 10 minutes.
+- `rooms` lists the first 50 by name.

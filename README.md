@@ -1,6 +1,64 @@
 # Three Legs in the Orchard
 
-A board game for two to four players, served over TCP to any line-by-line client.
+A board game for two to four players, served over TCP. Each ladder stands on three points of a sloping grid, and picks the ripe fruit inside its triangle. The fullest basket after 12 rounds wins. [src/rules.txt](src/rules.txt) has the rules, on one page.
+
+## Running it
 
     stet build
     tmp/main --listen 127.0.0.1:7300
+
+`--turn-time 90s` changes the three minutes that a player has for a move. Games are kept in memory, and nothing is encrypted.
+
+## Playing
+
+Each player connects with any line-by-line client, such as `nc 127.0.0.1 7300` or telnet.
+
+| Who | Types | What happens |
+|-|-|-|
+| Ann | `join shed ann` | opens the room "shed" |
+| Bo | `join shed bo` | sits down with her |
+| Ann | `start 7` | starts a game in orchard 7. A plain `start` picks one at random |
+| Ann | `test plant e3 g5 h1` | warns that this stance is steep, so the high fruit is out of reach |
+| Ann | `plant e3 g5 h1` | picks 1 low fruit at g2 |
+| Bo | `plant d6 e8 f6` | surrounds the tree at e7, which ripens next round |
+| Bo | `pass` | leads round 2, and picks 6 |
+| Ann | `swing h1 h2` | firms up her ladder, and picks the 6 high fruit at f3 |
+
+This is part of the board after the two ladders are planted:
+
+        a    b    c    d    e    f    g    h    i    j    k    l
+    8|  7    8    8    7   [6]   @    4    @    1    2  (2@-)  5  |8
+     |                     ~~~                                    |
+    7|  6    7    @    6  (2@4)  5    4    2    1    2    4    #  |7
+     |                   ~~~~~~~                                  |
+    6|  5    6    #   [6]~~~5~~~[4]   @    4    @    3    @    6  |6
+     |                                                            |
+    5|  4    @    5    5    @    #   [5]   5    6    6    6    7  |5
+     |                              :::                           |
+    4|  3    3    4    4    4    5::::5:   @    #    @    7    7  |4
+     |                         :::::::::                          |
+    3|  2    #    3    @   [3]:(-@6)::4::  4    @    5    6    6  |3
+     |                          ::::::::::                        |
+    2|  1    @    1    2    @    3  (-@3): 3    4    4    4    5  |2
+     |                                  :::                       |
+    1|  0    0    0    1    #    1    #   [2]   3    3    3    4  |1
+
+A digit is the ground's height, `[3]` is a ladder's foot, `#` a rock and `@` a tree. `(2@4)` is a tree with 2 ripe fruit on its low branches and 4 on its high ones. `schedule` shows when every crop ripens, and `help` lists the other commands. A refusal begins with `No:`.
+
+## What's proved
+
+- No two ladders in a game ever share any area, however small.
+- Every ladder stands on grass, with its feet at most 5 steps apart and never in a straight line.
+- Whether a tree is inside, on an edge or outside is decided exactly, for every triangle on the grid.
+- A turn gives the mover exactly the ripe, unpicked crops that are strictly inside their ladders, except the high ones where the ladder is thin or steep. Steepness is measured as the rules say. Measuring thinness is only tested.
+- No move or resignation changes the schedule, or takes a crop from whoever picked it. Adding up the baskets and naming the winner are only tested.
+- Only the seat whose turn it is can move, a move leaves everyone else's ladders alone, and a refused move changes nothing. The order of turns, and matching a connection to its seat, are only tested.
+- On your turn a pass is always accepted, and so is planting a spare ladder on good footing where the overlap check finds room. That this check allows ladders which only touch is only tested: on every pair of triangles in a 4 by 4 grid, and on random pairs.
+
+## What's only tested
+
+Besides the jobs named above: that a legal swing is accepted and moves just one foot, laying out orchards, reading commands, everything that players are shown, rooms, the turn clock and rejoining. Each new orchard is checked as it's made, so that some stance can pick every crop. test/run.stet plays a hundred games at once on real sockets.
+
+## Where things are
+
+The rules are in src/geometry.stet, src/footing.stet and src/game.stet, and src/layout.stet makes the orchards. src/talk.stet serves a connection, src/lobby.stet and src/room.stet seat the players, and src/view.stet words what they see.

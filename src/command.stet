@@ -43,7 +43,7 @@ pub table Verb | usage: Str               | purpose: Str {
   join         | "join ROOM NAME"         | "sit down in a room, which is opened if it's new"
   start        | "start [ORCHARD]"        | "start a game for the room, on a numbered or a random orchard"
   plant        | "plant FOOT FOOT FOOT"   | "plant a ladder, as in: plant e3 g5 h1"
-  swing        | "swing [LADDER] FROM TO" | "swing one leg, as in: swing h1 g1"
+  swing        | "swing [LADDER] FROM TO" | "swing one leg, as in: swing h1 h2"
   pass         | "pass"                   | "leave your ladders where they are, and still pick"
   test         | "test MOVE"              | "see what a plant or a swing would do, on anyone's turn"
   board        | "board"                  | "show the orchard"
