@@ -79,7 +79,6 @@ pub fn Triangle.overlaps(self, other: Triangle) -> Bool {
   claim if share_area(self, other) or share_area(other, self) { result }
 
   proof shared_area_leaves_no_gap(self, other)
-  proof shared_area_leaves_no_gap(other, self)
 
   not @has_side_that_excludes(other) and not other.has_side_that_excludes(self)
 }

@@ -48,12 +48,17 @@ proof fn weights_have_turns_signs(t: Triangle, w: Weights, point: Point) {
   claim if are_positive(w) { are_positive(turns_to(t, point)) }
 
   weights_measure_sides(t, w)
+
+  // The weight on a has the sign of the turn from the side opposite a.
   turn_scales(t.b, t.c, t, w, point)
-  turn_scales(t.c, t.a, t, w, point)
-  turn_scales(t.a, t.b, t, w, point)
-  turns_balance(t, point)
   same_sign(w.a, turn(t.a, t.b, t.c), turn(t.b, t.c, point), total(w))
+
+  // The same goes for b.
+  turn_scales(t.c, t.a, t, w, point)
   same_sign(w.b, turn(t.a, t.b, t.c), turn(t.c, t.a, point), total(w))
+
+  // And for c.
+  turn_scales(t.a, t.b, t, w, point)
   same_sign(w.c, turn(t.a, t.b, t.c), turn(t.a, t.b, point), total(w))
 }
 
@@ -62,7 +67,9 @@ proof fn sides_decide_place(t: Triangle, point: Point) {
   claim covers(t, point) == are_allowed(turns_to(t, point))
   claim total(turns_to(t, point)) > 0
 
+  // The turns are themselves weights that balance at the point.
   turns_balance(t, point)
+
   prove every w: Weights {
     if are_allowed(w) and balances_at(t, w, point) {
       are_allowed(turns_to(t, point)) and if are_positive(w) { are_positive(turns_to(t, point)) }
@@ -77,6 +84,7 @@ proof fn excluded_inside_too(from: Point, to: Point, t: Triangle, w: Weights) {
   require are_positive(w)
   claim if excludes(from, to, t) { turn_to_balance(from, to, t, w) <= 0 }
 
+  // Positive weights on turns that aren't positive can't add up to a positive one.
   turn_is_linear(from, to, t, w)
 }
 
