@@ -1,5 +1,4 @@
 // The rules of one game: whose turn it is, where the ladders stand, and who has picked what.
-import arrays
 import ./footing { BadFooting, can_pick, can_stand, is_steep, is_thin }
 import ./geometry { Point, Triangle, share_area, surrounds }
 import ./orchard { Crop, Orchard, Round, rounds }
@@ -110,7 +109,12 @@ fn Game.plan_swing(self, seat: Seat, number: Int?, from: Point, to: Point) -> Pl
 
   if from == to { fail Foul.foot_unmoved }
   ladder = @ladders[at]
-  [a, b, c] = arrays.map(ladder.stance.corners(), foot => if foot == from { to } else { foot })
+  var feet = ladder.stance.corners()
+  for edit foot in feet {
+    if foot == from { foot = to }
+  }
+
+  [a, b, c] = feet
   Placement { ladder: Ladder { ..ladder, stance: @fit(a, b, c, at) }, replaces: at }
 }
 
