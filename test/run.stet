@@ -3,20 +3,27 @@
 import exec
 import net
 import settings
+import tasks
 
 const room_count = 100
 const seats = 4
+const patience = 30s  // for one reply. The whole script usually takes under a second.
 
 // In orchard 7, each of these stands clear of the others.
 const openings: List<Text> = ["e3 g5 h2", "d6 e8 f6", "a1 c1 b4", "j7 l8 k9"]
 
-// Reads until `text` has arrived.
-fn wait_for(client: net.Conn, text: Str) {
+// Reads until `text` has arrived, and panics with what did arrive if it doesn't come in time.
+fn wait_for(stream: net.Conn, text: Str) {
   var heard = List<u8>()
-  while not heard.contains(text) {
-    heard.extend(client.next() else panic("never heard {text}"))
-    if heard.contains("No: ") { panic("refused: {heard.utf8_lossy()}") }
-  }
+  tasks.limit_waits(patience, () => {
+    while not heard.contains(text) {
+      more = stream.next() catch _ { none }
+      heard.extend(
+        more else panic("never heard {text}, only: {heard.utf8_lossy().last_bytes(200)}")
+      )
+      if heard.contains("No: ") { panic("refused: {heard.utf8_lossy()}") }
+    }
+  })
 }
 
 // The player in one seat of every room sends a line, and waits for a reply.
@@ -31,7 +38,7 @@ fn main() {
   command = exec.any_program(program, ["--listen", "127.0.0.1:{port}"])
   :started(server) = exec.start(command, exec.Start { output: :pipe, error: :inherit })
     else panic("the server didn't start")
-  if Exec.stream(server, :output)?.next() is none { panic("the server didn't start") }
+  wait_for(Exec.stream(server, :output) else panic("the server has no output"), "listening on")
 
   var clients = List<net.Conn>()
   for _ in 0..room_count * seats { clients.push(net.connect("127.0.0.1", port)) }
