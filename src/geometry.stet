@@ -1,6 +1,6 @@
 // Points and triangles on the orchard's grid. Everything is decided in whole numbers, so nothing is
 // ever rounded.
-part geometry_proofs
+part geometry_proofs, overlap_proofs
 
 pub const columns = 12
 pub const rows = 9
@@ -76,9 +76,13 @@ pub fn Triangle.covers_fraction(self, x: Int, y: Int, scale: Int) -> Bool {
 
 // Whether the two share any area. Triangles that only touch don't.
 pub fn Triangle.overlaps(self, other: Triangle) -> Bool {
-  claim if share_area(self, other) or share_area(other, self) { result }
+  claim result == share_area(self, other)
+  claim result == share_area(other, self)
 
   proof shared_area_leaves_no_gap(self, other)
+  proof shared_area_leaves_no_gap(other, self)
+  proof no_gap_means_shared_area(self, other)
+  proof no_gap_means_shared_area(other, self)
 
   not @has_side_that_excludes(other) and not other.has_side_that_excludes(self)
 }
