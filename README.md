@@ -50,7 +50,7 @@ A digit is the ground's height, `[3]` is a ladder's foot, `#` a rock and `@` a t
 - No two ladders in a game ever share any area, however small. The overlap check is exact, so it never objects to ladders that only touch.
 - Every ladder stands on grass, with its feet at most 5 steps apart and never in a straight line.
 - Whether a tree is inside, on an edge or outside is decided exactly, for every triangle on the grid.
-- A turn gives the mover exactly the ripe, unpicked crops that are strictly inside their ladders, except the high ones where the ladder is thin or steep. Steepness is measured as the rules say. Measuring thinness is only tested.
+- A turn gives the mover exactly the ripe, unpicked crops that are strictly inside their ladders, except the high ones where the ladder is thin or steep. Both are measured as the rules say.
 - No move or resignation changes the schedule, or takes a crop from whoever picked it. Adding up the baskets and naming the winner are only tested.
 - Only the seat whose turn it is can move, a move leaves everyone else's ladders alone, and a refused move changes nothing. The order of turns, and matching a connection to its seat, are only tested.
 - On your turn a pass is always accepted, and so is planting a spare ladder on good footing where it overlaps no other.

@@ -1,4 +1,6 @@
 // Where a ladder may stand, and which branches it reaches from there.
+part footing_proofs
+
 import ./geometry { Point, Triangle, are_in_line }
 import ./orchard { Branch, Crop, Orchard }
 
@@ -60,10 +62,40 @@ fn check_span(a: Point, b: Point) {
   if a.squared_distance(b) > max_span * max_span { fail BadFooting.too_wide(a, b) }
 }
 
+// A spot on the line through two feet, which is `steps / scale` of the way from one to the other.
+pub spec data Fraction { steps: Int, scale: Int }
+
+// The square of a length, given how far it goes east and north.
+pub spec fn squared(east: Int, north: Int) -> Int { east * east + north * north }
+
+pub spec fn squared_length(from: Point, to: Point) -> Int { squared(to.x - from.x, to.y - from.y) }
+
+// The spot is nearer to the third foot than half of the side's length.
+pub spec fn is_near(from: Point, to: Point, spot: Fraction, third: Point) -> Bool {
+  east = spot.scale * (third.x - from.x) - spot.steps * (to.x - from.x)
+  north = spot.scale * (third.y - from.y) - spot.steps * (to.y - from.y)
+  spot.scale > 0 and 4 * squared(east, north) < spot.scale * spot.scale * squared_length(from, to)
+}
+
+// The rule as a player would measure it, with no areas: this is a longest side, and the third foot
+// is less than half that length away from it.
+pub spec fn is_thin_across(from: Point, to: Point, third: Point) -> Bool {
+  squared_length(from, to) >= max(squared_length(to, third), squared_length(third, from))
+    and any spot: Fraction { is_near(from, to, spot, third) }
+}
+
 // A thin stance is less than half as wide as its longest side. The width is twice the area divided
 // by that side, so multiplying through by the side leaves whole numbers.
 pub fn is_thin(stance: Triangle) -> Bool {
+  claim result
+    == (is_thin_across(stance.a, stance.b, stance.c)
+      or is_thin_across(stance.b, stance.c, stance.a)
+      or is_thin_across(stance.c, stance.a, stance.b))
+
   [a, b, c] = stance.corners()
+  proof area_measures_width(a, b, c)
+  proof area_measures_width(b, c, a)
+  proof area_measures_width(c, a, b)
   longest_squared = max(a.squared_distance(b), max(b.squared_distance(c), c.squared_distance(a)))
   2 * stance.twice_area() < longest_squared
 }
