@@ -53,11 +53,12 @@ A digit is the ground's height, `[3]` is a ladder's foot, `#` a rock and `@` a t
 - A turn gives the mover exactly the ripe, unpicked crops that are strictly inside their ladders, except the high ones where the ladder is thin or steep. Both are measured as the rules say.
 - No move or resignation changes the schedule, or takes a crop from whoever picked it. Adding up the baskets and naming the winner are only tested.
 - Only the seat whose turn it is can move, a move leaves everyone else's ladders alone, and a refused move changes nothing. The order of turns, and matching a connection to its seat, are only tested.
-- On your turn a pass is always accepted, and so is planting a spare ladder on good footing where it overlaps no other.
+- On your turn a move is accepted exactly when the rules allow it, and `test` accepts the same moves. A pass is always allowed. A plant needs a spare ladder, and a swing has to name just one of yours. Both need good footing where no other ladder is overlapped.
+- A planted ladder stands on the points that were asked for. A swing moves the foot that was named to the point that was named. No other foot of any ladder moves.
 
 ## What's only tested
 
-Besides the jobs named above: that a legal swing is accepted and moves just one foot, laying out orchards, reading commands, everything that players are shown, rooms, the turn clock and rejoining. Each new orchard is checked as it's made, so that some stance can pick every crop. test/run.stet plays a hundred games at once on real sockets.
+Besides the jobs named above: laying out orchards, reading commands, everything that players are shown, rooms, the turn clock and rejoining. Each new orchard is checked as it's made, so that some stance can pick every crop. test/run.stet plays a hundred games at once on real sockets.
 
 ## Where things are
 

@@ -1,4 +1,6 @@
 // The rules of one game: whose turn it is, where the ladders stand, and who has picked what.
+part game_terms
+
 import ./footing { BadFooting, can_pick, can_stand, is_steep, is_thin }
 import ./geometry { Point, Triangle, share_area, surrounds }
 import ./orchard { Crop, Orchard, Round, rounds }
@@ -67,19 +69,9 @@ pub fn Game.mover(self) -> Seat { (@round - 1 + @turns_this_round) % @players.si
 // A ladder as a move would leave it, and the position in `ladders` of the one that it replaces.
 pub data Placement { ladder: Ladder, replaces: Size? }
 
-pub spec fn fits(game: Game, stance: Triangle, lifted: Size?) -> Bool {
-  can_stand(game.orchard, stance.a, stance.b, stance.c)
-    and every at, other in game.ladders { lifted == at or not stance.overlaps(other.stance) }
-}
-
-pub spec fn is_legal(game: Game, seat: Seat, placement: Placement) -> Bool {
-  placement.ladder.owner == seat
-    and fits(game, placement.ladder.stance, placement.replaces)
-    and if placement.replaces is some(at) { game.ladders.get(at)?.owner == seat }
-}
-
 // Works out what a move would do to the ladders, whoever's turn it is. It's none for a pass.
 pub fn Game.plan(self, seat: Seat, move: Move) -> Placement? fails Foul {
+  claim succeeds == allows(self, seat, move)
   claim if succeeds and result is some(placement) { is_legal(self, seat, placement) }
 
   match move {
@@ -90,7 +82,11 @@ pub fn Game.plan(self, seat: Seat, move: Move) -> Placement? fails Foul {
 }
 
 fn Game.plan_plant(self, seat: Seat, a: Point, b: Point, c: Point) -> Placement {
+  claim succeeds == can_plant(self, seat, a, b, c)
   claim if succeeds { is_legal(self, seat, result) }
+  claim if succeeds {
+    result.replaces is none and is_planted(self, seat, a, b, c, result.ladder)
+  }
 
   planted = @ladders_planted(seat)
   if planted >= @ladders_each() { fail Foul.no_ladders_left }
@@ -99,7 +95,13 @@ fn Game.plan_plant(self, seat: Seat, a: Point, b: Point, c: Point) -> Placement 
 }
 
 fn Game.plan_swing(self, seat: Seat, number: Int?, from: Point, to: Point) -> Placement {
+  claim succeeds == can_swing(self, seat, number, from, to)
   claim if succeeds { is_legal(self, seat, result) }
+  claim if succeeds {
+    result.replaces is some(lifted)
+      and is_swung(@ladders[lifted], from, to, result.ladder)
+      and every at, ladder in @ladders { is_named(ladder, seat, number, from) == (at == lifted) }
+  }
 
   at = @ladders.find_where(ladder => ladder.answers_to(seat, number, from))
     else fail Foul.no_such_foot(from)
@@ -119,12 +121,17 @@ fn Game.plan_swing(self, seat: Seat, number: Int?, from: Point, to: Point) -> Pl
 }
 
 fn Ladder.answers_to(self, seat: Seat, number: Int?, foot: Point) -> Bool {
+  claim result == is_named(self, seat, number, foot)
+
   @owner == seat and (number is none or number == @number) and @stance.corners().has(foot)
 }
 
 // Checks a new stance against the ground, and against every ladder but the one that's `lifted`.
 fn Game.fit(self, a: Point, b: Point, c: Point, lifted: Size?) -> Triangle {
-  claim if succeeds { fits(self, result, lifted) }
+  claim succeeds == has_room(self, a, b, c, lifted)
+  claim if succeeds {
+    Triangle.of(a, b, c) == result and fits(self, result, lifted)
+  }
 
   stance = footing.stand(@orchard, a, b, c) catch e { fail Foul.footing(e) }
   for at, other in @ladders {
@@ -134,35 +141,12 @@ fn Game.fit(self, a: Point, b: Point, c: Point, lifted: Size?) -> Triangle {
   stance
 }
 
-pub spec fn has_room_to_plant(game: Game, seat: Seat, a: Point, b: Point, c: Point) -> Bool {
-  game.ladders_planted(seat) < game.ladders_each()
-    and can_stand(game.orchard, a, b, c)
-    and Triangle.of(a, b, c) is some(stance)
-    and every other in game.ladders { not stance.overlaps(other.stance) }
-}
-
-// The crop is ripe, and one of the seat's ladders has it strictly inside and within reach.
-pub spec fn has_earned(game: Game, seat: Seat, round: Round, crop: Crop) -> Bool {
-  crop.ripens <= round and any ladder in game.ladders {
-    ladder.owner == seat
-      and surrounds(ladder.stance, crop.tree)
-      and (crop.branch == :low
-        or not (is_thin(ladder.stance) or is_steep(game.orchard, ladder.stance)))
-  }
-}
-
 // Makes the move, and then all of the player's ladders pick, even after a pass.
 pub fn Game.play(edit self, seat: Seat, move: Move) fails Foul {
   claim if fails { identical(self, old self) }
-  claim if succeeds { not old @is_over and seat == (old self).mover() }
-  claim if not old @is_over and seat == (old self).mover() {
-    match move {
-      :plant(a, b, c) => succeeds == has_room_to_plant(old self, seat, a, b, c)
-      :swing(_, _, _) => true
-      :pass => succeeds and @ladders == old @ladders
-    }
-  }
-
+  claim succeeds
+    == (not old @is_over and seat == (old self).mover() and allows(old self, seat, move))
+  claim if succeeds { leaves_ladders(old self, seat, move, @ladders) }
   claim @orchard == old @orchard
   claim every at, ladder in old @ladders { ladder.owner == seat or @ladders.get(at) == ladder }
   claim every at, picker in old @pickers {

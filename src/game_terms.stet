@@ -1,0 +1,99 @@
+// The rules of play as the claims state them. The code works each one out separately.
+part of game
+
+pub spec fn fits(game: Game, stance: Triangle, lifted: Size?) -> Bool {
+  can_stand(game.orchard, stance.a, stance.b, stance.c)
+    and every at, other in game.ladders { lifted == at or not stance.overlaps(other.stance) }
+}
+
+pub spec fn is_legal(game: Game, seat: Seat, placement: Placement) -> Bool {
+  placement.ladder.owner == seat
+    and fits(game, placement.ladder.stance, placement.replaces)
+    and if placement.replaces is some(at) { game.ladders.get(at)?.owner == seat }
+}
+
+// A ladder could stand on these points, if the one that's `lifted` were out of the way.
+pub spec fn has_room(game: Game, a: Point, b: Point, c: Point, lifted: Size?) -> Bool {
+  can_stand(game.orchard, a, b, c)
+    and Triangle.of(a, b, c) is some(stance)
+    and every at, other in game.ladders { lifted == at or not share_area(stance, other.stance) }
+}
+
+pub spec fn can_plant(game: Game, seat: Seat, a: Point, b: Point, c: Point) -> Bool {
+  game.ladders_planted(seat) < game.ladders_each() and has_room(game, a, b, c, none)
+}
+
+// A swing could mean this ladder.
+pub spec fn is_named(ladder: Ladder, seat: Seat, number: Int?, from: Point) -> Bool {
+  ladder.owner == seat
+    and (ladder.stance.a == from or ladder.stance.b == from or ladder.stance.c == from)
+    and if number is some(given) { ladder.number == given }
+}
+
+pub spec fn swung(foot: Point, from: Point, to: Point) -> Point {
+  if foot == from { to } else { foot }
+}
+
+// The swing names just one ladder, and there's room for it with that foot moved.
+pub spec fn can_swing(game: Game, seat: Seat, number: Int?, from: Point, to: Point) -> Bool {
+  from != to
+    and game.ladders.count(ladder => is_named(ladder, seat, number, from)) == 1
+    and every at, ladder in game.ladders {
+      Triangle { a, b, c } = ladder.stance
+      if is_named(ladder, seat, number, from) {
+        has_room(game, swung(a, from, to), swung(b, from, to), swung(c, from, to), at)
+      }
+    }
+}
+
+// The rules allow the move, if it's this seat's turn.
+pub spec fn allows(game: Game, seat: Seat, move: Move) -> Bool {
+  match move {
+    :plant(a, b, c) => can_plant(game, seat, a, b, c)
+    :swing(number, from, to) => can_swing(game, seat, number, from, to)
+    :pass => true
+  }
+}
+
+pub spec fn stands_on(ladder: Ladder, a: Point, b: Point, c: Point) -> Bool {
+  ladder.stance.corners() == [a, b, c] or ladder.stance.corners() == [a, c, b]
+}
+
+pub spec fn is_planted(game: Game, seat: Seat, a: Point, b: Point, c: Point, new: Ladder) -> Bool {
+  new.owner == seat and new.number == game.ladders_planted(seat) + 1 and stands_on(new, a, b, c)
+}
+
+pub spec fn is_swung(was: Ladder, from: Point, to: Point, now: Ladder) -> Bool {
+  Triangle { a, b, c } = was.stance
+  now.owner == was.owner
+    and now.number == was.number
+    and stands_on(now, swung(a, from, to), swung(b, from, to), swung(c, from, to))
+}
+
+// These are all of the ladders, once the move has been made.
+pub spec fn leaves_ladders(game: Game, seat: Seat, move: Move, ladders: [Ladder]) -> Bool {
+  match move {
+    :plant(a, b, c) => ladders.last() is some(new)
+      and ladders == game.ladders + [new]
+      and is_planted(game, seat, a, b, c, new)
+    :swing(number, from, to) => ladders.size == game.ladders.size
+      and every at, was in game.ladders {
+        if is_named(was, seat, number, from) {
+          is_swung(was, from, to, ladders[at])
+        } else {
+          ladders[at] == was
+        }
+      }
+    :pass => ladders == game.ladders
+  }
+}
+
+// The crop is ripe, and one of the seat's ladders has it strictly inside and within reach.
+pub spec fn has_earned(game: Game, seat: Seat, round: Round, crop: Crop) -> Bool {
+  crop.ripens <= round and any ladder in game.ladders {
+    ladder.owner == seat
+      and surrounds(ladder.stance, crop.tree)
+      and (crop.branch == :low
+        or not (is_thin(ladder.stance) or is_steep(game.orchard, ladder.stance)))
+  }
+}
