@@ -221,8 +221,13 @@ fn Game.advance(edit self) {
 
 // The crops that a seat has picked. With none, those that are still on the trees, ripe or not.
 pub fn Game.crops_held_by(self, holder: Seat?) -> List<Crop> {
+  claim result.sum(crop => crop.fruit) == fruit_picked(self, holder)
+
   var crops = List<Crop>()
   for at, crop in @orchard.crops {
+    invariant crops.sum(held => held.fruit)
+      == range_list(0, at).sum(i => fruit_from(self, holder, i))
+
     if @pickers[at] == holder { crops.push(crop) }
   }
 
@@ -234,10 +239,16 @@ pub fn Game.ripe_crops(self) -> List<Crop> {
 }
 
 // Baskets aren't stored, so they can't disagree with what's been picked.
-pub fn Game.basket(self, seat: Seat) -> Int { @crops_held_by(seat).sum(crop => crop.fruit) }
+pub fn Game.basket(self, seat: Seat) -> Int {
+  claim result == fruit_picked(self, seat)
+
+  @crops_held_by(seat).sum(crop => crop.fruit)
+}
 
 // The seats with the fullest basket, which share the win. A player who resigned can't win.
 pub fn Game.leaders(self) -> List<Seat> {
+  claim every seat: Seat { result.has(seat) == is_leading(self, seat) }
+
   seats = @contenders()
   seats.filter(seat => seats.all(other => @basket(other) <= @basket(seat)))
 }

@@ -132,6 +132,13 @@ test "a waiting ladder picks a crop once, on its owner's turn in the round that 
   expect game.basket(0) == 5 and game.leaders() == [0]
 }
 
+test "the most fruit wins, however many crops it came in" {
+  var game = new_game(2, [crop("c2", :low, 1), crop("c3", :low, 1), crop("j2", :high, 3)])
+  game.play(0, plant("a1 e1 c4"))
+  game.play(1, plant("h1 l1 j4"))
+  expect game.crops_held_by(0).size == 2 and game.leaders() == [1]
+}
+
 test "the very last turn still picks" {
   var game = new_game(2, [crop("c2", :low, 2, ripens: 12)])
   for _ in 0..23 { game.play(game.mover(), :pass) }

@@ -97,3 +97,27 @@ pub spec fn has_earned(game: Game, seat: Seat, round: Round, crop: Crop) -> Bool
         or not (is_thin(ladder.stance) or is_steep(game.orchard, ladder.stance)))
   }
 }
+
+// How much the holder has of the orchard's crop at this position.
+pub spec fn fruit_from(game: Game, holder: Seat?, at: Int) -> Int {
+  if game.pickers.get(at) is some(picker) and picker == holder {
+    game.orchard.crops[at].fruit
+  } else {
+    0
+  }
+}
+
+pub spec fn fruit_picked(game: Game, holder: Seat?) -> Int {
+  range_list(0, game.orchard.crops.size).sum(at => fruit_from(game, holder, at))
+}
+
+pub spec fn is_playing(game: Game, seat: Int) -> Bool {
+  0 <= seat < game.players.size and not game.players[seat].has_resigned
+}
+
+// Nobody who's still playing has more fruit.
+pub spec fn is_leading(game: Game, seat: Seat) -> Bool {
+  is_playing(game, seat) and every other: Seat {
+    if is_playing(game, other) { fruit_picked(game, other) <= fruit_picked(game, seat) }
+  }
+}
