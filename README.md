@@ -53,7 +53,8 @@ A digit is the ground's height, `[3]` is a ladder's foot, `#` a rock and `@` a t
 - A turn gives the mover exactly the ripe, unpicked crops that are strictly inside their ladders, except the high ones where the ladder is thin or steep. Both are measured as the rules say.
 - No move or resignation changes the schedule, or takes a crop from whoever picked it.
 - A basket is the total fruit of the crops that its player picked. The winners are exactly those who haven't resigned and have the most.
-- Only the seat whose turn it is can move, a move leaves everyone else's ladders alone, and a refused move changes nothing. The order of turns, and matching a connection to its seat, are only tested.
+- Only the seat whose turn it is can move, a move leaves everyone else's ladders alone, and a refused move changes nothing. Matching a connection to its seat is only tested.
+- Turns go round the seats in order, with the lead moving on each round, and skip only those who have resigned. A game ends after round 12, or when one player is left, and no sooner.
 - On your turn a move is accepted exactly when the rules allow it, and `test` accepts the same moves. A pass is always allowed. A plant needs a spare ladder, and a swing has to name just one of yours. Both need good footing where no other ladder is overlapped.
 - A planted ladder stands on the points that were asked for. A swing moves the foot that was named to the point that was named. No other foot of any ladder moves.
 

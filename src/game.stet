@@ -38,6 +38,7 @@ pub type Game {
   turns_this_round: Seat = 0,
 }
   claim min_players <= @players.size <= max_players
+  claim @turns_this_round < @players.size
   claim @pickers.size == @orchard.crops.size
   claim every ladder in @ladders {
     can_stand(@orchard, ladder.stance.a, ladder.stance.b, ladder.stance.c)
@@ -49,6 +50,11 @@ pub type Game {
 pub fn Game.new(take orchard: Orchard, names: [Text]) -> Game {
   require min_players <= names.size <= max_players
   claim result.ladders.is_empty() and every picker in result.pickers { picker is none }
+  claim result.orchard == old orchard and turn_number(result) == 0 and not result.is_over
+  claim result.players.size == names.size
+  claim every seat, player in result.players {
+    player.name == names[seat] and not player.has_resigned
+  }
 
   pickers = List<Seat?>.filled(orchard.crops.size, none)
   Game { orchard, players: names.map(name => Player { name }), pickers }
@@ -64,7 +70,11 @@ pub fn Game.ladders_planted(self, seat: Seat) -> Int {
 }
 
 // The lead passes to the next seat each round, so nobody always gets to new fruit first.
-pub fn Game.mover(self) -> Seat { (@round - 1 + @turns_this_round) % @players.size }
+pub fn Game.mover(self) -> Seat {
+  claim if not @is_over { result == seat_on_turn(self, turn_number(self)) }
+
+  (@round - 1 + @turns_this_round) % @players.size
+}
 
 // A ladder as a move would leave it, and the position in `ladders` of the one that it replaces.
 pub data Placement { ladder: Ladder, replaces: Size? }
@@ -147,7 +157,8 @@ pub fn Game.play(edit self, seat: Seat, move: Move) fails Foul {
   claim succeeds
     == (not old @is_over and seat == (old self).mover() and allows(old self, seat, move))
   claim if succeeds { leaves_ladders(old self, seat, move, @ladders) }
-  claim @orchard == old @orchard
+  claim if succeeds { passes_turn(old self, self) }
+  claim @orchard == old @orchard and @players == old @players
   claim every at, ladder in old @ladders { ladder.owner == seat or @ladders.get(at) == ladder }
   claim every at, picker in old @pickers {
     if picker is not none { @pickers[at] == picker }
@@ -197,6 +208,17 @@ pub fn Game.resign(edit self, seat: Seat) {
   require seat < @players.size
   claim @orchard == old @orchard and @pickers == old @pickers
   claim @ladders == (old @ladders).filter(ladder => ladder.owner != seat)
+  claim @players
+    == (old @players).with_item_at(seat, Player { ..(old @players)[seat], has_resigned: true })
+  claim if not old @is_over {
+    if @players.count(player => not player.has_resigned) < 2 {
+      @is_over
+    } else if seat == (old self).mover() {
+      passes_turn(old self, self)
+    } else {
+      not @is_over and @round == old @round and turn_number(self) == turn_number(old self)
+    }
+  }
 
   @players[seat].has_resigned = true
   @ladders.retain(ladder => ladder.owner != seat)
@@ -204,11 +226,21 @@ pub fn Game.resign(edit self, seat: Seat) {
 }
 
 fn Game.end_turn(edit self) {
+  claim if not old @is_over { passes_turn(old self, self) }
+  claim terminates
+
   @advance()
-  while not @is_over and @players[@mover()].has_resigned { @advance() }
+  while not @is_over and @players[@mover()].has_resigned {
+    invariant if not old @is_over { skips_only_resigned(old self, self) }
+    decreases turns_left(self)
+
+    @advance()
+  }
 }
 
 fn Game.advance(edit self) {
+  claim if not old @is_over { turn_number(self) == turn_number(old self) + 1 }
+
   if @turns_this_round + 1 < @players.size {
     @turns_this_round += 1
   } else if @round < rounds {

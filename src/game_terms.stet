@@ -121,3 +121,28 @@ pub spec fn is_leading(game: Game, seat: Seat) -> Bool {
     if is_playing(game, other) { fruit_picked(game, other) <= fruit_picked(game, seat) }
   }
 }
+
+// How many turns have gone by, counting those that were skipped. Every seat has one in each round.
+pub spec fn turn_number(game: Game) -> Int {
+  if game.is_over { return 12 * game.players.size }
+  (game.round - 1) * game.players.size + game.turns_this_round
+}
+
+pub spec fn turns_left(game: Game) -> Int { 12 * game.players.size - turn_number(game) }
+
+// The seats go in order, and each round starts one seat further on.
+pub spec fn seat_on_turn(game: Game, turn: Int) -> Int {
+  (turn / game.players.size + turn % game.players.size) % game.players.size
+}
+
+pub spec fn skips_only_resigned(before: Game, after: Game) -> Bool {
+  turn_number(before) < turn_number(after)
+    and every turn in turn_number(before) + 1..turn_number(after) {
+      not is_playing(after, seat_on_turn(after, turn))
+    }
+}
+
+// The turn goes to the next player who hasn't resigned, or the game ends if they have none left.
+pub spec fn passes_turn(before: Game, after: Game) -> Bool {
+  skips_only_resigned(before, after) and (after.is_over or is_playing(after, after.mover()))
+}
