@@ -57,11 +57,12 @@ A digit is the ground's height, `[3]` is a ladder's foot, `#` a rock and `@` a t
 - Turns go round the seats in order, with the lead moving on each round, and skip only those who have resigned. A game ends after round 12, or when one player is left, and no sooner.
 - On your turn a move is accepted exactly when the rules allow it, and `test` accepts the same moves. A pass is always allowed. A plant needs a spare ladder, and a swing has to name just one of yours. Both need good footing where no other ladder is overlapped.
 - A planted ladder stands on the points that were asked for. A swing moves the foot that was named to the point that was named. No other foot of any ladder moves.
+- A seat's key is 16 fresh random bytes, and joining tells it to nobody else. After that, the code can only compare it with a guess. `rejoin` in a room succeeds exactly when a seat there has that key, hands over that seat, and changes nothing else.
 
 ## What's only tested
 
-Besides the jobs named above: laying out orchards, reading commands, everything that players are shown, rooms, the turn clock and rejoining. Each new orchard is checked as it's made, so that some stance can pick every crop. test/run.stet plays a hundred games at once on real sockets.
+Besides the jobs named above: laying out orchards, reading commands, everything that players are shown, rooms and the turn clock. Each new orchard is checked as it's made, so that some stance can pick every crop. test/run.stet plays a hundred games at once on real sockets.
 
 ## Where things are
 
-The rules are in src/geometry.stet, src/footing.stet and src/game.stet, and src/layout.stet makes the orchards. src/talk.stet serves a connection, src/lobby.stet and src/room.stet seat the players, and src/view.stet words what they see.
+The rules are in src/geometry.stet, src/footing.stet and src/game.stet, and src/layout.stet makes the orchards. src/talk.stet serves a connection, src/lobby.stet and src/room.stet seat the players, src/seat_key.stet guards their keys, and src/view.stet words what they see.

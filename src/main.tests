@@ -223,14 +223,20 @@ test "a game that nobody plays still ends" with scenarios {
   })
 }
 
+// Seats a player, and returns the line that gets their seat back.
+fn join_for_key(name: Str) -> Text {
+  greeting = say(name, "join shed {name}")
+  rest = greeting.cut_text("type: ").1 else panic("{name} wasn't given a key")
+  rest.lines()[0]
+}
+
 // Starts a game for ann and the others, and returns the line that gets ann's seat back.
 fn start_game_with_ann(others: [Str]) -> Text {
-  greeting = say("ann", "join shed ann")
-  rejoin = greeting.cut_text("type: ").1 else panic("ann wasn't given a key")
+  rejoin = join_for_key("ann")
   seat(others)
   _ = say("ann", "start 7")
   for name in others { _ = hear(name) }
-  rejoin.trim()
+  rejoin
 }
 
 test "a player who is cut off gets their seat back with their key" with scenarios {
@@ -244,6 +250,31 @@ test "a player who is cut off gets their seat back with their key" with scenario
     heard = say("ann-again", rejoin)
     expect heard.contains("ann has 1 fruit; ladder 1 at") and heard.ends_with("Waiting for bo.\n")
     expect hear("bo") == "ann is back.\n"
+  })
+}
+
+test "a key gets its own player's seat, and leaves the others where they are" with scenarios {
+  with_server(() => {
+    names = ["ann", "bo", "cy"]
+    keys = names.map(name => join_for_key(name))
+    _ = say("ann", "start 7")
+    who = each(0..3)
+    expect say("again", keys[who]).contains("{names[who]} is back.\n")
+    for at, name in names {
+      expect hear(name).contains("Your seat has moved") == (at == who)
+    }
+
+    expect say("again", "pass")
+      .starts_with(if who == 0 { "ann passes." } else { "No: it's ann's turn." })
+  })
+}
+
+test "a key is no use to someone who had the same name in the same room before" with scenarios {
+  with_server(() => {
+    old_key = join_for_key("ann")
+    _ = say("ann", "leave")
+    expect join_for_key("ann") != old_key
+    expect say("thief", old_key).ends_with("No: no seat in that room has that key.\n")
   })
 }
 

@@ -1,11 +1,12 @@
 // A room seats the players of one game. Its methods do no input or output: they add what each
 // client should be told to a list of notices.
-import codec
-import sha256
 import ./command { Name, RoomCommand }
 import ./game { Foul, Game, Move, Seat, max_players, min_players }
 import ./layout { OrchardNumber }
+import ./seat_key { SeatKey }
 import ./view
+
+const invitation_to_start = "Type start when everyone is here."
 
 pub type ClientId = distinct Int
 
@@ -13,7 +14,7 @@ pub type ClientId = distinct Int
 pub data Notice { to: ClientId, text: Text }
 
 // A member who has lost their connection has no client, and can only get back in with the key.
-type Member { name: Name, key: Text, client: ClientId? }
+type Member { name: Name, key: SeatKey, client: ClientId? }
 
 // A game is dropped as soon as it's over. Nobody joins during one, so every member has a seat in
 // it.
@@ -59,21 +60,60 @@ pub fn Room.has_free_seat(self) -> Bool { @game is none and @members.size < max_
 pub fn Room.is_deserted(self) -> Bool { @members.all(member => member.client is none) }
 
 pub fn Room.join(edit self, edit notices: List<Notice>, client: ClientId, name: Name) {
+  claim succeeds
+    == (old @game is none
+      and (old @members).size < 4
+      and every member in old @members { member.name != name })
+  claim if fails { identical(self, old self) and notices == old notices }
+  claim if succeeds {
+    any SeatKey.issue returned issued {
+      identical(self, Room {
+        ..old self,
+        members: old @members + [Member { name, key: issued.0, client }],
+      })
+    }
+  }
+
+  // Nobody else hears anything that depends on the key.
+  claim every at, notice in notices {
+    (old notices).get(at) == notice
+      or notice.to == client
+      or notice.text == @arrival(name)
+      or notice.text == invitation_to_start
+  }
+
   if @game is not none { fail Refusal.game_on }
   if @members.size >= max_players { fail Refusal.room_full }
   if @members.any(member => member.name == name) { fail Refusal.name_taken }
-  member = Member { name, key: codec.hex(Random.bytes(16)), client }
+  (key, key_text) = SeatKey.issue()
+  member = Member { name, key, client }
   @members.push(member)
-  @announce(edit notices, "{name} joins {@name}. Seated: {@names()}.")
-  member.tell(edit notices, "If you're cut off during a game, type: rejoin {@name} {member.key}")
-  if @members.size == min_players { @announce(edit notices, "Type start when everyone is here.") }
+  @announce(edit notices, @arrival(name))
+  member.tell(edit notices, "If you're cut off during a game, type: rejoin {@name} {key_text}")
+  if @members.size == min_players { @announce(edit notices, invitation_to_start) }
+}
+
+fn Room.arrival(self, name: Name) -> Text { "{name} joins {@name}. Seated: {@names()}." }
+
+// The room with a different client in one seat, and everything else as it was, even the clock.
+spec fn with_client(room: Room, at: Int, client: ClientId?) -> Room {
+  Room { ..room, members: room.members.with_item_at(at, Member { ..room.members[at], client }) }
 }
 
 // Gives a seat to the client who has its key. Returns the client that had it until now, since the
 // server may not have noticed that a connection is dead.
 pub fn Room.rejoin(edit self, edit notices: List<Notice>, client: ClientId, key: Str) -> ClientId? {
-  at = @members.find_where(member => sha256.constant_time_eq(member.key, key))
-    else fail Refusal.wrong_key
+  claim succeeds == any member in old @members { member.key.matches(key) }
+  claim if fails { identical(self, old self) and notices == old notices }
+  claim if succeeds {
+    any at, member in old @members {
+      member.key.matches(key)
+        and result == member.client
+        and identical(self, with_client(old self, at, client))
+    }
+  }
+
+  at = @members.find_where(member => member.key.matches(key)) else fail Refusal.wrong_key
   displaced = replace(edit @members[at].client, client)
   @announce(edit notices, "{@members[at].name} is back.")
   if @game is not none { @run(edit notices, client, :board) }
