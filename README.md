@@ -57,6 +57,7 @@ A digit is the ground's height, `[3]` is a ladder's foot, `#` a rock and `@` a t
 - Turns go round the seats in order, with the lead moving on each round, and skip only those who have resigned. A game ends after round 12, or when one player is left, and no sooner.
 - On your turn a move is accepted exactly when the rules allow it, and `test` accepts the same moves. A pass is always allowed. A plant needs a spare ladder, and a swing has to name just one of yours. Both need good footing where no other ladder is overlapped.
 - A planted ladder stands on the points that were asked for. A swing moves the foot that was named to the point that was named. No other foot of any ladder moves.
+- A room has at most four players, with different names. During a game they're exactly the players who haven't resigned, and it's always the turn of one of them.
 - A seat's key is 16 fresh random bytes, and joining tells it to nobody else. After that, the code can only compare it with a guess. `rejoin` in a room succeeds exactly when a seat there has that key, hands over that seat, and changes nothing else.
 
 ## What's only tested

@@ -288,6 +288,9 @@ pub fn Game.leaders(self) -> List<Seat> {
 fn Game.contenders(self) -> List<Seat> { @seats().filter(seat => not @players[seat].has_resigned) }
 
 pub fn Game.seat_of(self, name: Str) -> Seat? {
+  claim (result is not none) == any player in @players { player.name == name }
+  claim if result is some(seat) { seat < @players.size and @players[seat].name == name }
+
   @seats().first_where(seat => @players[seat].name == name)
 }
 

@@ -1,7 +1,9 @@
 // A room seats the players of one game. Its methods do no input or output: they add what each
 // client should be told to a list of notices.
+part room_terms
+
 import ./command { Name, RoomCommand }
-import ./game { Foul, Game, Move, Seat, max_players, min_players }
+import ./game { Foul, Game, Move, Seat, is_playing, max_players, min_players }
 import ./layout { OrchardNumber }
 import ./seat_key { SeatKey }
 import ./view
@@ -16,8 +18,7 @@ pub data Notice { to: ClientId, text: Text }
 // A member who has lost their connection has no client, and can only get back in with the key.
 type Member { name: Name, key: SeatKey, client: ClientId? }
 
-// A game is dropped as soon as it's over. Nobody joins during one, so every member has a seat in
-// it.
+// A game is dropped as soon as it's over, and nobody joins during one.
 pub type Room {
   name: Name,
   turn_time: Duration,
@@ -25,6 +26,8 @@ pub type Room {
   game: Game? = none,
   turn_ends: MonotonicTime = MonotonicTime.distant_future(),
 }
+  claim @members.size <= 4 and @members.all_distinct(member => member.name)
+  claim if @game is some(game) { is_played_by(game, @members) }
 
 pub type Refusal =
   | room_full
@@ -95,11 +98,6 @@ pub fn Room.join(edit self, edit notices: List<Notice>, client: ClientId, name: 
 
 fn Room.arrival(self, name: Name) -> Text { "{name} joins {@name}. Seated: {@names()}." }
 
-// The room with a different client in one seat, and everything else as it was, even the clock.
-spec fn with_client(room: Room, at: Int, client: ClientId?) -> Room {
-  Room { ..room, members: room.members.with_item_at(at, Member { ..room.members[at], client }) }
-}
-
 // Gives a seat to the client who has its key. Returns the client that had it until now, since the
 // server may not have noticed that a connection is dead.
 pub fn Room.rejoin(edit self, edit notices: List<Notice>, client: ClientId, key: Str) -> ClientId? {
@@ -139,9 +137,10 @@ fn Room.unseat(edit self, edit notices: List<Notice>, at: Int) {
   @announce(edit notices, "{@members[at].name} leaves {@name}.")
   member = @members.remove(at)
   before = copy (@game else return)
-  edit game = @game else return
-  game.resign(seat_in(game, member))
-  @report_progress(edit notices, before)
+  var after = copy before
+  after.resign(seat_in(before, member))
+  @game = unless_over(after)
+  @report_progress(edit notices, before, after)
 }
 
 pub fn Room.run(edit self, edit notices: List<Notice>, client: ClientId, request: RoomCommand) {
@@ -172,8 +171,12 @@ fn Room.play(edit self, edit notices: List<Notice>, member: Member, move: Move) 
   var after = copy before
   after.play(seat, move) catch e { fail illegal_move(before, e) }
   @announce(edit notices, view.move_report(before, after, seat, move))
-  @game = after
-  @report_progress(edit notices, before)
+  @game = unless_over(after)
+  @report_progress(edit notices, before, after)
+}
+
+fn unless_over(game: Game) -> Game? {
+  if game.is_over { none } else { game }
 }
 
 fn Room.start_clock(edit self) { @turn_ends = Clock.monotonic() + @turn_time }
@@ -194,6 +197,10 @@ pub fn Room.enforce_clock(edit self, edit notices: List<Notice>) {
 }
 
 fn Room.position_of_mover(self) -> Int {
+  proved require @game is not none
+  claim never panics
+  claim @game is some(game) and @members[result].name == game.players[game.mover()].name
+
   game = @game else panic("there are only turns during a game")
   @members.find_where(member => seat_in(game, member) == game.mover())
     else panic("a player who has left gets no turns")
@@ -208,8 +215,9 @@ fn Room.forecast(self, member: Member, move: Move) -> Text {
 fn illegal_move(game: Game, foul: Foul) -> Refusal { :illegal_move(view.explain(game, foul)) }
 
 // Tells everyone what follows a move or a resignation: the result, or a new round or turn.
-fn Room.report_progress(edit self, edit notices: List<Notice>, before: Game) {
-  game = @game else panic("a game has just changed")
+fn Room.report_progress(edit self, edit notices: List<Notice>, before: Game, game: Game) {
+  proved require @game == unless_over(game)
+
   if game.is_over { return @finish(edit notices, view.outcome(game)) }
   if game.round == before.round and game.mover() == before.mover() { return }
   @start_clock()
@@ -221,7 +229,8 @@ fn Room.report_progress(edit self, edit notices: List<Notice>, before: Game) {
 }
 
 fn Room.finish(edit self, edit notices: List<Notice>, outcome: Str) {
-  @game = none
+  proved require @game is none
+
   @announce(edit notices, "{outcome}\nType start to play again.")
 
   // Going first is worth a little, so someone else does next time.
@@ -230,6 +239,8 @@ fn Room.finish(edit self, edit notices: List<Notice>, outcome: Str) {
 }
 
 fn Room.prompt(self, member: Member) -> Text {
+  proved require @game is not none
+
   mover = @members[@position_of_mover()].name
   if mover == member.name {
     "Your turn, {mover}: plant, swing or pass. You have {@seconds_left()} seconds."
@@ -241,6 +252,8 @@ fn Room.prompt(self, member: Member) -> Text {
 fn Room.current_game(self) -> read Game { @game else fail Refusal.no_game }
 
 fn seat_in(game: Game, member: Member) -> Seat {
+  claim result < game.players.size and game.players[result].name == member.name
+
   game.seat_of(member.name) else panic("every member has a seat in the game")
 }
 
