@@ -58,11 +58,12 @@ A digit is the ground's height, `[3]` is a ladder's foot, `#` a rock and `@` a t
 - On your turn a move is accepted exactly when the rules allow it, and `test` accepts the same moves. A pass is always allowed. A plant needs a spare ladder, and a swing has to name just one of yours. Both need good footing where no other ladder is overlapped.
 - A planted ladder stands on the points that were asked for. A swing moves the foot that was named to the point that was named. No other foot of any ladder moves.
 - A room has at most four players, with different names. During a game they're exactly the players who haven't resigned, and it's always the turn of one of them.
+- Each turn gets the full time, and nothing that anyone does in the room moves its deadline. When a room's clock is checked, it ends the turn if the deadline has come, and otherwise changes nothing.
 - A seat's key is 16 fresh random bytes, and joining tells it to nobody else. After that, the code can only compare it with a guess. `rejoin` in a room succeeds exactly when a seat there has that key, hands over that seat, and changes nothing else.
 
 ## What's only tested
 
-Besides the jobs named above: laying out orchards, reading commands, everything that players are shown, rooms and the turn clock. Each new orchard is checked as it's made, so that some stance can pick every crop. test/run.stet plays a hundred games at once on real sockets.
+Besides the jobs named above: laying out orchards, reading commands, everything that players are shown, the lobby, and that it checks each room's clock every second. Each new orchard is checked as it's made, so that some stance can pick every crop. test/run.stet plays a hundred games at once on real sockets.
 
 ## Where things are
 

@@ -309,6 +309,18 @@ test "a player who stays cut off holds up one turn, and then loses the seat" wit
   })
 }
 
+test "dropping the connection and rejoining doesn't buy more time" with scenarios {
+  with_server(() => {
+    rejoin = start_game_with_ann(["bo"])
+    wait(100s)
+    if each(true, false) { close("ann") }
+    wait(50s)
+    expect say("ann-again", rejoin).ends_with("You have 30 seconds.\n")
+    wait(31s)
+    expect hear("bo").contains("ann is out of time.\nann passes.\n")
+  })
+}
+
 test "a room closes when nobody in it is connected" with scenarios {
   with_server(() => {
     _ = start_game_with_ann(["bo"])

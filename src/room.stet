@@ -3,7 +3,7 @@
 part room_terms
 
 import ./command { Name, RoomCommand }
-import ./game { Foul, Game, Move, Seat, is_playing, max_players, min_players }
+import ./game { Foul, Game, Move, Seat, is_playing, max_players, min_players, turn_number }
 import ./layout { OrchardNumber }
 import ./seat_key { SeatKey }
 import ./view
@@ -28,6 +28,10 @@ pub type Room {
 }
   claim @members.size <= 4 and @members.all_distinct(member => member.name)
   claim if @game is some(game) { is_played_by(game, @members) }
+  // Whatever anyone does, a turn keeps its deadline, and the next turn gets the full time.
+  claim every pub method {
+    keeps_deadline(old self, self) and times_new_turn(old self, self)
+  }
 
 pub type Refusal =
   | room_full
@@ -134,6 +138,8 @@ pub fn Room.leave(edit self, edit notices: List<Notice>, client: ClientId) {
 }
 
 fn Room.unseat(edit self, edit notices: List<Notice>, at: Int) {
+  claim keeps_deadline(old self, self) and times_new_turn(old self, self)
+
   @announce(edit notices, "{@members[at].name} leaves {@name}.")
   member = @members.remove(at)
   before = copy (@game else return)
@@ -166,6 +172,8 @@ fn Room.start(edit self, edit notices: List<Notice>, number: OrchardNumber) {
 }
 
 fn Room.play(edit self, edit notices: List<Notice>, member: Member, move: Move) {
+  claim keeps_deadline(old self, self) and times_new_turn(old self, self)
+
   before = copy @current_game()
   seat = seat_in(before, member)
   var after = copy before
@@ -188,6 +196,12 @@ pub fn Room.is_overdue(self, now: MonotonicTime) -> Bool { @game is not none and
 
 // A player who runs out of time passes. One who is cut off as well loses their seat.
 pub fn Room.enforce_clock(edit self, edit notices: List<Notice>) {
+  claim if old @game is not none and every Clock.monotonic returned now { now >= old @turn_ends } {
+    @game is none or has_new_turn(old self, self)
+  }
+
+  claim if every Clock.monotonic returned now { now < old @turn_ends } { identical(self, old self) }
+
   if not @is_overdue(Clock.monotonic()) { return }
   at = @position_of_mover()
   mover = @members[at]
