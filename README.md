@@ -53,11 +53,12 @@ A digit is the ground's height, `[3]` is a ladder's foot, `#` a rock and `@` a t
 - A turn gives the mover exactly the ripe, unpicked crops that are strictly inside their ladders, except the high ones where the ladder is thin or steep. Both are measured as the rules say.
 - No move or resignation changes the schedule, or takes a crop from whoever picked it.
 - A basket is the total fruit of the crops that its player picked. The winners are exactly those who haven't resigned and have the most.
-- Only the seat whose turn it is can move, a move leaves everyone else's ladders alone, and a refused move changes nothing. Matching a connection to its seat is only tested.
+- Only the seat whose turn it is can move, a move leaves everyone else's ladders alone, and a refused move changes nothing.
 - Turns go round the seats in order, with the lead moving on each round, and skip only those who have resigned. A game ends after round 12, or when one player is left, and no sooner.
 - On your turn a move is accepted exactly when the rules allow it, and `test` accepts the same moves. A pass is always allowed. A plant needs a spare ladder, and a swing has to name just one of yours. Both need good footing where no other ladder is overlapped.
 - A planted ladder stands on the points that were asked for. A swing moves the foot that was named to the point that was named. No other foot of any ladder moves.
 - A room has at most four players, with different names. During a game they're exactly the players who haven't resigned, and it's always the turn of one of them.
+- In a room, a move is accepted only from the client in the mover's seat. Leaving resigns only the leaver, being cut off during a game only empties their seat, and looking or testing changes nothing.
 - Each turn gets the full time, and nothing that anyone does in the room moves its deadline. When a room's clock is checked, it ends the turn if the deadline has come, and otherwise changes nothing.
 - A seat's key is 16 fresh random bytes, and joining tells it to nobody else. After that, the code can only compare it with a guess. `rejoin` in a room succeeds exactly when a seat there has that key, hands over that seat, and changes nothing else.
 

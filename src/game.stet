@@ -153,6 +153,8 @@ fn Game.fit(self, a: Point, b: Point, c: Point, lifted: Size?) -> Triangle {
 
 // Makes the move, and then all of the player's ladders pick, even after a pass.
 pub fn Game.play(edit self, seat: Seat, move: Move) fails Foul {
+  claim never panics
+  claim terminates
   claim if fails { identical(self, old self) }
   claim succeeds
     == (not old @is_over and seat == (old self).mover() and allows(old self, seat, move))

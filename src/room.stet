@@ -3,7 +3,7 @@
 part room_terms
 
 import ./command { Name, RoomCommand }
-import ./game { Foul, Game, Move, Seat, is_playing, max_players, min_players, turn_number }
+import ./game { Foul, Game, Move, Seat, allows, is_playing, max_players, min_players, turn_number }
 import ./layout { OrchardNumber }
 import ./seat_key { SeatKey }
 import ./view
@@ -124,6 +124,15 @@ pub fn Room.rejoin(edit self, edit notices: List<Notice>, client: ClientId, key:
 
 // During a game, the seat is kept until its player runs out of time.
 pub fn Room.disconnect(edit self, edit notices: List<Notice>, client: ClientId) {
+  claim any at, member in old @members {
+    member.client == client
+      and if old @game is none {
+        has_left(old self, at, self)
+      } else {
+        identical(self, with_client(old self, at, none))
+      }
+  }
+
   if @game is none { return @leave(edit notices, client) }
   at = @position_of(client)
   @members[at].client = none
@@ -134,10 +143,13 @@ pub fn Room.disconnect(edit self, edit notices: List<Notice>, client: ClientId) 
 }
 
 pub fn Room.leave(edit self, edit notices: List<Notice>, client: ClientId) {
+  claim any at, member in old @members { member.client == client and has_left(old self, at, self) }
+
   @unseat(edit notices, @position_of(client))
 }
 
 fn Room.unseat(edit self, edit notices: List<Notice>, at: Int) {
+  claim has_left(old self, at, self)
   claim keeps_deadline(old self, self) and times_new_turn(old self, self)
 
   @announce(edit notices, "{@members[at].name} leaves {@name}.")
@@ -150,6 +162,17 @@ fn Room.unseat(edit self, edit notices: List<Notice>, at: Int) {
 }
 
 pub fn Room.run(edit self, edit notices: List<Notice>, client: ClientId, request: RoomCommand) {
+  claim if fails { identical(self, old self) }
+  claim match request {
+    :play(move) => (old @members).first_where(member => member.client == client) is some(member)
+      and succeeds == may_play(old self, member.name, move)
+      and if succeeds { has_played(old self, move, self) }
+    :start(_) => succeeds == (old @game is none and (old @members).size >= 2)
+      and @members == old @members
+      and if succeeds { @game is some(game) and is_fresh(game, @members) }
+    :test(_) | :board | :schedule | :baskets => identical(self, old self)
+  }
+
   member = @members[@position_of(client)]
   match request {
     :start(number) => @start(edit notices, number else layout.random_number())
@@ -172,6 +195,8 @@ fn Room.start(edit self, edit notices: List<Notice>, number: OrchardNumber) {
 }
 
 fn Room.play(edit self, edit notices: List<Notice>, member: Member, move: Move) {
+  claim succeeds == may_play(old self, member.name, move)
+  claim if succeeds { has_played(old self, move, self) } else { identical(self, old self) }
   claim keeps_deadline(old self, self) and times_new_turn(old self, self)
 
   before = copy @current_game()
@@ -197,10 +222,11 @@ pub fn Room.is_overdue(self, now: MonotonicTime) -> Bool { @game is not none and
 // A player who runs out of time passes. One who is cut off as well loses their seat.
 pub fn Room.enforce_clock(edit self, edit notices: List<Notice>) {
   claim if old @game is not none and every Clock.monotonic returned now { now >= old @turn_ends } {
-    @game is none or has_new_turn(old self, self)
+    (@game is none or has_new_turn(old self, self)) and has_timed_out(old self, self)
   }
 
   claim if every Clock.monotonic returned now { now < old @turn_ends } { identical(self, old self) }
+  claim Room.play never failed
 
   if not @is_overdue(Clock.monotonic()) { return }
   at = @position_of_mover()
@@ -231,6 +257,7 @@ fn illegal_move(game: Game, foul: Foul) -> Refusal { :illegal_move(view.explain(
 // Tells everyone what follows a move or a resignation: the result, or a new round or turn.
 fn Room.report_progress(edit self, edit notices: List<Notice>, before: Game, game: Game) {
   proved require @game == unless_over(game)
+  claim goes_on_with(self, game, old @members)
 
   if game.is_over { return @finish(edit notices, view.outcome(game)) }
   if game.round == before.round and game.mover() == before.mover() { return }

@@ -40,3 +40,72 @@ spec fn times_new_turn(before: Room, after: Room) -> Bool {
     any Clock.monotonic returned now { after.turn_ends == now + after.turn_time }
   }
 }
+
+// Nothing has been played yet, and the players are in the order that they're seated.
+spec fn is_fresh(game: Game, members: [Member]) -> Bool {
+  turn_number(game) == 0
+    and game.ladders.is_empty()
+    and (every picker in game.pickers { picker is none })
+    and game.players.size == members.size
+    and every seat, member in members { game.players[seat].name == member.name }
+}
+
+spec fn may_play(room: Room, name: Str, move: Move) -> Bool {
+  room.game is some(game)
+    and game.players[game.mover()].name == name
+    and allows(game, game.mover(), move)
+}
+
+// A claim can't call a method that edits, so these two call it on a copy.
+fn after_move(game: Game, move: Move) -> Game? {
+  var after = copy game
+  after.play(game.mover(), move) catch _ { return none }
+  after
+}
+
+fn after_resignation(game: Game, name: Str) -> Game? {
+  var after = copy game
+  after.resign(try game.seat_of(name))
+  after
+}
+
+// The room carries on with this game and these members. If the game is over it's dropped, and so is
+// anyone who's cut off, and the first member goes to the back.
+spec fn goes_on_with(room: Room, game: Game, members: [Member]) -> Bool {
+  if game.is_over {
+    room.game is none
+      and members.first() is some(first)
+      and room.members == (members[1..] + [first]).filter(member => member.client is not none)
+  } else {
+    room.game == game and room.members == members
+  }
+}
+
+spec fn has_played(before: Room, move: Move, after: Room) -> Bool {
+  before.game is some(was)
+    and after_move(was, move) is some(now)
+    and goes_on_with(after, now, before.members)
+}
+
+// The member at this position has lost their seat, and has resigned any game.
+spec fn has_left(before: Room, at: Int, after: Room) -> Bool {
+  0 <= at < before.members.size
+    and if before.game is some(was) {
+      after_resignation(was, before.members[at].name) is some(now)
+        and goes_on_with(after, now, before.members.without(at))
+    } else {
+      after.game is none and after.members == before.members.without(at)
+    }
+}
+
+// The mover has passed, or has lost their seat if they were cut off.
+spec fn has_timed_out(before: Room, after: Room) -> Bool {
+  any at, member in before.members {
+    may_play(before, member.name, :pass)
+      and if member.client is none {
+        has_left(before, at, after)
+      } else {
+        has_played(before, :pass, after)
+      }
+  }
+}
