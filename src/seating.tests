@@ -1,0 +1,249 @@
+// Compares the lobby with a plain model of who sits where, whose turn it is and how long they have.
+// The proofs stop at one room, so this is what checks that each client reaches the right one.
+import shared_state
+import tasks
+import ./command { Command }
+import ./lobby { Shared }
+import ./room { ClientId }
+
+const people = 5
+const turn_seconds = 60
+const wait_seconds = 25
+
+type Person = Int where 0 <= it < people
+type Place = shed | barn
+
+// A rejoin uses the key that this person was given last, which may be out of date.
+type Deed =
+  | join(Place, name: Person)
+  | rejoin(Place, key_of: Person)
+  | start
+  | pass
+  | leave
+  | hang_up
+
+type Event = deed(Person, Deed) | wait
+type Events = List<Event> where it.size <= 30
+
+data Chair { name: Text, key: Text, person: Person? }
+
+// `order` is empty unless a game is being played.
+data Bench {
+  chairs: List<Chair> = [],
+  order: List<Text> = [],
+  turn: Int = 0,
+  seconds_left: Int = 0,
+}
+
+fn Bench.is_playing(self) -> Bool { not @order.is_empty() }
+
+fn Bench.mover(self) -> Text { @order[(@turn / @order.size + @turn) % @order.size] }
+
+fn Bench.chair_of_mover(self) -> Int? { @chairs.find_where(chair => chair.name == @mover()) }
+
+fn Bench.chair_of(self, person: Person) -> Int? {
+  @chairs.find_where(chair => chair.person == person)
+}
+
+fn Bench.next_turn(edit self) {
+  @turn += 1
+  while @chair_of_mover() is none { @turn += 1 }
+  @seconds_left = turn_seconds
+  if @turn >= 12 * @order.size { @end_game() }
+}
+
+fn Bench.end_game(edit self) {
+  @order = []
+  @chairs = (@chairs[1..] + [@chairs[0]]).filter(chair => chair.person is not none)
+}
+
+fn Bench.remove(edit self, at: Int) {
+  @chairs.remove(at)
+  if not @is_playing() { return }
+  if @chairs.size == 1 { @end_game() } else if @chair_of_mover() is none { @next_turn() }
+}
+
+fn Bench.tick(edit self) {
+  if not @is_playing() { return }
+  @seconds_left -= 1
+  if @seconds_left > 0 { return }
+  at = @chair_of_mover() else panic("the mover has a chair")
+  if @chairs[at].person is none { @remove(at) } else { @next_turn() }
+}
+
+// Returns false if the deed should be refused. The person isn't seated anywhere else.
+fn Bench.act(edit self, person: Person, deed: Deed, keys: [Text]) -> Bool {
+  match (deed, @chair_of(person)) {
+    (:join(_, name), none) => {
+      is_taken = @chairs.any(chair => chair.name == "p{name}")
+      if @is_playing() or @chairs.size == 4 or is_taken { return false }
+      @chairs.push(Chair { name: "p{name}", key: keys[person], person })
+    }
+    (:rejoin(_, key_of), none) => {
+      at = @chairs.find_where(chair => chair.key == keys[key_of]) else return false
+      @chairs[at].person = person
+    }
+    (:start, some(_)) if not @is_playing() and @chairs.size >= 2 => {
+      @order = @chairs.map(chair => chair.name)
+      @turn = 0
+      @seconds_left = turn_seconds
+    }
+    (:pass, some(at)) if @is_playing() and @chair_of_mover() == at => @next_turn()
+    (:hang_up, some(at)) if @is_playing() => @chairs[at].person = none
+    (:leave | :hang_up, some(at)) => @remove(at)
+    (:hang_up, none) => {}
+    else => return false
+  }
+
+  if @chairs.all(chair => chair.person is none) { self = Bench {} }
+  true
+}
+
+// The real clients, beside the model.
+type World { clients: List<ClientId>, keys: List<Text>, benches: [Bench; 2] }
+
+fn connect() -> ClientId { shared_state.change(Shared, (state, _) => state.connect()) }
+
+fn World.reconnect(edit self, person: Person) {
+  client = @clients[person]
+  shared_state.change(Shared, (state, tx) => state.disconnect(edit tx, client))
+  @clients[person] = connect()
+}
+
+fn is_accepted(client: ClientId, request: Command) -> Bool {
+  shared_state.change(Shared, (state, tx) => state.run(edit tx, client, request)) catch _ {
+    return false
+  }
+
+  true
+}
+
+fn hear(client: ClientId) -> lobby.Outbox {
+  shared_state.change(Shared, (state, _) => state.take_output(client))
+}
+
+fn World.place_of(self, person: Person) -> Place? {
+  Place.all.first_where(place => @benches[Int(place)].chair_of(person) is not none)
+}
+
+fn World.send(edit self, person: Person, deed: Deed) -> Bool {
+  request: Command = match deed {
+    :join(place, name) => :join(place.name, "p{name}")
+    :rejoin(place, key_of) => :rejoin(place.name, @keys[key_of])
+    :start => :in_room(:start(7))
+    :pass => :in_room(:play(:pass))
+    :leave => :leave
+    :hang_up => {
+      @reconnect(person)
+      return true
+    }
+  }
+
+  is_accepted(@clients[person], request)
+}
+
+fn World.act(edit self, person: Person, deed: Deed) {
+  was_accepted = @send(person, deed)
+  heard = @clients.map(client => hear(client))
+  if was_accepted and deed is :join(place, _) {
+    rest = heard[person].text.cut_text("rejoin {place.name} ").1 else panic("no key was given")
+    expect not @keys.has(rest[..32])
+    @keys[person] = rest[..32]
+  }
+
+  places = List.filled_by(people, other => @place_of(other))
+  place = places[person] else match deed {
+    :join(asked, _) | :rejoin(asked, _) => asked
+    else => :shed
+  }
+
+  expect @benches[Int(place)].act(person, deed, @keys) == was_accepted
+  for other, outbox in heard {
+    if other == person and was_accepted { continue }
+
+    // Only those in the room hear of it, and they don't hear anyone's key.
+    is_told =
+      was_accepted and places[other] == place and not (deed is :hang_up and places[person] is none)
+    expect (outbox.text != "") == is_told
+    expect not @keys.any(key => outbox.text.contains(key))
+
+    // A client whose seat has been taken over is sent away.
+    expect outbox.is_last == (places[other] is not none and @place_of(other) is none)
+    if outbox.is_last { @reconnect(other) }
+  }
+}
+
+fn World.wait(edit self) {
+  tasks.limit_waits(wait_seconds * 1s + 1ms, () => lobby.enforce_clocks())
+  for edit bench in @benches {
+    for _ in 0..wait_seconds { bench.tick() }
+  }
+
+  for client in @clients { _ = hear(client) }
+}
+
+// Each client is asked whose turn it is, which also shows whose seat it has.
+fn World.compare(self) {
+  for person, client in @clients {
+    place = @place_of(person)
+    expect shared_state.read(Shared, state => state.is_seated(client)) == (place is not none)
+    bench = @benches[Int(place else continue)]
+    expect is_accepted(client, :in_room(:board)) == bench.is_playing()
+    if not bench.is_playing() { continue }
+    expect hear(client).text.ends_with(
+      if bench.chair_of(person) == bench.chair_of_mover() {
+        "Your turn, {bench.mover()}: plant, swing or pass. You have {bench.seconds_left} seconds.\n"
+      } else {
+        "Waiting for {bench.mover()}.\n"
+      }
+    )
+  }
+}
+
+fn run_events(events: [Event]) {
+  with Shared = lobby.new(turn_seconds * 1s) {
+    var world = World {
+      clients: List.filled_by(people, _ => connect()),
+      keys: List.filled(people, "no-key"),
+      benches: [Bench {}, Bench {}],
+    }
+
+    for event in events {
+      match event {
+        :deed(person, deed) => world.act(person, deed)
+        :wait => world.wait()
+      }
+
+      world.compare()
+    }
+  }
+}
+
+// The barn's two players have the same names as two of the three in the shed.
+const two_games: List<Event> = [
+  :deed(0, :join(:shed, 0)),
+  :deed(1, :join(:shed, 1)),
+  :deed(2, :join(:shed, 2)),
+  :deed(3, :join(:barn, 0)),
+  :deed(4, :join(:barn, 1)),
+  :deed(0, :start),
+  :deed(3, :start),
+]
+
+test "the lobby agrees with a plain model, starting from empty rooms" (events: Events) {
+  run_events(events)
+}
+
+test "the lobby agrees with a plain model, starting from two games" (events: Events) {
+  run_events(two_games + events)
+}
+
+test "the lobby agrees with a plain model when any key is tried in any room" {
+  (place, key_of) = (each(Place.all), each(0..people))
+  theft: List<Event> = [:deed(2, :hang_up), :wait, :deed(2, :rejoin(place, key_of))]
+  run_events(two_games + theft + List<Event>.filled(3, :wait))
+}
+
+test "the lobby agrees with a plain model while two games run out on the clock" {
+  run_events(two_games + [:deed(1, :hang_up)] + List<Event>.filled(64, :wait) + [:deed(0, :start)])
+}
