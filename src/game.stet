@@ -256,11 +256,17 @@ fn Game.advance(edit self) {
 // The crops that a seat has picked. With none, those that are still on the trees, ripe or not.
 pub fn Game.crops_held_by(self, holder: Seat?) -> List<Crop> {
   claim result.sum(crop => crop.fruit) == fruit_picked(self, holder)
+  claim result == range_list(0, @pickers.size)
+    .filter(at => @pickers[at] == holder)
+    .map(at => @orchard.crops[at])
 
   var crops = List<Crop>()
   for at, crop in @orchard.crops {
     invariant crops.sum(held => held.fruit)
       == range_list(0, at).sum(i => fruit_from(self, holder, i))
+
+    invariant crops
+      == range_list(0, at).filter(i => @pickers[i] == holder).map(i => @orchard.crops[i])
 
     if @pickers[at] == holder { crops.push(crop) }
   }
@@ -269,6 +275,12 @@ pub fn Game.crops_held_by(self, holder: Seat?) -> List<Crop> {
 }
 
 pub fn Game.ripe_crops(self) -> List<Crop> {
+  claim every crop: Crop {
+    result.has(crop) == any at, scheduled in @orchard.crops {
+      scheduled == crop and crop.ripens <= @round and @pickers[at] is none
+    }
+  }
+
   @crops_held_by(none).filter(crop => crop.ripens <= @round)
 }
 

@@ -19,8 +19,13 @@ pub spec fn has_room(game: Game, a: Point, b: Point, c: Point, lifted: Size?) ->
     and every at, other in game.ladders { lifted == at or not share_area(stance, other.stance) }
 }
 
+pub spec fn ladders_owned(game: Game, seat: Seat) -> Int {
+  game.ladders.count(ladder => ladder.owner == seat)
+}
+
 pub spec fn can_plant(game: Game, seat: Seat, a: Point, b: Point, c: Point) -> Bool {
-  game.ladders_planted(seat) < game.ladders_each() and has_room(game, a, b, c, none)
+  ladders_owned(game, seat) < (if game.players.size == 2 { 3 } else { 2 })
+    and has_room(game, a, b, c, none)
 }
 
 // A swing could mean this ladder.
@@ -60,7 +65,7 @@ pub spec fn stands_on(ladder: Ladder, a: Point, b: Point, c: Point) -> Bool {
 }
 
 pub spec fn is_planted(game: Game, seat: Seat, a: Point, b: Point, c: Point, new: Ladder) -> Bool {
-  new.owner == seat and new.number == game.ladders_planted(seat) + 1 and stands_on(new, a, b, c)
+  new.owner == seat and new.number == ladders_owned(game, seat) + 1 and stands_on(new, a, b, c)
 }
 
 pub spec fn is_swung(was: Ladder, from: Point, to: Point, now: Ladder) -> Bool {

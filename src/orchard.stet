@@ -22,6 +22,12 @@ pub data Orchard { spots: [Spot; columns * rows], crops: List<Crop> }
 
 pub fn index_of(point: Point) -> Int { point.y * columns + point.x }
 
+// No two points share a spot.
+pub proof fn spots_are_separate(a: Point, b: Point) {
+  claim 0 <= index_of(a) < columns * rows
+  claim if index_of(a) == index_of(b) { a == b }
+}
+
 pub fn all_points() -> List<Point> {
   List.filled_by(columns * rows, i => Point { x: i % columns, y: i / columns })
 }

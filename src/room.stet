@@ -170,7 +170,10 @@ pub fn Room.run(edit self, edit notices: List<Notice>, client: ClientId, request
     :start(_) => succeeds == (old @game is none and (old @members).size >= 2)
       and @members == old @members
       and if succeeds { @game is some(game) and is_fresh(game, @members) }
-    :test(_) | :board | :schedule | :baskets => identical(self, old self)
+    :test(move) => identical(self, old self)
+      and @members.first_where(member => member.client == client) is some(member)
+      and succeeds == could_play(self, member.name, move)
+    :board | :schedule | :baskets => identical(self, old self)
   }
 
   member = @members[@position_of(client)]

@@ -56,6 +56,11 @@ spec fn may_play(room: Room, name: Str, move: Move) -> Bool {
     and allows(game, game.mover(), move)
 }
 
+// The move would be allowed if it were this player's turn.
+spec fn could_play(room: Room, name: Str, move: Move) -> Bool {
+  room.game is some(game) and game.seat_of(name) is some(seat) and allows(game, seat, move)
+}
+
 // A claim can't call a method that edits, so these two call it on a copy.
 fn after_move(game: Game, move: Move) -> Game? {
   var after = copy game
