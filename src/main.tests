@@ -117,6 +117,20 @@ test "a game needs two players, and takes no more once it has begun" with scenar
   })
 }
 
+test "a plain start doesn't always pick the same orchard" with scenarios {
+  with_server(() => {
+    seat(["ann"])
+    openings = List.filled_by(3, _ => {
+      _ = say("bo", "join shed bo")
+      opening = Text(say("bo", "start").lines()[0])
+      _ = say("bo", "leave")
+      opening
+    })
+
+    expect Set.of(openings).size == 3
+  })
+}
+
 test "everyone hears each move, and only the mover hears a refusal" with scenarios {
   with_server(() => {
     start_game(["ann", "bo"])
@@ -139,7 +153,8 @@ test "everyone hears each move, and only the mover hears a refusal" with scenari
     )
     _ = hear("bo")
     expect say("bo", "baskets").starts_with("::: ann has 7 fruit; ")
-    expect say("bo", "schedule").starts_with("Ripe now: 3 high at g2, ")
+    schedule = say("bo", "schedule")
+    expect schedule.starts_with("Ripe now: 3 high at g2, ") and schedule.contains("\nRound 12: ")
     expect say("bo", "board").starts_with("Round 3 of 12\n")
   })
 }

@@ -1,5 +1,6 @@
-import ./fixtures { three_points }
-import ./layout
+import ./fixtures { meadow, point, three_points, triangle }
+import ./layout { OrchardNumber }
+import ./orchard { index_of }
 
 fn Game.plant(edit self, feet: Str) {
   [a, b, c] = three_points(feet)
@@ -57,4 +58,73 @@ test "a finished game has no rounds to come, and says who resigned" {
   expect schedule(game).lines().size == 1
   expect list_crops(game.crops_held_by(0)) == "1 low at g2, 1 low at f3"
   expect baskets(game).starts_with("::: ann has 2 fruit; resigned\n")
+}
+
+// What follows the label on the line that starts with it.
+fn crops_listed(text: Str, label: Str) -> List<Text> {
+  line =
+    text.lines().first_where(line => line.starts_with(label)) else panic("no {label} in {text}")
+  line[label.size..].trim().split_text(", ").map(crop => Text(crop))
+}
+
+// Nobody plants, so all that has ripened is still hanging.
+test "each round ripens just what the first schedule promised" (number: OrchardNumber) {
+  var game = Game.new(layout.generate(number), ["ann", "bo"])
+  promise = schedule(game)
+  var hanging = crops_listed(promise, "Ripe now:")
+  for round in 2..=12 {
+    for _ in 0..2 { game.play(game.mover(), :pass) }
+    due = crops_listed(promise, "Round {round}:")
+    hanging.append(due)
+    expect new_round(game) == "Round {round} begins. Newly ripe: {due.join(", ")}."
+    expect crops_listed(schedule(game), "Ripe now:") == hanging
+  }
+
+  expect hanging.size == 36
+}
+
+test "a ladder is only called firm if it reaches the high branches" {
+  var orchard = meadow()
+  orchard.spots[index_of(point("f1"))].height = 3
+  (feet, quality) = each(
+    ("a1 e1 c4", "firm"),
+    ("a1 e1 c2", "thin"),
+    ("b1 f1 d4", "steep"),
+    ("b1 f1 d2", "thin and steep"),
+  )
+  ladder = Ladder { owner: 0, number: 2, stance: triangle(feet) }
+  expect describe(Game.new(orchard, ["ann", "bo"]), ladder) == "ladder 2 at {feet} ({quality})"
+}
+
+test "a forecast leaves out what's been picked, and doesn't call next round's fruit ripe" {
+  tree = point("c2")
+  crops = [1, 2, 3].map(round => Crop { tree, branch: :low, fruit: round, ripens: round })
+  var game = Game.new(meadow(crops), ["ann", "bo"])
+  game.plant("a1 e1 c4")
+  game.play(1, :pass)
+  expect forecast(game, game.ladders[0]) == """
+    That would be ladder 1 at a1 e1 c4 (firm).
+      2 low at c2: in reach, and ripe now
+      3 low at c2: in reach, and ripe in round 3
+    """
+}
+
+const four_names: List<Text> = ["ann", "bo", "cy", "di"]
+
+test "each player's ladders are shown as theirs, on the map and in a refusal" {
+  (seat, shade) = each((0, ":::"), (1, "~~~"), (2, "+++"), (3, "==="))
+  var game = Game.new(meadow(), four_names)
+  for _ in 0..seat { game.play(game.mover(), :pass) }
+  game.plant("a1 e1 c4")
+  expect map(game).contains(shade)
+  expect baskets(game).contains("{shade} {four_names[seat]} has 0 fruit; ladder 1 at a1 e1 c4")
+  expect explain(game, :overlap(game.ladders[0]))
+    == "that would overlap {four_names[seat]}'s ladder 1 at a1 e1 c4 (firm)."
+}
+
+test "everyone who ties is named as a winner" {
+  var game = Game.new(meadow(), four_names)
+  game.resign(1)
+  while not game.is_over { game.play(game.mover(), :pass) }
+  expect outcome(game).ends_with("Game over: ann and cy and di share the win.")
 }
