@@ -26,5 +26,5 @@ src/rules.txt, which the `rules` command prints, has the rules of play. It repea
 - A player who is cut off during a game keeps their seat until their next turn runs out, and gets it back by `rejoin` with the key that `join` gave them. The key also takes the seat from a connection that's still open. A wrong key ends the connection.
 - A room closes, along with its game, as soon as nobody in it is connected.
 - Commands and names ignore case. A name is 1 to 16 letters, digits, `-` or `_`, and only has to be unique in its room.
-- A connection is closed if its first line isn't a command, if a line is over 256 bytes, if it falls 64 KB behind in reading, or if it has no seat and is silent for 10 minutes.
+- A connection is closed if its first line isn't a command, if a line is over 256 bytes, if it falls 64 KB behind in reading or stays full and unread for a minute, or if it's silent for 10 minutes with no seat or partway through a line.
 - `rooms` lists the first 50 by name.

@@ -14,6 +14,11 @@ test "a name is short and plain" {
   expect parse("join shed {each("a".repeat(17), "ann:", "\u{1b}[2J", "é")}") fails :bad_name
 }
 
+test "a name has only letters, digits, - and _" {
+  allowed = "abcdefghijklmnopqrstuvwxyz0123456789-_"
+  for byte in 0..128 { expect is_name_byte(u8(byte)) == allowed.bytes.has(u8(byte)) }
+}
+
 test "any line is read or refused" (line: Text) {
   _ = parse(line) catch _ { return }
 }

@@ -83,9 +83,9 @@ test "a client that never reads is cut off before its outbox grows large" {
   expect outbox.text.size < max_outbox_size + 100
 }
 
-test "a long list of rooms is cut short" {
+test "a long list of rooms is sorted, and cut short" {
   var lobby = Lobby { turn_time: 1m }, tx = Tx.for_test()
-  for i in 0..53 {
+  for i in reverse 0..53 {
     client = lobby.connect()
     lobby.run(edit tx, client, :join("room{i.zero_pad(2)}", "ann"))
   }

@@ -66,6 +66,20 @@ test "a typo is forgiven, unless it's the first line" with scenarios {
   })
 }
 
+test "a command that's misused is forgiven, even as the first line" with scenarios {
+  with_server(() => {
+    expect say("ann", "join shed").ends_with("No: write it as: join ROOM NAME\n")
+    expect say("ann", "join shed ann").starts_with("ann joins shed.")
+  })
+}
+
+test "a line may have 256 bytes, and no more" with scenarios {
+  with_server(() => {
+    expect say("ann", "rooms".pad_end(256)).contains("No room has a free seat.")
+    expect say("ann", "rooms".pad_end(257)) == "That line was too long.\n"
+  })
+}
+
 test "quitting, or an endless line, ends the connection and frees the seat" with scenarios {
   with_server(() => {
     seat(["ann", "bo"])
@@ -80,9 +94,22 @@ test "a silent client is only dropped if it has no seat" with scenarios {
   with_server(() => {
     seat(["ann"])
     _ = say("bo", "help")
-    wait(11m)
+    wait(590s)
+    expect hear("bo") == ""
+    wait(10s)
     expect hear("bo") == "You were silent for too long.\n"
     expect say("ann", "leave") == "ann leaves shed.\n"
+  })
+}
+
+test "a line that's left unfinished for ten minutes ends even a seated connection" with scenarios {
+  with_server(() => {
+    seat(["ann", "bo"])
+    _ = write_bytes("ann", "sta", 1s)
+    wait(590s)
+    expect hear("bo") == ""
+    wait(10s)
+    expect hear("bo") == "ann leaves shed.\n"
   })
 }
 
@@ -210,6 +237,10 @@ test "a test of a move is private, costs nothing and works out of turn" with sce
     expect say("bo", "test swing a1 b1") == "No: you have no such leg at a1.\n"
     expect hear("ann") == ""
     expect say("bo", "baskets").count("has 0 fruit; 3 ladders to plant") == 2
+
+    // It's about the asker's own ladders, and not the mover's.
+    _ = say("ann", "plant e3 g5 h1")
+    expect say("ann", "test swing h1 h2").starts_with("That would be ladder 1 at e3 h2 g5 (firm).")
   })
 }
 
@@ -226,6 +257,44 @@ test "a player who runs out of time passes, and talking doesn't buy more" with s
     expect heard.starts_with("ann is out of time.\nann passes.\n")
     expect heard.ends_with("You have 180 seconds.\n")
     expect say("ann", "pass").ends_with("No: it's bo's turn.\n")
+  })
+}
+
+test "rubbish gets a refusal, and neither reaches the others nor stops the clock" with scenarios {
+  with_server(() => {
+    start_game(["ann", "bo"])
+    rubbish = each<List<u8>>(
+      [0xff, 0xfe, 0, 0x1b],
+      concat(["plant ", [0xc3], " a1 b2"]),
+      concat(["test pass"]),
+    )
+    expect write_bytes("ann", rubbish + ['\n'], 1s).bytes().starts_with("No: ")
+    wait(181s)
+    expect hear("bo").starts_with("ann is out of time.\nann passes.\n")
+  })
+}
+
+test "a player who stops partway through a line loses the turn, but not the seat" with scenarios {
+  with_server(() => {
+    start_game(["ann", "bo"])
+    _ = write_bytes("ann", "bask", 1s)
+    wait(181s)
+    expect hear("bo").starts_with("ann is out of time.\nann passes.\n")
+    expect say("ann", "ets").contains("::: ann has 0 fruit")
+  })
+}
+
+// Each of bo's games sends ann a board, until her connection is full.
+test "a player who stops reading doesn't hold up the others, and loses the seat" with scenarios {
+  with_server(() => {
+    seat(["ann"])
+    for _ in 0..50 {
+      expect say("bo", "join shed bo\nstart 7\nleave").ends_with("bo leaves shed.\n")
+    }
+
+    expect say("bo", "join shed bo").contains("Seated: ann, bo.")
+    wait(1m)
+    expect hear("bo") == "ann leaves shed.\n"
   })
 }
 
