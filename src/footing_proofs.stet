@@ -24,7 +24,6 @@ proof fn nearness_splits(from: Point, to: Point, spot: Fraction, third: Point) {
   spec east = spot.scale * (third.x - from.x) - spot.steps * (to.x - from.x)
   spec north = spot.scale * (third.y - from.y) - spot.steps * (to.y - from.y)
   prove side * squared(east, north) == squared(sideways, lengthways)
-  scaling_keeps_order(side, 4 * squared(east, north), spot.scale * spot.scale * side)
 }
 
 proof fn scaling_keeps_order(factor: Int, x: Int, y: Int) {

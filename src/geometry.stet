@@ -80,9 +80,7 @@ pub fn Triangle.overlaps(self, other: Triangle) -> Bool {
   claim result == share_area(other, self)
 
   proof shared_area_leaves_no_gap(self, other)
-  proof shared_area_leaves_no_gap(other, self)
   proof no_gap_means_shared_area(self, other)
-  proof no_gap_means_shared_area(other, self)
 
   not @has_side_that_excludes(other) and not other.has_side_that_excludes(self)
 }

@@ -293,6 +293,8 @@ proof fn common_spot_is_shared_area(s: Triangle, t: Triangle, spot: Spot) {
 
   depths_balance(s, spot, turn(t.a, t.b, t.c))
   depths_balance(t, spot, turn(s.a, s.b, s.c))
+
+  // Multiplying each triangle's weights by the other's area makes their totals equal.
   prove meet_inside(
     s,
     weights_at(s, spot, turn(t.a, t.b, t.c)),
@@ -314,8 +316,9 @@ proof fn no_gap_means_shared_area(s: Triangle, t: Triangle) {
   claim if not s.has_side_that_excludes(t) and not t.has_side_that_excludes(s) {
     share_area(s, t)
   } by {
+    // Each triangle reaches into all three of the other's half-planes.
     reach_reaches(s, t)
-    reach_reaches(t, s)
+    reach_reaches(t, s)  // and the other way round
     common_spot_is_within_both(sides(s), sides(t), reach(s, t), reach(t, s))
     common_spot_is_shared_area(s, t, common_spot(reach(s, t), reach(t, s)))
   }
