@@ -14,6 +14,7 @@ SPEC.md is a short brief, so these were decided without the owner.
 5. Fruit ripens when the schedule said it would, goes into one basket only, and stays there.
 6. Nobody moves out of turn or moves my ladders, and a refused move costs me nothing.
 7. A player who stalls, vanishes or sends rubbish can't hold up my game for good.
+8. Only my key gets my seat. Nobody else is told it, or can work it out.
 
 ## Other rules
 src/rules.txt, which the `rules` command prints, has the rules of play. It repeats the limits in the code, so change them together.

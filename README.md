@@ -47,25 +47,32 @@ A digit is the ground's height, `[3]` is a ladder's foot, `#` a rock and `@` a t
 
 ## What's proved
 
-- No two ladders in a game ever share any area, however small. The overlap check is exact, so it never objects to ladders that only touch.
+In a game:
+- No two ladders ever share any area, however small. The overlap check is exact, so ladders that only touch are never refused for it.
 - Every ladder stands on grass, with its feet at most 5 steps apart and never in a straight line.
 - Whether a tree is inside, on an edge or outside is decided exactly, for every triangle on the grid.
+- Only the seat whose turn it is can move, and its move is accepted exactly when the rules allow it. A pass always is. A plant needs a spare ladder, and a swing has to take a foot of just one of the mover's ladders to a new point. Both need good footing that overlaps no other ladder. A refused move changes nothing, and no move can crash or hang the rules.
+- A planted ladder stands on the points that were asked for. A swing takes the foot that was named to the point that was named. No other foot of any ladder moves.
 - A turn gives the mover exactly the ripe, unpicked crops that are strictly inside their ladders, except the high ones where the ladder is thin or steep. Both are measured as the rules say.
 - No move or resignation changes the schedule, or takes a crop from whoever picked it.
 - A basket is the total fruit of the crops that its player picked. The winners are exactly those who haven't resigned and have the most.
-- Only the seat whose turn it is can move, a move leaves everyone else's ladders alone, and a refused move changes nothing.
 - Turns go round the seats in order, with the lead moving on each round, and skip only those who have resigned. A game ends after round 12, or when one player is left, and no sooner.
-- On your turn a move is accepted exactly when the rules allow it, and `test` accepts the same moves. A pass is always allowed. A plant needs a spare ladder, and a swing has to name just one of yours. Both need good footing where no other ladder is overlapped.
-- A planted ladder stands on the points that were asked for. A swing moves the foot that was named to the point that was named. No other foot of any ladder moves.
-- A room has at most four players, with different names. During a game they're exactly the players who haven't resigned, and it's always the turn of one of them.
-- In a room, a move is accepted only from the client in the mover's seat. Leaving resigns only the leaver, being cut off during a game only empties their seat, and looking or testing changes nothing.
-- Each turn gets the full time, and nothing that anyone does in the room moves its deadline. When a room's clock is checked, it ends the turn if the deadline has come, and otherwise changes nothing.
-- A seat's key is 16 fresh random bytes, and joining tells it to nobody else. After that, the code can only compare it with a guess. `rejoin` in a room succeeds exactly when a seat there has that key, hands over that seat, and changes nothing else.
+
+In a room:
+- There are at most four players, with different names. During a game they're exactly the players who haven't resigned, and it's always the turn of one of them.
+- A move is accepted only from the client in the mover's seat. Leaving resigns only the leaver, being cut off during a game only empties that seat, and looking changes nothing. `test` accepts the plants and swings that the asker could make if it were their turn, and changes nothing either.
+- Each turn gets the full time, and nothing that anyone does moves its deadline, rejoining included. Checking the clock ends the turn if the deadline has come, and otherwise changes nothing.
+- A seat's key is 16 fresh random bytes, and joining tells it to no other client. After that, the compiler only lets a room compare it with a guess. `rejoin` succeeds exactly when a seat has that key, hands over that seat, and changes nothing else.
+
+The proofs stop at the room. They take a command that has already been read, from a client that the lobby has already placed, and they don't cover the words that come back. A room's claims are about calls that finish, so they don't rule out a crash while a reply is being worded.
 
 ## What's only tested
 
-Besides the jobs named above: laying out orchards, reading commands, everything that players are shown, the lobby, and that it checks each room's clock every second. Each new orchard is checked as it's made, so that some stance can pick every crop. test/run.stet plays a hundred games at once on real sockets.
+- The lobby: that each client has one seat and reaches its own room, that messages stay in that room, and that every room's clock is checked each second. src/seating.tests compares it with a plain model.
+- Reading commands, and everything that players are shown: the board, the schedule, forecasts, results, the reason for a refusal, and their own key.
+- Connections, with clients that send rubbish, go silent or stop reading. test/run.stet plays a hundred games at once on real sockets.
+- Laying out orchards. That some stance can pick every crop is checked at run time, as each orchard is made.
 
 ## Where things are
 
-The rules are in src/geometry.stet, src/footing.stet and src/game.stet, and src/layout.stet makes the orchards. src/talk.stet serves a connection, src/lobby.stet and src/room.stet seat the players, src/seat_key.stet guards their keys, and src/view.stet words what they see.
+The rules are in src/geometry.stet, src/footing.stet and src/game.stet, and src/layout.stet makes the orchards. src/talk.stet serves a connection, src/lobby.stet and src/room.stet seat the players, src/seat_key.stet guards their keys, and src/view.stet words what they see. A file that ends in `_terms` defines the words that a module's claims use, and one that ends in `_proofs` has the reasoning.
