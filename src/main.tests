@@ -198,6 +198,18 @@ test "a game ends after twelve rounds, and the next has a new leader" with scena
   })
 }
 
+test "the second player leads the next game, even if the first left this one" with scenarios {
+  with_server(() => {
+    start_game(["ann", "bo", "cy"])
+    _ = say("ann", "pass\nleave")
+    for _ in 0..12 {
+      for name in ["bo", "cy"] { _ = say(name, "pass\npass") }
+    }
+
+    expect say("cy", "start").ends_with("Waiting for bo.\n")
+  })
+}
+
 test "a game goes on without a player who leaves, until only one is left" with scenarios {
   with_server(() => {
     start_game(["ann", "bo", "cy"])
