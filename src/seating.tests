@@ -52,9 +52,12 @@ fn Bench.next_turn(edit self) {
   if @turn >= 12 * @order.size { @end_game() }
 }
 
+// The next game has this one's order, moved on by one, for those who are still here.
 fn Bench.end_game(edit self) {
+  @chairs = (@order[1..] + [@order[0]]).flat_map(
+    name => @chairs.filter(chair => chair.name == name and chair.person is not none)
+  )
   @order = []
-  @chairs = (@chairs[1..] + [@chairs[0]]).filter(chair => chair.person is not none)
 }
 
 fn Bench.remove(edit self, at: Int) {
@@ -246,4 +249,12 @@ test "the lobby agrees with a plain model when any key is tried in any room" {
 
 test "the lobby agrees with a plain model while two games run out on the clock" {
   run_events(two_games + [:deed(1, :hang_up)] + List<Event>.filled(64, :wait) + [:deed(0, :start)])
+}
+
+test "the lobby agrees with a plain model on the next game's order, whoever drops out of this one" {
+  seated = List<Event>.filled_by(each(3, 4), person => :deed(person, :join(:shed, person)))
+  (dropout, how) = (each(0..seated.size), each<Deed>(:leave, :hang_up))
+  start: Event = :deed((dropout + 1) % seated.size, :start)
+  whole_game = List<Event>.filled(12 * seated.size * turn_seconds / wait_seconds, :wait)
+  run_events(seated + [start, :deed(dropout, how)] + whole_game + [start] + whole_game[..8])
 }
