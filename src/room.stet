@@ -22,7 +22,7 @@ type Member { name: Name, key: SeatKey, client: ClientId? }
 pub type Room {
   name: Name,
   turn_time: Duration,
-  members: List<Member> = [],
+  members: List<Member> = [],  // in the order that they'll play the next game
   game: Game? = none,
   turn_ends: MonotonicTime = MonotonicTime.distant_future(),
 }
@@ -168,8 +168,7 @@ pub fn Room.run(edit self, edit notices: List<Notice>, client: ClientId, request
       and succeeds == may_play(old self, member.name, move)
       and if succeeds { has_played(old self, move, self) }
     :start(_) => succeeds == (old @game is none and (old @members).size >= 2)
-      and @members == old @members
-      and if succeeds { @game is some(game) and is_fresh(game, @members) }
+      and if succeeds { has_started(old self, self) }
     :test(move) => identical(self, old self)
       and @members.first_where(member => member.client == client) is some(member)
       and succeeds == could_play(self, member.name, move)
@@ -192,6 +191,9 @@ fn Room.start(edit self, edit notices: List<Notice>, number: OrchardNumber) {
   if @members.size < min_players { fail Refusal.too_few }
   game = Game.new(layout.generate(number), @members.map(member => Text(member.name)))
   @announce(edit notices, "The game begins, in orchard {number}.\n{view.board(game)}")
+
+  // Going first is worth a little, so someone else does next time, whoever leaves in the meantime.
+  @members.push(@members.remove(0))
   @game = game
   @start_clock()
   for member in @members { member.tell(edit notices, @prompt(member)) }
@@ -276,9 +278,6 @@ fn Room.finish(edit self, edit notices: List<Notice>, outcome: Str) {
   proved require @game is none
 
   @announce(edit notices, "{outcome}\nType start to play again.")
-
-  // Going first is worth a little, so someone else does next time.
-  @members.push(@members.remove(0))
   @members.retain(member => member.client is not none)
 }
 

@@ -50,6 +50,14 @@ spec fn is_fresh(game: Game, members: [Member]) -> Bool {
     and every seat, member in members { game.players[seat].name == member.name }
 }
 
+// The members play this game in their order, and the first goes to the back for the next.
+spec fn has_started(before: Room, after: Room) -> Bool {
+  after.game is some(game)
+    and is_fresh(game, before.members)
+    and before.members.first() is some(first)
+    and after.members == before.members[1..] + [first]
+}
+
 spec fn may_play(room: Room, name: Str, move: Move) -> Bool {
   room.game is some(game)
     and game.players[game.mover()].name == name
@@ -75,12 +83,10 @@ fn after_resignation(game: Game, name: Str) -> Game? {
 }
 
 // The room carries on with this game and these members. If the game is over it's dropped, and so is
-// anyone who's cut off, and the first member goes to the back.
+// anyone who's cut off.
 spec fn goes_on_with(room: Room, game: Game, members: [Member]) -> Bool {
   if game.is_over {
-    room.game is none
-      and members.first() is some(first)
-      and room.members == (members[1..] + [first]).filter(member => member.client is not none)
+    room.game is none and room.members == members.filter(member => member.client is not none)
   } else {
     room.game == game and room.members == members
   }
