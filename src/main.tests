@@ -395,6 +395,20 @@ test "when several connections use a key at once, one ends up with the seat" wit
   })
 }
 
+test "a connection that's being closed can't take its seat back with a line in flight"
+    with scenarios {
+  with_server(() => {
+    rejoin = start_game_with_ann(["bo"])
+    _ = say("ann-again", "help")
+    replies = simulate(only: [], () => {
+      tasks.map(["ann-again", "ann"], name => write_bytes(name, "{rejoin}\n", 1s))
+    })
+
+    expect replies.count(reply => reply.is_closed()) == 1
+    expect hear("bo") == "ann is back.\n"
+  })
+}
+
 test "a player who stays cut off holds up one turn, and then loses the seat" with scenarios {
   with_server(() => {
     rejoin = start_game_with_ann(["bo", "cy"])
