@@ -74,6 +74,26 @@ test "whatever players do, the clock ends their game and the room closes behind 
   expect lobby.rooms.is_empty() and lobby.clients.is_empty()
 }
 
+test "a client that has been told its last can do nothing more" (action: Action) {
+  var lobby = Lobby { turn_time: 1m }, tx = Tx.for_test()
+  var crowd = Crowd { clients: List.filled_by(4, _ => lobby.connect()) }
+  for who in 0..3 { crowd.act(edit lobby, who, :join(who)) }
+  if each(false, true) { crowd.act(edit lobby, 0, :start) }
+
+  // It quits, loses its seat to another connection, or falls too far behind.
+  client = crowd.clients[0]
+  match each(0..3) {
+    0 => lobby.run(edit tx, client, :quit)
+    1 => crowd.act(edit lobby, 3, :rejoin(0))
+    else => lobby.tell(edit tx, client, "x".repeat(max_outbox_size))
+  }
+
+  before = copy lobby
+  lobby.run(edit tx, client, crowd.request(action) else return) catch _ { return }
+  expect lobby.rooms.at("shed") == before.rooms.at("shed")
+  for other in crowd.clients { expect lobby.clients.at(other) == before.clients.at(other) }
+}
+
 test "a client that never reads is cut off before its outbox grows large" {
   var lobby = Lobby { turn_time: 1m }, tx = Tx.for_test()
   client = lobby.connect()
