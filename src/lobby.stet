@@ -54,6 +54,8 @@ pub fn Lobby.disconnect(edit self, edit tx: Tx, client: ClientId) {
 pub fn Lobby.is_seated(self, client: ClientId) -> Bool { @clients.at(client).room is not none }
 
 pub fn Lobby.run(edit self, edit tx: Tx, client: ClientId, request: Command) {
+  // A line can still arrive from a client whose connection is about to be closed.
+  if @clients.at(client).outbox.is_last { return }
   match request {
     :help => @tell(edit tx, client, command.help())
     :rules => @tell(edit tx, client, rules.trim_end())

@@ -54,7 +54,11 @@ test "whatever players do, the clock ends their game and the room closes behind 
   crowd.act(edit lobby, 0, :start)
   for step in steps {
     match step {
-      :act(who, action) => crowd.act(edit lobby, who, action)
+      :act(who, action) => {
+        // Someone whose connection was closed opens another.
+        if lobby.take_output(crowd.clients[who]).is_last { crowd.act(edit lobby, who, :hang_up) }
+        crowd.act(edit lobby, who, action)
+      }
       :let_time_run_out => {
         _ = tasks.sleep(1m)
         lobby.enforce_clock(edit tx, "shed")
