@@ -272,6 +272,14 @@ test "a player who runs out of time passes, and talking doesn't buy more" with s
   })
 }
 
+test "a turn's last second is singular" with scenarios {
+  with_server(() => {
+    start_game(["ann", "bo"])
+    wait(179s)
+    expect say("ann", "board").ends_with("You have 1 second.\n")
+  })
+}
+
 test "rubbish gets a refusal, and neither reaches the others nor stops the clock" with scenarios {
   with_server(() => {
     start_game(["ann", "bo"])
