@@ -286,7 +286,8 @@ fn Room.prompt(self, member: Member) -> Text {
 
   mover = @members[@position_of_mover()].name
   if mover == member.name {
-    "Your turn, {mover}: plant, swing or pass. You have {@seconds_left()} seconds."
+    time_left = @seconds_left().with_noun("second", "seconds")
+    "Your turn, {mover}: plant, swing or pass. You have {time_left}."
   } else {
     "Waiting for {mover}."
   }
