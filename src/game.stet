@@ -40,6 +40,7 @@ pub type Game {
   claim min_players <= @players.size <= max_players
   claim @turns_this_round < @players.size
   claim @pickers.size == @orchard.crops.size
+  claim every ladder in @ladders { ladder.owner < @players.size }
   claim every ladder in @ladders {
     can_stand(@orchard, ladder.stance.a, ladder.stance.b, ladder.stance.c)
   }
@@ -82,6 +83,7 @@ pub data Placement { ladder: Ladder, replaces: Size? }
 // Works out what a move would do to the ladders, whoever's turn it is. It's none for a pass.
 pub fn Game.plan(self, seat: Seat, move: Move) -> Placement? fails Foul {
   claim succeeds == allows(self, seat, move)
+  claim if fails :overlap(other) { @ladders.has(other) }
   claim if succeeds and result is some(placement) { is_legal(self, seat, placement) }
 
   match move {
@@ -156,9 +158,14 @@ pub fn Game.play(edit self, seat: Seat, move: Move) fails Foul {
   claim never panics
   claim terminates
   claim if fails { identical(self, old self) }
+  claim if fails :overlap(other) { @ladders.has(other) }
   claim succeeds
     == (not old @is_over and seat == (old self).mover() and allows(old self, seat, move))
   claim if succeeds { leaves_ladders(old self, seat, move, @ladders) }
+  claim if succeeds and move is not :pass {
+    any ladder in @ladders { not (old @ladders).has(ladder) }
+  }
+
   claim if succeeds { passes_turn(old self, self) }
   claim @orchard == old @orchard and @players == old @players
   claim every at, ladder in old @ladders { ladder.owner == seat or @ladders.get(at) == ladder }

@@ -69,6 +69,8 @@ pub fn Triangle.place_of(self, point: Point) -> Place {
 
 // Whether the spot (x / scale, y / scale) is inside or on an edge. This is for drawing.
 pub fn Triangle.covers_fraction(self, x: Int, y: Int, scale: Int) -> Bool {
+  require 1 <= scale <= 100, -scale <= x <= scale * columns, -scale <= y <= scale * rows
+
   [(@a, @b), (@b, @c), (@c, @a)].all(((from, to)) => {
     (to.x - from.x) * (y - scale * from.y) >= (to.y - from.y) * (x - scale * from.x)
   })

@@ -53,11 +53,13 @@ fn draft(edit rng: random.Rng) -> Orchard {
   Orchard { spots, crops: schedule_crops(edit rng, trees) }
 }
 
+type Rise = Int where -2 <= it <= 2  // It's negative for a hollow.
+
 // A tilted plane with a few knolls and hollows, stretched to use every height.
 fn shape_hillside(edit rng: random.Rng) -> List<Height> {
   east_tilt = rng.between(-8, 8)
   north_tilt = rng.between(8, 12)
-  knolls = rng.sample(all_points(), 4).map(top => (top, rng.between(-2, 2)))
+  knolls = rng.sample(all_points(), 4).map(top => (top, Rise(rng.between(-2, 2))))
   levels = all_points().map(point => {
     relief = knolls.sum(((top, rise)) => rise * max(16 - point.squared_distance(top), 0))
     east_tilt * point.x + north_tilt * point.y + relief

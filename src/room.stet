@@ -67,6 +67,7 @@ pub fn Room.has_free_seat(self) -> Bool { @game is none and @members.size < max_
 pub fn Room.is_deserted(self) -> Bool { @members.all(member => member.client is none) }
 
 pub fn Room.join(edit self, edit notices: List<Notice>, client: ClientId, name: Name) {
+  claim never panics
   claim succeeds
     == (old @game is none
       and (old @members).size < 4
@@ -105,6 +106,7 @@ fn Room.arrival(self, name: Name) -> Text { "{name} joins {@name}. Seated: {@nam
 // Gives a seat to the client who has its key. Returns the client that had it until now, since the
 // server may not have noticed that a connection is dead.
 pub fn Room.rejoin(edit self, edit notices: List<Notice>, client: ClientId, key: Str) -> ClientId? {
+  claim never panics
   claim succeeds == any member in old @members { member.key.matches(key) }
   claim if fails { identical(self, old self) and notices == old notices }
   claim if succeeds {
@@ -118,12 +120,14 @@ pub fn Room.rejoin(edit self, edit notices: List<Notice>, client: ClientId, key:
   at = @members.find_where(member => member.key.matches(key)) else fail Refusal.wrong_key
   displaced = replace(edit @members[at].client, client)
   @announce(edit notices, "{@members[at].name} is back.")
-  if @game is not none { @run(edit notices, client, :board) }
+  if @game is not none { @members[at].tell(edit notices, @board_for(@members[at])) }
   displaced
 }
 
 // During a game, the seat is kept until its player runs out of time.
 pub fn Room.disconnect(edit self, edit notices: List<Notice>, client: ClientId) {
+  require @has_client(client)
+  claim never panics
   claim any at, member in old @members {
     member.client == client
       and if old @game is none {
@@ -143,6 +147,8 @@ pub fn Room.disconnect(edit self, edit notices: List<Notice>, client: ClientId) 
 }
 
 pub fn Room.leave(edit self, edit notices: List<Notice>, client: ClientId) {
+  require @has_client(client)
+  claim never panics
   claim any at, member in old @members { member.client == client and has_left(old self, at, self) }
 
   @unseat(edit notices, @position_of(client))
@@ -162,6 +168,8 @@ fn Room.unseat(edit self, edit notices: List<Notice>, at: Int) {
 }
 
 pub fn Room.run(edit self, edit notices: List<Notice>, client: ClientId, request: RoomCommand) {
+  require @has_client(client), request is not :test(:pass)
+  claim never panics
   claim if fails { identical(self, old self) }
   claim match request {
     :play(move) => (old @members).first_where(member => member.client == client) is some(member)
@@ -180,7 +188,7 @@ pub fn Room.run(edit self, edit notices: List<Notice>, client: ClientId, request
     :start(number) => @start(edit notices, number else layout.random_number())
     :play(move) => @play(edit notices, member, move)
     :test(move) => member.tell(edit notices, @forecast(member, move))
-    :board => member.tell(edit notices, "{view.board(@current_game())}\n{@prompt(member)}")
+    :board => member.tell(edit notices, @board_for(member))
     :schedule => member.tell(edit notices, view.schedule(@current_game()))
     :baskets => member.tell(edit notices, view.baskets(@current_game()))
   }
@@ -226,6 +234,7 @@ pub fn Room.is_overdue(self, now: MonotonicTime) -> Bool { @game is not none and
 
 // A player who runs out of time passes. One who is cut off as well loses their seat.
 pub fn Room.enforce_clock(edit self, edit notices: List<Notice>) {
+  claim never panics
   claim if old @game is not none and every Clock.monotonic returned now { now >= old @turn_ends } {
     (@game is none or has_new_turn(old self, self)) and has_timed_out(old self, self)
   }
@@ -281,6 +290,10 @@ fn Room.finish(edit self, edit notices: List<Notice>, outcome: Str) {
   @members.retain(member => member.client is not none)
 }
 
+fn Room.board_for(self, member: Member) -> Text {
+  "{view.board(@current_game())}\n{@prompt(member)}"
+}
+
 fn Room.prompt(self, member: Member) -> Text {
   proved require @game is not none
 
@@ -302,6 +315,10 @@ fn seat_in(game: Game, member: Member) -> Seat {
 }
 
 pub fn Room.names(self) -> Text { @members.map(member => Text(member.name)).join(", ") }
+
+fn Room.has_client(self, client: ClientId) -> Bool {
+  @members.any(member => member.client == client)
+}
 
 fn Room.position_of(self, client: ClientId) -> Int {
   @members.find_where(member => member.client == client)

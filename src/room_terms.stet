@@ -71,6 +71,9 @@ spec fn could_play(room: Room, name: Str, move: Move) -> Bool {
 
 // A claim can't call a method that edits, so these two call it on a copy.
 fn after_move(game: Game, move: Move) -> Game? {
+  claim never panics
+  claim terminates
+
   var after = copy game
   after.play(game.mover(), move) catch _ { return none }
   after

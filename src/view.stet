@@ -22,6 +22,8 @@ pub fn board(game: Game) -> Text {
 }
 
 fn map(game: Game) -> Text {
+  claim never panics
+
   margin = step_width / 2  // for the labels of the first and last columns
   width = (columns - 1) * step_width + 1 + 2 * margin
   var canvas = List.filled_by((rows - 1) * step_height + 1, y => {
@@ -29,9 +31,12 @@ fn map(game: Game) -> Text {
   })
 
   for point in all_points() {
+    invariant every line in canvas { line.size == width }
+
     text = label(game, point)
     start = margin + point.x * step_width - text.size / 2
-    for at, byte in text.bytes { canvas[point.y * step_height][start + at] = byte }
+    edit line = canvas[point.y * step_height]
+    for at, byte in text.bytes { line[start + at] = byte }
   }
 
   letters = List.filled_by(columns, x => "  {column_letter(x)}  ").join("").trim_end()
@@ -46,6 +51,8 @@ fn map(game: Game) -> Text {
 }
 
 fn shade_at(game: Game, x: Int, y: Int) -> u8 {
+  require -step_width <= x <= columns * step_width, 0 <= y <= rows * step_height
+
   ladder = game.ladders.first_where(ladder => {
     ladder.stance.covers_fraction(x * step_height, y * step_width, step_width * step_height)
   })
@@ -54,6 +61,8 @@ fn shade_at(game: Game, x: Int, y: Int) -> u8 {
 }
 
 fn label(game: Game, point: Point) -> Text {
+  claim result.size <= step_width
+
   spot = game.orchard.spot(point)
   match spot.cover {
     :rock => "#"
@@ -102,7 +111,7 @@ pub fn describe(game: Game, ladder: Ladder) -> Text {
 }
 
 // What's ripe, and what ripens in each of the next few rounds.
-pub fn schedule(game: Game, rounds_ahead: Int = rounds) -> Text {
+pub fn schedule(game: Game, rounds_ahead: Round = rounds) -> Text {
   var lines: List<Text> = ["Ripe now: {list_crops(game.ripe_crops())}"]
   for round in game.round + 1..=min(game.round + rounds_ahead, rounds) {
     lines.push("{"Round {round}:".pad_end(9)} {list_crops(game.orchard.crops_of(round))}")
