@@ -63,9 +63,9 @@ In a room:
 - A move is accepted only from the client in the mover's seat. Leaving resigns only the leaver, being cut off during a game only empties that seat, and looking changes nothing. `test` accepts the plants and swings that the asker could make if it were their turn, and changes nothing either.
 - Each turn gets the full time, and nothing that anyone does moves its deadline, rejoining included. Checking the clock ends the turn if the deadline has come, and otherwise changes nothing.
 - No command, lost connection or check of the clock can crash a room, even while it lays out an orchard, draws the board or words a reply.
-- A seat's key is 16 fresh random bytes, and joining tells it to no other client. After that, the compiler only lets a room compare it with a guess. `rejoin` succeeds exactly when a seat has that key, hands over that seat, and changes nothing else.
+- A seat's key is 16 fresh random bytes, and joining neither logs it nor tells it to another client. After that, the compiler only lets a room compare it with a guess. `rejoin` succeeds exactly when a seat has that key, hands over that seat, and changes nothing else.
 
-The proofs stop at the room. They take a command that has already been read, from a client that the lobby has already placed, and they don't cover the words that come back.
+No line, whatever is in it, can crash the code that reads commands. Otherwise, the proofs stop at the room. They take a command that has already been read, from a client that the lobby has already placed, and they don't cover the words that come back.
 
 ## What's only tested
 

@@ -61,6 +61,9 @@ pub fn help() -> Text {
 
 // Upper and lower case are the same.
 pub fn parse(line: Str) -> Command {
+  claim never panics
+  claim if succeeds { result is not :in_room(:test(:pass)) }
+
   lowered = line.lower_ascii()
   words = lowered.words().list()
   verb = Verb.from_name(words.first() else "") else fail ParseError.unknown_command

@@ -60,7 +60,11 @@ Refusal is Shown {
   }
 }
 
-pub fn Room.new(name: Name, turn_time: Duration) -> Room { Room { name, turn_time } }
+pub fn Room.new(name: Name, turn_time: Duration) -> Room {
+  claim result.turn_time == turn_time and result.members.is_empty()
+
+  Room { name, turn_time }
+}
 
 pub fn Room.has_free_seat(self) -> Bool { @game is none and @members.size < max_players }
 
@@ -82,7 +86,8 @@ pub fn Room.join(edit self, edit notices: List<Notice>, client: ClientId, name: 
     }
   }
 
-  // Nobody else hears anything that depends on the key.
+  // Nobody else hears anything that depends on the key, and it isn't logged.
+  claim never uses Log
   claim every at, notice in notices {
     (old notices).get(at) == notice
       or notice.to == client
