@@ -98,6 +98,24 @@ test "a client that has been told its last can do nothing more" (action: Action)
   for other in crowd.clients { expect lobby.clients.at(other) == before.clients.at(other) }
 }
 
+test "a waiting client is woken at once by a message of any size" {
+  size = each(0, 100, 2000, max_outbox_size)
+  with Shared = new(1m) {
+    client = shared_state.change(Shared, (state, _) => state.connect())
+    began = Clock.monotonic()
+    _ = tasks.all(
+      () => output_signal(client)
+        .wait_until(1m, () => shared_state.read(Shared, state => state.has_output(client))),
+      () => {
+        _ = tasks.sleep(1s)
+        shared_state.change(Shared, (state, tx) => state.tell(edit tx, client, "x".repeat(size)))
+      },
+    )
+
+    expect Clock.monotonic() - began == 1s
+  }
+}
+
 test "a client that never reads is cut off before its outbox grows large" {
   var lobby = Lobby { turn_time: 1m }, tx = Tx.for_test()
   client = lobby.connect()

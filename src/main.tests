@@ -1,6 +1,9 @@
 // These tests run the real main on a simulated network and clock.
 import tasks
 import server/scenarios { checkpoint, close, send_sigterm, wait, write_bytes }
+import ./game { Game }
+import ./layout
+import ./view
 
 fn with_server(scenario: fn()) {
   scenarios.run(main, settings: ["--listen", "127.0.0.1:8090"], scenario)
@@ -155,6 +158,19 @@ test "a plain start doesn't always pick the same orchard" with scenarios {
     })
 
     expect Set.of(openings).size == 3
+  })
+}
+
+test "a game is played in the orchard that was asked for, or announced" with scenarios {
+  with_server(() => {
+    seat(["ann", "bo"])
+    asked = each("", "0", "999999")
+    (opening, rest) = say("ann", "start {asked}").cut('.')
+    announced = opening.trim_prefix("The game begins, in orchard ")
+    expect asked == "" or announced == asked
+
+    orchard = layout.generate(announced.to_int() else panic("no number in: {opening}"))
+    expect rest is some(shown) and shown.contains(view.board(Game.new(orchard, ["ann", "bo"])))
   })
 }
 
