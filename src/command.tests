@@ -27,7 +27,8 @@ test "moves name their points, and a swing may name its ladder" {
   (a, b, c) = (point("a1"), point("e1"), point("c4"))
   expect parse("plant A1 e1 c4") == :in_room(:play(:plant(a, b, c)))
   expect parse("swing a1 e1") == :in_room(:play(:swing(none, a, b)))
-  expect parse("swing 2 a1 e1") == :in_room(:play(:swing(2, a, b)))
+  ladder = each(1, 2, 3)
+  expect parse("swing {ladder} a1 e1") == :in_room(:play(:swing(ladder, a, b)))
   expect parse("plant a1 e1") fails :misused(:plant)
   expect parse("swing a1 e1 c4") fails :misused(:swing)
   expect parse("plant a1 e1 m4") fails :bad_point

@@ -109,6 +109,26 @@ test "a forecast leaves out what's been picked, and doesn't call next round's fr
     """
 }
 
+test "a report names who moved which ladder, and all that they picked, and they win by it" {
+  old_fruit = Crop { tree: point("j2"), branch: :high, fruit: 5, ripens: 1 }
+  new_fruit = Crop { tree: point("c2"), branch: :low, fruit: 2, ripens: 12 }
+  var game = Game.new(meadow([old_fruit, new_fruit]), ["ann", "bo"])
+  game.play(0, :pass)
+  game.plant("a1 e1 c4")
+  while game.round < 12 { game.play(game.mover(), :pass) }
+
+  before = copy game
+  move: Move = :plant(point("h1"), point("l1"), point("j4"))
+  game.play(1, move)
+  expect move_report(before, game, 1, move) == """
+    bo plants ladder 2 at h1 l1 j4 (firm).
+    bo picks 5 high at j2, 2 low at c2, and has 7 fruit.
+    """
+
+  game.play(0, :pass)
+  expect outcome(game).ends_with("Game over: bo wins.")
+}
+
 const four_names: List<Text> = ["ann", "bo", "cy", "di"]
 
 test "each player's ladders are shown as theirs, on the map and in a refusal" {
