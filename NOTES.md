@@ -5,6 +5,10 @@ SPEC.md is a short brief, so these were decided without the owner.
 - **What are "thin" and "steep"?** Thin is less than half as wide as its longest side. Steep is a highest foot more than 2 above the lowest. Neither is refused: such a ladder only picks the low branches.
 - **Does a swinging leg hit what lies on its way?** No. It's lifted, so only the new stance is checked.
 - **Should games outlive the server?** They don't. A game is short, and is kept in memory only.
+- **Should a game wait if all of its players are cut off at once?** It doesn't, so two players who share a network lose their game when their connections drop, and their keys stop working. Keeping it for a turn would need a limit on rooms that nobody is in.
+- **Should being cut off on your own turn cost you the seat when that turn ends?** It does, even if only seconds were left. Passing that turn instead would give a full turn to rejoin, and could make the others wait for two.
+- **Should one client be limited?** A seat can be held forever without playing, so idle seats can fill the server, and then even `rejoin` is turned away. Commands have no rate limit either, so a stranger who keeps joining, starting and leaving can push a slow reader 64 KB behind, which disconnects them. A time limit on idle rooms, or a rate limit, would also catch some honest players.
+- **Should a first line that isn't a command end the connection?** It does, to turn away other protocols. That includes a typo, and a telnet client that opens by negotiating options.
 
 ## Rules that must always hold
 1. No two ladders ever overlap, and ladders that only touch are never refused for it.
@@ -21,11 +25,12 @@ src/rules.txt, which the `rules` command prints, has the rules of play. It repea
 - The orchard is 12 points by 9, with 18 trees and 7 rocks. Three crops ripen each round: a low one has 1 to 3 fruit, and a high one 3 to 6.
 - A ladder's sides may pass over rocks and trees. A player's own ladders can't overlap each other either.
 - Equal baskets share the win.
-- Anyone in a room may start its game, and nobody can join during one. The players stay seated afterward, and the order of play moves on by one for the next game.
+- Anyone in a room may start its game, and nobody can join during one. The players stay seated afterward, and the order of play moves on by one for the next game, whoever has left.
 - A player who runs out of time passes, and still picks. The clock is checked once a second.
 - Leaving or quitting during a game resigns it: the player's ladders go, their basket stays but can't win, and the last player left wins.
-- A player who is cut off during a game keeps their seat until their next turn runs out, and gets it back by `rejoin` with the key that `join` gave them. The key also takes the seat from a connection that's still open. A wrong key ends the connection.
+- A player who is cut off during a game keeps their seat until a turn of theirs runs out or the game ends, and gets it back by `rejoin` with the key that `join` gave them. The key also takes the seat from a connection that's still open. A wrong key ends the connection.
 - A room closes, along with its game, as soon as nobody in it is connected.
 - Commands and names ignore case. A name is 1 to 16 letters, digits, `-` or `_`, and only has to be unique in its room.
 - A connection is closed if its first line isn't a command, if a line is over 256 bytes, if it falls 64 KB behind in reading or stays full and unread for a minute, or if it's silent for 10 minutes with no seat or partway through a line.
+- A command is ignored once the server has decided to close its connection.
 - `rooms` lists the first 50 by name.

@@ -61,6 +61,7 @@ In a game:
 In a room:
 - There are at most four players, with different names. During a game they're exactly the players who haven't resigned, and it's always the turn of one of them.
 - A move is accepted only from the client in the mover's seat. Leaving resigns only the leaver, being cut off during a game only empties that seat, and looking changes nothing. `test` accepts the plants and swings that the asker could make if it were their turn, and changes nothing either.
+- The order of play moves on by one from each game to the next, whoever leaves.
 - Each turn gets the full time, and nothing that anyone does moves its deadline, rejoining included. Checking the clock ends the turn if the deadline has come, and otherwise changes nothing.
 - No command, lost connection or check of the clock can crash a room, even while it lays out an orchard, draws the board or words a reply.
 - A seat's key is 16 fresh random bytes, and joining neither logs it nor tells it to another client. After that, the compiler only lets a room compare it with a guess. `rejoin` succeeds exactly when a seat has that key, hands over that seat, and changes nothing else.
@@ -70,9 +71,9 @@ No line, whatever is in it, can crash the code that reads commands. Otherwise, t
 ## What's only tested
 
 - The lobby: that each client has one seat and reaches its own room, that messages stay in that room, and that every room's clock is checked each second. src/seating.tests compares it with a plain model.
-- Reading commands, and everything that players are shown: the board, the schedule, forecasts, results, the reason for a refusal, and their own key.
+- What each line is read as, and everything that players are shown: the board, the schedule, forecasts, results, the reason for a refusal, and their own key.
 - Connections, with clients that send rubbish, go silent or stop reading. test/run.stet plays a hundred games at once on real sockets.
-- Laying out orchards. That some stance can pick every crop is checked at run time, as each orchard is made.
+- Laying out orchards: that it finishes, and that a game gets the one that was asked for. That some stance can pick every crop is checked at run time, as each orchard is made.
 
 ## Where things are
 
