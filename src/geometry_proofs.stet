@@ -51,15 +51,15 @@ proof fn weights_have_turns_signs(t: Triangle, w: Weights, point: Point) {
 
   // The weight on a has the sign of the turn from the side opposite a.
   turn_scales(t.b, t.c, t, w, point)
-  same_sign(w.a, turn(t.a, t.b, t.c), turn(t.b, t.c, point), total(w))
+  same_sign(w.a, turn(t.a, t.b, t.c), turn(t.b, t.c, point), total(w))  // The area is positive.
 
   // The same goes for b.
   turn_scales(t.c, t.a, t, w, point)
-  same_sign(w.b, turn(t.a, t.b, t.c), turn(t.c, t.a, point), total(w))
+  same_sign(w.b, turn(t.a, t.b, t.c), turn(t.c, t.a, point), total(w))  // The area is positive.
 
   // And for c.
   turn_scales(t.a, t.b, t, w, point)
-  same_sign(w.c, turn(t.a, t.b, t.c), turn(t.a, t.b, point), total(w))
+  same_sign(w.c, turn(t.a, t.b, t.c), turn(t.a, t.b, point), total(w))  // The area is positive.
 }
 
 proof fn sides_decide_place(t: Triangle, point: Point) {
