@@ -130,6 +130,7 @@ pub fn Room.rejoin(edit self, edit notices: List<Notice>, client: ClientId, key:
 }
 
 // During a game, the seat is kept until its player runs out of time.
+// allow(slow-guard): a room has at most four members.
 pub fn Room.disconnect(edit self, edit notices: List<Notice>, client: ClientId) {
   require @has_client(client)
   claim never panics
@@ -151,6 +152,7 @@ pub fn Room.disconnect(edit self, edit notices: List<Notice>, client: ClientId) 
   )
 }
 
+// allow(slow-guard): a room has at most four members.
 pub fn Room.leave(edit self, edit notices: List<Notice>, client: ClientId) {
   require @has_client(client)
   claim never panics
@@ -172,6 +174,7 @@ fn Room.unseat(edit self, edit notices: List<Notice>, at: Int) {
   @report_progress(edit notices, before, after)
 }
 
+// allow(slow-guard): a room has at most four members.
 pub fn Room.run(edit self, edit notices: List<Notice>, client: ClientId, request: RoomCommand) {
   require @has_client(client), request is not :test(:pass)
   claim never panics
