@@ -2,9 +2,6 @@
 
 ## Open questions
 SPEC.md is a short brief, so these were decided without the owner.
-- **What are "thin" and "steep"?** Thin is less than half as wide as its longest side. Steep is a highest foot more than 2 above the lowest. Neither is refused: such a ladder only picks the low branches.
-- **Does a swinging leg hit what lies on its way?** No. It's lifted, so only the new stance is checked.
-- **Should games outlive the server?** They don't. A game is short, and is kept in memory only.
 - **Should a game wait if all of its players are cut off at once?** It doesn't, so two players who share a network lose their game when their connections drop, and their keys stop working. Keeping it for a turn would need a limit on rooms that nobody is in.
 - **Should being cut off on your own turn cost you the seat when that turn ends?** It does, even if only seconds were left. Passing that turn instead would give a full turn to rejoin, and could make the others wait for two.
 - **Should one client be limited?** A seat can be held forever without playing, so idle seats can fill the server, and then even `rejoin` is turned away. Commands have no rate limit either, so a stranger who keeps joining, starting and leaving can push a slow reader 64 KB behind, which disconnects them. A time limit on idle rooms, or a rate limit, would also catch some honest players.
@@ -24,6 +21,7 @@ SPEC.md is a short brief, so these were decided without the owner.
 src/rules.txt, which the `rules` command prints, has the rules of play. It repeats the limits in the code, so change them together.
 - The orchard is 12 points by 9, with 18 trees and 7 rocks. Three crops ripen each round: a low one has 1 to 3 fruit, and a high one 3 to 6.
 - A ladder's sides may pass over rocks and trees. A player's own ladders can't overlap each other either.
+- A swinging leg is lifted, so only the new stance is checked.
 - Equal baskets share the win.
 - Anyone in a room may start its game, and nobody can join during one. The players stay seated afterward, and the order of play moves on by one for the next game, whoever has left.
 - A player who runs out of time passes, and still picks. The clock is checked once a second.

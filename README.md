@@ -7,7 +7,9 @@ A board game for two to four players, served over TCP. Each ladder stands on thr
     stet build
     tmp/main --listen 127.0.0.1:7300
 
-`--turn-time 90s` changes the three minutes that a player has for a move. Games are kept in memory, and nothing is encrypted.
+`--turn-time 90s` changes the three minutes that a player has for a move. Games are kept in memory, and end when the server stops.
+
+**The server is for a network whose users trust each other.** Nothing is encrypted, so keys can be read in transit. There's no rate limit or quota, and a stranger can disrupt a room that has no game.
 
 ## Playing
 
