@@ -476,3 +476,83 @@ test "a newcomer can read the rules, and find a room with a free seat" with scen
     expect say("new", "rooms") == "Rooms with a free seat:\n  barn: cy, di\n"
   })
 }
+
+fn with_minute_turns(scenario: fn()) {
+  scenarios.run(main, settings: ["--listen", "127.0.0.1:8090", "--turn-time", "60s"], scenario)
+}
+
+// Talking takes a little time, so a long test counts its waits from one moment.
+data Stopwatch { started_ms: Int }
+
+fn Stopwatch.start() -> Stopwatch { Stopwatch { started_ms: checkpoint().at } }
+
+fn Stopwatch.wait_until(self, elapsed: Duration) {
+  wait(elapsed - Duration.from_ms(checkpoint().at - @started_ms))
+}
+
+// Starts a game for ann and bo, and returns the lines that get their seats back.
+fn start_timed_game() -> (Text, Text, Stopwatch) {
+  (ann_key, bo_key) = (join_for_key("ann"), join_for_key("bo"))
+  watch = Stopwatch.start()
+  _ = say("ann", "start 7")
+  (ann_key, bo_key, watch)
+}
+
+test "a player who is cut off late in their turn passes, and can still rejoin" with scenarios {
+  with_minute_turns(() => {
+    (ann_key, _, watch) = start_timed_game()
+    watch.wait_until(59s)
+    close("ann")
+    watch.wait_until(61s)
+    heard = hear("bo")
+    expect heard.contains("ann is out of time.\nann passes.\n") and heard.contains("Your turn, bo")
+
+    watch.wait_until(90s)
+    shown = say("ann", ann_key)
+    expect shown.contains("ann is back.\nRound 1 of 12\n") and shown.ends_with("Waiting for bo.\n")
+  })
+}
+
+// Ann is cut off in her first turn. Her second runs from 70 to 130 seconds.
+fn reach_second_turn_without_ann(watch: Stopwatch) {
+  watch.wait_until(10s)
+  close("ann")
+  watch.wait_until(61s)
+  expect hear("bo").contains("ann is out of time.\nann passes.\n")
+  watch.wait_until(70s)
+  expect say("bo", "pass\npass").ends_with("Waiting for ann.\n")
+}
+
+test "a player who is cut off in one turn, and for all of the next, loses the seat" with scenarios {
+  with_minute_turns(() => {
+    (ann_key, _, watch) = start_timed_game()
+    reach_second_turn_without_ann(watch)
+    watch.wait_until(128s)
+    expect hear("bo") == ""
+    watch.wait_until(131s)
+    heard = hear("bo")
+    expect heard.starts_with("ann is out of time.\nann leaves shed.\n")
+    expect heard.contains("Game over: bo wins.")
+    expect say("ann", ann_key).ends_with("No: no seat in that room has that key.\n")
+  })
+}
+
+test "a moment's connection saves the seat for that turn, and not for the next" with scenarios {
+  with_minute_turns(() => {
+    (ann_key, _, watch) = start_timed_game()
+    reach_second_turn_without_ann(watch)
+    watch.wait_until(100s)
+    expect say("ann", ann_key).contains("Your turn, ann")
+    watch.wait_until(101s)
+    close("ann")
+
+    watch.wait_until(131s)
+    heard = hear("bo")
+    expect heard.contains("ann is out of time.\nann passes.\nRound 3 begins.")
+    expect heard.ends_with("Waiting for ann.\n")
+    watch.wait_until(188s)
+    expect hear("bo") == ""
+    watch.wait_until(192s)
+    expect hear("bo").starts_with("ann is out of time.\nann leaves shed.\n")
+  })
+}
