@@ -77,6 +77,13 @@ pub fn Game.mover(self) -> Seat {
   (@round - 1 + @turns_this_round) % @players.size
 }
 
+// Tells this turn from every other in the game, since a player can have two in a row.
+pub fn Game.turn(self) -> Int {
+  claim if not @is_over { result == turn_number(self) }
+
+  (@round - 1) * @players.size + @turns_this_round
+}
+
 // A ladder as a move would leave it, and the position in `ladders` of the one that it replaces.
 pub data Placement { ladder: Ladder, replaces: Size? }
 

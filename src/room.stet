@@ -16,7 +16,12 @@ pub type ClientId = distinct Int
 pub data Notice { to: ClientId, text: Text }
 
 // A member who has lost their connection has no client, and can only get back in with the key.
-type Member { name: Name, key: SeatKey, client: ClientId? }
+type Member {
+  name: Name,
+  key: SeatKey,
+  client: ClientId?,
+  cut_off_in_turn: Int = 0,  // if they have no client, the game's turn when they lost it
+}
 
 // A game is dropped as soon as it's over, and nobody joins during one.
 pub type Room {
@@ -32,6 +37,8 @@ pub type Room {
   claim every pub method {
     keeps_deadline(old self, self) and times_new_turn(old self, self)
   }
+  // Whatever anyone does, a player who's cut off has a whole turn in which to come back.
+  claim every pub method { holds_seats(old self, self) }
 
 pub type Refusal =
   | room_full
@@ -139,13 +146,14 @@ pub fn Room.disconnect(edit self, edit notices: List<Notice>, client: ClientId) 
       and if old @game is none {
         has_left(old self, at, self)
       } else {
-        identical(self, with_client(old self, at, none))
+        is_cut_off(old self, at, self)
       }
   }
 
-  if @game is none { return @leave(edit notices, client) }
+  game = @game else return @leave(edit notices, client)
   at = @position_of(client)
   @members[at].client = none
+  @members[at].cut_off_in_turn = game.turn()
   @announce(
     edit notices,
     "{@members[at].name} is cut off, and has until their next turn ends to rejoin.",

@@ -20,6 +20,35 @@ spec fn with_client(room: Room, at: Int, client: ClientId?) -> Room {
   Room { ..room, members: room.members.with_item_at(at, Member { ..room.members[at], client }) }
 }
 
+// The member at this position has lost their client in this turn, and nothing else has changed.
+spec fn is_cut_off(before: Room, at: Int, after: Room) -> Bool {
+  before.game is some(game)
+    and after.members.get(at) is some(member)
+    and member.cut_off_in_turn == turn_number(game)
+    and member == Member { ..before.members[at], client: none, cut_off_in_turn: member.cut_off_in_turn }
+    and identical(after, Room { ..before, members: before.members.with_item_at(at, member) })
+}
+
+// It's this member's turn, and they've been cut off since before it began.
+spec fn has_missed_turn(room: Room, member: Member) -> Bool {
+  room.game is some(game)
+    and game.players[game.mover()].name == member.name
+    and member.client is none
+    and member.cut_off_in_turn < turn_number(game)
+}
+
+// While a game goes on, a member who's cut off keeps their seat and its key, until the deadline of
+// a turn that they've missed from its start.
+spec fn holds_seats(before: Room, after: Room) -> Bool {
+  every member in before.members {
+    if member.client is none and after.game is not none {
+      (any kept in after.members { kept.name == member.name and kept.key == member.key })
+        or (has_missed_turn(before, member)
+          and any Clock.monotonic returned now { now >= before.turn_ends })
+    }
+  }
+}
+
 // A game has begun, or has moved on to a later turn.
 spec fn has_new_turn(before: Room, after: Room) -> Bool {
   after.game is some(now) and if before.game is some(was) { turn_number(was) < turn_number(now) }

@@ -33,6 +33,7 @@ data Bench {
   order: List<Text> = [],
   turn: Int = 0,
   seconds_left: Int = 0,
+  has_seen_mover: Bool = false,  // at any moment of this turn
 }
 
 fn Bench.is_playing(self) -> Bool { not @order.is_empty() }
@@ -45,10 +46,15 @@ fn Bench.chair_of(self, person: Person) -> Int? {
   @chairs.find_where(chair => chair.person == person)
 }
 
+fn Bench.is_mover_connected(self) -> Bool {
+  @is_playing() and @chair_of_mover() is some(at) and @chairs[at].person is not none
+}
+
 fn Bench.next_turn(edit self) {
   @turn += 1
   while @chair_of_mover() is none { @turn += 1 }
   @seconds_left = turn_seconds
+  @has_seen_mover = @is_mover_connected()
   if @turn >= 12 * @order.size { @end_game() }
 }
 
@@ -71,7 +77,7 @@ fn Bench.tick(edit self) {
   @seconds_left -= 1
   if @seconds_left > 0 { return }
   at = @chair_of_mover() else panic("the mover has a chair")
-  if @chairs[at].person is none { @remove(at) } else { @next_turn() }
+  if @has_seen_mover { @next_turn() } else { @remove(at) }
 }
 
 // Returns false if the deed should be refused. The person isn't seated anywhere else.
@@ -98,6 +104,7 @@ fn Bench.act(edit self, person: Person, deed: Deed, keys: [Text]) -> Bool {
     else => return false
   }
 
+  if @is_mover_connected() { @has_seen_mover = true }
   if @chairs.all(chair => chair.person is none) { self = Bench {} }
   true
 }
@@ -245,6 +252,16 @@ test "the lobby agrees with a plain model when any key is tried in any room" {
   (place, key_of) = (each(Place.all), each(0..people))
   theft: List<Event> = [:deed(2, :hang_up), :wait, :deed(2, :rejoin(place, key_of))]
   run_events(two_games + theft + List<Event>.filled(3, :wait))
+}
+
+test "the lobby agrees with a plain model, whenever a player is cut off or briefly back" {
+  person = each(0..3)
+  waits = List<Event>.filled(16, :wait)
+  cut_off: List<Event> = [:deed(person, :hang_up)]
+  back: List<Event> = [:deed(person, :rejoin(:shed, person))]
+  run_events(
+    two_games + waits[..each(0, 3, 5)] + cut_off + waits[..each(0, 3, 8)] + back + cut_off + waits
+  )
 }
 
 test "the lobby agrees with a plain model while two games run out on the clock" {
