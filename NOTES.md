@@ -3,7 +3,6 @@
 ## Open questions
 SPEC.md is a short brief, so these were decided without the owner.
 - **Should a game wait if all of its players are cut off at once?** It doesn't, so two players who share a network lose their game when their connections drop, and their keys stop working. Keeping it for a turn would need a limit on rooms that nobody is in.
-- **Should being cut off on your own turn cost you the seat when that turn ends?** It does, even if only seconds were left. Passing that turn instead would give a full turn to rejoin, and could make the others wait for two.
 - **Should one client be limited?** A seat can be held forever without playing, so idle seats can fill the server, and then even `rejoin` is turned away. Commands have no rate limit either, so a stranger who keeps joining, starting and leaving can push a slow reader 64 KB behind, which disconnects them. A time limit on idle rooms, or a rate limit, would also catch some honest players.
 - **Should a first line that isn't a command end the connection?** It does, to turn away other protocols. That includes a typo, and a telnet client that opens by negotiating options.
 
@@ -26,7 +25,8 @@ src/rules.txt, which the `rules` command prints, has the rules of play. It repea
 - Anyone in a room may start its game, and nobody can join during one. The players stay seated afterward, and the order of play moves on by one for the next game, whoever has left.
 - A player who runs out of time passes, and still picks. The clock is checked once a second.
 - Leaving or quitting during a game resigns it: the player's ladders go, their basket stays but can't win, and the last player left wins.
-- A player who is cut off during a game keeps their seat until a turn of theirs runs out or the game ends, and gets it back by `rejoin` with the key that `join` gave them. The key also takes the seat from a connection that's still open. A wrong key ends the connection.
+- A player who is cut off during a game keeps their seat until the game ends, or until they've been cut off for the whole of one of their turns, from its start until it runs out. If they were connected at any moment of a turn, they pass when it runs out, and still pick.
+- `rejoin` gets a seat back, with the key that `join` gave. The key also takes the seat from a connection that's still open. A wrong key ends the connection.
 - A room closes, along with its game, as soon as nobody in it is connected.
 - Commands and names ignore case. A name is 1 to 16 letters, digits, `-` or `_`, and only has to be unique in its room.
 - A connection is closed if its first line isn't a command, if a line is over 256 bytes, if it falls 64 KB behind in reading or stays full and unread for a minute, or if it's silent for 10 minutes with no seat or partway through a line.

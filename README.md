@@ -65,6 +65,7 @@ In a room:
 - A move is accepted only from the client in the mover's seat. Leaving resigns only the leaver, being cut off during a game only empties that seat, and looking changes nothing. `test` accepts the plants and swings that the asker could make if it were their turn, and changes nothing either.
 - The order of play moves on by one from each game to the next, whoever leaves.
 - Each turn gets the full time, and nothing that anyone does moves its deadline, rejoining included. Checking the clock ends the turn if the deadline has come, and otherwise changes nothing.
+- A player who runs out of time passes, unless they've been cut off since before that turn began, in which case they lose their seat. While a game goes on, nothing else takes a cut-off player's seat or changes its key.
 - No command, lost connection or check of the clock can crash a room, even while it lays out an orchard, draws the board or words a reply.
 - A seat's key is 16 fresh random bytes, and joining neither logs it nor tells it to another client. After that, the compiler only lets a room compare it with a guess. `rejoin` succeeds exactly when a seat has that key, hands over that seat, and changes nothing else.
 

@@ -433,12 +433,15 @@ test "a connection that's being closed can't take its seat back with a line in f
   })
 }
 
-test "a player who stays cut off holds up one turn, and then loses the seat" with scenarios {
+test "a player who is cut off between turns holds up one, and then loses the seat" with scenarios {
   with_server(() => {
     rejoin = start_game_with_ann(["bo", "cy"])
+    _ = say("ann", "pass")
     close("ann")
+    for name in ["bo", "cy", "bo", "cy"] { _ = say(name, "pass") }
     wait(182s)
-    expect hear("cy").ends_with("ann is out of time.\nann leaves shed.\nWaiting for bo.\n")
+    expect hear("bo").contains("ann is out of time.\nann leaves shed.\nRound 3 begins.")
+    expect hear("cy").contains("Your turn, cy")
     expect say("ann", rejoin).ends_with("No: no seat in that room has that key.\n")
   })
 }

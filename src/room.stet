@@ -136,7 +136,7 @@ pub fn Room.rejoin(edit self, edit notices: List<Notice>, client: ClientId, key:
   displaced
 }
 
-// During a game, the seat is kept until its player runs out of time.
+// During a game, the seat is kept until its player has missed the whole of one of their turns.
 // allow(slow-guard): a room has at most four members.
 pub fn Room.disconnect(edit self, edit notices: List<Notice>, client: ClientId) {
   require @has_client(client)
@@ -248,7 +248,7 @@ fn Room.seconds_left(self) -> Int { max((@turn_ends - Clock.monotonic()).ms().ce
 
 pub fn Room.is_overdue(self, now: MonotonicTime) -> Bool { @game is not none and now >= @turn_ends }
 
-// A player who runs out of time passes. One who is cut off as well loses their seat.
+// A player who runs out of time passes. One who was cut off for the whole turn loses their seat.
 pub fn Room.enforce_clock(edit self, edit notices: List<Notice>) {
   claim never panics
   claim if old @game is not none and every Clock.monotonic returned now { now >= old @turn_ends } {
@@ -259,10 +259,14 @@ pub fn Room.enforce_clock(edit self, edit notices: List<Notice>) {
   claim Room.play never failed
 
   if not @is_overdue(Clock.monotonic()) { return }
+  game = @game else panic("only a game can be overdue")
   at = @position_of_mover()
   mover = @members[at]
   @announce(edit notices, "{mover.name} is out of time.")
-  if mover.client is none { return @unseat(edit notices, at) }
+  if mover.client is none and mover.cut_off_in_turn < game.turn() {
+    return @unseat(edit notices, at)
+  }
+
   @play(edit notices, mover, :pass) catch e { panic("the mover can always pass, but: {e}") }
 }
 

@@ -25,7 +25,8 @@ spec fn is_cut_off(before: Room, at: Int, after: Room) -> Bool {
   before.game is some(game)
     and after.members.get(at) is some(member)
     and member.cut_off_in_turn == turn_number(game)
-    and member == Member { ..before.members[at], client: none, cut_off_in_turn: member.cut_off_in_turn }
+    and member
+      == Member { ..before.members[at], client: none, cut_off_in_turn: member.cut_off_in_turn }
     and identical(after, Room { ..before, members: before.members.with_item_at(at, member) })
 }
 
@@ -141,11 +142,11 @@ spec fn has_left(before: Room, at: Int, after: Room) -> Bool {
     }
 }
 
-// The mover has passed, or has lost their seat if they were cut off.
+// The mover has passed, or has lost their seat if they were cut off for the whole turn.
 spec fn has_timed_out(before: Room, after: Room) -> Bool {
   any at, member in before.members {
     may_play(before, member.name, :pass)
-      and if member.client is none {
+      and if has_missed_turn(before, member) {
         has_left(before, at, after)
       } else {
         has_played(before, :pass, after)
