@@ -559,3 +559,36 @@ test "a moment's connection saves the seat for that turn, and not for the next" 
     expect hear("bo").starts_with("ann is out of time.\nann leaves shed.\n")
   })
 }
+
+fn cut_off_both_after_a_plant(watch: Stopwatch) {
+  _ = say("ann", "plant e3 g5 h1")
+  watch.wait_until(5s)
+  for name in ["ann", "bo"] { close(name) }
+  watch.wait_until(10s)
+  expect say("cy", "join shed cy").ends_with("No: a game is being played in that room.\n")
+}
+
+test "players who are all cut off together get their game back" with scenarios {
+  with_minute_turns(() => {
+    (ann_key, bo_key, watch) = start_timed_game()
+    cut_off_both_after_a_plant(watch)
+    watch.wait_until(20.5s)
+    expect say("ann", ann_key).contains("ann has 1 fruit; ladder 1 at e3 h1 g5")
+    expect say("bo", bo_key)
+      .ends_with("Your turn, bo: plant, swing or pass. You have 40 seconds.\n")
+  })
+}
+
+test "a game that nobody comes back to ends on the clock, and its room closes" with scenarios {
+  with_minute_turns(() => {
+    (ann_key, bo_key, watch) = start_timed_game()
+    cut_off_both_after_a_plant(watch)
+    watch.wait_until(119s)
+    expect say("cy", "join shed cy") == "No: a game is being played in that room.\n"
+    watch.wait_until(130s)
+    expect say("ann", ann_key).ends_with("No: no seat in that room has that key.\n")
+    expect say("bo", bo_key).ends_with("No: no seat in that room has that key.\n")
+    expect say("cy", "rooms").starts_with("No room has a free seat.")
+    expect say("cy", "join shed cy").starts_with("cy joins shed. Seated: cy.\n")
+  })
+}
