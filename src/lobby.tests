@@ -78,6 +78,44 @@ test "whatever players do, the clock ends their game and the room closes behind 
   expect lobby.rooms.is_empty() and lobby.clients.is_empty()
 }
 
+// These are too few to end a game of three, even if its third player leaves.
+type Interlude = plant(who: Few, Few) | pass(who: Few) | hang_up(who: Few) | third_leaves
+type Interludes = List<Interlude> where it.size <= 8
+
+fn Crowd.carry_on(edit self, edit lobby: Lobby, interludes: Interludes) {
+  for interlude in interludes {
+    match interlude {
+      :plant(who, choice) => @act(edit lobby, who, :plant(choice))
+      :pass(who) => @act(edit lobby, who, :pass)
+      :hang_up(who) => @act(edit lobby, who, :hang_up)
+      :third_leaves => @act(edit lobby, 2, :leave)
+    }
+  }
+}
+
+test "a key gets a seat, ladder and basket back for a full turn time, whoever else is cut off" (
+  earlier: Interludes,
+  later: Interludes,
+) {
+  var lobby = Lobby { turn_time: 1m }, tx = Tx.for_test()
+  var crowd = Crowd { clients: List.filled_by(4, _ => lobby.connect()) }
+  for who in 0..3 { crowd.act(edit lobby, who, :join(who)) }
+  crowd.act(edit lobby, 0, :start)
+  crowd.act(edit lobby, 0, :plant(0))
+  crowd.carry_on(edit lobby, earlier.filter(one => one is not (:plant(0, _) | :hang_up(0))))
+
+  _ = tasks.sleep(each(0s, 59s))
+  crowd.act(edit lobby, 0, :hang_up)
+  crowd.carry_on(edit lobby, later)
+  for _ in 0..60 {
+    lobby.enforce_clock(edit tx, "shed")
+    _ = tasks.sleep(1s)
+  }
+
+  expect lobby.run(edit tx, crowd.clients[0], :rejoin("shed", crowd.keys[0])) succeeds
+  expect lobby.take_output(crowd.clients[0]).text.contains("p0 has 1 fruit; ladder 1 at e3 h1 g5")
+}
+
 test "a client that has been told its last can do nothing more" (action: Action) {
   var lobby = Lobby { turn_time: 1m }, tx = Tx.for_test()
   var crowd = Crowd { clients: List.filled_by(4, _ => lobby.connect()) }

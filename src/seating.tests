@@ -105,7 +105,6 @@ fn Bench.act(edit self, person: Person, deed: Deed, keys: [Text]) -> Bool {
   }
 
   if @is_mover_connected() { @has_seen_mover = true }
-  if @chairs.all(chair => chair.person is none) { self = Bench {} }
   true
 }
 
@@ -261,6 +260,23 @@ test "the lobby agrees with a plain model, whenever a player is cut off or brief
   back: List<Event> = [:deed(person, :rejoin(:shed, person))]
   run_events(
     two_games + waits[..each(0, 3, 5)] + cut_off + waits[..each(0, 3, 8)] + back + cut_off + waits
+  )
+}
+
+test "the lobby agrees with a plain model on a game with nobody connected" {
+  (last, how) = (each(0..3), each<Deed>(:leave, :hang_up))
+  first = (last + 1) % 3
+  desertion: List<Event> = [
+    :deed(first, :hang_up),
+    :deed((last + 2) % 3, :hang_up),
+    :deed(last, how),
+  ]
+  waits = List<Event>.filled(each(2, 5, 8), :wait)
+  run_events(
+    two_games
+      + desertion
+      + waits
+      + [:deed(last, :join(:shed, last)), :deed(first, :rejoin(:shed, first))]
   )
 }
 
