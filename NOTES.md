@@ -2,7 +2,6 @@
 
 ## Open questions
 SPEC.md is a short brief, so these were decided without the owner.
-- **Should a game wait if all of its players are cut off at once?** It doesn't, so two players who share a network lose their game when their connections drop, and their keys stop working. Keeping it for a turn would need a limit on rooms that nobody is in.
 - **Should one client be limited?** A seat can be held forever without playing, so idle seats can fill the server, and then even `rejoin` is turned away. Commands have no rate limit either, so a stranger who keeps joining, starting and leaving can push a slow reader 64 KB behind, which disconnects them. A time limit on idle rooms, or a rate limit, would also catch some honest players.
 - **Should a first line that isn't a command end the connection?** It does, to turn away other protocols. That includes a typo, and a telnet client that opens by negotiating options.
 
@@ -15,6 +14,8 @@ SPEC.md is a short brief, so these were decided without the owner.
 6. Nobody moves out of turn or moves my ladders, and a refused move costs me nothing.
 7. A player who stalls, vanishes or sends rubbish can't hold up my game for good.
 8. Only my key gets my seat. Nobody else is told it, or can work it out.
+9. If I'm cut off during a game, my key gets me my seat, ladders and basket back for at least one full turn time, whoever else is cut off. The only exceptions are that the game ends, or that the limit of 1,000 games with nobody connected is reached.
+10. Every turn ends at its deadline, and every game that's abandoned ends and frees its room.
 
 ## Other rules
 src/rules.txt, which the `rules` command prints, has the rules of play. It repeats the limits in the code, so change them together.
@@ -27,7 +28,8 @@ src/rules.txt, which the `rules` command prints, has the rules of play. It repea
 - Leaving or quitting during a game resigns it: the player's ladders go, their basket stays but can't win, and the last player left wins.
 - A player who is cut off during a game keeps their seat until the game ends, or until they've been cut off for the whole of one of their turns, from its start until it runs out. If they were connected at any moment of a turn, they pass when it runs out, and still pick.
 - `rejoin` gets a seat back, with the key that `join` gave. The key also takes the seat from a connection that's still open. A wrong key ends the connection.
-- A room closes, along with its game, as soon as nobody in it is connected.
+- A room with no game closes as soon as it's empty, and so does one whose game ends with nobody connected.
+- A game goes on with nobody connected whether its last connected player was cut off or left.
 - Commands and names ignore case. A name is 1 to 16 letters, digits, `-` or `_`, and only has to be unique in its room.
 - A connection is closed if its first line isn't a command, if a line is over 256 bytes, if it falls 64 KB behind in reading or stays full and unread for a minute, or if it's silent for 10 minutes with no seat or partway through a line.
 - A command is ignored once the server has decided to close its connection.

@@ -47,6 +47,8 @@ This is part of the board after the two ladders are planted:
 
 A digit is the ground's height, `[3]` is a ladder's foot, `#` a rock and `@` a tree. `(2@4)` is a tree with 2 ripe fruit on its low branches and 4 on its high ones. `schedule` shows when every crop ripens, and `help` lists the other commands. A refusal begins with `No:`.
 
+`join` gives each player a key. If you're cut off during a game, `rejoin ROOM KEY` gets your seat back, until you've missed the whole of one of your turns or the game ends. A game with nobody connected goes on by the clock. The server keeps at most 1,000 such games, and while it has that many, another game that loses its last connection closes at once. A game stops counting when someone rejoins it or it ends.
+
 ## What's proved
 
 In a game:
@@ -74,6 +76,7 @@ No line, whatever is in it, can crash the code that reads commands. Otherwise, t
 ## What's only tested
 
 - The lobby: that each client has one seat and reaches its own room, that messages stay in that room, and that every room's clock is checked each second. src/seating.tests compares it with a plain model.
+- Games with nobody connected: that they're kept, up to the limit, that their keys work, and that they end and free their rooms.
 - What each line is read as, and everything that players are shown: the board, the schedule, forecasts, results, the reason for a refusal, and their own key.
 - Connections, with clients that send rubbish, go silent or stop reading. test/run.stet plays a hundred games at once on real sockets.
 - Laying out orchards: that it finishes, and that a game gets the one that was asked for. That some stance can pick every crop is checked at run time, as each orchard is made.

@@ -6,6 +6,7 @@ import ./command { Command, Name }
 import ./room { ClientId, Notice, Refusal, Room }
 
 pub const max_outbox_size = 64 << 10  // A client that falls further behind is disconnected.
+const max_deserted_games = 1000
 const max_rooms_listed = 50
 const rules: Str = embed "rules.txt"
 const clock_check_interval = 1s
@@ -18,13 +19,14 @@ pub data Outbox { text: Text = "", is_last: Bool = false }
 
 data Client { outbox: Outbox = Outbox {}, room: Name? = none }
 
-// A room closes when its last client goes, so the listener's limit on connections bounds both
-// tables.
+// Every room has a client, or is one of the deserted games, so the listener's limit on connections
+// bounds both tables.
 pub type Lobby {
   turn_time: Duration,
   clients: Table<ClientId, Client> = Table(),
   rooms: Table<Name, Room> = Table(),
   clients_ever: Int = 0,
+  deserted_games: Int = 0,  // how many games have nobody connected
 }
 
 fn Lobby.visit_tables(edit self, edit visitor: Visitor) {
@@ -133,7 +135,8 @@ fn Lobby.enforce_clock(edit self, edit tx: Tx, name: Name) {
   }
 }
 
-// Every change to a room goes through here, so its notices are sent and no room is left deserted.
+// Every change to a room goes through here, so that its notices are sent. A room that's left
+// deserted closes, unless it has a game and there's a place for that among the deserted games.
 fn Lobby.change_room<R: Owned, E>(
   edit self,
   edit tx: Tx,
@@ -141,8 +144,15 @@ fn Lobby.change_room<R: Owned, E>(
   change: fn(edit Room, edit List<Notice>) -> R fails E,
 ) -> R fails E {
   var notices = List<Notice>()
+  was_counted = @rooms.at(name).has_deserted_game()
   answer = change(edit @rooms.at_to_edit(name), edit notices)
-  if @rooms.at(name).is_deserted() { @rooms.remove(name) }
+  if was_counted { @deserted_games -= 1 }
+  if @rooms.at(name).has_deserted_game() and @deserted_games < max_deserted_games {
+    @deserted_games += 1
+  } else if @rooms.at(name).is_deserted() {
+    @rooms.remove(name)
+  }
+
   for notice in notices { @tell(edit tx, notice.to, notice.text) }
   answer
 }

@@ -44,6 +44,10 @@ fn Crowd.act(edit self, edit lobby: Lobby, who: Few, action: Action) {
   if output.text.cut_text("rejoin shed ").1 is some(rest) { @keys[who] = rest[..32] }
 }
 
+fn Lobby.has_game(self) -> Bool {
+  @rooms.any((_, room) => room.is_overdue(MonotonicTime.distant_future()))
+}
+
 // A panic here would leave a room stuck, or a seat held by nobody.
 test "whatever players do, the clock ends their game and the room closes behind them" (
   steps: List<Step>,
@@ -65,7 +69,9 @@ test "whatever players do, the clock ends their game and the room closes behind 
       }
     }
 
-    expect lobby.rooms.has("shed") == crowd.clients.any(client => lobby.is_seated(client))
+    is_anyone_seated = crowd.clients.any(client => lobby.is_seated(client))
+    expect lobby.rooms.has("shed") == (is_anyone_seated or lobby.has_game())
+    expect lobby.deserted_games == if lobby.has_game() and not is_anyone_seated { 1 } else { 0 }
   }
 
   for _ in 0..4 * 12 {
@@ -73,12 +79,12 @@ test "whatever players do, the clock ends their game and the room closes behind 
     lobby.enforce_clock(edit tx, "shed")
   }
 
-  expect not lobby.rooms.any((_, room) => room.is_overdue(MonotonicTime.distant_future()))
+  expect not lobby.has_game() and lobby.deserted_games == 0
   for client in crowd.clients { lobby.disconnect(edit tx, client) }
   expect lobby.rooms.is_empty() and lobby.clients.is_empty()
 }
 
-// These are too few to end a game of three, even if its third player leaves.
+// These can't end a game of four, even if the third player leaves and the clock unseats another.
 type Interlude = plant(who: Few, Few) | pass(who: Few) | hang_up(who: Few) | third_leaves
 type Interludes = List<Interlude> where it.size <= 8
 
@@ -99,7 +105,7 @@ test "a key gets a seat, ladder and basket back for a full turn time, whoever el
 ) {
   var lobby = Lobby { turn_time: 1m }, tx = Tx.for_test()
   var crowd = Crowd { clients: List.filled_by(4, _ => lobby.connect()) }
-  for who in 0..3 { crowd.act(edit lobby, who, :join(who)) }
+  for who in 0..4 { crowd.act(edit lobby, who, :join(who)) }
   crowd.act(edit lobby, 0, :start)
   crowd.act(edit lobby, 0, :plant(0))
   crowd.carry_on(edit lobby, earlier.filter(one => one is not (:plant(0, _) | :hang_up(0))))
@@ -107,6 +113,10 @@ test "a key gets a seat, ladder and basket back for a full turn time, whoever el
   _ = tasks.sleep(each(0s, 59s))
   crowd.act(edit lobby, 0, :hang_up)
   crowd.carry_on(edit lobby, later)
+  if each(false, true) {
+    crowd.carry_on(edit lobby, [:hang_up(1), :hang_up(2), :hang_up(3)])
+  }
+
   for _ in 0..60 {
     lobby.enforce_clock(edit tx, "shed")
     _ = tasks.sleep(1s)

@@ -344,8 +344,8 @@ test "a game that nobody plays still ends" with scenarios {
 }
 
 // Seats a player, and returns the line that gets their seat back.
-fn join_for_key(name: Str) -> Text {
-  greeting = say(name, "join shed {name}")
+fn join_for_key(name: Str, room: Str = "shed") -> Text {
+  greeting = say(name, "join {room} {name}")
   rest = greeting.cut_text("type: ").1 else panic("{name} wasn't given a key")
   rest.lines()[0]
 }
@@ -458,11 +458,12 @@ test "dropping the connection and rejoining doesn't buy more time" with scenario
   })
 }
 
-test "a room closes when nobody in it is connected" with scenarios {
+test "a room with no game left closes when nobody in it is connected" with scenarios {
   with_server(() => {
-    _ = start_game_with_ann(["bo"])
+    (has_game, does_bo_leave) = each((true, true), (false, true), (false, false))
+    if has_game { start_game(["ann", "bo"]) } else { seat(["ann", "bo"]) }
     close("ann")
-    if each(true, false) { close("bo") } else { _ = say("bo", "leave") }
+    if does_bo_leave { _ = say("bo", "leave") } else { close("bo") }
     wait(1s)
     expect say("cy", "join shed cy").contains("cy joins shed. Seated: cy.\n")
   })
@@ -590,5 +591,35 @@ test "a game that nobody comes back to ends on the clock, and its room closes" w
     expect say("bo", bo_key).ends_with("No: no seat in that room has that key.\n")
     expect say("cy", "rooms").starts_with("No room has a free seat.")
     expect say("cy", "join shed cy").starts_with("cy joins shed. Seated: cy.\n")
+  })
+}
+
+// Starts a game, cuts off both of its players, and returns the lines that get their seats back.
+fn desert_game(room: Str) -> List<Text> {
+  keys = ["ann", "bo"].map(name => join_for_key(name, room))
+  _ = say("ann", "start 7")
+  for name in ["ann", "bo"] { close(name) }
+  keys
+}
+
+test "a thousand games with nobody connected are kept, and no more" with scenarios {
+  scenarios.run(main, settings: ["--listen", "127.0.0.1:8090", "--turn-time", "1h"], () => {
+    kept = List.filled_by(1000, i => desert_game("room{i}"))
+    for key in desert_game("extra") {
+      expect say("cy", key).ends_with("No: no seat in that room has that key.\n")
+    }
+
+    expect say("di", kept[999][0]).contains("ann is back.\n")
+    for at, key in desert_game("next") { expect say("next{at}", key).contains(" is back.\n") }
+
+    // The limit doesn't close a game that's already kept, when its clock moves it on.
+    _ = desert_game("last")
+    wait(1h)
+    expect say("ed", kept[0][1]).contains("Your turn, bo")
+
+    // Games that have ended no longer count.
+    wait(1h)
+    for room in ["late", "later"] { _ = desert_game(room) }
+    expect say("flo", desert_game("latest")[0]).contains("ann is back.\n")
   })
 }

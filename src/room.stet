@@ -77,6 +77,8 @@ pub fn Room.has_free_seat(self) -> Bool { @game is none and @members.size < max_
 
 pub fn Room.is_deserted(self) -> Bool { @members.all(member => member.client is none) }
 
+pub fn Room.has_deserted_game(self) -> Bool { @game is not none and @is_deserted() }
+
 pub fn Room.join(edit self, edit notices: List<Notice>, client: ClientId, name: Name) {
   claim never panics
   claim succeeds
