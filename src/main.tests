@@ -58,14 +58,22 @@ test "of five who join at once, four get a seat" with scenarios {
   })
 }
 
-test "a typo is forgiven, unless it's the first line" with scenarios {
+test "a typo is forgiven, even as the first line" with scenarios {
   with_server(() => {
     expect say("ann", "\r\nhelp\r").contains("join ROOM NAME")
     expect say("ann", "dance") == "No: that isn't a command. Type help for the list.\n"
 
-    reply = write_bytes("robot", "EHLO there\njoin shed robot\n", 1s)
-    expect reply.is_closed()
-    expect not reply.bytes().contains("joins")
+    expect say("cy", "hello").ends_with("No: that isn't a command. Type help for the list.\n")
+    expect say("cy", "join barn cy").starts_with("cy joins barn.")
+  })
+}
+
+test "a web request is closed, and its body isn't run" with scenarios {
+  with_server(() => {
+    _ = say("cy", "join barn cy")
+    reply = write_bytes("di", "POST / HTTP/1.1\r\nContent-Length: 13\r\n\r\njoin barn di\n", 1s)
+    expect reply.is_closed() and not reply.bytes().contains("joins")
+    expect hear("cy") == ""
   })
 }
 
