@@ -68,10 +68,50 @@ test "a typo is forgiven, even as the first line" with scenarios {
   })
 }
 
+fn expect_same_reply_first_or_later(line: [u8]) {
+  _ = hear("first")
+  _ = say("later", "help")
+  (first, later) = (
+    write_bytes("first", concat([line, "\r\n"]), 1s),
+    write_bytes("later", concat([line, "\r\n"]), 1s),
+  )
+  expect first.bytes() == later.bytes() and first.is_closed() == later.is_closed()
+  if not later.is_closed() {
+    expect say("first", "join shed ann").starts_with("ann joins shed.")
+  }
+}
+
+test "any rubbish gets the same reply as the first line as it does later" (line: List<u8>)
+    with scenarios {
+  with_server(() => expect_same_reply_first_or_later(line))
+}
+
+test "telnet's negotiation, or a typo that looks a little like the web, is only refused"
+    with scenarios {
+  negotiation: List<u8> = [0xff, 0xfd, 0x03, 0xff, 0xfb, 0x18, 0xff, 0xfb, 0x20]
+  line = each<List<u8>>(
+    concat([negotiation, "help"]),
+    concat(["GET HELP"]),
+    concat(["CONNECT shed ann"]),
+    concat(["jion /shed ann"]),
+  )
+  with_server(() => expect_same_reply_first_or_later(line))
+}
+
 test "a web request is closed, and its body isn't run" with scenarios {
   with_server(() => {
     _ = say("cy", "join barn cy")
-    reply = write_bytes("di", "POST / HTTP/1.1\r\nContent-Length: 13\r\n\r\njoin barn di\n", 1s)
+    opening = each<Text>(
+      "POST / HTTP/1.1",
+      "PROPFIND /a?b HTTP/1.0",
+      "\r\nPOST / HTTP/1.1",
+      "post / http/1.1",
+      "GET /{"a".repeat(300)} HTTP/1.1",
+    )
+    request = "{opening}\r\nContent-Length: 13\r\n\r\njoin barn di\n"
+    split = each(0, 2, 9)
+    _ = write_bytes("di", request[..split], 1s)
+    reply = write_bytes("di", request[split..], 1s)
     expect reply.is_closed() and not reply.bytes().contains("joins")
     expect hear("cy") == ""
   })
