@@ -3,7 +3,6 @@
 ## Open questions
 SPEC.md is a short brief, so these were decided without the owner.
 - **Should one client be limited?** A seat can be held forever without playing, so idle seats can fill the server, and then even `rejoin` is turned away. Commands have no rate limit either, so a stranger who keeps joining, starting and leaving can push a slow reader 64 KB behind, which disconnects them. A time limit on idle rooms, or a rate limit, would also catch some honest players.
-- **Should a first line that isn't a command end the connection?** It does, to turn away other protocols. That includes a typo, and a telnet client that opens by negotiating options.
 
 ## Rules that must always hold
 1. No two ladders ever overlap, and ladders that only touch are never refused for it.
@@ -31,6 +30,8 @@ src/rules.txt, which the `rules` command prints, has the rules of play. It repea
 - A room with no game closes as soon as it's empty, and so does one whose game ends with nobody connected.
 - A game goes on with nobody connected whether its last connected player was cut off or left.
 - Commands and names ignore case. A name is 1 to 16 letters, digits, `-` or `_`, and only has to be unique in its room.
-- A connection is closed if its first line isn't a command, if a line is over 256 bytes, if it falls 64 KB behind in reading or stays full and unread for a minute, or if it's silent for 10 minutes with no seat or partway through a line.
+- A first line is refused just as a later one would be. Telnet's negotiation isn't understood, so the line that has it may be refused.
+- A connection that opens with a web request is closed, with none of its lines run.
+- A connection is also closed if a line is over 256 bytes, if it falls 64 KB behind in reading or stays full and unread for a minute, or if it's silent for 10 minutes with no seat or partway through a line.
 - A command is ignored once the server has decided to close its connection.
 - `rooms` lists the first 50 by name.

@@ -78,7 +78,7 @@ No line, whatever is in it, can crash the code that reads commands. Otherwise, t
 - The lobby: that each client has one seat and reaches its own room, that messages stay in that room, and that every room's clock is checked each second. src/seating.tests compares it with a plain model.
 - Games with nobody connected: that they're kept, up to the limit, that their keys work, and that they end and free their rooms.
 - What each line is read as, and everything that players are shown: the board, the schedule, forecasts, results, the reason for a refusal, and their own key.
-- Connections, with clients that send rubbish, go silent or stop reading. test/run.stet plays a hundred games at once on real sockets.
+- Connections, with clients that send rubbish or a web request, go silent or stop reading. test/run.stet plays a hundred games at once on real sockets.
 - Laying out orchards: that it finishes, and that a game gets the one that was asked for. That some stance can pick every crop is checked at run time, as each orchard is made.
 
 ## Where things are

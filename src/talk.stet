@@ -60,9 +60,8 @@ pub fn handle_connection(edit connection: listener.Connection) {
 
 fn run_line(client: ClientId, line: Str, is_first_line: Bool) {
   request = command.parse(line) catch e {
-    // People make typos, but a client that opens with one may be speaking some other protocol.
-    if is_first_line and e is :unknown_command {
-      return dismiss(client, "No: that isn't a command. Connect again, and type help.")
+    if is_first_line and e is :unknown_command and is_web_request(line) {
+      return dismiss(client, "No: this isn't a web server.")
     }
 
     return refuse(client, "{e}")
@@ -73,6 +72,11 @@ fn run_line(client: ClientId, line: Str, is_first_line: Bool) {
     if e is :wrong_key { return dismiss(client, "No: {e}") }
     refuse(client, "{e}")
   }
+}
+
+// The listener closes what a browser sends, but misses a request that follows a blank line.
+fn is_web_request(line: Str) -> Bool {
+  line.words().list() is [_, _, version] and version.upper_ascii().starts_with("HTTP/")
 }
 
 fn refuse(client: ClientId, reason: Str) {
