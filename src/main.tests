@@ -671,3 +671,41 @@ test "a thousand games with nobody connected are kept, and no more" with scenari
     expect say("flo", desert_game("latest")[0]).contains("ann is back.\n")
   })
 }
+
+test "a player who is silent for 30 minutes with no game loses the seat" with scenarios {
+  with_minute_turns(() => {
+    watch = Stopwatch.start()
+    seat(["ann"])
+    watch.wait_until(10m)
+    seat(["bo"])
+    watch.wait_until(30m - 2s)
+    expect hear("ann").ends_with("Type start when everyone is here.\n")
+
+    watch.wait_until(30m + 1s)
+    reply = write_bytes("ann", "", 1s)
+    expect reply.bytes().utf8_lossy() == "You were silent for too long.\n" and reply.is_closed()
+    expect hear("bo") == "ann leaves shed.\n"
+    expect say("bo", "rooms") == "Rooms with a free seat:\n  shed: bo\n"
+  })
+}
+
+test "silence during a game doesn't count, however long the game is" with scenarios {
+  turn_time = each(1m, 1h)
+  scenarios.run(
+    main,
+    settings: ["--listen", "127.0.0.1:8090", "--turn-time", "{turn_time}"],
+    () => {
+      (_, _, watch) = start_timed_game()
+      watch.wait_until(turn_time * 24 + 30m - 2s)
+      for name in ["ann", "bo"] { expect hear(name).ends_with("Type start to play again.\n") }
+
+      // Each of the 24 turns may have run a second over.
+      watch.wait_until(turn_time * 24 + 30m + 25s)
+      for name in ["ann", "bo"] {
+        expect hear(name).ends_with("You were silent for too long.\n")
+      }
+
+      expect say("cy", "rooms").contains("No room has a free seat.")
+    },
+  )
+}
