@@ -538,9 +538,9 @@ data Stopwatch { started_ms: Int }
 
 fn Stopwatch.start() -> Stopwatch { Stopwatch { started_ms: checkpoint().at } }
 
-fn Stopwatch.wait_until(self, elapsed: Duration) {
-  wait(elapsed - Duration.from_ms(checkpoint().at - @started_ms))
-}
+fn Stopwatch.elapsed(self) -> Duration { Duration.from_ms(checkpoint().at - @started_ms) }
+
+fn Stopwatch.wait_until(self, elapsed: Duration) { wait(elapsed - @elapsed()) }
 
 // Starts a game for ann and bo, and returns the lines that get their seats back.
 fn start_timed_game() -> (Text, Text, Stopwatch) {
@@ -708,4 +708,52 @@ test "silence during a game doesn't count, however long the game is" with scenar
       expect say("cy", "rooms").contains("No room has a free seat.")
     },
   )
+}
+
+// What can happen while ann sits in the shed, and whether it restarts the count of her silence.
+table Stir  | who: Str | line: Str                      | restarts: Bool {
+  command   | "ann"    | "rooms"                        | true
+  refusal   | "ann"    | "pass"                         | true
+  typo      | "ann"    | "dance"                        | true
+  blank     | "ann"    | ""                             | true
+  arrival   | "bo"     | "join shed bo"                 | false
+  chatter   | "bo"     | "board"                        | false
+  departure | "bo"     | "leave"                        | false
+  game      | "bo"     | "join shed bo\nstart 7\nleave" | true
+}
+
+type Sevens = Int where 0 <= it <= 4
+type Stirs = List<(Sevens, Stir)> where it.size <= 8
+
+test "a seat is lost 30 minutes after its player's last line or game, whatever else happens" (
+  stirs: Stirs,
+) with scenarios {
+  with_server(() => {
+    var silence = Stopwatch.start()
+    seat(["ann"])
+    for (sevens, stir) in stirs {
+      if silence.elapsed() + 7m * sevens < 29m { wait(7m * sevens) }
+      _ = hear("bo")  // If he has been disconnected, his next line opens a new connection.
+      if stir.restarts { silence = Stopwatch.start() }
+      _ = say(stir.who, stir.line)
+    }
+
+    silence.wait_until(30m - 2s)
+    expect not write_bytes("ann", "", 1s).is_closed()
+    silence.wait_until(30m + 1s)
+    expect hear("ann").ends_with("You were silent for too long.\n")
+  })
+}
+
+test "a line that's never finished doesn't keep a seat, however slowly it's typed" with scenarios {
+  with_server(() => {
+    seat(["ann"])
+    for _ in 0..3 {
+      wait(9m)
+      expect not write_bytes("ann", "x", 1s).is_closed()
+    }
+
+    wait(3m)
+    expect hear("ann") == "You were silent for too long.\n"
+  })
 }
