@@ -1,8 +1,7 @@
 # Notes
 
 ## Open questions
-SPEC.md is a short brief, so these were decided without the owner.
-- **Should one client be limited?** A seat can be held forever without playing, so idle seats can fill the server, and then even `rejoin` is turned away. Commands have no rate limit either, so a stranger who keeps joining, starting and leaving can push a slow reader 64 KB behind, which disconnects them. A time limit on idle rooms, or a rate limit, would also catch some honest players.
+None.
 
 ## Rules that must always hold
 1. No two ladders ever overlap, and ladders that only touch are never refused for it.
@@ -33,5 +32,6 @@ src/rules.txt, which the `rules` command prints, has the rules of play. It repea
 - A first line is refused just as a later one would be. Telnet's negotiation isn't understood, so the line that has it may be refused.
 - A connection that opens with a web request is closed, with none of its lines run.
 - A connection is also closed if a line is over 256 bytes, if it falls 64 KB behind in reading or stays full and unread for a minute, or if it's silent for 10 minutes with no seat or partway through a line.
+- A seated player in a room with no game is told "You were silent for too long." and disconnected after 30 minutes without sending a line, and the others see them leave. That counts from their last line or the end of the room's last game, whichever is later. A blank or refused line counts as a line, and an unfinished one doesn't. During a game, sending nothing never disconnects anyone.
 - A command is ignored once the server has decided to close its connection.
 - `rooms` lists the first 50 by name.

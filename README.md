@@ -49,6 +49,8 @@ A digit is the ground's height, `[3]` is a ladder's foot, `#` a rock and `@` a t
 
 `join` gives each player a key. If you're cut off during a game, `rejoin ROOM KEY` gets your seat back, until you've missed the whole of one of your turns or the game ends. A game with nobody connected goes on by the clock. The server keeps at most 1,000 such games, and while it has that many, another game that loses its last connection closes at once. A game stops counting when someone rejoins it or it ends.
 
+In a room with no game, 30 minutes without sending a line cost you your seat and your connection.
+
 ## What's proved
 
 In a game:
@@ -68,6 +70,7 @@ In a room:
 - The order of play moves on by one from each game to the next, whoever leaves.
 - Each turn gets the full time, and nothing that anyone does moves its deadline, rejoining included. Checking the clock ends the turn if the deadline has come, and otherwise changes nothing.
 - A player who runs out of time passes, unless they've been cut off since before that turn began, in which case they lose their seat. While a game goes on, nothing else takes a cut-off player's seat or changes its key.
+- A room finds a player's silence too long exactly when it has no game, and 30 minutes have passed since both their last line and the end of its last game.
 - No command, lost connection or check of the clock can crash a room, even while it lays out an orchard, draws the board or words a reply.
 - A seat's key is 16 fresh random bytes, and joining neither logs it nor tells it to another client. After that, the compiler only lets a room compare it with a guess. `rejoin` succeeds exactly when a seat has that key, hands over that seat, and changes nothing else.
 
@@ -77,6 +80,7 @@ No line, whatever is in it, can crash the code that reads commands. Otherwise, t
 
 - The lobby: that each client has one seat and reaches its own room, that messages stay in that room, and that every room's clock is checked each second. src/seating.tests compares it with a plain model.
 - Games with nobody connected: that they're kept, up to the limit, that their keys work, and that they end and free their rooms.
+- Silence: noting when each line arrives, and unseating and disconnecting a player whose silence is too long.
 - What each line is read as, and everything that players are shown: the board, the schedule, forecasts, results, the reason for a refusal, and their own key.
 - Connections, with clients that send rubbish or a web request, go silent or stop reading. test/run.stet plays a hundred games at once on real sockets.
 - Laying out orchards: that it finishes, and that a game gets the one that was asked for. That some stance can pick every crop is checked at run time, as each orchard is made.

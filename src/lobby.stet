@@ -6,6 +6,7 @@ import ./command { Command, Name }
 import ./room { ClientId, Notice, Refusal, Room }
 
 pub const max_outbox_size = 64 << 10  // A client that falls further behind is disconnected.
+pub const silence_goodbye: Str = "You were silent for too long."
 const max_deserted_games = 1000
 const max_rooms_listed = 50
 const rules: Str = embed "rules.txt"
@@ -17,7 +18,7 @@ pub shared port Shared = SharedState<Lobby>
 // What a client has yet to be sent. If `is_last` is set, its connection ends after that.
 pub data Outbox { text: Text = "", is_last: Bool = false }
 
-data Client { outbox: Outbox = Outbox {}, room: Name? = none }
+data Client { outbox: Outbox = Outbox {}, room: Name? = none, last_line: MonotonicTime }
 
 // Every room has a client, or is one of the deserted games, so the listener's limit on connections
 // bounds both tables.
@@ -41,7 +42,7 @@ pub fn new(turn_time: Duration) -> SharedState<Lobby> {
 pub fn Lobby.connect(edit self) -> ClientId {
   @clients_ever += 1
   client = ClientId(@clients_ever)
-  @clients.put(client, Client {})
+  @clients.put(client, Client { last_line: Clock.monotonic() })
   client
 }
 
@@ -54,6 +55,11 @@ pub fn Lobby.disconnect(edit self, edit tx: Tx, client: ClientId) {
 }
 
 pub fn Lobby.is_seated(self, client: ClientId) -> Bool { @clients.at(client).room is not none }
+
+// Any line ends a silence, even one that's blank or refused, so this is a change of its own.
+pub fn Lobby.note_line(edit self, client: ClientId) {
+  @clients.at_to_edit(client).last_line = Clock.monotonic()
+}
 
 pub fn Lobby.run(edit self, edit tx: Tx, client: ClientId, request: Command) {
   // A line can still arrive from a client whose connection is about to be closed.
@@ -112,7 +118,7 @@ fn Lobby.leave(edit self, edit tx: Tx, client: ClientId) {
   @change_room(edit tx, room_name, (room, notices) => room.leave(edit notices, client))
 }
 
-// Keeps every game moving, until the server stops.
+// Keeps every game moving and frees the seats of silent players, until the server stops.
 pub fn enforce_clocks() {
   while tasks.sleep(clock_check_interval) is :woke {
     now = Clock.monotonic()
@@ -126,12 +132,39 @@ pub fn enforce_clocks() {
         Log.line("the clock failed in room {name}: {why}")
       }
     }
+
+    for client in shared_state.read(Shared, state => state.silent_clients(now)) {
+      tasks.isolated(
+        () => shared_state.change(
+          Shared,
+          (state, tx) => state.dismiss_if_silent(edit tx, client, now),
+        )
+      ) catch why {
+        Log.line("couldn't free a silent player's seat: {why}")
+      }
+    }
   }
 }
 
 fn Lobby.enforce_clock(edit self, edit tx: Tx, name: Name) {
   if @rooms.has(name) {
     @change_room(edit tx, name, (room, notices) => room.enforce_clock(edit notices))
+  }
+}
+
+fn Lobby.is_silent(self, client: Client, now: MonotonicTime) -> Bool {
+  client.room is some(name) and @rooms.at(name).is_silence_too_long(client.last_line, now)
+}
+
+fn Lobby.silent_clients(self, now: MonotonicTime) -> List<ClientId> {
+  @clients.keys_where((_, client) => @is_silent(client, now))
+}
+
+// The seat is freed at once, or a game could start with it before the connection has closed.
+fn Lobby.dismiss_if_silent(edit self, edit tx: Tx, client: ClientId, now: MonotonicTime) {
+  if @clients.get(client) is some(found) and @is_silent(found, now) {
+    @dismiss(edit tx, client, silence_goodbye)
+    @leave(edit tx, client)
   }
 }
 

@@ -146,6 +146,32 @@ test "a client that has been told its last can do nothing more" (action: Action)
   for other in crowd.clients { expect lobby.clients.at(other) == before.clients.at(other) }
 }
 
+test "a silent player's seat is settled, whatever is done just as their time runs out" {
+  var lobby = Lobby { turn_time: 1m }, tx = Tx.for_test()
+  var crowd = Crowd { clients: List.filled_by(4, _ => lobby.connect()) }
+  for who in 0..3 { crowd.act(edit lobby, who, :join(who)) }
+  _ = tasks.sleep(30m)
+  (silent, now) = (crowd.clients[0], Clock.monotonic())
+  expect lobby.silent_clients(now).has(silent)
+
+  // Any of these can come between finding a silent player and dismissing them.
+  (who, action, is_dismissed) = each<(Few, Action, Bool)>(
+    (1, :look, true),
+    (1, :start, false),
+    (0, :hang_up, false),
+    (0, :leave, false),
+    (3, :rejoin(0), false),
+  )
+  crowd.act(edit lobby, who, action)
+  lobby.dismiss_if_silent(edit tx, silent, now)
+  expect lobby.take_output(crowd.clients[0]).text.contains(silence_goodbye) == is_dismissed
+  if not is_dismissed { return }
+
+  // Their connection is still open.
+  crowd.act(edit lobby, 1, :start)
+  expect lobby.has_game() and lobby.rooms.at("shed").names() == "p2, p1"
+}
+
 test "a waiting client is woken at once by a message of any size" {
   size = each(0, 100, 2000, max_outbox_size)
   with Shared = new(1m) {

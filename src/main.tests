@@ -141,7 +141,7 @@ test "quitting, or an endless line, ends the connection and frees the seat" with
   })
 }
 
-test "a silent client is only dropped if it has no seat" with scenarios {
+test "ten minutes of silence only drop a client that has no seat" with scenarios {
   with_server(() => {
     seat(["ann"])
     _ = say("bo", "help")
@@ -540,7 +540,10 @@ fn Stopwatch.start() -> Stopwatch { Stopwatch { started_ms: checkpoint().at } }
 
 fn Stopwatch.elapsed(self) -> Duration { Duration.from_ms(checkpoint().at - @started_ms) }
 
-fn Stopwatch.wait_until(self, elapsed: Duration) { wait(elapsed - @elapsed()) }
+// A wait of over ten minutes would jump the clock, and skip some of the server's checks of it.
+fn Stopwatch.wait_until(self, elapsed: Duration) {
+  while @elapsed() < elapsed { wait(min(elapsed - @elapsed(), 10m)) }
+}
 
 // Starts a game for ann and bo, and returns the lines that get their seats back.
 fn start_timed_game() -> (Text, Text, Stopwatch) {

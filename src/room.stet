@@ -8,6 +8,7 @@ import ./layout { OrchardNumber }
 import ./seat_key { SeatKey }
 import ./view
 
+const max_silence = 30m  // for a seated player, while there's no game
 const invitation_to_start = "Type start when everyone is here."
 
 pub type ClientId = distinct Int
@@ -30,6 +31,7 @@ pub type Room {
   members: List<Member> = [],  // in the order that they'll play the next game
   game: Game? = none,
   turn_ends: MonotonicTime = MonotonicTime.distant_future(),
+  last_game_ended: MonotonicTime = MonotonicTime.distant_past(),
 }
   claim @members.size <= 4 and @members.all_distinct(member => member.name)
   claim if @game is some(game) { is_played_by(game, @members) }
@@ -39,6 +41,7 @@ pub type Room {
   }
   // Whatever anyone does, a player who's cut off has a whole turn in which to come back.
   claim every pub method { holds_seats(old self, self) }
+  claim every pub method { notes_end_of_game(old self, self) }
 
 pub type Refusal =
   | room_full
@@ -272,6 +275,13 @@ pub fn Room.enforce_clock(edit self, edit notices: List<Notice>) {
   @play(edit notices, mover, :pass) catch e { panic("the mover can always pass, but: {e}") }
 }
 
+// Whether a member who sent their last line at that time should now lose their seat.
+pub fn Room.is_silence_too_long(self, last_line: MonotonicTime, now: MonotonicTime) -> Bool {
+  claim result == (@game is none and now - last_line >= 30m and now - @last_game_ended >= 30m)
+
+  @game is none and now - max(last_line, @last_game_ended) >= max_silence
+}
+
 fn Room.position_of_mover(self) -> Int {
   proved require @game is not none
   claim never panics
@@ -310,6 +320,7 @@ fn Room.finish(edit self, edit notices: List<Notice>, outcome: Str) {
 
   @announce(edit notices, "{outcome}\nType start to play again.")
   @members.retain(member => member.client is not none)
+  @last_game_ended = Clock.monotonic()
 }
 
 fn Room.board_for(self, member: Member) -> Text {

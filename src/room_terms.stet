@@ -71,6 +71,15 @@ spec fn times_new_turn(before: Room, after: Room) -> Bool {
   }
 }
 
+// Only the end of a game restarts the count of everyone's silence.
+spec fn notes_end_of_game(before: Room, after: Room) -> Bool {
+  if before.game is not none and after.game is none {
+    any Clock.monotonic returned now { after.last_game_ended == now }
+  } else {
+    after.last_game_ended == before.last_game_ended
+  }
+}
+
 // Nothing has been played yet, and the players are in the order that they're seated.
 spec fn is_fresh(game: Game, members: [Member]) -> Bool {
   turn_number(game) == 0

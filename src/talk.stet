@@ -41,7 +41,7 @@ pub fn handle_connection(edit connection: listener.Connection) {
     connection.send(outbox.text)
     if outbox.is_last { return }
 
-    // A player with a seat may have a long wait for the others.
+    // A player with a seat may have a long wait for the others, so the lobby times their silence.
     is_seated = shared_state.read(Shared, state => state.is_seated(client))
     connection.idle_timeout = if is_seated { forever } else { idle_time_without_seat }
     connection.mark_idle()
@@ -51,6 +51,7 @@ pub fn handle_connection(edit connection: listener.Connection) {
       () => shared_state.read(Shared, state => state.has_output(client)),
     ) else continue
 
+    shared_state.change(Shared, (state, _) => state.note_line(client))
     text = line.utf8_lossy()
     if text.is_blank() { continue }
     run_line(client, text, is_first_line)
@@ -92,7 +93,7 @@ pub fn send_goodbye(socket: net.Conn, reason: listener.EndReason) {
   goodbye = match reason {
     :full => "The server is full. Try again later.\n"
     :draining => "The server is shutting down.\n"
-    :idle => "You were silent for too long.\n"
+    :idle => "{lobby.silence_goodbye}\n"
     :too_long => "That line was too long.\n"
     :stopped(_) | :closed | :aborted => return
   }
