@@ -177,6 +177,7 @@ pub fn Room.leave(edit self, edit notices: List<Notice>, client: ClientId) {
 fn Room.unseat(edit self, edit notices: List<Notice>, at: Int) {
   claim has_left(old self, at, self)
   claim keeps_deadline(old self, self) and times_new_turn(old self, self)
+  claim notes_end_of_game(old self, self)
 
   @announce(edit notices, "{@members[at].name} leaves {@name}.")
   member = @members.remove(at)
@@ -216,6 +217,8 @@ pub fn Room.run(edit self, edit notices: List<Notice>, client: ClientId, request
 }
 
 fn Room.start(edit self, edit notices: List<Notice>, number: OrchardNumber) {
+  claim every member in old @members { @members.has(member) }
+
   if @game is not none { fail Refusal.game_on }
   if @members.size < min_players { fail Refusal.too_few }
   game = Game.new(layout.generate(number), @members.map(member => Text(member.name)))
@@ -232,6 +235,7 @@ fn Room.play(edit self, edit notices: List<Notice>, member: Member, move: Move) 
   claim succeeds == may_play(old self, member.name, move)
   claim if succeeds { has_played(old self, move, self) } else { identical(self, old self) }
   claim keeps_deadline(old self, self) and times_new_turn(old self, self)
+  claim notes_end_of_game(old self, self)
 
   before = copy @current_game()
   seat = seat_in(before, member)
