@@ -1,7 +1,7 @@
 # Notes
 
 ## Open questions
-None.
+- **Should a full server keep connections free for players who are cut off?** It doesn't. When it has all the connections that the machine allows, it turns a new one away before reading a line, even one that would have sent `rejoin`. The seat and key are kept, but the player may not get in before their time is up, which rule 9 doesn't allow for. Keeping connections free would be a quota on newcomers, and there's to be no quota.
 
 ## Rules that must always hold
 1. No two ladders ever overlap, and ladders that only touch are never refused for it.

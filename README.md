@@ -9,7 +9,7 @@ A board game for two to four players, served over TCP. Each ladder stands on thr
 
 `--turn-time 90s` changes the three minutes that a player has for a move. Games are kept in memory, and end when the server stops.
 
-**The server is for a network whose users trust each other.** Nothing is encrypted, so keys can be read in transit. There's no rate limit or quota, and a stranger can disrupt a room that has no game.
+**The server is for a network whose users trust each other.** Nothing is encrypted, so keys can be read in transit. There's no rate limit or quota, and a stranger can disrupt a room that has no game. A server that's full turns away every new connection, even that of a player who wants to rejoin.
 
 ## Playing
 
@@ -49,7 +49,7 @@ A digit is the ground's height, `[3]` is a ladder's foot, `#` a rock and `@` a t
 
 `join` gives each player a key. If you're cut off during a game, `rejoin ROOM KEY` gets your seat back, until you've missed the whole of one of your turns or the game ends. A game with nobody connected goes on by the clock. The server keeps at most 1,000 such games, and while it has that many, another game that loses its last connection closes at once. A game stops counting when someone rejoins it or it ends.
 
-In a room with no game, 30 minutes without sending a line cost you your seat and your connection.
+In a room with no game, you lose your seat and are disconnected if you send no line for 30 minutes.
 
 ## What's proved
 
