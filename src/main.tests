@@ -68,22 +68,33 @@ test "a typo is forgiven, even as the first line" with scenarios {
   })
 }
 
-fn expect_same_reply_first_or_later(line: [u8]) {
-  _ = hear("first")
-  _ = say("later", "help")
-  (first, later) = (
-    write_bytes("first", concat([line, "\r\n"]), 1s),
-    write_bytes("later", concat([line, "\r\n"]), 1s),
-  )
-  expect first.bytes() == later.bytes() and first.is_closed() == later.is_closed()
-  if not later.is_closed() {
-    expect say("first", "join shed ann").starts_with("ann joins shed.")
-  }
+// The replies to a line and then a join, without any key. It quits, so that it leaves no seat
+// taken.
+fn replies_to(connection: Str, line: [u8]) -> Text {
+  heard = write_bytes(connection, concat([line, "\r\njoin shed ann\r\nquit\r\n"]), 1s)
+    .bytes()
+    .utf8_lossy()
+  heard.lines().filter(reply => not reply.starts_with("If you're cut off")).join("\n")
 }
 
-test "any rubbish gets the same reply as the first line as it does later" (line: List<u8>)
-    with scenarios {
-  with_server(() => expect_same_reply_first_or_later(line))
+fn same_replies_first_or_later(line: [u8]) -> Text {
+  _ = hear("first")
+  _ = say("later", "help")
+  replies = replies_to("first", line)
+  expect replies == replies_to("later", line)
+  replies
+}
+
+test "any line gets the same reply as the first as it does later" (line: List<u8>) with scenarios {
+  // A web request doesn't, and has its own test.
+  if line.lower_ascii().contains("http/") { return }
+  with_server(() => { _ = same_replies_first_or_later(line) })
+}
+
+test "a join gets the same reply as the first line as it does later" with scenarios {
+  with_server(() => {
+    expect same_replies_first_or_later("join - -").starts_with("- joins -.")
+  })
 }
 
 test "telnet's negotiation, or a typo that looks a little like the web, is only refused"
@@ -94,8 +105,12 @@ test "telnet's negotiation, or a typo that looks a little like the web, is only 
     concat(["GET HELP"]),
     concat(["CONNECT shed ann"]),
     concat(["jion /shed ann"]),
+    concat(["does this speak HTTP/1.1"]),
   )
-  with_server(() => expect_same_reply_first_or_later(line))
+  with_server(() => {
+    replies = same_replies_first_or_later(line)
+    expect replies.starts_with("No: that isn't a command.") and replies.contains("ann joins shed.")
+  })
 }
 
 test "a web request is closed, and its body isn't run" with scenarios {
