@@ -1,7 +1,7 @@
 # Notes
 
 ## Open questions
-- **Should a full server keep connections free for players who are cut off?** It doesn't. When it has all the connections that the machine allows, it turns a new one away before reading a line, even one that would have sent `rejoin`. The seat and key are kept, but the player may not get in before their time is up, which rule 9 doesn't allow for. Keeping connections free would be a quota on newcomers, and there's to be no quota.
+None.
 
 ## Rules that must always hold
 1. No two ladders ever overlap, and ladders that only touch are never refused for it.
@@ -12,8 +12,11 @@
 6. Nobody moves out of turn or moves my ladders, and a refused move costs me nothing.
 7. A player who stalls, vanishes or sends rubbish can't hold up my game for good.
 8. Only my key gets my seat. Nobody else is told it, or can work it out.
-9. If I'm cut off during a game, my key gets me my seat, ladders and basket back for at least one full turn time, whoever else is cut off. The only exceptions are that the game ends, or that the limit of 1,000 games with nobody connected is reached.
+9. If I'm cut off during a game, my key gets me my seat, ladders and basket back for at least one full turn time, whoever else is cut off. The only exceptions are that the game ends, that the limit of 1,000 games with nobody connected is reached, or that the server is full and turns my new connection away.
 10. Every turn ends at its deadline, and every game that's abandoned ends and frees its room.
+11. A computer player's move, like a hint, is always one that the rules allow, and no allowed move is worth more.
+12. No key gets a computer player's seat, and `drop` never unseats a person.
+13. Computer players never hold up a game, or keep a room open by themselves.
 
 ## Other rules
 src/rules.txt, which the `rules` command prints, has the rules of play. It repeats the limits in the code, so change them together.
@@ -26,7 +29,7 @@ src/rules.txt, which the `rules` command prints, has the rules of play. It repea
 - Leaving or quitting during a game resigns it: the player's ladders go, their basket stays but can't win, and the last player left wins.
 - A player who is cut off during a game keeps their seat until the game ends, or until they've been cut off for the whole of one of their turns, from its start until it runs out. If they were connected at any moment of a turn, they pass when it runs out, and still pick.
 - `rejoin` gets a seat back, with the key that `join` gave. The key also takes the seat from a connection that's still open. A wrong key ends the connection.
-- A room with no game closes as soon as it's empty, and so does one whose game ends with nobody connected.
+- A room closes as soon as its last person loses their seat, with its computer players and any game. So does one whose game ends with nobody connected.
 - A game goes on with nobody connected whether its last connected player was cut off or left.
 - Commands and names ignore case. A name is 1 to 16 letters, digits, `-` or `_`, and only has to be unique in its room.
 - A first line is refused just as a later one would be. Telnet's negotiation isn't understood, so the line that has it may be refused.
@@ -35,3 +38,10 @@ src/rules.txt, which the `rules` command prints, has the rules of play. It repea
 - A seated player in a room with no game is told "You were silent for too long." and disconnected after 30 minutes without sending a line, and the others see them leave. That counts from their last line or the end of the room's last game, whichever is later. A blank or refused line counts as a line, and an unfinished one doesn't. During a game, sending nothing never disconnects anyone.
 - A command is ignored once the server has decided to close its connection.
 - `rooms` lists the first 50 by name.
+- `bot` is announced and refused as `join` would be, with no key. Like `drop`, it needs a seat in a room with no game. Whatever word follows `drop`, if it isn't a computer player's name the refusal is the same.
+- A computer player's level follows its name in "Seated:" and in `rooms`, and nowhere else.
+- A computer player moves as soon as its turn comes, and nobody is told to wait for it. It's never cut off, out of time or silent, and never counts as connected.
+- A move's worth is the unpicked fruit in reach of any of the mover's ladders, after the move and before picking. `easy` counts only ripe fruit. `hard` counts ripe fruit twice, and unripe fruit once.
+- Ties go to the first move in this order: the pass; then swings, by ladder number, FROM and TO; then plants, with their feet in order, by first, second and third foot. Points go a1, a2, … a9, b1, … l9.
+- `hint` is private and changes nothing. It always gives a swing's ladder number, and off my turn it's refused as `pass` would be.
+- A hint or a computer's move takes at most a tenth of a second. While one connection sends `hint` without pause, other rooms are answered within a second, and their turns end on time.
