@@ -21,7 +21,14 @@ pub type Command =
   | in_room(RoomCommand)
 
 // The commands that need a seat. Without a number, `start` picks an orchard at random.
-pub type RoomCommand = start(OrchardNumber?) | play(Move) | test(Move) | board | schedule | baskets
+pub type RoomCommand =
+  | start(OrchardNumber?)
+  | play(Move)
+  | test(Move)
+  | hint
+  | board
+  | schedule
+  | baskets
 
 pub type ParseError = unknown_command | misused(Verb) | bad_name | bad_point | bad_orchard
 
@@ -46,6 +53,7 @@ pub table Verb | usage: Str               | purpose: Str {
   swing        | "swing [LADDER] FROM TO" | "swing one leg, as in: swing h1 h2"
   pass         | "pass"                   | "leave your ladders where they are, and still pick"
   test         | "test MOVE"              | "see what a plant or a swing would do, on anyone's turn"
+  hint         | "hint"                   | "on your turn, see the move that a hard computer player would make"
   board        | "board"                  | "show the orchard"
   schedule     | "schedule"               | "show when each crop ripens"
   baskets      | "baskets"                | "show everyone's fruit and ladders"
@@ -74,6 +82,7 @@ pub fn parse(line: Str) -> Command {
     (:plant | :swing | :pass, rest) => :in_room(:play(parse_move(verb, rest)))
     (:test, ["plant", ..]) => :in_room(:test(parse_move(:plant, words[2..])))
     (:test, ["swing", ..]) => :in_room(:test(parse_move(:swing, words[2..])))
+    (:hint, []) => :in_room(:hint)
     (:board, []) => :in_room(:board)
     (:schedule, []) => :in_room(:schedule)
     (:baskets, []) => :in_room(:baskets)
@@ -99,6 +108,16 @@ fn parse_move(verb: Verb, words: [Str]) -> Move {
     }
     (:pass, []) => :pass
     else => fail ParseError.misused(verb)
+  }
+}
+
+// What a player would type to make the move.
+pub fn line_for(move: Move) -> Text {
+  match move {
+    :plant(a, b, c) => "plant {a} {b} {c}"
+    :swing(some(ladder), from, to) => "swing {ladder} {from} {to}"
+    :swing(none, from, to) => "swing {from} {to}"
+    :pass => "pass"
   }
 }
 

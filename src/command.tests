@@ -43,3 +43,7 @@ test "only a plant or a swing can be tested" {
   expect parse("test swing a1 e1") == :in_room(:test(:swing(none, point("a1"), point("e1"))))
   expect parse(each("test", "test pass")) fails :misused(:test)
 }
+
+test "the line for a move is read back as that move" (move: Move) {
+  expect parse(line_for(move)) == :in_room(:play(move))
+}

@@ -775,3 +775,26 @@ test "a line that's never finished doesn't keep a seat, however slowly it's type
     expect hear("ann") == "You were silent for too long.\n"
   })
 }
+
+test "a hint is for the mover alone, says what test would, and changes nothing" with scenarios {
+  with_minute_turns(() => {
+    expect say("ann", "hint").ends_with("No: you need a seat first. Type join ROOM NAME.\n")
+    seat(["ann", "bo"])
+    expect say("ann", "hint") == "No: no game is being played. Type start.\n"
+    _ = say("ann", "start 7")
+    _ = hear("bo")
+    expect say("bo", "hint") == "No: it's ann's turn.\n"
+
+    wait(20s)
+    forecast = say("ann", "test plant g9 i5 l9")
+    expect forecast.starts_with("That would be ladder 1 at g9 i5 l9 (firm).\n")
+    for _ in 0..2 {
+      expect say("ann", "hint") == "Hint: plant g9 i5 l9\n{forecast}"
+    }
+
+    board = say("ann", "board")
+    expect board.contains("ann has 0 fruit; 3 ladders to plant")
+    expect board.ends_with("You have 40 seconds.\n")
+    expect hear("bo") == ""
+  })
+}

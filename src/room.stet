@@ -6,6 +6,7 @@ import ./command { Name, RoomCommand }
 import ./game { Foul, Game, Move, Seat, allows, is_playing, max_players, min_players, turn_number }
 import ./layout { OrchardNumber }
 import ./seat_key { SeatKey }
+import ./strategy { best_move }
 import ./view
 
 const max_silence = 30m  // for a seated player, while there's no game
@@ -202,6 +203,9 @@ pub fn Room.run(edit self, edit notices: List<Notice>, client: ClientId, request
     :test(move) => identical(self, old self)
       and @members.first_where(member => member.client == client) is some(member)
       and succeeds == could_play(self, member.name, move)
+    :hint => identical(self, old self)
+      and @members.first_where(member => member.client == client) is some(member)
+      and succeeds == may_play(self, member.name, :pass)
     :board | :schedule | :baskets => identical(self, old self)
   }
 
@@ -210,6 +214,7 @@ pub fn Room.run(edit self, edit notices: List<Notice>, client: ClientId, request
     :start(number) => @start(edit notices, number else layout.random_number())
     :play(move) => @play(edit notices, member, move)
     :test(move) => member.tell(edit notices, @forecast(member, move))
+    :hint => member.tell(edit notices, @hint(member))
     :board => member.tell(edit notices, @board_for(member))
     :schedule => member.tell(edit notices, view.schedule(@current_game()))
     :baskets => member.tell(edit notices, view.baskets(@current_game()))
@@ -300,6 +305,14 @@ fn Room.forecast(self, member: Member, move: Move) -> Text {
   game = @current_game()
   placement = game.plan(seat_in(game, member), move) catch e { fail illegal_move(game, e) }
   view.forecast(game, (placement else panic("a pass isn't tested")).ladder)
+}
+
+fn Room.hint(self, member: Member) -> Text {
+  game = @current_game()
+  if seat_in(game, member) != game.mover() { fail illegal_move(game, :not_your_turn) }
+  move = best_move(game, :hard)
+  advice = "Hint: {command.line_for(move)}"
+  if move is :pass { advice } else { "{advice}\n{@forecast(member, move)}" }
 }
 
 fn illegal_move(game: Game, foul: Foul) -> Refusal { :illegal_move(view.explain(game, foul)) }
