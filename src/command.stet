@@ -2,6 +2,7 @@
 import ./game { Move }
 import ./geometry { Point }
 import ./layout { OrchardNumber, max_number }
+import ./strategy { Level }
 
 const max_name_size = 16
 
@@ -22,6 +23,7 @@ pub type Command =
 
 // The commands that need a seat. Without a number, `start` picks an orchard at random.
 pub type RoomCommand =
+  | bot(Name, Level)
   | start(OrchardNumber?)
   | play(Move)
   | test(Move)
@@ -48,6 +50,7 @@ pub table Verb | usage: Str               | purpose: Str {
   rules        | "rules"                  | "explain the game"
   rooms        | "rooms"                  | "list the rooms that have a free seat"
   join         | "join ROOM NAME"         | "sit down in a room, which is opened if it's new"
+  bot          | "bot NAME [easy|hard]"   | "seat a computer player, which is easy unless you say hard"
   start        | "start [ORCHARD]"        | "start a game for the room, on a numbered or a random orchard"
   plant        | "plant FOOT FOOT FOOT"   | "plant a ladder, as in: plant e3 g5 h1"
   swing        | "swing [LADDER] FROM TO" | "swing one leg, as in: swing h1 h2"
@@ -77,6 +80,9 @@ pub fn parse(line: Str) -> Command {
   verb = Verb.from_name(words.first() else "") else fail ParseError.unknown_command
   match (verb, words[1..]) {
     (:join, [room, name]) => :join(parse_name(room), parse_name(name))
+    (:bot, [name]) => :in_room(:bot(parse_name(name), :easy))
+    (:bot, [name, word]) if Level.from_name(word) is some(level) =>
+      :in_room(:bot(parse_name(name), level))
     (:start, []) => :in_room(:start(none))
     (:start, [number]) => :in_room(:start(parse_orchard(number)))
     (:plant | :swing | :pass, rest) => :in_room(:play(parse_move(verb, rest)))

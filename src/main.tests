@@ -798,3 +798,153 @@ test "a hint is for the mover alone, says what test would, and changes nothing" 
     expect hear("bo") == ""
   })
 }
+
+const your_turn_ann = "Your turn, ann: plant, swing or pass. You have 60 seconds.\n"
+
+test "a hard computer player moves at once, even twice in a row" with scenarios {
+  with_minute_turns(() => {
+    seat(["ann"])
+    expect say("ann", "bot robo hard")
+      == "robo joins shed. Seated: ann, robo (hard).\nType start when everyone is here.\n"
+    _ = say("ann", "start 7")
+    heard = say("ann", "plant e3 g5 h1")
+    expect heard.starts_with("""
+      ann plants ladder 1 at e3 h1 g5 (steep).
+      ann picks 1 low at g2, and has 1 fruit.
+      robo plants ladder 1 at g9 i5 l9 (firm).
+      Round 2 begins. Newly ripe: 4 high at e7, 2 low at e7, 2 low at k8.
+      robo plants ladder 2 at b7 f4 e8 (firm).
+      robo picks 4 high at e7, 2 low at e7, 2 low at k8, and has 8 fruit.
+      Round 2 of 12
+      """)
+    expect heard.ends_with(your_turn_ann)
+    expect not heard.contains("Waiting for") and not heard.contains("(hard)")
+  })
+}
+
+test "a computer player is easy by default, and passes if it can reach nothing ripe"
+    with scenarios {
+  with_minute_turns(() => {
+    seat(["ann"])
+    _ = say("ann", "bot robo\nstart 7")
+    heard = say("ann", "plant e3 g5 h1")
+    expect heard.contains("robo passes.\nRound 2 begins.")
+    expect heard.contains("robo plants ladder 1 at b6 f4 e8 (firm).\n")
+    expect heard.contains("robo has 6 fruit") and heard.ends_with(your_turn_ann)
+  })
+}
+
+test "following the hints beats an easy computer player, which leads the next game" with scenarios {
+  with_minute_turns(() => {
+    seat(["ann"])
+    _ = say("ann", "bot robo\nstart 7")
+    var moves = List<Text>(), heard = ""
+    for _ in 0..12 {
+      (move, rest) = say("ann", "hint").trim_prefix("Hint: ").cut('\n')
+      expect rest == if move == "pass" { "" } else { say("ann", "test {move}") }
+      moves.push(move)
+      heard.add(say("ann", move))
+    }
+
+    expect moves[..5]
+      == ["plant g9 i5 l9", "plant g4 i2 k5", "plant c3 f2 g5", "swing 3 g5 d1", "pass"]
+    expect heard.cut_text("Round 3 begins.").0.contains("robo swings h1 to e8: ")
+    expect heard.contains("ann has 68 fruit") and heard.contains("robo has 44 fruit")
+    expect heard.ends_with("Game over: ann wins.\nType start to play again.\n")
+
+    again = say("ann", "start 7")
+    expect again.contains("robo plants ladder 1 at d4 h1 h6 (firm).\n")
+    expect again.contains("robo has 10 fruit") and again.ends_with(your_turn_ann)
+    expect not (heard + again).contains("Waiting for")
+  })
+}
+
+test "a computer player is refused a seat as a person would be" with scenarios {
+  with_minute_turns(() => {
+    expect say("ann", "bot r1").ends_with("No: you need a seat first. Type join ROOM NAME.\n")
+    seat(["ann"])
+    expect say("ann", "bot ann") == "No: someone in that room has that name.\n"
+    expect say("ann", "bot r1 clever") == "No: write it as: bot NAME [easy|hard]\n"
+    expect say("ann", "bot r1!") == "No: a name is 1 to 16 letters, digits, - or _.\n"
+    _ = say("ann", "bot r1")
+    expect say("bo", "join shed r1").ends_with("No: someone in that room has that name.\n")
+    _ = say("ann", "bot r2 hard\nbot r3 hard")
+    expect say("ann", "bot r4") == "No: that room already has 4 players.\n"
+    expect say("bo", "join shed bo") == "No: that room already has 4 players.\n"
+  })
+}
+
+test "three computer players finish a game, and go when the last person does" with scenarios {
+  with_minute_turns(() => {
+    seat(["ann"])
+    _ = say("ann", "bot r1\nbot r2 hard\nbot r3 hard\nstart 7")
+    expect say("ann", "bot r4") == "No: a game is being played in that room.\n"
+    for _ in 0..11 { expect say("ann", "pass").ends_with(your_turn_ann) }
+    ending = say("ann", "pass")
+    for text in ["r1 has 27 fruit", "r2 has 38 fruit", "r3 has 39 fruit", "Game over: r3 wins."] {
+      expect ending.contains(text)
+    }
+
+    _ = say("ann", "start 7")
+    expect say("ann", "leave") == "ann leaves shed.\n"
+    expect say("cy", "join shed cy").contains("cy joins shed. Seated: cy.\n")
+  })
+}
+
+// Returns the line that gets ann's seat back.
+fn cut_off_ann_against_robo() -> (Text, Stopwatch) {
+  key = join_for_key("ann")
+  watch = Stopwatch.start()
+  _ = say("ann", "bot robo hard\nstart 7")
+  watch.wait_until(10s)
+  close("ann")
+  (key, watch)
+}
+
+test "a computer player moves when the clock ends a turn, with nobody connected" with scenarios {
+  with_minute_turns(() => {
+    (key, watch) = cut_off_ann_against_robo()
+    watch.wait_until(90s)
+    shown = say("ann", key)
+    expect shown.contains("robo has 8 fruit; ladder 1 at g9 i5 l9 (firm); ladder 2 at b7 f4 e8")
+
+    // The clock is checked once a second, so her first turn ran nearly a second over.
+    expect shown.ends_with("Your turn, ann: plant, swing or pass. You have 31 seconds.\n")
+  })
+}
+
+test "a room closes when the clock takes its last person's seat" with scenarios {
+  with_minute_turns(() => {
+    (_, watch) = cut_off_ann_against_robo()
+    watch.wait_until(119s)
+    expect say("cy", "join shed cy").ends_with("No: a game is being played in that room.\n")
+    watch.wait_until(130s)
+    expect say("cy", "join shed cy").starts_with("cy joins shed. Seated: cy.\n")
+  })
+}
+
+test "a computer player is never silent, but goes with the last person who is" with scenarios {
+  with_minute_turns(() => {
+    seat(["ann"])
+    watch = Stopwatch.start()
+    _ = say("ann", "bot robo")
+    watch.wait_until(10m)
+    _ = say("bo", "join shed bo")
+    watch.wait_until(30m + 1s)
+    expect say("cy", "rooms").ends_with("  shed: robo (easy), bo\n")
+    watch.wait_until(40m + 1s)
+    expect say("di", "rooms").contains("No room has a free seat.")
+  })
+}
+
+test "a computer player moves when the person before it leaves" with scenarios {
+  with_minute_turns(() => {
+    seat(["ann"])
+    _ = say("ann", "bot robo")
+    _ = say("bo", "join shed bo\nstart 7")
+    _ = say("ann", each("leave", "quit"))
+    heard = hear("bo")
+    expect heard.starts_with("ann leaves shed.\nrobo plants ladder 1 at d4 h1 h6 (firm).\n")
+    expect heard.ends_with("Your turn, bo: plant, swing or pass. You have 60 seconds.\n")
+  })
+}

@@ -5,8 +5,9 @@ part room_terms
 import ./command { Name, RoomCommand }
 import ./game { Foul, Game, Move, Seat, allows, is_playing, max_players, min_players, turn_number }
 import ./layout { OrchardNumber }
+import ./orchard { Round }
 import ./seat_key { SeatKey }
-import ./strategy { best_move }
+import ./strategy { Level, best_move }
 import ./view
 
 const max_silence = 30m  // for a seated player, while there's no game
@@ -17,13 +18,16 @@ pub type ClientId = distinct Int
 // The text is one or more lines, without the last line's end.
 pub data Notice { to: ClientId, text: Text }
 
-// A member who has lost their connection has no client, and can only get back in with the key.
+type Role = person(SeatKey) | computer(Level)
+
+// A person who has lost their connection has no client, and can only get back in with the key.
 type Member {
   name: Name,
-  key: SeatKey,
-  client: ClientId?,
-  cut_off_in_turn: Int = 0,  // if they have no client, the game's turn when they lost it
+  role: Role,
+  client: ClientId? = none,
+  cut_off_in_turn: Int = 0,  // if they're cut off, the game's turn when that happened
 }
+  claim if @role is :computer(_) { @client is none }
 
 // A game is dropped as soon as it's over, and nobody joins during one.
 pub type Room {
@@ -85,16 +89,13 @@ pub fn Room.has_deserted_game(self) -> Bool { @game is not none and @is_deserted
 
 pub fn Room.join(edit self, edit notices: List<Notice>, client: ClientId, name: Name) {
   claim never panics
-  claim succeeds
-    == (old @game is none
-      and (old @members).size < 4
-      and every member in old @members { member.name != name })
+  claim succeeds == has_seat_for(old self, name)
   claim if fails { identical(self, old self) and notices == old notices }
   claim if succeeds {
     any SeatKey.issue returned issued {
       identical(self, Room {
         ..old self,
-        members: old @members + [Member { name, key: issued.0, client }],
+        members: old @members + [Member { name, role: :person(issued.0), client }],
       })
     }
   }
@@ -108,15 +109,26 @@ pub fn Room.join(edit self, edit notices: List<Notice>, client: ClientId, name: 
       or notice.text == invitation_to_start
   }
 
-  if @game is not none { fail Refusal.game_on }
-  if @members.size >= max_players { fail Refusal.room_full }
-  if @members.any(member => member.name == name) { fail Refusal.name_taken }
+  @check_seat_for(name)
   (key, key_text) = SeatKey.issue()
-  member = Member { name, key, client }
+  member = Member { name, role: :person(key), client }
   @members.push(member)
   @announce(edit notices, @arrival(name))
   member.tell(edit notices, "If you're cut off during a game, type: rejoin {@name} {key_text}")
   if @members.size == min_players { @announce(edit notices, invitation_to_start) }
+}
+
+fn Room.seat_computer(edit self, edit notices: List<Notice>, name: Name, level: Level) {
+  @check_seat_for(name)
+  @members.push(Member { name, role: :computer(level) })
+  @announce(edit notices, @arrival(name))
+  if @members.size == min_players { @announce(edit notices, invitation_to_start) }
+}
+
+fn Room.check_seat_for(self, name: Name) {
+  if @game is not none { fail Refusal.game_on }
+  if @members.size >= max_players { fail Refusal.room_full }
+  if @members.any(member => member.name == name) { fail Refusal.name_taken }
 }
 
 fn Room.arrival(self, name: Name) -> Text { "{name} joins {@name}. Seated: {@names()}." }
@@ -125,17 +137,17 @@ fn Room.arrival(self, name: Name) -> Text { "{name} joins {@name}. Seated: {@nam
 // server may not have noticed that a connection is dead.
 pub fn Room.rejoin(edit self, edit notices: List<Notice>, client: ClientId, key: Str) -> ClientId? {
   claim never panics
-  claim succeeds == any member in old @members { member.key.matches(key) }
+  claim succeeds == any member in old @members { member.has_key(key) }
   claim if fails { identical(self, old self) and notices == old notices }
   claim if succeeds {
     any at, member in old @members {
-      member.key.matches(key)
+      member.has_key(key)
         and result == member.client
         and identical(self, with_client(old self, at, client))
     }
   }
 
-  at = @members.find_where(member => member.key.matches(key)) else fail Refusal.wrong_key
+  at = @members.find_where(member => member.has_key(key)) else fail Refusal.wrong_key
   displaced = replace(edit @members[at].client, client)
   @announce(edit notices, "{@members[at].name} is back.")
   if @game is not none { @members[at].tell(edit notices, @board_for(@members[at])) }
@@ -183,10 +195,18 @@ fn Room.unseat(edit self, edit notices: List<Notice>, at: Int) {
   @announce(edit notices, "{@members[at].name} leaves {@name}.")
   member = @members.remove(at)
   before = copy (@game else return)
+  if @members.all(other => other.role is :computer(_)) {
+    // With no game and nobody connected, the room closes.
+    @game = none
+    @last_game_ended = Clock.monotonic()
+    return
+  }
+
   var after = copy before
   after.resign(seat_in(before, member))
+  news = play_computers(edit after, @members, before.round)
   @game = unless_over(after)
-  @report_progress(edit notices, before, after)
+  @report_progress(edit notices, before, after, news)
 }
 
 // allow(slow-guard): a room has at most four members.
@@ -198,6 +218,13 @@ pub fn Room.run(edit self, edit notices: List<Notice>, client: ClientId, request
     :play(move) => (old @members).first_where(member => member.client == client) is some(member)
       and succeeds == may_play(old self, member.name, move)
       and if succeeds { has_played(old self, move, self) }
+    :bot(name, level) => succeeds == has_seat_for(old self, name)
+      and if succeeds {
+        identical(self, Room {
+          ..old self,
+          members: old @members + [Member { name, role: :computer(level) }],
+        })
+      }
     :start(_) => succeeds == (old @game is none and (old @members).size >= 2)
       and if succeeds { has_started(old self, self) }
     :test(move) => identical(self, old self)
@@ -211,6 +238,7 @@ pub fn Room.run(edit self, edit notices: List<Notice>, client: ClientId, request
 
   member = @members[@position_of(client)]
   match request {
+    :bot(name, level) => @seat_computer(edit notices, name, level)
     :start(number) => @start(edit notices, number else layout.random_number())
     :play(move) => @play(edit notices, member, move)
     :test(move) => member.tell(edit notices, @forecast(member, move))
@@ -226,14 +254,15 @@ fn Room.start(edit self, edit notices: List<Notice>, number: OrchardNumber) {
 
   if @game is not none { fail Refusal.game_on }
   if @members.size < min_players { fail Refusal.too_few }
-  game = Game.new(layout.generate(number), @members.map(member => Text(member.name)))
+  var game = Game.new(layout.generate(number), @members.map(member => Text(member.name)))
   @announce(edit notices, "The game begins, in orchard {number}.\n{view.board(game)}")
 
   // Going first is worth a little, so someone else does next time, whoever leaves in the meantime.
   @members.push(@members.remove(0))
+  news = play_computers(edit game, @members, 1)
   @game = game
-  @start_clock()
-  for member in @members { member.tell(edit notices, @prompt(member)) }
+  for report in news { @announce(edit notices, report) }
+  @begin_turn(edit notices, game, needs_board: not news.is_empty())
 }
 
 fn Room.play(edit self, edit notices: List<Notice>, member: Member, move: Move) {
@@ -247,8 +276,35 @@ fn Room.play(edit self, edit notices: List<Notice>, member: Member, move: Move) 
   var after = copy before
   after.play(seat, move) catch e { fail illegal_move(before, e) }
   @announce(edit notices, view.move_report(before, after, seat, move))
+  news = play_computers(edit after, @members, before.round)
   @game = unless_over(after)
-  @report_progress(edit notices, before, after)
+  @report_progress(edit notices, before, after, news)
+}
+
+// Moves for the computer players until it's a person's turn, or the game is over. Returns a report
+// of each move, and of each round that begins after the one that was last announced.
+fn play_computers(edit game: Game, members: [Member], last_announced: Round) -> List<Text> {
+  var news = List<Text>(), round = last_announced
+  while not game.is_over {
+    if game.round != round { news.push(view.new_round(game)) }
+    round = game.round
+    level = level_of(members, game.players[game.mover()].name) else break
+    before = copy game
+    move = best_move(before, level)
+    game.play(before.mover(), move) catch e {
+      panic("the best move is allowed, but: {view.explain(before, e)}")
+    }
+
+    news.push(view.move_report(before, game, before.mover(), move))
+  }
+
+  news
+}
+
+// It's none unless a computer player has that name.
+fn level_of(members: [Member], name: Str) -> Level? {
+  member = try members.first_where(member => member.name == name)
+  if member.role is :computer(level) { level } else { none }
 }
 
 fn unless_over(game: Game) -> Game? {
@@ -317,17 +373,29 @@ fn Room.hint(self, member: Member) -> Text {
 
 fn illegal_move(game: Game, foul: Foul) -> Refusal { :illegal_move(view.explain(game, foul)) }
 
-// Tells everyone what follows a move or a resignation: the result, or a new round or turn.
-fn Room.report_progress(edit self, edit notices: List<Notice>, before: Game, game: Game) {
+// Tells everyone what follows a move or a resignation: the news, and then the result or a new turn.
+fn Room.report_progress(
+  edit self,
+  edit notices: List<Notice>,
+  before: Game,
+  game: Game,
+  news: [Text],
+) {
   proved require @game == unless_over(game)
   claim goes_on_with(self, game, old @members)
 
+  for report in news { @announce(edit notices, report) }
   if game.is_over { return @finish(edit notices, view.outcome(game)) }
-  if game.round == before.round and game.mover() == before.mover() { return }
+  if game.turn() != before.turn() { @begin_turn(edit notices, game, needs_board: true) }
+}
+
+fn Room.begin_turn(edit self, edit notices: List<Notice>, game: Game, needs_board: Bool) {
   @start_clock()
-  if game.round != before.round { @announce(edit notices, view.new_round(game)) }
   for member in @members {
-    if seat_in(game, member) == game.mover() { member.tell(edit notices, view.board(game)) }
+    if needs_board and seat_in(game, member) == game.mover() {
+      member.tell(edit notices, view.board(game))
+    }
+
     member.tell(edit notices, @prompt(member))
   }
 }
@@ -336,7 +404,7 @@ fn Room.finish(edit self, edit notices: List<Notice>, outcome: Str) {
   proved require @game is none
 
   @announce(edit notices, "{outcome}\nType start to play again.")
-  @members.retain(member => member.client is not none)
+  @members.retain(member => member.client is not none or member.role is :computer(_))
   @last_game_ended = Clock.monotonic()
 }
 
@@ -364,7 +432,13 @@ fn seat_in(game: Game, member: Member) -> Seat {
   game.seat_of(member.name) else panic("every member has a seat in the game")
 }
 
-pub fn Room.names(self) -> Text { @members.map(member => Text(member.name)).join(", ") }
+pub fn Room.names(self) -> Text { @members.map(member => member.label()).join(", ") }
+
+fn Member.label(self) -> Text {
+  if @role is :computer(level) { "{@name} ({level.name})" } else { Text(@name) }
+}
+
+fn Member.has_key(self, guess: Str) -> Bool { @role is :person(key) and key.matches(guess) }
 
 fn Room.has_client(self, client: ClientId) -> Bool {
   @members.any(member => member.client == client)

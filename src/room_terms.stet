@@ -15,6 +15,12 @@ spec fn is_played_by(game: Game, members: [Member]) -> Bool {
     }
 }
 
+spec fn has_seat_for(room: Room, name: Name) -> Bool {
+  room.game is none
+    and room.members.size < 4
+    and every member in room.members { member.name != name }
+}
+
 // The room with a different client in one seat, and everything else as it was, even the clock.
 spec fn with_client(room: Room, at: Int, client: ClientId?) -> Room {
   Room { ..room, members: room.members.with_item_at(at, Member { ..room.members[at], client }) }
@@ -43,7 +49,7 @@ spec fn has_missed_turn(room: Room, member: Member) -> Bool {
 spec fn holds_seats(before: Room, after: Room) -> Bool {
   every member in before.members {
     if member.client is none and after.game is not none {
-      (any kept in after.members { kept.name == member.name and kept.key == member.key })
+      (any kept in after.members { kept.name == member.name and kept.role == member.role })
         or (has_missed_turn(before, member)
           and any Clock.monotonic returned now { now >= before.turn_ends })
     }
