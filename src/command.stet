@@ -24,6 +24,7 @@ pub type Command =
 // The commands that need a seat. Without a number, `start` picks an orchard at random.
 pub type RoomCommand =
   | bot(Name, Level)
+  | drop(name: Text)
   | start(OrchardNumber?)
   | play(Move)
   | test(Move)
@@ -51,6 +52,7 @@ pub table Verb | usage: Str               | purpose: Str {
   rooms        | "rooms"                  | "list the rooms that have a free seat"
   join         | "join ROOM NAME"         | "sit down in a room, which is opened if it's new"
   bot          | "bot NAME [easy|hard]"   | "seat a computer player, which is easy unless you say hard"
+  drop         | "drop NAME"              | "remove a computer player"
   start        | "start [ORCHARD]"        | "start a game for the room, on a numbered or a random orchard"
   plant        | "plant FOOT FOOT FOOT"   | "plant a ladder, as in: plant e3 g5 h1"
   swing        | "swing [LADDER] FROM TO" | "swing one leg, as in: swing h1 h2"
@@ -83,6 +85,7 @@ pub fn parse(line: Str) -> Command {
     (:bot, [name]) => :in_room(:bot(parse_name(name), :easy))
     (:bot, [name, word]) if Level.from_name(word) is some(level) =>
       :in_room(:bot(parse_name(name), level))
+    (:drop, [name]) => :in_room(:drop(name))
     (:start, []) => :in_room(:start(none))
     (:start, [number]) => :in_room(:start(parse_orchard(number)))
     (:plant | :swing | :pass, rest) => :in_room(:play(parse_move(verb, rest)))

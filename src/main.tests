@@ -859,7 +859,7 @@ test "following the hints beats an easy computer player, which leads the next ga
   })
 }
 
-test "a computer player is refused a seat as a person would be" with scenarios {
+test "a computer player takes a seat as a person would, until it's dropped" with scenarios {
   with_minute_turns(() => {
     expect say("ann", "bot r1").ends_with("No: you need a seat first. Type join ROOM NAME.\n")
     seat(["ann"])
@@ -871,6 +871,12 @@ test "a computer player is refused a seat as a person would be" with scenarios {
     _ = say("ann", "bot r2 hard\nbot r3 hard")
     expect say("ann", "bot r4") == "No: that room already has 4 players.\n"
     expect say("bo", "join shed bo") == "No: that room already has 4 players.\n"
+
+    expect say("ann", "drop ann") == "No: no computer player has that name.\n"
+    expect say("ann", "drop r3") == "r3 leaves shed.\n"
+    expect say("ann", "rooms").ends_with("  shed: ann, r1 (easy), r2 (hard)\n")
+    expect say("bo", "join shed bo")
+      .starts_with("bo joins shed. Seated: ann, r1 (easy), r2 (hard), bo.\n")
   })
 }
 
@@ -878,7 +884,10 @@ test "three computer players finish a game, and go when the last person does" wi
   with_minute_turns(() => {
     seat(["ann"])
     _ = say("ann", "bot r1\nbot r2 hard\nbot r3 hard\nstart 7")
-    expect say("ann", "bot r4") == "No: a game is being played in that room.\n"
+    for line in ["bot r4", "drop r1", "drop nobody"] {
+      expect say("ann", line) == "No: a game is being played in that room.\n"
+    }
+
     for _ in 0..11 { expect say("ann", "pass").ends_with(your_turn_ann) }
     ending = say("ann", "pass")
     for text in ["r1 has 27 fruit", "r2 has 38 fruit", "r3 has 39 fruit", "Game over: r3 wins."] {
@@ -946,5 +955,37 @@ test "a computer player moves when the person before it leaves" with scenarios {
     heard = hear("bo")
     expect heard.starts_with("ann leaves shed.\nrobo plants ladder 1 at d4 h1 h6 (firm).\n")
     expect heard.ends_with("Your turn, bo: plant, swing or pass. You have 60 seconds.\n")
+  })
+}
+
+test "anyone in its room can drop a computer player, and nobody can drop a person" with scenarios {
+  with_minute_turns(() => {
+    seat(["ann", "bo"])
+    _ = say("bo", "bot robo")
+    _ = hear("ann")
+    expect say("cy", "drop robo").ends_with("No: you need a seat first. Type join ROOM NAME.\n")
+    _ = say("cy", "join barn cy")
+    for (who, name) in [("cy", "robo"), ("ann", "bo"), ("ann", "nobody"), ("ann", "robo!")] {
+      expect say(who, "drop {name}") == "No: no computer player has that name.\n"
+    }
+
+    expect say("ann", "DROP Robo") == "robo leaves shed.\n"
+    expect hear("bo") == "robo leaves shed.\n"
+  })
+}
+
+test "people who seat or drop computer players at once are taken one at a time" with scenarios {
+  with_minute_turns(() => {
+    names = ["ann", "bo", "cy"]
+    seat(names)
+    _ = say("ann", "bot robo")
+    replies =
+      simulate(only: [], () => tasks.map(names, name => say(name, "drop robo\nbot {name}-bot")))
+    for reply in replies {
+      expect reply.count("robo leaves shed.") == 1 and reply.count("-bot joins shed.") == 1
+    }
+
+    expect replies.count(reply => reply.contains("No: no computer player has that name.")) == 2
+    expect replies.count(reply => reply.contains("No: that room already has 4 players.")) == 2
   })
 }

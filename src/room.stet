@@ -54,6 +54,7 @@ pub type Refusal =
   | seated
   | not_seated
   | wrong_key
+  | no_such_computer
   | game_on
   | no_game
   | too_few
@@ -67,6 +68,7 @@ Refusal is Shown {
       :seated => "you already have a seat. Type leave first."
       :not_seated => "you need a seat first. Type join ROOM NAME."
       :wrong_key => "no seat in that room has that key."
+      :no_such_computer => "no computer player has that name."
       :game_on => "a game is being played in that room."
       :no_game => "no game is being played. Type start."
       :too_few => "a game needs at least {min_players} players."
@@ -187,6 +189,13 @@ pub fn Room.leave(edit self, edit notices: List<Notice>, client: ClientId) {
   @unseat(edit notices, @position_of(client))
 }
 
+fn Room.drop_computer(edit self, edit notices: List<Notice>, name: Str) {
+  if @game is not none { fail Refusal.game_on }
+  at = @members.find_where(member => member.name == name and member.role is :computer(_))
+    else fail Refusal.no_such_computer
+  @unseat(edit notices, at)
+}
+
 fn Room.unseat(edit self, edit notices: List<Notice>, at: Int) {
   claim has_left(old self, at, self)
   claim keeps_deadline(old self, self) and times_new_turn(old self, self)
@@ -225,6 +234,13 @@ pub fn Room.run(edit self, edit notices: List<Notice>, client: ClientId, request
           members: old @members + [Member { name, role: :computer(level) }],
         })
       }
+    :drop(name) => succeeds
+        == (old @game is none and any member in old @members { is_computer_named(member, name) })
+      and if succeeds {
+        any at, member in old @members {
+          is_computer_named(member, name) and has_left(old self, at, self)
+        }
+      }
     :start(_) => succeeds == (old @game is none and (old @members).size >= 2)
       and if succeeds { has_started(old self, self) }
     :test(move) => identical(self, old self)
@@ -239,6 +255,7 @@ pub fn Room.run(edit self, edit notices: List<Notice>, client: ClientId, request
   member = @members[@position_of(client)]
   match request {
     :bot(name, level) => @seat_computer(edit notices, name, level)
+    :drop(name) => @drop_computer(edit notices, name)
     :start(number) => @start(edit notices, number else layout.random_number())
     :play(move) => @play(edit notices, member, move)
     :test(move) => member.tell(edit notices, @forecast(member, move))

@@ -21,6 +21,10 @@ spec fn has_seat_for(room: Room, name: Name) -> Bool {
     and every member in room.members { member.name != name }
 }
 
+spec fn is_computer_named(member: Member, name: Str) -> Bool {
+  member.name == name and member.role is :computer(_)
+}
+
 // The room with a different client in one seat, and everything else as it was, even the clock.
 spec fn with_client(room: Room, at: Int, client: ClientId?) -> Room {
   Room { ..room, members: room.members.with_item_at(at, Member { ..room.members[at], client }) }
