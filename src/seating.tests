@@ -17,6 +17,8 @@ type Place = shed | barn
 type Deed =
   | join(Place, name: Person)
   | rejoin(Place, key_of: Person)
+  | bot(name: Person)
+  | drop(name: Person)
   | start
   | pass
   | leave
@@ -25,7 +27,10 @@ type Deed =
 type Event = deed(Person, Deed) | wait
 type Events = List<Event> where it.size <= 30
 
-data Chair { name: Text, key: Text, person: Person? }
+// A computer player's chair has no key.
+data Chair { name: Text, key: Text?, person: Person? }
+
+fn Chair.is_computer(self) -> Bool { @key is none }
 
 // `order` is empty unless a game is being played.
 data Bench {
@@ -50,9 +55,12 @@ fn Bench.is_mover_connected(self) -> Bool {
   @is_playing() and @chair_of_mover() is some(at) and @chairs[at].person is not none
 }
 
-fn Bench.next_turn(edit self) {
-  @turn += 1
-  while @chair_of_mover() is none { @turn += 1 }
+fn Bench.next_turn(edit self) { @begin_turn(@turn + 1) }
+
+// A computer player's turn takes no time, so here it's just skipped.
+fn Bench.begin_turn(edit self, turn: Int) {
+  @turn = turn
+  while not (@chair_of_mover() is some(at) and not @chairs[at].is_computer()) { @turn += 1 }
   @seconds_left = turn_seconds
   @has_seen_mover = @is_mover_connected()
   if @turn >= 12 * @order.size { @end_game() }
@@ -61,13 +69,21 @@ fn Bench.next_turn(edit self) {
 // The next game has this one's order, moved on by one, for those who are still here.
 fn Bench.end_game(edit self) {
   @chairs = (@order[1..] + [@order[0]]).flat_map(
-    name => @chairs.filter(chair => chair.name == name and chair.person is not none)
+    name => @chairs.filter(
+      chair => chair.name == name and (chair.person is not none or chair.is_computer())
+    )
   )
   @order = []
+  @close_without_people()
+}
+
+fn Bench.close_without_people(edit self) {
+  if @chairs.all(chair => chair.is_computer()) { self = Bench {} }
 }
 
 fn Bench.remove(edit self, at: Int) {
   @chairs.remove(at)
+  @close_without_people()
   if not @is_playing() { return }
   if @chairs.size == 1 { @end_game() } else if @chair_of_mover() is none { @next_turn() }
 }
@@ -80,22 +96,29 @@ fn Bench.tick(edit self) {
   if @has_seen_mover { @next_turn() } else { @remove(at) }
 }
 
+fn Bench.has_chair_for(self, name: Person) -> Bool {
+  not @is_playing() and @chairs.size < 4 and @chairs.all(chair => chair.name != "p{name}")
+}
+
 // Returns false if the deed should be refused. The person isn't seated anywhere else.
 fn Bench.act(edit self, person: Person, deed: Deed, keys: [Text]) -> Bool {
   match (deed, @chair_of(person)) {
     (:join(_, name), none) => {
-      is_taken = @chairs.any(chair => chair.name == "p{name}")
-      if @is_playing() or @chairs.size == 4 or is_taken { return false }
+      if not @has_chair_for(name) { return false }
       @chairs.push(Chair { name: "p{name}", key: keys[person], person })
     }
     (:rejoin(_, key_of), none) => {
       at = @chairs.find_where(chair => chair.key == keys[key_of]) else return false
       @chairs[at].person = person
     }
+    (:bot(name), some(_)) if @has_chair_for(name) =>
+      @chairs.push(Chair { name: "p{name}", key: none, person: none })
+    (:drop(name), some(_)) if not @is_playing() => @remove(
+      @chairs.find_where(chair => chair.is_computer() and chair.name == "p{name}") else return false
+    )
     (:start, some(_)) if not @is_playing() and @chairs.size >= 2 => {
       @order = @chairs.map(chair => chair.name)
-      @turn = 0
-      @seconds_left = turn_seconds
+      @begin_turn(0)
     }
     (:pass, some(at)) if @is_playing() and @chair_of_mover() == at => @next_turn()
     (:hang_up, some(at)) if @is_playing() => @chairs[at].person = none
@@ -139,6 +162,8 @@ fn World.send(edit self, person: Person, deed: Deed) -> Bool {
   request: Command = match deed {
     :join(place, name) => :join(place.name, "p{name}")
     :rejoin(place, key_of) => :rejoin(place.name, @keys[key_of])
+    :bot(name) => :in_room(:bot("p{name}", :easy))
+    :drop(name) => :in_room(:drop("p{name}"))
     :start => :in_room(:start(7))
     :pass => :in_room(:play(:pass))
     :leave => :leave
@@ -290,4 +315,42 @@ test "the lobby agrees with a plain model on the next game's order, whoever drop
   start: Event = :deed((dropout + 1) % seated.size, :start)
   whole_game = List<Event>.filled(12 * seated.size * turn_seconds / wait_seconds, :wait)
   run_events(seated + [start, :deed(dropout, how)] + whole_game + [start] + whole_game[..8])
+}
+
+// The shed has two people and two computer players, and the barn has one and two.
+const mixed_rooms: List<Event> = [
+  :deed(0, :join(:shed, 0)),
+  :deed(0, :bot(2)),
+  :deed(1, :join(:shed, 1)),
+  :deed(1, :bot(3)),
+  :deed(2, :join(:barn, 2)),
+  :deed(2, :bot(0)),
+  :deed(2, :bot(1)),
+]
+
+const mixed_games: List<Event> = mixed_rooms + [:deed(0, :start), :deed(2, :start)]
+
+// These are refused unless the room has closed, or has dropped that computer player.
+const newcomers: List<Event> = [:deed(3, :join(:shed, 2)), :deed(4, :join(:barn, 0))]
+
+test "the lobby agrees with a plain model, starting from rooms with computer players" (
+  events: Events,
+) {
+  run_events(each(mixed_rooms, mixed_games) + events + newcomers)
+}
+
+test "the lobby agrees with a plain model, however computer players are left alone" {
+  exits: List<Event> = [
+    :deed(0, each<Deed>(:leave, :hang_up)),
+    :deed(1, each<Deed>(:leave, :hang_up)),
+    :deed(2, each<Deed>(:leave, :hang_up)),
+  ]
+  waits = List<Event>.filled(each(0, 3, 8), :wait)
+  run_events(each(mixed_rooms, mixed_games) + exits + waits + newcomers)
+}
+
+test "the lobby agrees with a plain model when a game with computer players ends on the clock" {
+  passes = List<Event>.filled(11, :deed(2, :pass))
+  last_turn: List<Event> = [each<Event>(:deed(2, :hang_up), :wait), :wait, :wait, :wait]
+  run_events(mixed_games + passes + last_turn + newcomers + [:deed(2, :start)])
 }
