@@ -1,0 +1,79 @@
+// Times hints and computer players on the built server, and another room during a flood of hints.
+import net
+import tasks
+import ./support { start_server, stop_server, wait_for }
+
+const turn_time = 2s
+const clock_slack = 1.25s  // The clock is checked once a second, and the news then has to arrive.
+const hints_per_batch = 2000
+
+fn ask(client: net.Conn, lines: Str, reply: Str) {
+  client.add("{lines}\n".bytes)
+  wait_for(client, reply)
+}
+
+fn check_time(what: Str, since: MonotonicTime, limit: Duration) {
+  taken = Clock.monotonic() - since
+  if taken > limit { panic("{what} took {taken}, which is over {limit}") }
+}
+
+// An empty orchard has the most moves to choose from. Ann's pass is followed by six in a row.
+fn time_moves(ann: net.Conn) {
+  ask(ann, "join loft ann\nbot r1 hard\nbot r2 hard\nbot r3 hard\nstart 7", "Your turn")
+  for (line, reply, moves) in [("hint", "Hint: plant", 1), ("pass", "Your turn", 6)] {
+    asked = Clock.monotonic()
+    ask(ann, line, reply)
+    check_time(line, asked, 100ms * moves)
+  }
+}
+
+// Against a computer player it's always this client's turn, so no hint is refused.
+fn flood(client: net.Conn) {
+  batch = "hint\n".repeat(hints_per_batch)
+  _ = tasks.all(
+    () => {
+      loop {
+        client.add(batch.bytes) catch _ { return }
+      }
+    },
+    () => {
+      while (client.next() catch _ { none }) is some(heard) {
+        if heard.contains("No: ") { panic("a hint was refused") }
+      }
+
+      if not tasks.is_canceled() { panic("the flood's connection ended") }
+    },
+  )
+}
+
+fn watch_turns(bo: net.Conn, cy: net.Conn) {
+  ask(bo, "join barn bo", "bo joins")
+  ask(cy, "join barn cy\nstart 7", "Waiting for bo.")
+  for _ in 0..2 {
+    began = Clock.monotonic()
+    for _ in 0..10 {
+      asked = Clock.monotonic()
+      ask(bo, "schedule", "Round 12:")
+      check_time("a reply", asked, 1s)
+    }
+
+    wait_for(cy, "is out of time.")
+    check_time("a turn", began, turn_time + clock_slack)
+  }
+}
+
+fn time_other_room(port: net.Port) {
+  ann = net.connect("127.0.0.1", port)
+  ask(ann, "join shed ann\nbot robo\nstart 7", "Your turn")
+  tasks.cancel_when(
+    () => watch_turns(net.connect("127.0.0.1", port), net.connect("127.0.0.1", port)),
+    () => flood(ann),
+  )
+}
+
+fn main() {
+  (server, port) = start_server(turn_time)
+  time_moves(net.connect("127.0.0.1", port))
+  time_other_room(port)
+  stop_server(server)
+}
