@@ -118,30 +118,53 @@ fn Lobby.leave(edit self, edit tx: Tx, client: ClientId) {
   @change_room(edit tx, room_name, (room, notices) => room.leave(edit notices, client))
 }
 
-// Keeps every game moving and frees the seats of silent players, until the server stops.
+// Keeps every game moving and frees the seats of silent players, until the server stops. When many
+// turns end together, the computer players' moves can add up to seconds, so their rooms have a task
+// of their own.
 pub fn enforce_clocks() {
-  while tasks.sleep(clock_check_interval) is :woke {
-    now = Clock.monotonic()
-    overdue =
-      shared_state.read(Shared, state => state.rooms.keys_where((_, room) => room.is_overdue(now)))
-    for name in overdue {
-      // A bug in one room mustn't stop the server.
-      tasks.isolated(
-        () => shared_state.change(Shared, (state, tx) => state.enforce_clock(edit tx, name))
-      ) catch why {
-        Log.line("the clock failed in room {name}: {why}")
+  _ = tasks.all(
+    () => {
+      while tasks.sleep(clock_check_interval) is :woke {
+        end_overdue_turns(has_computer: false)
+        free_silent_seats()
       }
+    },
+    () => {
+      while tasks.sleep(clock_check_interval) is :woke { end_overdue_turns(has_computer: true) }
+    },
+  )
+}
+
+fn end_overdue_turns(has_computer: Bool) {
+  now = Clock.monotonic()
+  overdue = shared_state.read(Shared, state => {
+    state.rooms.keys_where(
+      (_, room) => room.is_overdue(now) and room.has_computer() == has_computer
+    )
+  })
+
+  for name in overdue {
+    // A bug in one room mustn't stop the server.
+    tasks.isolated(
+      () => shared_state.change(Shared, (state, tx) => state.enforce_clock(edit tx, name))
+    ) catch why {
+      Log.line("the clock failed in room {name}: {why}")
     }
 
-    for client in shared_state.read(Shared, state => state.silent_clients(now)) {
-      tasks.isolated(
-        () => shared_state.change(
-          Shared,
-          (state, tx) => state.dismiss_if_silent(edit tx, client, now),
-        )
-      ) catch why {
-        Log.line("couldn't free a silent player's seat: {why}")
-      }
+    if not tasks.yield_now() { return }
+  }
+}
+
+fn free_silent_seats() {
+  now = Clock.monotonic()
+  for client in shared_state.read(Shared, state => state.silent_clients(now)) {
+    tasks.isolated(
+      () => shared_state.change(
+        Shared,
+        (state, tx) => state.dismiss_if_silent(edit tx, client, now),
+      )
+    ) catch why {
+      Log.line("couldn't free a silent player's seat: {why}")
     }
   }
 }

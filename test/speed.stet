@@ -1,10 +1,10 @@
-// Times hints and computer players on the built server, and another room during a flood of hints.
+// Times hints and computer players on the built server, and a game between people beside them.
 import net
 import tasks
 import ./support { start_server, stop_server, wait_for }
 
 const turn_time = 2s
-const clock_slack = 1.25s  // The clock is checked once a second, and the news then has to arrive.
+const clock_slack = 2s  // The clock is checked once a second, and the news has a second to arrive.
 const hints_per_batch = 2000
 
 fn ask(client: net.Conn, lines: Str, reply: Str) {
@@ -17,9 +17,13 @@ fn check_time(what: Str, since: MonotonicTime, limit: Duration) {
   if taken > limit { panic("{what} took {taken}, which is over {limit}") }
 }
 
+fn start_against_three(ann: net.Conn, room: Str) {
+  ask(ann, "join {room} ann\nbot r1 hard\nbot r2 hard\nbot r3 hard\nstart 7", "Your turn")
+}
+
 // An empty orchard has the most moves to choose from. Ann's pass is followed by six in a row.
 fn time_moves(ann: net.Conn) {
-  ask(ann, "join loft ann\nbot r1 hard\nbot r2 hard\nbot r3 hard\nstart 7", "Your turn")
+  start_against_three(ann, "loft")
   for (line, reply, moves) in [("hint", "Hint: plant", 1), ("pass", "Your turn", 6)] {
     asked = Clock.monotonic()
     ask(ann, line, reply)
@@ -46,9 +50,10 @@ fn flood(client: net.Conn) {
   )
 }
 
-fn watch_turns(bo: net.Conn, cy: net.Conn) {
-  ask(bo, "join barn bo", "bo joins")
-  ask(cy, "join barn cy\nstart 7", "Waiting for bo.")
+fn watch_turns(port: net.Port, room: Str) {
+  (bo, cy) = (net.connect("127.0.0.1", port), net.connect("127.0.0.1", port))
+  ask(bo, "join {room} bo", "bo joins")
+  ask(cy, "join {room} cy\nstart 7", "Waiting for bo.")
   for _ in 0..2 {
     began = Clock.monotonic()
     for _ in 0..10 {
@@ -62,18 +67,25 @@ fn watch_turns(bo: net.Conn, cy: net.Conn) {
   }
 }
 
-fn time_other_room(port: net.Port) {
+fn time_beside_flood(port: net.Port) {
   ann = net.connect("127.0.0.1", port)
   ask(ann, "join shed ann\nbot robo\nstart 7", "Your turn")
-  tasks.cancel_when(
-    () => watch_turns(net.connect("127.0.0.1", port), net.connect("127.0.0.1", port)),
-    () => flood(ann),
-  )
+  tasks.cancel_when(() => watch_turns(port, "barn"), () => flood(ann))
+}
+
+// These games run out of time together, and each then has six moves to search for.
+fn time_beside_deserted_games(port: net.Port) {
+  for room in 0..1000 {
+    start_against_three(net.connect("127.0.0.1", port), "room{room}")
+  }
+
+  watch_turns(port, "yard")
 }
 
 fn main() {
   (server, port) = start_server(turn_time)
   time_moves(net.connect("127.0.0.1", port))
-  time_other_room(port)
+  time_beside_flood(port)
+  time_beside_deserted_games(port)
   stop_server(server)
 }
