@@ -1,7 +1,7 @@
 // Where a ladder may stand, and which branches it reaches from there.
 part footing_proofs
 
-import ./geometry { Point, Triangle, are_in_line }
+import ./geometry { Point, Triangle, are_in_line, surrounds }
 import ./orchard { Branch, Crop, Orchard }
 
 pub const max_span = 5       // the most steps between two feet, as the crow flies
@@ -120,5 +120,9 @@ fn reaches(orchard: Orchard, stance: Triangle, branch: Branch) -> Bool {
 
 // Whether a ladder on this stance gets the crop, once it's ripe.
 pub fn can_pick(orchard: Orchard, stance: Triangle, crop: Crop) -> Bool {
+  claim result
+    == (surrounds(stance, crop.tree)
+      and (crop.branch == :low or not (is_thin(stance) or is_steep(orchard, stance))))
+
   stance.place_of(crop.tree) == :inside and reaches(orchard, stance, crop.branch)
 }

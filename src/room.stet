@@ -3,7 +3,10 @@
 part room_terms
 
 import ./command { Name, RoomCommand }
-import ./game { Foul, Game, Move, Seat, allows, is_playing, max_players, min_players, turn_number }
+import ./game {
+  Foul, Game, Move, Seat, allows, is_playing, max_players, min_players, seat_on_turn, turn_number,
+  turns_left,
+}
 import ./layout { OrchardNumber }
 import ./orchard { Round }
 import ./seat_key { SeatKey }
@@ -40,6 +43,8 @@ pub type Room {
 }
   claim @members.size <= 4 and @members.all_distinct(member => member.name)
   claim if @game is some(game) { is_played_by(game, @members) }
+  // A game never waits for a computer player, so no room has a game and no person.
+  claim if @game is some(game) { waits_for_person(game, @members) }
   // Whatever anyone does, a turn keeps its deadline, and the next turn gets the full time.
   claim every pub method {
     keeps_deadline(old self, self) and times_new_turn(old self, self)
@@ -90,6 +95,13 @@ pub fn Room.has_computer(self) -> Bool { @members.any(member => member.role is :
 pub fn Room.is_deserted(self) -> Bool { @members.all(member => member.client is none) }
 
 pub fn Room.has_deserted_game(self) -> Bool { @game is not none and @is_deserted() }
+
+// The lobby closes a room that's deserted and has no game, so computer players can't keep one open.
+pub proof fn computers_keep_no_room(room: Room) {
+  claim if every member in room.members { member.role is :computer(_) } {
+    room.is_deserted() and not room.has_deserted_game()
+  }
+}
 
 pub fn Room.join(edit self, edit notices: List<Notice>, client: ClientId, name: Name) {
   claim never panics
@@ -269,7 +281,11 @@ pub fn Room.run(edit self, edit notices: List<Notice>, client: ClientId, request
 }
 
 fn Room.start(edit self, edit notices: List<Notice>, number: OrchardNumber) {
+  proved require any member in @members { member.role is :person(_) }
+  claim succeeds == (old @game is none and (old @members).size >= 2)
+  claim if succeeds { has_started(old self, self) } else { identical(self, old self) }
   claim every member in old @members { @members.has(member) }
+  claim holds_seats(old self, self)
 
   if @game is not none { fail Refusal.game_on }
   if @members.size < min_players { fail Refusal.too_few }
@@ -278,7 +294,9 @@ fn Room.start(edit self, edit notices: List<Notice>, number: OrchardNumber) {
 
   // Going first is worth a little, so someone else does next time, whoever leaves in the meantime.
   @members.push(@members.remove(0))
+  spec fresh = game
   news = play_computers(edit game, @members, 1)
+  proof opening_stops_at_person(fresh, game, @members)
   @game = game
   for report in news { @announce(edit notices, report) }
   @begin_turn(edit notices, game, needs_board: not news.is_empty())
@@ -287,6 +305,7 @@ fn Room.start(edit self, edit notices: List<Notice>, number: OrchardNumber) {
 fn Room.play(edit self, edit notices: List<Notice>, member: Member, move: Move) {
   claim succeeds == may_play(old self, member.name, move)
   claim if succeeds { has_played(old self, move, self) } else { identical(self, old self) }
+  claim holds_seats(old self, self)
   claim keeps_deadline(old self, self) and times_new_turn(old self, self)
   claim notes_end_of_game(old self, self)
 
@@ -303,8 +322,20 @@ fn Room.play(edit self, edit notices: List<Notice>, member: Member, move: Move) 
 // Moves for the computer players until it's a person's turn, or the game is over. Returns a report
 // of each move, and of each round that begins after the one that was last announced.
 fn play_computers(edit game: Game, members: [Member], last_announced: Round) -> List<Text> {
+  proved require game.is_over or is_played_by(game, members)
+  claim never panics
+  claim terminates
+  claim after_computers(old game, members) == game
+  claim game.is_over or (is_played_by(game, members) and waits_for_person(game, members))
+  claim skips_no_person(old game, game, members)
+
   var news = List<Text>(), round = last_announced
   while not game.is_over {
+    invariant after_computers(game, members) == after_computers(old game, members)
+    invariant game.is_over or is_played_by(game, members)
+    invariant skips_no_person(old game, game, members)
+    decreases turns_left(game)
+
     if game.round != round { news.push(view.new_round(game)) }
     round = game.round
     level = level_of(members, game.players[game.mover()].name) else break
@@ -322,6 +353,10 @@ fn play_computers(edit game: Game, members: [Member], last_announced: Round) -> 
 
 // It's none unless a computer player has that name.
 fn level_of(members: [Member], name: Str) -> Level? {
+  claim if result is some(level) {
+    any member in members { member.name == name and member.role == :computer(level) }
+  }
+
   member = try members.first_where(member => member.name == name)
   if member.role is :computer(level) { level } else { none }
 }
@@ -401,7 +436,7 @@ fn Room.report_progress(
   news: [Text],
 ) {
   proved require @game == unless_over(game)
-  claim goes_on_with(self, game, old @members)
+  claim settles_on(self, game, old @members)
 
   for report in news { @announce(edit notices, report) }
   if game.is_over { return @finish(edit notices, view.outcome(game)) }
@@ -409,6 +444,8 @@ fn Room.report_progress(
 }
 
 fn Room.begin_turn(edit self, edit notices: List<Notice>, game: Game, needs_board: Bool) {
+  proved require @game == game
+
   @start_clock()
   for member in @members {
     if needs_board and seat_in(game, member) == game.mover() {

@@ -15,6 +15,40 @@ spec fn is_played_by(game: Game, members: [Member]) -> Bool {
     }
 }
 
+spec fn waits_for_person(game: Game, members: [Member]) -> Bool {
+  any member in members {
+    member.name == game.players[game.mover()].name and member.role is :person(_)
+  }
+}
+
+// The game has the same players, and any turns that have gone by weren't those of a person who's
+// still playing.
+spec fn skips_no_person(before: Game, after: Game, members: [Member]) -> Bool {
+  after.players == before.players
+    and turn_number(before) <= turn_number(after)
+    and every turn in turn_number(before)..turn_number(after) {
+      player = before.players[seat_on_turn(before, turn)]
+      player.has_resigned or level_of(members, player.name) is not none
+    }
+}
+
+// Every person has a turn in the first round, so computer players can't finish a game as it starts.
+proof fn opening_stops_at_person(fresh: Game, game: Game, members: [Member]) {
+  require turn_number(fresh) == 0,
+    is_played_by(fresh, members),
+    skips_no_person(fresh, game, members)
+  require members.all_distinct(member => member.name),
+    any member in members { member.role is :person(_) }
+  claim not game.is_over
+
+  if members.first_where(member => member.role is :person(_)) is some(person)
+      and fresh.players.find_where(player => player.name == person.name) is some(seat) {
+    prove seat_on_turn(fresh, seat) == seat
+    prove level_of(members, person.name) is none
+    prove turn_number(game) <= seat
+  }
+}
+
 spec fn has_seat_for(room: Room, name: Name) -> Bool {
   room.game is none
     and room.members.size < 4
@@ -102,7 +136,9 @@ spec fn is_fresh(game: Game, members: [Member]) -> Bool {
 // The members play this game in their order, and the first goes to the back for the next.
 spec fn has_started(before: Room, after: Room) -> Bool {
   after.game is some(game)
-    and is_fresh(game, before.members)
+    and (any fresh: Game {
+      is_fresh(fresh, before.members) and after_computers(fresh, after.members) == game
+    })
     and before.members.first() is some(first)
     and after.members == before.members[1..] + [first]
 }
@@ -134,11 +170,36 @@ fn after_resignation(game: Game, name: Str) -> Game? {
   after
 }
 
-// The room carries on with this game and these members. If the game is over it's dropped, and so is
-// anyone who's cut off.
+fn after_best_move(game: Game, level: Level) -> Game? {
+  claim never panics
+  claim terminates
+  claim if result is some(next) { 0 <= turns_left(next) < turns_left(game) }
+
+  after_move(game, best_move(game, level))
+}
+
+// Each computer player whose turn comes makes the best move for its level.
+spec fn after_computers(game: Game, members: [Member]) -> Game? {
+  claim if result is some(played) { turn_number(game) <= turn_number(played) }
+  decreases turns_left(game)
+
+  if game.is_over { return game }
+  level = level_of(members, game.players[game.mover()].name) else return game
+  after_computers(try after_best_move(game, level), members)
+}
+
+// The computer players make their moves in this game, and the room settles on what they leave.
 spec fn goes_on_with(room: Room, game: Game, members: [Member]) -> Bool {
+  after_computers(game, members) is some(played) and settles_on(room, played, members)
+}
+
+// The room has this game and these members. If the game is over it's dropped, and so is anyone
+// who's cut off.
+spec fn settles_on(room: Room, game: Game, members: [Member]) -> Bool {
   if game.is_over {
-    room.game is none and room.members == members.filter(member => member.client is not none)
+    room.game is none
+      and room.members
+        == members.filter(member => member.client is not none or member.role is :computer(_))
   } else {
     room.game == game and room.members == members
   }
@@ -150,15 +211,17 @@ spec fn has_played(before: Room, move: Move, after: Room) -> Bool {
     and goes_on_with(after, now, before.members)
 }
 
-// The member at this position has lost their seat, and has resigned any game.
+// The member at this position has lost their seat, and has resigned any game. If no person is left,
+// the game is dropped.
 spec fn has_left(before: Room, at: Int, after: Room) -> Bool {
   0 <= at < before.members.size
-    and if before.game is some(was) {
-      after_resignation(was, before.members[at].name) is some(now)
-        and goes_on_with(after, now, before.members.without(at))
-    } else {
-      after.game is none and after.members == before.members.without(at)
-    }
+    and if before.game is some(was)
+        and before.members.without(at).any(member => member.role is :person(_)) {
+          after_resignation(was, before.members[at].name) is some(now)
+            and goes_on_with(after, now, before.members.without(at))
+        } else {
+          after.game is none and after.members == before.members.without(at)
+        }
 }
 
 // The mover has passed, or has lost their seat if they were cut off for the whole turn.

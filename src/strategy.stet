@@ -1,7 +1,9 @@
 // Chooses the move that a computer player makes, or that a hint suggests.
-import ./footing { can_pick, max_span }
-import ./game { Game, Ladder, Move }
-import ./geometry { Point, Triangle, columns, rows }
+part strategy_terms, strategy_proofs
+
+import ./footing { can_pick, can_stand, is_within_span, max_span }
+import ./game { Game, Ladder, Move, allows, fruit_from, has_room, is_named, swung }
+import ./geometry { Point, Triangle, columns, rows, share_area }
 import ./orchard { Crop, Orchard }
 
 // How many times each level counts a fruit.
@@ -18,34 +20,88 @@ data Choice { move: Move, worth: Int }
 // The allowed move that's worth most to the player whose turn it is. A tie goes to the move that's
 // tried first, so the order of the search is one of the rules.
 pub fn best_move(game: Game, level: Level) -> Move {
-  standing = prospects_of(game, level, none)
-  var best = Choice { move: :pass, worth: worth_with(game.orchard, standing, none) }
-  for at, ladder in game.ladders {
-    if ladder.owner == game.mover() {
-      best.improve(game, prospects_of(game, level, at), swings_of(ladder))
+  claim never panics
+  claim terminates
+  claim allows(game, game.mover(), result)
+  claim every move: Move {
+    if allows(game, game.mover(), move) {
+      worth_of(game, level, move) <= worth_of(game, level, result)
     }
   }
 
+  standing = prospects_of(game, level, none)
+  var best = Choice { move: :pass, worth: worth_with(game.orchard, standing, none) }
+  proof prospects_give_worth(game, level, none, standing, :pass)
+  for at in 0..game.ladders.size {
+    invariant is_sound(game, level, best) and is_no_better(game, level, :pass, best.worth)
+    invariant every done in game.ladders[..at] { has_tried_swings(game, level, done, best.worth) }
+
+    best.try_swings(game, level, at)
+  }
+
   if game.ladders_planted(game.mover()) < game.ladders_each() {
-    for first in points_in_order() {
-      best.improve(game, standing, plants_from(game.orchard, first))
+    for at, first in points_in_order() {
+      invariant is_sound(game, level, best) and is_no_better(game, level, :pass, best.worth)
+      invariant every done in game.ladders { has_tried_swings(game, level, done, best.worth) }
+      invariant every done: Point {
+        if rank(done) < at { has_tried_plants(game, level, done, best.worth) }
+      }
+
+      best.try_plants(game, level, first)
     }
+  }
+
+  prove every move: Move { is_no_better(game, level, move, best.worth) } by {
+    move_was_tried(game, level, move, best.worth)
   }
 
   best.move
 }
 
-fn Choice.improve(edit self, game: Game, prospects: [Prospect], moves: [Move]) {
+fn Choice.try_swings(edit self, game: Game, level: Level, at: Size) {
+  proved require is_sound(game, level, self) and at < game.ladders.size
+  claim is_sound(game, level, self) and @worth >= old @worth
+  claim has_tried_swings(game, level, game.ladders[at], @worth)
+
+  ladder = game.ladders[at]
+  if ladder.owner == game.mover() { @improve(game, level, at, swings_of(ladder)) }
+}
+
+fn Choice.try_plants(edit self, game: Game, level: Level, first: Point) {
+  proved require is_sound(game, level, self)
+  claim is_sound(game, level, self) and @worth >= old @worth
+  claim has_tried_plants(game, level, first, @worth)
+
+  if game.orchard.spot(first).cover == :grass {
+    @improve(game, level, none, plants_from(game.orchard, first))
+  }
+}
+
+// `lifted` is the position of the ladder that these moves swing, or none if they're plants.
+fn Choice.improve(edit self, game: Game, level: Level, lifted: Size?, moves: [Move]) {
+  proved require is_sound(game, level, self)
+  proved require every move in moves { lifts(game, move, lifted) }
+  claim never panics
+  claim is_sound(game, level, self) and @worth >= old @worth
+  claim every move in moves { is_no_better(game, level, move, @worth) }
+
   seat = game.mover()
-  for move in moves {
+  prospects = prospects_of(game, level, lifted)
+  for at, move in moves {
+    invariant is_sound(game, level, self) and @worth >= old @worth
+    invariant every done in moves[..at] { is_no_better(game, level, done, @worth) }
+
     placement = game.plan(seat, move) catch _ { continue }
     worth = worth_with(game.orchard, prospects, placement?.ladder.stance)
+    prove placement?.ladder.stance == new_stance(game, move, lifted)
+    proof prospects_give_worth(game, level, lifted, prospects, move)
     if worth > @worth { self = Choice { move, worth } }
   }
 }
 
-// `lifted` is the position of the ladder that's to be swung, if there is one.
 fn prospects_of(game: Game, level: Level, lifted: Size?) -> List<Prospect> {
+  claim are_prospects(game, level, lifted, result)
+
   List.filled_by(game.pickers.size, at => {
     crop = game.orchard.crops[at]
     weight = if crop.ripens <= game.round { level.ripe_weight } else { level.unripe_weight }
@@ -55,6 +111,8 @@ fn prospects_of(game: Game, level: Level, lifted: Size?) -> List<Prospect> {
 }
 
 fn is_held(game: Game, crop: Crop, lifted: Size?) -> Bool {
+  claim result == stays_in_reach(game, crop, lifted)
+
   for at, ladder in game.ladders {
     if lifted == at or ladder.owner != game.mover() { continue }
     if can_pick(game.orchard, ladder.stance, crop) { return true }
@@ -65,6 +123,8 @@ fn is_held(game: Game, crop: Crop, lifted: Size?) -> Bool {
 
 // The worth of the crops that are held already, or are in reach from a new stance.
 fn worth_with(orchard: Orchard, prospects: [Prospect], new: Triangle?) -> Int {
+  claim result == prospects.sum(prospect => gets(orchard, prospect, new))
+
   prospects.sum(prospect => {
     is_reached =
       prospect.is_held or (new is some(stance) and can_pick(orchard, stance, prospect.crop))
@@ -73,16 +133,61 @@ fn worth_with(orchard: Orchard, prospects: [Prospect], new: Triangle?) -> Int {
 }
 
 fn swings_of(ladder: Ladder) -> List<Move> {
+  claim every move in result {
+    move is :swing(number, from, _) and is_named(ladder, ladder.owner, number, from)
+  }
+
+  claim every from in ladder.stance.corners() {
+    every to: Point { result.has(:swing(ladder.number, from, to)) }
+  }
+
   points = points_in_order()
-  points
-    .filter(from => ladder.stance.corners().has(from))
-    .flat_map(from => points.map(to => Move.swing(ladder.number, from, to)))
+  feet = points.filter(from => ladder.stance.corners().has(from))
+  prove every from in ladder.stance.corners() { points[rank(from)] == from and feet.has(from) }
+  var swings = List<Move>()
+  for i, from in feet {
+    invariant every move in swings {
+      move is :swing(number, foot, _) and is_named(ladder, ladder.owner, number, foot)
+    }
+
+    invariant every foot in feet[..i] {
+      every point: Point { swings.has(:swing(ladder.number, foot, point)) }
+    }
+
+    for j, to in points {
+      invariant every move in swings {
+        move is :swing(number, foot, _) and is_named(ladder, ladder.owner, number, foot)
+      }
+
+      invariant every foot in feet[..i] {
+        every point: Point { swings.has(:swing(ladder.number, foot, point)) }
+      }
+
+      invariant every point: Point {
+        if rank(point) < j { swings.has(:swing(ladder.number, from, point)) }
+      }
+
+      swings.push(:swing(ladder.number, from, to))
+    }
+  }
+
+  swings
 }
 
 // The plants that have their feet in order, starting with this one. For speed, it leaves out those
 // whose other feet are off the grass or too far from the first.
 fn plants_from(orchard: Orchard, first: Point) -> List<Move> {
-  feet = points_in_order().filter(foot => {
+  claim every move in result { move is :plant(_, _, _) }
+  claim every b: Point {
+    every c: Point {
+      if rank(first) < rank(b) < rank(c) and can_stand(orchard, first, b, c) {
+        result.has(:plant(first, b, c))
+      }
+    }
+  }
+
+  points = points_in_order()
+  feet = points.filter(foot => {
     rank(foot) > rank(first)
       and orchard.spot(foot).cover == :grass
       and foot.squared_distance(first) <= max_span * max_span
@@ -90,7 +195,24 @@ fn plants_from(orchard: Orchard, first: Point) -> List<Move> {
 
   var plants = List<Move>()
   for at, second in feet {
-    for third in feet[at + 1..] { plants.push(:plant(first, second, third)) }
+    invariant every move in plants { move is :plant(_, _, _) }
+    invariant every b in feet[..at] { has_plants(plants, first, b, feet) }
+
+    for j, third in feet {
+      invariant every move in plants { move is :plant(_, _, _) }
+      invariant every b in feet[..at] { has_plants(plants, first, b, feet) }
+      invariant has_plants(plants, first, second, feet[..j])
+
+      if rank(second) < rank(third) { plants.push(:plant(first, second, third)) }
+    }
+  }
+
+  prove every foot: Point {
+    if rank(first) < rank(foot)
+        and orchard.spot(foot).cover == :grass
+        and is_within_span(first, foot) {
+      points[rank(foot)] == foot and feet.has(foot)
+    }
   }
 
   plants
@@ -98,6 +220,9 @@ fn plants_from(orchard: Orchard, first: Point) -> List<Move> {
 
 // a1, a2, … a9, b1, … l9
 fn points_in_order() -> List<Point> {
+  claim every at, point in result { rank(point) == at }
+  claim every point: Point { result.get(rank(point)) == point }
+
   List.filled_by(columns * rows, i => Point { x: i / rows, y: i % rows })
 }
 
