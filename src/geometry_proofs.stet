@@ -47,6 +47,7 @@ proof fn weights_have_turns_signs(t: Triangle, w: Weights, point: Point) {
   claim are_allowed(turns_to(t, point))
   claim if are_positive(w) { are_positive(turns_to(t, point)) }
 
+  // The three steps below all start from this.
   weights_measure_sides(t, w)
 
   // The weight on a has the sign of the turn from the side opposite a.

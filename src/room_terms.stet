@@ -44,8 +44,6 @@ proof fn opening_stops_at_person(fresh: Game, game: Game, members: [Member]) {
   if members.first_where(member => member.role is :person(_)) is some(person)
       and fresh.players.find_where(player => player.name == person.name) is some(seat) {
     prove seat_on_turn(fresh, seat) == seat
-    prove level_of(members, person.name) is none
-    prove turn_number(game) <= seat
   }
 }
 

@@ -143,17 +143,8 @@ fn swings_of(ladder: Ladder) -> List<Move> {
 
   points = points_in_order()
   feet = points.filter(from => ladder.stance.corners().has(from))
-  prove every from in ladder.stance.corners() { points[rank(from)] == from and feet.has(from) }
   var swings = List<Move>()
   for i, from in feet {
-    invariant every move in swings {
-      move is :swing(number, foot, _) and is_named(ladder, ladder.owner, number, foot)
-    }
-
-    invariant every foot in feet[..i] {
-      every point: Point { swings.has(:swing(ladder.number, foot, point)) }
-    }
-
     for j, to in points {
       invariant every move in swings {
         move is :swing(number, foot, _) and is_named(ladder, ladder.owner, number, foot)
@@ -199,8 +190,6 @@ fn plants_from(orchard: Orchard, first: Point) -> List<Move> {
     invariant every b in feet[..at] { has_plants(plants, first, b, feet) }
 
     for j, third in feet {
-      invariant every move in plants { move is :plant(_, _, _) }
-      invariant every b in feet[..at] { has_plants(plants, first, b, feet) }
       invariant has_plants(plants, first, second, feet[..j])
 
       if rank(second) < rank(third) { plants.push(:plant(first, second, third)) }

@@ -116,11 +116,6 @@ proof fn same_reach_same_worth(game: Game, level: Level, one: Move, other: Move)
   claim worth_of(game, level, one) == worth_of(game, level, other)
 }
 
-proof fn reach_ignores_order(game: Game, a: Point, b: Point, c: Point, crop: Crop) {
-  claim reaches_from(game, a, b, c, crop) == reaches_from(game, b, a, c, crop)
-  claim reaches_from(game, a, b, c, crop) == reaches_from(game, a, c, b, crop)
-}
-
 proof fn overlap_ignores_order(stance: Triangle, turned: Triangle, other: Triangle) {
   require turned.corners() == [stance.b, stance.c, stance.a]
     or turned.corners() == [stance.c, stance.a, stance.b]
@@ -133,13 +128,9 @@ proof fn room_ignores_order(game: Game, a: Point, b: Point, c: Point) {
   claim has_room(game, a, b, c, none) == has_room(game, b, a, c, none)
   claim has_room(game, a, b, c, none) == has_room(game, a, c, b, none)
 
-  prove can_stand(game.orchard, a, b, c) == can_stand(game.orchard, b, a, c)
-  prove can_stand(game.orchard, a, b, c) == can_stand(game.orchard, a, c, b)
-
   if Triangle.of(a, b, c) is some(stance)
       and Triangle.of(b, a, c) is some(second)
       and Triangle.of(a, c, b) is some(third) {
-    prove third == stance
     prove every other in game.ladders {
       share_area(stance, other.stance) == share_area(second, other.stance)
     } by {
@@ -156,8 +147,6 @@ proof fn feet_can_swap(game: Game, level: Level, a: Point, b: Point, c: Point) {
   prove every crop: Crop {
     reaches_from(game, a, b, c, crop) == reaches_from(game, b, a, c, crop)
       and reaches_from(game, a, b, c, crop) == reaches_from(game, a, c, b, crop)
-  } by {
-    reach_ignores_order(game, a, b, c, crop)
   }
 
   same_reach_same_worth(game, level, :plant(a, b, c), :plant(b, a, c))
@@ -172,9 +161,9 @@ proof fn plant_was_tried(game: Game, level: Level, a: Point, b: Point, c: Point,
   feet_can_swap(game, level, a, b, c)
   feet_can_swap(game, level, b, c, a)
   feet_can_swap(game, level, c, a, b)
-  prove has_tried_plants(game, level, a, worth)
+  prove has_tried_plants(game, level, a, worth)  // Any of the three may come first.
   prove has_tried_plants(game, level, b, worth)
-  prove has_tried_plants(game, level, c, worth)
+  prove has_tried_plants(game, level, c, worth)  // As for a and b.
   prove if allows(game, game.mover(), :plant(a, b, c)) {
     rank(a) != rank(b) and rank(b) != rank(c) and rank(a) != rank(c)
   }
