@@ -1,7 +1,7 @@
 # Notes
 
 ## Open questions
-None.
+- **May a turn end late in a room with a computer player, when very many run out together?** It can. The clock ends such turns one at a time, and makes the computer players' moves after each. When 1,000 games against three of them ran out in the same second, a turn in another such room ended about 6 seconds late, which rules 10 and 13 don't allow for. Replies stayed prompt, and games between people kept time. Avoiding it would take a much faster search, or several cores.
 
 ## Rules that must always hold
 1. No two ladders ever overlap, and ladders that only touch are never refused for it.

@@ -51,6 +51,18 @@ A digit is the ground's height, `[3]` is a ladder's foot, `#` a rock and `@` a t
 
 In a room with no game, you lose your seat and are disconnected if you send no line for 30 minutes.
 
+### Computer players and hints
+
+To play alone, join a room and type `bot robo`, and then `start`.
+
+| Command | What it does |
+|-|-|
+| `bot NAME [easy\|hard]` | seats a computer player, which is `easy` unless you say `hard` |
+| `drop NAME` | removes one |
+| `hint` | on your turn, tells only you the move that `hard` would make, and what `test` says of it |
+
+Anyone seated in a room with no game may use `bot` and `drop`. A computer player counts toward the two to four players, and stays for the next game. It moves as soon as its turn comes, and makes the move that leaves the most unpicked fruit in reach of its ladders. `easy` counts only ripe fruit. `hard` counts ripe fruit twice, and unripe fruit once. A room closes, with its computer players and any game, when its last person loses their seat.
+
 ## What's proved
 
 In a game:
@@ -63,16 +75,21 @@ In a game:
 - No move or resignation changes the schedule, or takes a crop from whoever picked it.
 - A basket is the total fruit of the crops that its player picked. The winners are exactly those who haven't resigned and have the most.
 - Turns go round the seats in order, with the lead moving on each round, and skip only those who have resigned. A game ends after round 12, or when one player is left, and no sooner.
+- The search for a computer player's move, or for a hint, always ends with a move that the rules allow, and no allowed move is worth more at that level.
 
 In a room:
-- There are at most four players, with different names. During a game they're exactly the players who haven't resigned, and it's always the turn of one of them.
-- A move is accepted only from the client in the mover's seat. Leaving resigns only the leaver, being cut off during a game only empties that seat, and looking changes nothing. `test` accepts the plants and swings that the asker could make if it were their turn, and changes nothing either.
+- There are at most four players, with different names. During a game they're exactly the players who haven't resigned, and it's always the turn of one of the people, so a game never waits for a computer player.
+- After a start, a move, a resignation or a turn that runs out, each computer player whose turn comes makes the move that the search gives for its level. If no person is left, the game is dropped instead.
+- No connection ever has a computer player's seat, whatever key it gives. `bot` is accepted exactly when a `join` with that name would be. `drop` is accepted exactly when there's no game and a computer player has that name, and removes only that player.
+- A room with only computer players has no game, and counts as having nobody connected.
+- `hint` is accepted exactly when a pass would be, and changes nothing.
+- A person's move is accepted only from the client in the mover's seat. Leaving resigns only the leaver, being cut off during a game only empties that seat, and looking changes nothing. `test` accepts the plants and swings that the asker could make if it were their turn, and changes nothing either.
 - The order of play moves on by one from each game to the next, whoever leaves.
 - Each turn gets the full time, and nothing that anyone does moves its deadline, rejoining included. Checking the clock ends the turn if the deadline has come, and otherwise changes nothing.
 - A player who runs out of time passes, unless they've been cut off since before that turn began, in which case they lose their seat. While a game goes on, nothing else takes a cut-off player's seat or changes its key.
 - A room finds a player's silence too long exactly when it has no game, and 30 minutes have passed since both their last line and the end of its last game.
 - No command, lost connection or check of the clock can crash a room, even while it lays out an orchard, draws the board or words a reply.
-- A seat's key is 16 fresh random bytes, and joining neither logs it nor tells it to another client. After that, the compiler only lets a room compare it with a guess. `rejoin` succeeds exactly when a seat has that key, hands over that seat, and changes nothing else.
+- A person's key is 16 fresh random bytes, and joining neither logs it nor tells it to another client. After that, the compiler only lets a room compare it with a guess. `rejoin` succeeds exactly when a seat has that key, hands over that seat, and changes nothing else.
 
 No line, whatever is in it, can crash the code that reads commands. Otherwise, the proofs stop at the room. They take a command that has already been read, from a client that the lobby has already placed, and they don't cover the words that come back.
 
@@ -80,6 +97,8 @@ No line, whatever is in it, can crash the code that reads commands. Otherwise, t
 
 - The lobby: that each client has one seat and reaches its own room, that messages stay in that room, and that every room's clock is checked each second. src/seating.tests compares it with a plain model.
 - Games with nobody connected: that they're kept, up to the limit, that their keys work, and that they end and free their rooms.
+- Computer players and hints: which move wins a tie, that a hint shows `hard`'s move, and that the lobby closes a room with no person left. src/strategy.tests compares the search with trying every move.
+- Speed. test/speed.stet times a hint and computer players' moves. It also times a game between people, beside a flood of hints and beside 1,000 abandoned games against computer players.
 - Silence: noting when each line arrives, and unseating and disconnecting a player whose silence is too long.
 - What each line is read as, and everything that players are shown: the board, the schedule, forecasts, results, the reason for a refusal, and their own key.
 - Connections, with clients that send rubbish or a web request, go silent or stop reading. test/run.stet plays a hundred games at once on real sockets.
@@ -87,4 +106,4 @@ No line, whatever is in it, can crash the code that reads commands. Otherwise, t
 
 ## Where things are
 
-The rules are in src/geometry.stet, src/footing.stet and src/game.stet, and src/layout.stet makes the orchards. src/talk.stet serves a connection, src/lobby.stet and src/room.stet seat the players, src/seat_key.stet guards their keys, and src/view.stet words what they see. A file that ends in `_terms` defines the words that a module's claims use, and one that ends in `_proofs` has the reasoning.
+The rules are in src/geometry.stet, src/footing.stet and src/game.stet, and src/layout.stet makes the orchards. src/strategy.stet chooses the computer's moves. src/talk.stet serves a connection, src/lobby.stet and src/room.stet seat the players, src/seat_key.stet guards their keys, and src/view.stet words what they see. A file that ends in `_terms` defines the words that a module's claims use, and one that ends in `_proofs` has the reasoning.

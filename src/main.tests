@@ -801,6 +801,15 @@ test "a hint is for the mover alone, says what test would, and changes nothing" 
 
 const your_turn_ann = "Your turn, ann: plant, swing or pass. You have 60 seconds.\n"
 
+test "help lists the commands for computer players and hints" with scenarios {
+  with_server(() => {
+    help = say("ann", "help")
+    for usage in ["bot NAME [easy|hard]", "drop NAME", "hint"] {
+      expect help.contains("\n  {usage}  ")
+    }
+  })
+}
+
 test "a hard computer player moves at once, even twice in a row" with scenarios {
   with_minute_turns(() => {
     seat(["ann"])
