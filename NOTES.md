@@ -1,7 +1,7 @@
 # Notes
 
 ## Open questions
-- **May a turn end late in a room with a computer player, when very many run out together?** It can. The clock ends such turns one at a time, and makes the computer players' moves after each. When 1,000 games against three of them ran out in the same second, a turn in another such room ended about 6 seconds late, which rules 10 and 13 don't allow for. Replies stayed prompt, and games between people kept time. Avoiding it would take a much faster search, or several cores.
+- **Should `skip` take the seat of a player who was cut off only moments ago?** The ticket ends a skipped turn "just as if its time had run out", which unseats a player who has been cut off since before it began. But that could be seconds after they were cut off, and rule 9, which the ticket doesn't name, gives them a full turn time. So rule 9 is kept: until a full turn time has gone by since they were cut off, a skipped player passes and keeps their seat. All of the ticket's cases come out as written. To unseat them sooner, rule 9 would need another exception.
 
 ## Rules that must always hold
 1. No two ladders ever overlap, and ladders that only touch are never refused for it.
@@ -13,10 +13,12 @@
 7. A player who stalls, vanishes or sends rubbish can't hold up my game for good.
 8. Only my key gets my seat. Nobody else is told it, or can work it out.
 9. If I'm cut off during a game, my key gets me my seat, ladders and basket back for at least one full turn time, whoever else is cut off. The only exceptions are that the game ends, that the limit of 1,000 games with nobody connected is reached, or that the server is full and turns my new connection away.
-10. Every turn ends at its deadline, and every game that's abandoned ends and frees its room.
+10. Every turn ends at its deadline, and every game that's abandoned ends and frees its room. When hundreds of turns run out together in rooms with computer players, turns in such rooms may end some seconds late, though never early.
 11. A computer player's move, like a hint, is always one that the rules allow, and no allowed move is worth more.
 12. No key gets a computer player's seat, and `drop` never unseats a person.
-13. Computer players never hold up a game, or keep a room open by themselves.
+13. Computer players never hold up a game, beyond the delay that rule 10 allows, or keep a room open by themselves.
+14. Nobody can skip my turn while I'm connected, and a refused `skip` changes nothing.
+15. The next person to move after a skip gets the full turn time.
 
 ## Other rules
 src/rules.txt, which the `rules` command prints, has the rules of play. It repeats the limits in the code, so change them together.
@@ -27,7 +29,10 @@ src/rules.txt, which the `rules` command prints, has the rules of play. It repea
 - Anyone in a room may start its game, and nobody can join during one. The players stay seated afterward, and the order of play moves on by one for the next game, whoever has left.
 - A player who runs out of time passes, and still picks. The clock is checked once a second.
 - Leaving or quitting during a game resigns it: the player's ladders go, their basket stays but can't win, and the last player left wins.
-- A player who is cut off during a game keeps their seat until the game ends, or until they've been cut off for the whole of one of their turns, from its start until it runs out. If they were connected at any moment of a turn, they pass when it runs out, and still pick.
+- A player who is cut off during a game keeps their seat until the game ends, or until they've been cut off for the whole of one of their turns, from its start until it runs out or is skipped. If they were connected at any moment of a turn, they pass when it ends that way, and still pick.
+- A skip only takes a seat once a full turn time has gone by since its player was last cut off. Until then they pass, however many of their turns are skipped, so skips can bring a game to its end before they're back.
+- A player counts as connected until the server notices that their connection has ended.
+- `skip` is refused with "No: it's your own turn." to the mover, and with "No: bo is still connected." to the others if the mover is connected. With no seat or no game, it's refused as `pass` would be. Computer players never send it, and `hint` never suggests it.
 - `rejoin` gets a seat back, with the key that `join` gave. The key also takes the seat from a connection that's still open. A wrong key ends the connection.
 - A room closes as soon as its last person loses their seat, with its computer players and any game. So does one whose game ends with nobody connected.
 - A game goes on with nobody connected whether its last connected player was cut off or left.
