@@ -27,6 +27,7 @@ pub type RoomCommand =
   | drop(name: Text)
   | start(OrchardNumber?)
   | play(Move)
+  | skip
   | test(Move)
   | hint
   | board
@@ -57,6 +58,7 @@ pub table Verb | usage: Str               | purpose: Str {
   plant        | "plant FOOT FOOT FOOT"   | "plant a ladder, as in: plant e3 g5 h1"
   swing        | "swing [LADDER] FROM TO" | "swing one leg, as in: swing h1 h2"
   pass         | "pass"                   | "leave your ladders where they are, and still pick"
+  skip         | "skip"                   | "end the turn of a player who's cut off"
   test         | "test MOVE"              | "see what a plant or a swing would do, on anyone's turn"
   hint         | "hint"                   | "on your turn, see the move that a hard computer player would make"
   board        | "board"                  | "show the orchard"
@@ -89,6 +91,7 @@ pub fn parse(line: Str) -> Command {
     (:start, []) => :in_room(:start(none))
     (:start, [number]) => :in_room(:start(parse_orchard(number)))
     (:plant | :swing | :pass, rest) => :in_room(:play(parse_move(verb, rest)))
+    (:skip, []) => :in_room(:skip)
     (:test, ["plant", ..]) => :in_room(:test(parse_move(:plant, words[2..])))
     (:test, ["swing", ..]) => :in_room(:test(parse_move(:swing, words[2..])))
     (:hint, []) => :in_room(:hint)

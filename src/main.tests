@@ -998,3 +998,182 @@ test "people who seat or drop computer players at once are taken one at a time" 
     expect replies.count(reply => reply.contains("No: that room already has 4 players.")) == 2
   })
 }
+
+test "help lists skip" with scenarios {
+  with_server(() => { expect say("ann", "help").contains("\n  skip  ") })
+}
+
+const round_2_begins = "Round 2 begins. Newly ripe: 4 high at e7, 2 low at e7, 2 low at k8.\n"
+
+// Returns once the server has noticed, and the listener has heard of it.
+fn cut_off(name: Str, listener: Str) {
+  close(name)
+  expect hear(listener)
+    .ends_with("{name} is cut off, and has until their next turn ends to rejoin.\n")
+}
+
+test "a skip ends just one turn of a player who's cut off, and the next has its full time"
+    with scenarios {
+  with_minute_turns(() => {
+    (_, bo_key, watch) = start_timed_game()
+    watch.wait_until(5s)
+    _ = say("ann", "plant e3 g5 h1")
+    watch.wait_until(10s)
+    cut_off("bo", "ann")
+    watch.wait_until(15s)
+    expect say("ann", "skip") == "ann skips bo.\nbo passes.\n{round_2_begins}Waiting for bo.\n"
+    watch.wait_until(25.5s)
+    expect say("bo", bo_key)
+      .ends_with("Your turn, bo: plant, swing or pass. You have 50 seconds.\n")
+  })
+}
+
+test "a skipped player still picks, and gets their seat, ladder and basket back" with scenarios {
+  with_minute_turns(() => {
+    (_, bo_key, watch) = start_timed_game()
+    _ = say("ann", "plant e3 g5 h1")
+    _ = say("bo", "plant d6 e8 f6")
+    watch.wait_until(10s)
+    cut_off("bo", "ann")
+    heard = say("ann", "skip")
+    expect heard.starts_with("""
+      ann skips bo.
+      bo passes.
+      bo picks 4 high at e7, 2 low at e7, and has 6 fruit.
+      Round 2 of 12
+      """)
+    expect heard.ends_with(your_turn_ann)
+    expect say("bo", bo_key).contains("bo has 6 fruit; ladder 1 at d6 f6 e8")
+  })
+}
+
+test "a skip that's refused is private, and leaves the clock alone" with scenarios {
+  with_minute_turns(() => {
+    seat(["ann", "bo"])
+    expect say("ann", "skip") == "No: no game is being played. Type start.\n"
+    expect hear("bo") == ""
+    watch = Stopwatch.start()
+    _ = say("ann", "start 7")
+    _ = hear("bo")
+
+    watch.wait_until(30s)
+    expect say("ann", "skip") == "No: it's your own turn.\n"
+    expect say("bo", "skip") == "No: ann is still connected.\n"
+    expect say("bo", "skip ann") == "No: write it as: skip\n"
+    expect say("cy", "skip").ends_with("No: you need a seat first. Type join ROOM NAME.\n")
+
+    // Hearing nothing takes a second, so this lasts until 59 s.
+    watch.wait_until(56s)
+    for name in ["ann", "bo", "cy"] { expect hear(name) == "" }
+    watch.wait_until(61s)
+    expect hear("bo").starts_with("ann is out of time.\nann passes.\n")
+  })
+}
+
+test "a player who has rejoined can't be skipped" with scenarios {
+  with_minute_turns(() => {
+    (_, bo_key, watch) = start_timed_game()
+    watch.wait_until(5s)
+    _ = say("ann", "pass")
+    watch.wait_until(10s)
+    cut_off("bo", "ann")
+    watch.wait_until(20s)
+    _ = say("bo", bo_key)
+    watch.wait_until(21s)
+    expect say("ann", "skip") == "bo is back.\nNo: bo is still connected.\n"
+    watch.wait_until(64s)
+    expect hear("ann") == ""
+    watch.wait_until(66s)
+    expect hear("ann").starts_with("bo is out of time.\nbo passes.\n")
+  })
+}
+
+test "a skip unseats a player who was cut off before the turn, over a turn time ago"
+    with scenarios {
+  with_minute_turns(() => {
+    seat(["ann", "bo"])
+    cy_key = join_for_key("cy")
+    watch = Stopwatch.start()
+    _ = say("ann", "start 7")
+    watch.wait_until(5s)
+    close("cy")
+    watch.wait_until(50s)
+    _ = say("ann", "pass")
+    watch.wait_until(100s)
+    _ = say("bo", "pass")
+    _ = hear("ann")
+
+    watch.wait_until(105s)
+    (heard, news) = (say("bo", "skip"), "bo skips cy.\ncy leaves shed.\n{round_2_begins}")
+    expect heard.starts_with(news)
+    expect heard.ends_with("Your turn, bo: plant, swing or pass. You have 60 seconds.\n")
+    expect hear("ann") == "{news}Waiting for bo.\n"
+    expect say("bo", "baskets").ends_with("cy has 0 fruit; resigned\n")
+    expect say("cy", cy_key).ends_with("No: no seat in that room has that key.\n")
+  })
+}
+
+test "a skip can't take a seat until a turn time after its player was last cut off" with scenarios {
+  with_minute_turns(() => {
+    (_, bo_key, watch) = start_timed_game()
+    cut_off("bo", "ann")
+    watch.wait_until(30s)
+    _ = say("bo", bo_key)
+    cut_off("bo", "ann")
+    watch.wait_until(50s)
+    _ = say("ann", "pass")
+
+    // He has two turns in a row, and both began after he was cut off.
+    watch.wait_until(89s)
+    for _ in 0..2 {
+      expect say("ann", "skip").starts_with("ann skips bo.\nbo passes.\n")
+    }
+
+    if each(true, false) {
+      expect say("bo", bo_key).contains("bo is back.\n")
+      return
+    }
+
+    _ = say("ann", "pass\npass")
+    watch.wait_until(92s)
+    heard = say("ann", "skip")
+    expect heard.starts_with("ann skips bo.\nbo leaves shed.\n")
+    expect heard.contains("Game over: ann wins.\n")
+  })
+}
+
+test "a computer player moves after a skip" with scenarios {
+  with_minute_turns(() => {
+    seat(["ann", "bo"])
+    _ = say("ann", "bot robo hard\nstart 7\nplant e3 g5 h1")
+    cut_off("bo", "ann")
+    expect say("ann", "skip") == """
+      ann skips bo.
+      bo passes.
+      robo plants ladder 1 at g9 i5 l9 (firm).
+      {round_2_begins}Waiting for bo.
+
+      """
+  })
+}
+
+test "skipping the last turn ends the game, which the skipped player can win" with scenarios {
+  with_minute_turns(() => {
+    start_game(["ann", "bo"])
+    _ = say("ann", "plant e3 g5 h1")
+    for turn in 1..23 {
+      _ = say(if turn % 4 is 0 | 3 { "ann" } else { "bo" }, "pass")
+    }
+
+    cut_off("ann", "bo")
+    expect say("bo", "skip") == """
+      bo skips ann.
+      ann passes.
+      ::: ann has 2 fruit; ladder 1 at e3 h1 g5 (steep); 2 ladders to plant
+      ~~~ bo has 0 fruit; 3 ladders to plant
+      Game over: ann wins.
+      Type start to play again.
+
+      """
+  })
+}

@@ -29,6 +29,7 @@ type Member {
   role: Role,
   client: ClientId? = none,
   cut_off_in_turn: Int = 0,  // if they're cut off, the game's turn when that happened
+  cut_off_at: MonotonicTime = MonotonicTime.distant_past(),  // and the time
 }
   claim if @role is :computer(_) { @client is none }
 
@@ -63,6 +64,8 @@ pub type Refusal =
   | game_on
   | no_game
   | too_few
+  | own_turn
+  | still_connected(Name)
   | illegal_move(Text)
 
 Refusal is Shown {
@@ -77,6 +80,8 @@ Refusal is Shown {
       :game_on => "a game is being played in that room."
       :no_game => "no game is being played. Type start."
       :too_few => "a game needs at least {min_players} players."
+      :own_turn => "it's your own turn."
+      :still_connected(name) => "{name} is still connected."
       :illegal_move(reason) => reason
     }
   }
@@ -188,6 +193,7 @@ pub fn Room.disconnect(edit self, edit notices: List<Notice>, client: ClientId) 
   at = @position_of(client)
   @members[at].client = none
   @members[at].cut_off_in_turn = game.turn()
+  @members[at].cut_off_at = Clock.monotonic()
   @announce(
     edit notices,
     "{@members[at].name} is cut off, and has until their next turn ends to rejoin.",
@@ -257,6 +263,11 @@ pub fn Room.run(edit self, edit notices: List<Notice>, client: ClientId, request
       }
     :start(_) => succeeds == (old @game is none and (old @members).size >= 2)
       and if succeeds { has_started(old self, self) }
+    :skip => (old @members).first_where(member => member.client == client) is some(member)
+      and succeeds == may_skip(old self, member.name)
+      and if succeeds {
+        any Clock.monotonic returned now { has_skipped(old self, now, self) }
+      }
     :test(move) => identical(self, old self)
       and @members.first_where(member => member.client == client) is some(member)
       and succeeds == could_play(self, member.name, move)
@@ -272,6 +283,7 @@ pub fn Room.run(edit self, edit notices: List<Notice>, client: ClientId, request
     :drop(name) => @drop_computer(edit notices, name)
     :start(number) => @start(edit notices, number else layout.random_number())
     :play(move) => @play(edit notices, member, move)
+    :skip => @skip(edit notices, member)
     :test(move) => member.tell(edit notices, @forecast(member, move))
     :hint => member.tell(edit notices, @hint(member))
     :board => member.tell(edit notices, @board_for(member))
@@ -383,11 +395,27 @@ pub fn Room.enforce_clock(edit self, edit notices: List<Notice>) {
   claim Room.play never failed
 
   if not @is_overdue(Clock.monotonic()) { return }
-  game = @game else panic("only a game can be overdue")
+  @announce(edit notices, "{@members[@position_of_mover()].name} is out of time.")
+  @forfeit_turn(edit notices, may_unseat: true)
+}
+
+fn Room.skip(edit self, edit notices: List<Notice>, skipper: Member) {
+  if @game is none { fail Refusal.no_game }
+  mover = @members[@position_of_mover()]
+  if mover.name == skipper.name { fail Refusal.own_turn }
+  if mover.client is not none { fail Refusal.still_connected(mover.name) }
+  @announce(edit notices, "{skipper.name} skips {mover.name}.")
+
+  // A skipped turn may have lasted only a moment, and their key has to work for a full turn time.
+  @forfeit_turn(edit notices, may_unseat: Clock.monotonic() - mover.cut_off_at >= @turn_time)
+}
+
+// The mover passes, or may lose their seat if they've been cut off since before the turn began.
+fn Room.forfeit_turn(edit self, edit notices: List<Notice>, may_unseat: Bool) {
+  game = @game else panic("there are only turns during a game")
   at = @position_of_mover()
   mover = @members[at]
-  @announce(edit notices, "{mover.name} is out of time.")
-  if mover.client is none and mover.cut_off_in_turn < game.turn() {
+  if may_unseat and mover.client is none and mover.cut_off_in_turn < game.turn() {
     return @unseat(edit notices, at)
   }
 

@@ -62,13 +62,19 @@ spec fn with_client(room: Room, at: Int, client: ClientId?) -> Room {
   Room { ..room, members: room.members.with_item_at(at, Member { ..room.members[at], client }) }
 }
 
-// The member at this position has lost their client in this turn, and nothing else has changed.
+// The member at this position has just lost their client, in this turn, and nothing else has
+// changed.
 spec fn is_cut_off(before: Room, at: Int, after: Room) -> Bool {
   before.game is some(game)
     and after.members.get(at) is some(member)
     and member.cut_off_in_turn == turn_number(game)
-    and member
-      == Member { ..before.members[at], client: none, cut_off_in_turn: member.cut_off_in_turn }
+    and (any Clock.monotonic returned now { member.cut_off_at == now })
+    and member == Member {
+      ..before.members[at],
+      client: none,
+      cut_off_in_turn: member.cut_off_in_turn,
+      cut_off_at: member.cut_off_at,
+    }
     and identical(after, Room { ..before, members: before.members.with_item_at(at, member) })
 }
 
@@ -80,14 +86,17 @@ spec fn has_missed_turn(room: Room, member: Member) -> Bool {
     and member.cut_off_in_turn < turn_number(game)
 }
 
-// While a game goes on, a member who's cut off keeps their seat and its key, until the deadline of
-// a turn that they've missed from its start.
+// While a game goes on, a member who's cut off keeps their seat and its key, until a turn that
+// they've missed from its start. Even then it's theirs until the deadline, or for a full turn time
+// since they were cut off.
 spec fn holds_seats(before: Room, after: Room) -> Bool {
   every member in before.members {
     if member.client is none and after.game is not none {
       (any kept in after.members { kept.name == member.name and kept.role == member.role })
         or (has_missed_turn(before, member)
-          and any Clock.monotonic returned now { now >= before.turn_ends })
+          and any Clock.monotonic returned now {
+            now >= before.turn_ends or now - member.cut_off_at >= before.turn_time
+          })
     }
   }
 }
@@ -150,6 +159,13 @@ spec fn may_play(room: Room, name: Str, move: Move) -> Bool {
 // The move would be allowed if it were this player's turn.
 spec fn could_play(room: Room, name: Str, move: Move) -> Bool {
   room.game is some(game) and game.seat_of(name) is some(seat) and allows(game, seat, move)
+}
+
+// It's the turn of someone else, who's cut off.
+spec fn may_skip(room: Room, name: Str) -> Bool {
+  any member in room.members {
+    may_play(room, member.name, :pass) and member.name != name and member.client is none
+  }
 }
 
 // A claim can't call a method that edits, so these two call it on a copy.
@@ -228,6 +244,19 @@ spec fn has_timed_out(before: Room, after: Room) -> Bool {
     may_play(before, member.name, :pass)
       and if has_missed_turn(before, member) {
         has_left(before, at, after)
+      } else {
+        has_played(before, :pass, after)
+      }
+  }
+}
+
+// The turn has ended as if it had timed out, except that a mover who was cut off less than a turn
+// time ago always passes.
+spec fn has_skipped(before: Room, now: MonotonicTime, after: Room) -> Bool {
+  any member in before.members {
+    may_play(before, member.name, :pass)
+      and if now - member.cut_off_at >= before.turn_time {
+        has_timed_out(before, after)
       } else {
         has_played(before, :pass, after)
       }
