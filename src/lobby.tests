@@ -2,7 +2,7 @@ import ./fixtures { three_points }
 import ./game { Move }
 
 type Few = Int where 0 <= it < 4
-type Action = join(Few) | rejoin(Few) | start | plant(Few) | pass | look | leave | hang_up
+type Action = join(Few) | rejoin(Few) | start | plant(Few) | pass | skip | look | leave | hang_up
 type Step = act(who: Few, action: Action) | let_time_run_out
 
 // The first two overlap, and the last is in a line.
@@ -23,6 +23,7 @@ fn Crowd.request(self, action: Action) -> Command? {
     :start => :in_room(:start(7))
     :plant(choice) => :in_room(:play(plant(choice)))
     :pass => :in_room(:play(:pass))
+    :skip => :in_room(:skip)
     :look => :in_room(:board)
     :leave => :leave
     :hang_up => none
@@ -85,7 +86,13 @@ test "whatever players do, the clock ends their game and the room closes behind 
 }
 
 // These can't end a game of four, even if the third player leaves and the clock unseats another.
-type Interlude = plant(who: Few, Few) | pass(who: Few) | hang_up(who: Few) | third_leaves
+type Interlude =
+  | plant(who: Few, Few)
+  | pass(who: Few)
+  | skip(who: Few)
+  | hang_up(who: Few)
+  | third_leaves
+
 type Interludes = List<Interlude> where it.size <= 8
 
 fn Crowd.carry_on(edit self, edit lobby: Lobby, interludes: Interludes) {
@@ -93,6 +100,7 @@ fn Crowd.carry_on(edit self, edit lobby: Lobby, interludes: Interludes) {
     match interlude {
       :plant(who, choice) => @act(edit lobby, who, :plant(choice))
       :pass(who) => @act(edit lobby, who, :pass)
+      :skip(who) => @act(edit lobby, who, :skip)
       :hang_up(who) => @act(edit lobby, who, :hang_up)
       :third_leaves => @act(edit lobby, 2, :leave)
     }
@@ -124,6 +132,25 @@ test "a key gets a seat, ladder and basket back for a full turn time, whoever el
 
   expect lobby.run(edit tx, crowd.clients[0], :rejoin("shed", crowd.keys[0])) succeeds
   expect lobby.take_output(crowd.clients[0]).text.contains("p0 has 1 fruit; ladder 1 at e3 h1 g5")
+}
+
+test "a key works for a full turn time, however the others hurry the game on" {
+  var lobby = Lobby { turn_time: 1m }
+  var crowd = Crowd { clients: List.filled_by(4, _ => lobby.connect()) }
+  players = each(2..=4)
+  for who in 0..players { crowd.act(edit lobby, who, :join(who)) }
+  crowd.act(edit lobby, 0, :start)
+  if each(false, true) { crowd.act(edit lobby, 0, :pass) }
+  crowd.act(edit lobby, 0, :hang_up)
+
+  (time_away, is_seat_kept) = each((0s, true), (1m - 1ms, true), (1m, false))
+  _ = tasks.sleep(time_away)
+  for _ in 0..3 {
+    for who in 1..players { crowd.carry_on(edit lobby, [:skip(who), :pass(who)]) }
+  }
+
+  crowd.act(edit lobby, 0, :rejoin(0))
+  expect lobby.is_seated(crowd.clients[0]) == is_seat_kept
 }
 
 test "a client that has been told its last can do nothing more" (action: Action) {

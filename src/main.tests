@@ -1177,3 +1177,47 @@ test "skipping the last turn ends the game, which the skipped player can win" wi
       """
   })
 }
+
+test "nobody can skip from another room, or from a seat that they've left" with scenarios {
+  with_minute_turns(() => {
+    start_game(["ann", "bo", "cy"])
+    _ = say("cy", "leave")
+    _ = say("di", "join barn di")
+    cut_off("ann", "bo")
+    expect say("cy", "skip") == "No: you need a seat first. Type join ROOM NAME.\n"
+    expect say("di", "skip") == "No: no game is being played. Type start.\n"
+    expect hear("bo") == ""
+  })
+}
+
+test "people who skip at once end one turn between them" with scenarios {
+  with_minute_turns(() => {
+    start_game(["ann", "bo", "cy", "di"])
+    cut_off("ann", "bo")
+    replies = simulate(only: [], () => tasks.map(["bo", "cy", "di"], name => say(name, "skip")))
+    for reply in replies {
+      expect reply.count(" skips ") == 1 and reply.contains(" skips ann.\nann passes.\n")
+    }
+
+    expect replies.sum(reply => reply.count("No: ")) == 2
+    expect say("bo", "board").contains("Your turn, bo")
+  })
+}
+
+test "a player who rejoins just as they're skipped is only skipped before they're back"
+    with scenarios {
+  with_minute_turns(() => {
+    rejoin = start_game_with_ann(["bo"])
+    cut_off("ann", "bo")
+    _ = say("ann", "help")
+    lines: List<(Str, Str)> = [("bo", "skip"), ("ann", rejoin)]
+    replies = simulate(only: [], () => tasks.map(lines, ((name, line)) => say(name, line)))
+    if replies[0].starts_with("ann is back.\n") {
+      expect replies[0] == "ann is back.\nNo: ann is still connected.\n"
+      expect replies[1].contains("Your turn, ann")
+    } else {
+      expect replies[0].starts_with("bo skips ann.\nann passes.\n")
+      expect replies[1].starts_with("ann is back.\n") and replies[1].ends_with("Waiting for bo.\n")
+    }
+  })
+}

@@ -21,6 +21,7 @@ type Deed =
   | drop(name: Person)
   | start
   | pass
+  | skip
   | leave
   | hang_up
 
@@ -28,7 +29,7 @@ type Event = deed(Person, Deed) | wait
 type Events = List<Event> where it.size <= 30
 
 // A computer player's chair has no key.
-data Chair { name: Text, key: Text?, person: Person? }
+data Chair { name: Text, key: Text?, person: Person?, seconds_cut_off: Int = 0 }
 
 fn Chair.is_computer(self) -> Bool { @key is none }
 
@@ -90,6 +91,10 @@ fn Bench.remove(edit self, at: Int) {
 
 fn Bench.tick(edit self) {
   if not @is_playing() { return }
+  for edit chair in @chairs {
+    if chair.person is none { chair.seconds_cut_off += 1 }
+  }
+
   @seconds_left -= 1
   if @seconds_left > 0 { return }
   at = @chair_of_mover() else panic("the mover has a chair")
@@ -110,6 +115,7 @@ fn Bench.act(edit self, person: Person, deed: Deed, keys: [Text]) -> Bool {
     (:rejoin(_, key_of), none) => {
       at = @chairs.find_where(chair => chair.key == keys[key_of]) else return false
       @chairs[at].person = person
+      @chairs[at].seconds_cut_off = 0
     }
     (:bot(name), some(_)) if @has_chair_for(name) =>
       @chairs.push(Chair { name: "p{name}", key: none, person: none })
@@ -121,6 +127,11 @@ fn Bench.act(edit self, person: Person, deed: Deed, keys: [Text]) -> Bool {
       @begin_turn(0)
     }
     (:pass, some(at)) if @is_playing() and @chair_of_mover() == at => @next_turn()
+    (:skip, some(_)) if @is_playing() and not @is_mover_connected() => {
+      at = @chair_of_mover() else panic("the mover has a chair")
+      is_seat_held = @has_seen_mover or @chairs[at].seconds_cut_off < turn_seconds
+      if is_seat_held { @next_turn() } else { @remove(at) }
+    }
     (:hang_up, some(at)) if @is_playing() => @chairs[at].person = none
     (:leave | :hang_up, some(at)) => @remove(at)
     (:hang_up, none) => {}
@@ -166,6 +177,7 @@ fn World.send(edit self, person: Person, deed: Deed) -> Bool {
     :drop(name) => :in_room(:drop("p{name}"))
     :start => :in_room(:start(7))
     :pass => :in_room(:play(:pass))
+    :skip => :in_room(:skip)
     :leave => :leave
     :hang_up => {
       @reconnect(person)
@@ -353,4 +365,18 @@ test "the lobby agrees with a plain model when a game with computer players ends
   passes = List<Event>.filled(11, :deed(2, :pass))
   last_turn: List<Event> = [each<Event>(:deed(2, :hang_up), :wait), :wait, :wait, :wait]
   run_events(mixed_games + passes + last_turn + newcomers + [:deed(2, :start)])
+}
+
+// Everyone tries to skip, and then to pass, whichever room they're in.
+const hurry: List<Event> = List<Event>.filled_by(people, person => :deed(person, :skip))
+  + List<Event>.filled_by(people, person => :deed(person, :pass))
+
+test "the lobby agrees with a plain model on skips, whoever is cut off and for however long" {
+  (games, person) = (each(two_games, mixed_games), each(0..3))
+  cut_off: List<Event> = [:deed(person, :hang_up)]
+  back: List<Event> = [:deed(person, :rejoin(:shed, person))]
+  waits = List<Event>.filled(each(0..4), :wait)
+  run_events(
+    games + cut_off + waits + hurry + each([], back, back + cut_off) + hurry + waits + hurry + back
+  )
 }
