@@ -218,6 +218,10 @@ fn Room.drop_computer(edit self, edit notices: List<Notice>, name: Str) {
 
 fn Room.unseat(edit self, edit notices: List<Notice>, at: Int) {
   claim has_left(old self, at, self)
+  claim if may_play(old self, (old @members)[at].name, :pass) {
+    @game is none or has_new_turn(old self, self)
+  }
+
   claim keeps_deadline(old self, self) and times_new_turn(old self, self)
   claim notes_end_of_game(old self, self)
 
@@ -266,7 +270,8 @@ pub fn Room.run(edit self, edit notices: List<Notice>, client: ClientId, request
     :skip => (old @members).first_where(member => member.client == client) is some(member)
       and succeeds == may_skip(old self, member.name)
       and if succeeds {
-        any Clock.monotonic returned now { has_skipped(old self, now, self) }
+        (@game is none or has_new_turn(old self, self))
+          and any Clock.monotonic returned now { has_skipped(old self, now, self) }
       }
     :test(move) => identical(self, old self)
       and @members.first_where(member => member.client == client) is some(member)
@@ -275,6 +280,18 @@ pub fn Room.run(edit self, edit notices: List<Notice>, client: ClientId, request
       and @members.first_where(member => member.client == client) is some(member)
       and succeeds == may_play(self, member.name, :pass)
     :board | :schedule | :baskets => identical(self, old self)
+  }
+
+  // While I'm connected and it's my turn, no command from anyone else changes the room.
+  claim every member in old @members {
+    if may_play(old self, member.name, :pass) and member.client is some(mine) and mine != client {
+      identical(self, old self)
+    }
+  }
+
+  // However fast the others play, a game doesn't go on without me until I've had a full turn time.
+  claim if request is :play(_) | :skip and @game is not none {
+    unseats_only_long_gone(old self, self)
   }
 
   member = @members[@position_of(client)]
@@ -317,6 +334,8 @@ fn Room.start(edit self, edit notices: List<Notice>, number: OrchardNumber) {
 fn Room.play(edit self, edit notices: List<Notice>, member: Member, move: Move) {
   claim succeeds == may_play(old self, member.name, move)
   claim if succeeds { has_played(old self, move, self) } else { identical(self, old self) }
+  claim if succeeds { @game is none or has_new_turn(old self, self) }
+  claim if @game is not none { @members == old @members }
   claim holds_seats(old self, self)
   claim keeps_deadline(old self, self) and times_new_turn(old self, self)
   claim notes_end_of_game(old self, self)
@@ -400,6 +419,18 @@ pub fn Room.enforce_clock(edit self, edit notices: List<Notice>) {
 }
 
 fn Room.skip(edit self, edit notices: List<Notice>, skipper: Member) {
+  claim succeeds == may_skip(old self, skipper.name)
+  claim if fails { identical(self, old self) }
+  claim if succeeds {
+    (@game is none or has_new_turn(old self, self))
+      and any Clock.monotonic returned now { has_skipped(old self, now, self) }
+  }
+
+  claim if @game is not none { unseats_only_long_gone(old self, self) }
+  claim holds_seats(old self, self)
+  claim keeps_deadline(old self, self) and times_new_turn(old self, self)
+  claim notes_end_of_game(old self, self)
+
   if @game is none { fail Refusal.no_game }
   mover = @members[@position_of_mover()]
   if mover.name == skipper.name { fail Refusal.own_turn }
@@ -412,6 +443,13 @@ fn Room.skip(edit self, edit notices: List<Notice>, skipper: Member) {
 
 // The mover passes, or may lose their seat if they've been cut off since before the turn began.
 fn Room.forfeit_turn(edit self, edit notices: List<Notice>, may_unseat: Bool) {
+  proved require @game is not none
+  claim never panics
+  claim if may_unseat { has_timed_out(old self, self) } else { has_played(old self, :pass, self) }
+  claim @game is none or has_new_turn(old self, self)
+  claim keeps_deadline(old self, self) and times_new_turn(old self, self)
+  claim notes_end_of_game(old self, self)
+
   game = @game else panic("there are only turns during a game")
   at = @position_of_mover()
   mover = @members[at]

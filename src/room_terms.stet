@@ -101,6 +101,15 @@ spec fn holds_seats(before: Room, after: Room) -> Bool {
   }
 }
 
+// Anyone who has lost their seat had been cut off for a full turn time.
+spec fn unseats_only_long_gone(before: Room, after: Room) -> Bool {
+  every member in before.members {
+    after.members.has(member)
+      or (member.client is none
+        and any Clock.monotonic returned now { now - member.cut_off_at >= before.turn_time })
+  }
+}
+
 // A game has begun, or has moved on to a later turn.
 spec fn has_new_turn(before: Room, after: Room) -> Bool {
   after.game is some(now) and if before.game is some(was) { turn_number(was) < turn_number(now) }
