@@ -49,6 +49,8 @@ A digit is the ground's height, `[3]` is a ladder's foot, `#` a rock and `@` a t
 
 `join` gives each player a key. If you're cut off during a game, `rejoin ROOM KEY` gets your seat back, until you've missed the whole of one of your turns or the game ends. A game with nobody connected goes on by the clock. The server keeps at most 1,000 such games, and while it has that many, another game that loses its last connection closes at once. A game stops counting when someone rejoins it or it ends.
 
+When it's the turn of a player who's cut off, any other person in the game may type `skip`. That ends the one turn at once, as if its time had run out. The player passes and still picks, or loses their seat if they've been cut off since before the turn began. But a skip never takes a seat until a full turn time after its player was cut off, and until then they pass. Nobody can be skipped while they're connected.
+
 In a room with no game, you lose your seat and are disconnected if you send no line for 30 minutes.
 
 ### Computer players and hints
@@ -62,6 +64,8 @@ To play alone, join a room and type `bot robo`, and then `start`.
 | `hint` | on your turn, tells only you the move that `hard` would make, and what `test` says of it |
 
 Anyone seated in a room with no game may use `bot` and `drop`. A computer player counts toward the two to four players, and stays for the next game. It moves as soon as its turn comes, and makes the move that leaves the most unpicked fruit in reach of its ladders. `easy` counts only ripe fruit. `hard` counts ripe fruit twice, and unripe fruit once. A room closes, with its computer players and any game, when its last person loses their seat.
+
+When hundreds of turns run out together in rooms with computer players, turns in such rooms may end some seconds late, though never early. With 1,000 such games, the delay was about 6 seconds.
 
 ## What's proved
 
@@ -79,14 +83,15 @@ In a game:
 
 In a room:
 - There are at most four players, with different names. During a game they're exactly the players who haven't resigned, and it's always the turn of one of the people, so a game never waits for a computer player.
-- After a start, a move, a resignation or a turn that runs out, each computer player whose turn comes makes the move that the search gives for its level. If no person is left, the game is dropped instead.
+- After a start, a move, a resignation, a skip or a turn that runs out, each computer player whose turn comes makes the move that the search gives for its level. If no person is left, the game is dropped instead.
 - No connection ever has a computer player's seat, whatever key it gives. `bot` is accepted exactly when a `join` with that name would be. `drop` is accepted exactly when there's no game and a computer player has that name, and removes only that player.
 - A room with only computer players has no game, and counts as having nobody connected.
 - `hint` is accepted exactly when a pass would be, and changes nothing.
 - A person's move is accepted only from the client in the mover's seat. Leaving resigns only the leaver, being cut off during a game only empties that seat, and looking changes nothing. `test` accepts the plants and swings that the asker could make if it were their turn, and changes nothing either.
 - The order of play moves on by one from each game to the next, whoever leaves.
-- Each turn gets the full time, and nothing that anyone does moves its deadline, rejoining included. Checking the clock ends the turn if the deadline has come, and otherwise changes nothing.
-- A player who runs out of time passes, unless they've been cut off since before that turn began, in which case they lose their seat. While a game goes on, nothing else takes a cut-off player's seat or changes its key.
+- Each turn gets the full time, even after a skip, and nothing that anyone does moves its deadline, rejoining included. Checking the clock ends the turn if the deadline has come, and otherwise changes nothing.
+- A player who runs out of time passes, unless they've been cut off since before that turn began, in which case they lose their seat.
+- `skip` is accepted exactly when it's the turn of another player, who's cut off, and a refused one changes nothing. It ends the turn as running out of time would, except that a player who was cut off less than a turn time ago always passes. While a game goes on, nothing but the clock or a skip takes a cut-off player's seat, and nothing changes its key.
 - A room finds a player's silence too long exactly when it has no game, and 30 minutes have passed since both their last line and the end of its last game.
 - No command, lost connection or check of the clock can crash a room, even while it lays out an orchard, draws the board or words a reply.
 - A person's key is 16 fresh random bytes, and joining neither logs it nor tells it to another client. After that, the compiler only lets a room compare it with a guess. `rejoin` succeeds exactly when a seat has that key, hands over that seat, and changes nothing else.
@@ -96,6 +101,7 @@ No line, whatever is in it, can crash the code that reads commands. Otherwise, t
 ## What's only tested
 
 - The lobby: that each client has one seat and reaches its own room, that messages stay in that room, and that every room's clock is checked each second. src/seating.tests compares it with a plain model.
+- Noticing that a player is cut off, which is when `skip` starts to work on them.
 - Games with nobody connected: that they're kept, up to the limit, that their keys work, and that they end and free their rooms.
 - Computer players and hints: which move wins a tie, that a hint shows `hard`'s move, and that the lobby closes a room with no person left. src/strategy.tests compares the search with trying every move.
 - Speed. test/speed.stet times a hint and computer players' moves. It also times a game between people, beside a flood of hints and beside 1,000 abandoned games against computer players.
