@@ -78,29 +78,32 @@ In a game:
 - A turn gives the mover exactly the ripe, unpicked crops that are strictly inside their ladders, except the high ones where the ladder is thin or steep. Both are measured as the rules say.
 - No move or resignation changes the schedule, or takes a crop from whoever picked it.
 - A basket is the total fruit of the crops that its player picked. The winners are exactly those who haven't resigned and have the most.
-- Turns go round the seats in order, with the lead moving on each round, and skip only those who have resigned. A game ends after round 12, or when one player is left, and no sooner.
+- Turns go round the seats in order, and leave out only those who have resigned. The lead moves on each round. Unless its room closes, a game ends after round 12 or when one player is left, and no sooner.
 - The search for a computer player's move, or for a hint, always ends with a move that the rules allow, and no allowed move is worth more at that level.
 
 In a room:
 - There are at most four players, with different names. During a game they're exactly the players who haven't resigned, and it's always the turn of one of the people, so a game never waits for a computer player.
-- After a start, a move, a resignation, a skip or a turn that runs out, each computer player whose turn comes makes the move that the search gives for its level. If no person is left, the game is dropped instead.
+- Whenever a computer player's turn comes, it makes the move that the search gives for its level. If no person is left, the game is dropped instead.
 - No connection ever has a computer player's seat, whatever key it gives. `bot` is accepted exactly when a `join` with that name would be. `drop` is accepted exactly when there's no game and a computer player has that name, and removes only that player.
 - A room with only computer players has no game, and counts as having nobody connected.
 - `hint` is accepted exactly when a pass would be, and changes nothing.
-- A person's move is accepted only from the client in the mover's seat. Leaving resigns only the leaver, being cut off during a game only empties that seat, and looking changes nothing. `test` accepts the plants and swings that the asker could make if it were their turn, and changes nothing either.
+- A person's move is accepted only from the client in the mover's seat. Leaving resigns only the leaver, and being cut off during a game doesn't resign anyone.
+- `test` accepts exactly the plants and swings that the asker could make if it were their turn. Like `board`, `schedule` and `baskets`, it changes nothing.
 - The order of play moves on by one from each game to the next, whoever leaves.
-- Each turn gets the full time, even after a skip, and nothing that anyone does moves its deadline, rejoining included. Checking the clock ends the turn if the deadline has come, and otherwise changes nothing.
+- Each turn gets the full time, even after a skip, and nothing that anyone does moves its deadline, rejoining included. Checking the clock ends the turn if the deadline has come, and otherwise changes nothing. Until that check, a late move still counts. That the check comes on time is only tested.
 - A player who runs out of time passes, unless they've been cut off since before that turn began, in which case they lose their seat.
-- `skip` is accepted exactly when it's the turn of another player, who's cut off, and a refused one changes nothing. It ends the turn as running out of time would, except that a player who was cut off less than a turn time ago always passes. While a game goes on, nothing but the clock or a skip takes a cut-off player's seat, and nothing changes its key.
-- A room finds a player's silence too long exactly when it has no game, and 30 minutes have passed since both their last line and the end of its last game.
+- `skip` is accepted exactly when it's the turn of another player, who's cut off, and a refused one changes nothing. It ends the turn as running out of time would, except that a player who was cut off less than a turn time ago always passes.
+- While a game goes on, only the clock or a skip can take a cut-off player's seat, and nothing changes its key. That doesn't promise them time to come back, since the others can pass and skip to the end of the game in moments.
+- A player has been silent for too long exactly when their room has no game, and both their last line and its last game were at least 30 minutes ago.
 - No command, lost connection or check of the clock can crash a room, even while it lays out an orchard, draws the board or words a reply.
-- A person's key is 16 fresh random bytes, and joining neither logs it nor tells it to another client. After that, the compiler only lets a room compare it with a guess. `rejoin` succeeds exactly when a seat has that key, hands over that seat, and changes nothing else.
+- A person's key is 16 fresh random bytes, and joining neither logs it nor tells it to another client. The room can't read the key that it stores.
+- `rejoin` hands over one seat and changes nothing else, and a refused one changes nothing. A key matches only its own text. That `rejoin` checks each seat's key properly, and doesn't show the typed key to the others, is only tested.
 
-No line, whatever is in it, can crash the code that reads commands. Otherwise, the proofs stop at the room. They take a command that has already been read, from a client that the lobby has already placed, and they don't cover the words that come back.
+No line, whatever is in it, can crash the code that turns it into a command. Otherwise, the proofs stop at the room. They don't cover reading a line as the right command, taking it to the right room, or the words that come back.
 
 ## What's only tested
 
-- The lobby: that each client has one seat and reaches its own room, that messages stay in that room, and that every room's clock is checked each second. src/seating.tests compares it with a plain model.
+- The lobby: that each client has one seat and reaches its own room, that messages stay in that room, and that every room's clock is checked each second. src/seating.tests compares it with a plain model. On a very busy server the check can come seconds late, even in rooms with no computer player, as REVIEWS.md reports.
 - Noticing that a player is cut off, which is when `skip` starts to work on them.
 - Games with nobody connected: that they're kept, up to the limit, that their keys work, and that they end and free their rooms.
 - Computer players and hints: which move wins a tie, that a hint shows `hard`'s move, and that the lobby closes a room with no person left. src/strategy.tests compares the search with trying every move.
