@@ -35,3 +35,40 @@ Two more are as README.md says, and the owner has accepted a trusted network. A 
 - A flood of `bot` and `drop` in a room, which disconnected nobody. A flood of hints, beside which replies took at most 6 ms and 4,000 turns ended on time.
 
 I didn't wait out the limits of 10 and 30 minutes on silence.
+
+## 2027-01-08, second review, at 621d551
+
+One more bug, which also needs a busy server. The code hasn't changed, so the bug above is still open.
+
+### Bug: a key or a move that's sent in time is refused, when many people move at once against computer players
+- **Input:** run with `--turn-time 10s`. Open 1,000 rooms in which `ann` joins and sends `bot r1 hard`, `bot r2 hard` and `bot r3 hard`, and 40 in which `ann` and `bo` join. Send `start 7` in every room at 0 s. In 20 of the 40, Bo at once closes his connection, Ann passes, and Bo opens a new one. At 8 s, send these lines in this order, which takes about 10 ms:
+  1. `plant e3 g5 h1` from Ann in each of the 1,000 rooms.
+  2. `plant e3 g5 h1` from Ann in each of the 20 rooms where it's still her turn.
+  3. `rejoin ROOM KEY` from each Bo who was cut off.
+- **Right answer:** each Bo gets his seat back. He was cut off 8 seconds ago, rule 9 in NOTES.md gives him 10, and the game only ends because he loses the seat. Each Ann's plant is accepted, since she sent it with 2 seconds left. Rule 10 and the ticket let turns end late in rooms with computer players, but never early, and these rooms have none.
+- **What it did:** in five runs of five, all 20 keys got "No: no seat in that room has that key.", and Ann read "Game over: ann wins." In 15 of the other 20 rooms, Ann read "ann is out of time.", "ann passes." and then "No: it's bo's turn." Some replies took over 5 seconds.
+
+The first review's bug comes when turns run out together, and gives a player extra time. This one comes with no turn overdue, and costs a player a turn or the game. With other loads, in three or four runs each:
+
+| The other rooms | Keys refused, of 20 | Moves lost, of 20 |
+|-|-|-|
+| 1,000 of two people | 0 | 0 |
+| 1,000 with three hard computer players, whose turns run out at about 7 s instead | 0 | 0 |
+| 1,000 with three hard computer players, with the plants spread from 6 s to 8 s | 12 to 20 | 13 to 20 |
+| 500 with three hard computer players | 0 to 18 | 5 to 20 |
+| 300 with three hard computer players | 0 to 18 | 0 to 3 |
+| 1,000 with one easy computer player | 14 | 9 to 11 |
+
+The counts vary a good deal: in earlier, faster runs, the last load lost no moves. Where Bo only connected at 8 s, and sent his key in the same instant, it always worked.
+
+### For the owner to decide
+1. **Should a player whose network has gone count as connected for a quarter of an hour?** This times the first review's second question. With the default turn time, Ann sends `start 7`. Bo's socket then drops every packet (by `SO_ATTACH_FILTER`), and Ann sends `plant e3 g5 h1`. From then on she passes on her turns, and sends `skip` every 5 seconds. She got "No: bo is still connected." for **about 940 seconds, through five of his three-minute turns**. In two more games, it took 957 and 1,125 seconds to notice. NOTES.md allows this, but it's the wait that the ticket wants `skip` to end.
+2. **Should the seat after a player who resigned get all of that player's leads?** Ann, Bo, Cy and Di start a game, and Ann and Bo leave. Cy then moves first, and so gets to the newly ripe fruit first, in 9 rounds of 12, and Di in 3. The rules say "The lead moves on one seat each round", which is true only if the empty seats count.
+
+### What else I tried, and found right
+- The limits on silence, in real time: 10 minutes with no seat or partway through a line, and 30 with a seat, counted from a blank line, a refused line, `leave` or the end of a game. Each came within a second. A player in a game outlasted both. 12,000 players who fell silent together were all told and disconnected on time, and their rooms closed.
+- All 1,000,000 orchards. Each has 18 trees, 7 rocks and 36 crops, none took over 20 ms to start, and a server used 3 MB after a third of them.
+- 4,723 boards and schedules from 150 games with resignations, against a separate drawing of the ladders, feet and ripe fruit.
+- 12,000 connections using one key at once, which didn't disconnect the opponent.
+- One connection flooding `hint`, `rooms` (with 8,000 to list) or whole games against computer players, beside 2,000 games. Replies took under half a second, and turns ended at most 1.2 s late.
+- A shutdown during a game and partway through a line, a restart on the same port, and an old key afterward. A move followed at once by a close, odd orchard and ladder numbers, Unicode spaces, bad options and IPv6.
