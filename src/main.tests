@@ -1221,3 +1221,50 @@ test "a player who rejoins just as they're skipped is only skipped before they'r
     }
   })
 }
+
+// Bo leads 6 to 1 when he's cut off at 10 s, and ann hurries the game on.
+fn skip_bo_and_try_again(watch: Stopwatch) {
+  _ = say("ann", "plant e3 g5 h1")
+  _ = say("bo", "plant d6 e8 f6\npass")
+  watch.wait_until(10s)
+  cut_off("bo", "ann")
+  watch.wait_until(15s)
+  _ = say("ann", "swing h1 h2\npass")
+  heard = say("ann", "skip")
+  expect heard.starts_with("ann skips bo.\nbo passes.\nRound 4 begins.")
+  expect heard.ends_with("Waiting for bo.\n")
+  watch.wait_until(20.5s)
+  expect say("ann", "skip") == "No: bo has 50 seconds to come back.\n"
+}
+
+test "a second skip is refused until a turn time after the player was cut off" with scenarios {
+  with_minute_turns(() => {
+    (_, _, watch) = start_timed_game()
+    skip_bo_and_try_again(watch)
+    watch.wait_until(69.5s)
+    expect say("ann", "skip") == "No: bo has 1 second to come back.\n"
+    watch.wait_until(71s)
+    heard = say("ann", "skip")
+    expect heard.starts_with("ann skips bo.\nbo leaves shed.\n")
+    expect heard.contains("Game over: ann wins.\n")
+  })
+}
+
+test "a player who rejoins and is cut off again can be skipped once more" with scenarios {
+  with_minute_turns(() => {
+    (_, bo_key, watch) = start_timed_game()
+    skip_bo_and_try_again(watch)
+    watch.wait_until(30.5s)
+    shown = say("bo", bo_key)
+    expect shown.contains("Round 4 of 12\n") and shown.contains("bo has 6 fruit; ladder 1 at d6")
+    expect shown.ends_with("Your turn, bo: plant, swing or pass. You have 45 seconds.\n")
+
+    watch.wait_until(35s)
+    cut_off("bo", "ann")
+    watch.wait_until(36s)
+    expect say("ann", "skip").starts_with("ann skips bo.\nbo passes.\n")
+    _ = say("ann", "pass\npass")
+    watch.wait_until(40.5s)
+    expect say("ann", "skip") == "No: bo has 55 seconds to come back.\n"
+  })
+}
