@@ -153,6 +153,41 @@ test "a key works for a full turn time, however the others hurry the game on" {
   expect lobby.is_seated(crowd.clients[0]) == is_seat_kept
 }
 
+type Seconds = Int where 0 <= it <= 40
+type Haste = hurry | wait(Seconds) | come_and_go | other_hangs_up
+type Hastes = List<Haste> where it.size <= 12
+
+test "in the turn time after I'm cut off, at most one of my turns is skipped" (hastes: Hastes) {
+  var lobby = Lobby { turn_time: 1m }, tx = Tx.for_test()
+  var crowd = Crowd { clients: List.filled_by(4, _ => lobby.connect()) }
+  for who in 0..each(2..=4) { crowd.act(edit lobby, who, :join(who)) }
+  crowd.act(edit lobby, 0, :start)
+  crowd.act(edit lobby, 0, :hang_up)
+
+  var cut_off_at = Clock.monotonic(), skips = 0
+  for haste in hastes {
+    match haste {
+      :hurry => {
+        for who in 1..4 { crowd.act(edit lobby, who, :pass) }
+        lobby.run(edit tx, crowd.clients[1], :in_room(:skip)) catch _ { continue }
+        heard = lobby.take_output(crowd.clients[1]).text
+        if Clock.monotonic() - cut_off_at < 1m { skips += heard.count("p1 skips p0.") }
+        expect skips <= 1
+      }
+      :wait(seconds) => {
+        _ = tasks.sleep(seconds * 1s)
+        lobby.enforce_clock(edit tx, "shed")
+      }
+      :come_and_go => {
+        crowd.act(edit lobby, 0, :rejoin(0))
+        crowd.act(edit lobby, 0, :hang_up)
+        (cut_off_at, skips) = (Clock.monotonic(), 0)
+      }
+      :other_hangs_up => crowd.act(edit lobby, 2, :hang_up)
+    }
+  }
+}
+
 test "a client that has been told its last can do nothing more" (action: Action) {
   var lobby = Lobby { turn_time: 1m }, tx = Tx.for_test()
   var crowd = Crowd { clients: List.filled_by(4, _ => lobby.connect()) }

@@ -29,7 +29,7 @@ type Event = deed(Person, Deed) | wait
 type Events = List<Event> where it.size <= 30
 
 // A computer player's chair has no key.
-data Chair { name: Text, key: Text?, person: Person?, seconds_cut_off: Int = 0 }
+data Chair { name: Text, key: Text?, person: Person?, seconds_cut_off: Int = 0, skips: Int = 0 }
 
 fn Chair.is_computer(self) -> Bool { @key is none }
 
@@ -116,6 +116,7 @@ fn Bench.act(edit self, person: Person, deed: Deed, keys: [Text]) -> Bool {
       at = @chairs.find_where(chair => chair.key == keys[key_of]) else return false
       @chairs[at].person = person
       @chairs[at].seconds_cut_off = 0
+      @chairs[at].skips = 0
     }
     (:bot(name), some(_)) if @has_chair_for(name) =>
       @chairs.push(Chair { name: "p{name}", key: none, person: none })
@@ -129,8 +130,10 @@ fn Bench.act(edit self, person: Person, deed: Deed, keys: [Text]) -> Bool {
     (:pass, some(at)) if @is_playing() and @chair_of_mover() == at => @next_turn()
     (:skip, some(_)) if @is_playing() and not @is_mover_connected() => {
       at = @chair_of_mover() else panic("the mover has a chair")
-      is_seat_held = @has_seen_mover or @chairs[at].seconds_cut_off < turn_seconds
-      if is_seat_held { @next_turn() } else { @remove(at) }
+      may_come_back = @chairs[at].seconds_cut_off < turn_seconds
+      if may_come_back and @chairs[at].skips > 0 { return false }
+      @chairs[at].skips += 1
+      if @has_seen_mover or may_come_back { @next_turn() } else { @remove(at) }
     }
     (:hang_up, some(at)) if @is_playing() => @chairs[at].person = none
     (:leave | :hang_up, some(at)) => @remove(at)
