@@ -1,8 +1,5 @@
 # Notes
 
-## Open questions
-- **Should `skip` take the seat of a player who was cut off only moments ago?** The ticket ends a skipped turn "just as if its time had run out", which unseats a player who has been cut off since before it began. But that could be seconds after they were cut off, and rule 9, which the ticket doesn't name, gives them a full turn time. So rule 9 is kept: until a full turn time has gone by since they were cut off, a skipped player passes and keeps their seat. All of the ticket's cases come out as written. To unseat them sooner, rule 9 would need another exception.
-
 ## Rules that must always hold
 1. No two ladders ever overlap, and ladders that only touch are never refused for it.
 2. No ladder ever stands with its three legs in a straight line, or on bad footing.
@@ -19,6 +16,7 @@
 13. Computer players never hold up a game, beyond the delay that rule 10 allows, or keep a room open by themselves.
 14. Nobody can skip my turn while I'm connected, and a refused `skip` changes nothing.
 15. The next person to move after a skip gets the full turn time.
+16. For a full turn time after I'm cut off, at most one of my turns is skipped.
 
 ## Other rules
 src/rules.txt, which the `rules` command prints, has the rules of play. It repeats the limits in the code, so change them together.
@@ -30,7 +28,7 @@ src/rules.txt, which the `rules` command prints, has the rules of play. It repea
 - A player who runs out of time passes, and still picks. The clock is checked once a second.
 - Leaving or quitting during a game resigns it: the player's ladders go, their basket stays but can't win, and the last player left wins.
 - A player who is cut off during a game keeps their seat until the game ends, or until they've been cut off for the whole of one of their turns, from its start until it runs out or is skipped. If they were connected at any moment of a turn, they pass when it ends that way, and still pick.
-- A skip only takes a seat once a full turn time has gone by since its player was last cut off. Until then they pass, however many of their turns are skipped, so skips can bring a game to its end before they're back.
+- A skip only takes a seat once a full turn time has gone by since its player was last cut off. Until then they pass, and a second skip of them, from anyone, is refused with "No: bo has 50 seconds to come back." That's what is left of the turn time, rounded up. A turn that runs out isn't a skipped one, and a player who rejoins and is cut off again starts afresh.
 - A player counts as connected until the server notices that their connection has ended.
 - `skip` is refused with "No: it's your own turn." to the mover, and with "No: bo is still connected." to the others if the mover is connected. With no seat or no game, it's refused as `pass` would be. Computer players never send it, and `hint` never suggests it.
 - `rejoin` gets a seat back, with the key that `join` gave. The key also takes the seat from a connection that's still open. A wrong key ends the connection.

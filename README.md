@@ -49,7 +49,7 @@ A digit is the ground's height, `[3]` is a ladder's foot, `#` a rock and `@` a t
 
 `join` gives each player a key. If you're cut off during a game, `rejoin ROOM KEY` gets your seat back, until you've missed the whole of one of your turns or the game ends. A game with nobody connected goes on by the clock. The server keeps at most 1,000 such games, and while it has that many, another game that loses its last connection closes at once. A game stops counting when someone rejoins it or it ends.
 
-When it's the turn of a player who's cut off, any other person in the game may type `skip`. That ends the one turn at once, as if its time had run out. The player passes and still picks, or loses their seat if they've been cut off since before the turn began. But a skip never takes a seat until a full turn time after its player was cut off, and until then they pass. Nobody can be skipped while they're connected.
+When it's the turn of a player who's cut off, any other person in the game may type `skip`. That ends the one turn at once, as if its time had run out. The player passes and still picks, or loses their seat if they've been cut off since before the turn began. But until a full turn time after they were last cut off, only one of their turns can be skipped, and that skip never takes their seat. Nobody can be skipped while they're connected.
 
 In a room with no game, you lose your seat and are disconnected if you send no line for 30 minutes.
 
@@ -92,8 +92,8 @@ In a room:
 - The order of play moves on by one from each game to the next, whoever leaves.
 - Each turn gets the full time, even after a skip, and nothing that anyone does moves its deadline, rejoining included. Checking the clock ends the turn if the deadline has come, and otherwise changes nothing. Until that check, a late move still counts. That the check comes on time is only tested.
 - A player who runs out of time passes, unless they've been cut off since before that turn began, in which case they lose their seat.
-- `skip` is accepted exactly when it's the turn of another player, who's cut off, and a refused one changes nothing. It ends the turn as running out of time would, except that a player who was cut off less than a turn time ago always passes.
-- While a game goes on, only the clock or a skip can take a cut-off player's seat, and nothing changes its key. That doesn't promise them time to come back, since the others can pass and skip to the end of the game in moments.
+- `skip` is accepted exactly when it's the turn of another player, who's cut off, and who either hasn't been skipped since then or has been gone for a full turn time. A refused one changes nothing. It ends the turn as running out of time would, except that a player who was cut off less than a turn time ago always passes.
+- While a game goes on, only the clock or a skip can take a cut-off player's seat, and nothing changes its key.
 - A player has been silent for too long exactly when their room has no game, and both their last line and its last game were at least 30 minutes ago.
 - No command, lost connection or check of the clock can crash a room, even while it lays out an orchard, draws the board or words a reply.
 - A person's key is 16 fresh random bytes, and joining neither logs it nor tells it to another client. The room can't read the key that it stores.

@@ -1124,17 +1124,14 @@ test "a skip can't take a seat until a turn time after its player was last cut o
     _ = say("ann", "pass")
 
     // He has two turns in a row, and both began after he was cut off.
-    watch.wait_until(89s)
-    for _ in 0..2 {
-      expect say("ann", "skip").starts_with("ann skips bo.\nbo passes.\n")
-    }
-
+    watch.wait_until(89.5s)
+    expect say("ann", "skip").starts_with("ann skips bo.\nbo passes.\n")
+    expect say("ann", "skip") == "No: bo has 1 second to come back.\n"
     if each(true, false) {
       expect say("bo", bo_key).contains("bo is back.\n")
       return
     }
 
-    _ = say("ann", "pass\npass")
     watch.wait_until(92s)
     heard = say("ann", "skip")
     expect heard.starts_with("ann skips bo.\nbo leaves shed.\n")
@@ -1266,5 +1263,17 @@ test "a player who rejoins and is cut off again can be skipped once more" with s
     _ = say("ann", "pass\npass")
     watch.wait_until(40.5s)
     expect say("ann", "skip") == "No: bo has 55 seconds to come back.\n"
+  })
+}
+
+test "a turn that runs out doesn't count as the one that may be skipped" with scenarios {
+  with_minute_turns(() => {
+    (_, _, watch) = start_timed_game()
+    _ = say("ann", "pass")
+    watch.wait_until(50s)
+    cut_off("bo", "ann")
+    watch.wait_until(62s)
+    expect hear("ann").starts_with("bo is out of time.\nbo passes.\n")
+    expect say("ann", "skip").starts_with("ann skips bo.\nbo passes.\n")
   })
 }

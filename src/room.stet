@@ -30,6 +30,7 @@ type Member {
   client: ClientId? = none,
   cut_off_in_turn: Int = 0,  // if they're cut off, the game's turn when that happened
   cut_off_at: MonotonicTime = MonotonicTime.distant_past(),  // and the time
+  was_skipped: Bool = false,  // and whether one of their turns has been skipped since
 }
   claim if @role is :computer(_) { @client is none }
 
@@ -66,6 +67,7 @@ pub type Refusal =
   | too_few
   | own_turn
   | still_connected(Name)
+  | may_come_back(Name, time_left: Duration)
   | illegal_move(Text)
 
 Refusal is Shown {
@@ -82,10 +84,13 @@ Refusal is Shown {
       :too_few => "a game needs at least {min_players} players."
       :own_turn => "it's your own turn."
       :still_connected(name) => "{name} is still connected."
+      :may_come_back(name, time_left) => "{name} has {in_seconds(time_left)} to come back."
       :illegal_move(reason) => reason
     }
   }
 }
+
+fn in_seconds(time: Duration) -> Text { time.round_up(1s).seconds().with_noun("second", "seconds") }
 
 pub fn Room.new(name: Name, turn_time: Duration) -> Room {
   claim result.turn_time == turn_time and result.members.is_empty()
@@ -194,6 +199,7 @@ pub fn Room.disconnect(edit self, edit notices: List<Notice>, client: ClientId) 
   @members[at].client = none
   @members[at].cut_off_in_turn = game.turn()
   @members[at].cut_off_at = Clock.monotonic()
+  @members[at].was_skipped = false
   @announce(
     edit notices,
     "{@members[at].name} is cut off, and has until their next turn ends to rejoin.",
@@ -268,10 +274,10 @@ pub fn Room.run(edit self, edit notices: List<Notice>, client: ClientId, request
     :start(_) => succeeds == (old @game is none and (old @members).size >= 2)
       and if succeeds { has_started(old self, self) }
     :skip => (old @members).first_where(member => member.client == client) is some(member)
-      and succeeds == may_skip(old self, member.name)
-      and if succeeds {
-        (@game is none or has_new_turn(old self, self))
-          and any Clock.monotonic returned now { has_skipped(old self, now, self) }
+      and (if succeeds { @game is none or has_new_turn(old self, self) })
+      and any Clock.monotonic returned now {
+        succeeds == may_skip(old self, member.name, now)
+          and if succeeds { has_skipped(old self, now, self) }
       }
     :test(move) => identical(self, old self)
       and @members.first_where(member => member.client == client) is some(member)
@@ -399,7 +405,7 @@ fn unless_over(game: Game) -> Game? {
 fn Room.start_clock(edit self) { @turn_ends = Clock.monotonic() + @turn_time }
 
 // The clock is only checked every so often, so a turn may run a little over.
-fn Room.seconds_left(self) -> Int { max((@turn_ends - Clock.monotonic()).ms().ceil_div(1000), 0) }
+fn Room.time_left(self) -> Duration { max(@turn_ends - Clock.monotonic(), 0s) }
 
 pub fn Room.is_overdue(self, now: MonotonicTime) -> Bool { @game is not none and now >= @turn_ends }
 
@@ -419,11 +425,11 @@ pub fn Room.enforce_clock(edit self, edit notices: List<Notice>) {
 }
 
 fn Room.skip(edit self, edit notices: List<Notice>, skipper: Member) {
-  claim succeeds == may_skip(old self, skipper.name)
+  claim if succeeds { @game is none or has_new_turn(old self, self) }
   claim if fails { identical(self, old self) }
-  claim if succeeds {
-    (@game is none or has_new_turn(old self, self))
-      and any Clock.monotonic returned now { has_skipped(old self, now, self) }
+  claim any Clock.monotonic returned now {
+    succeeds == may_skip(old self, skipper.name, now)
+      and if succeeds { has_skipped(old self, now, self) }
   }
 
   claim if @game is not none { unseats_only_long_gone(old self, self) }
@@ -431,14 +437,22 @@ fn Room.skip(edit self, edit notices: List<Notice>, skipper: Member) {
   claim keeps_deadline(old self, self) and times_new_turn(old self, self)
   claim notes_end_of_game(old self, self)
 
+  asked_at = Clock.monotonic()
   if @game is none { fail Refusal.no_game }
-  mover = @members[@position_of_mover()]
+  at = @position_of_mover()
+  mover = @members[at]
   if mover.name == skipper.name { fail Refusal.own_turn }
   if mover.client is not none { fail Refusal.still_connected(mover.name) }
-  @announce(edit notices, "{skipper.name} skips {mover.name}.")
 
-  // A skipped turn may have lasted only a moment, and their key has to work for a full turn time.
-  @forfeit_turn(edit notices, may_unseat: Clock.monotonic() - mover.cut_off_at >= @turn_time)
+  // A skipped turn may have lasted only a moment, and they get a full turn time to come back.
+  time_away = asked_at - mover.cut_off_at
+  if mover.was_skipped and time_away < @turn_time {
+    fail Refusal.may_come_back(mover.name, @turn_time - time_away)
+  }
+
+  @members[at].was_skipped = true
+  @announce(edit notices, "{skipper.name} skips {mover.name}.")
+  @forfeit_turn(edit notices, may_unseat: time_away >= @turn_time)
 }
 
 // The mover passes, or may lose their seat if they've been cut off since before the turn began.
@@ -539,8 +553,7 @@ fn Room.prompt(self, member: Member) -> Text {
 
   mover = @members[@position_of_mover()].name
   if mover == member.name {
-    time_left = @seconds_left().with_noun("second", "seconds")
-    "Your turn, {mover}: plant, swing or pass. You have {time_left}."
+    "Your turn, {mover}: plant, swing or pass. You have {in_seconds(@time_left())}."
   } else {
     "Waiting for {mover}."
   }

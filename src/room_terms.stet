@@ -74,6 +74,7 @@ spec fn is_cut_off(before: Room, at: Int, after: Room) -> Bool {
       client: none,
       cut_off_in_turn: member.cut_off_in_turn,
       cut_off_at: member.cut_off_at,
+      was_skipped: false,
     }
     and identical(after, Room { ..before, members: before.members.with_item_at(at, member) })
 }
@@ -105,6 +106,7 @@ spec fn holds_seats(before: Room, after: Room) -> Bool {
 spec fn unseats_only_long_gone(before: Room, after: Room) -> Bool {
   every member in before.members {
     after.members.has(member)
+      or after.members.has(Member { ..member, was_skipped: true })
       or (member.client is none
         and any Clock.monotonic returned now { now - member.cut_off_at >= before.turn_time })
   }
@@ -170,10 +172,14 @@ spec fn could_play(room: Room, name: Str, move: Move) -> Bool {
   room.game is some(game) and game.seat_of(name) is some(seat) and allows(game, seat, move)
 }
 
-// It's the turn of someone else, who's cut off.
-spec fn may_skip(room: Room, name: Str) -> Bool {
+// It's the turn of someone else, who's cut off. Until a full turn time has gone by since then, it
+// has to be the first of their turns to be skipped.
+spec fn may_skip(room: Room, name: Str, now: MonotonicTime) -> Bool {
   any member in room.members {
-    may_play(room, member.name, :pass) and member.name != name and member.client is none
+    may_play(room, member.name, :pass)
+      and member.name != name
+      and member.client is none
+      and (not member.was_skipped or now - member.cut_off_at >= room.turn_time)
   }
 }
 
@@ -259,15 +265,16 @@ spec fn has_timed_out(before: Room, after: Room) -> Bool {
   }
 }
 
-// The turn has ended as if it had timed out, except that a mover who was cut off less than a turn
-// time ago always passes.
+// The skip has been noted, and the turn has ended as if it had timed out, except that a mover who
+// was cut off less than a turn time ago always passes.
 spec fn has_skipped(before: Room, now: MonotonicTime, after: Room) -> Bool {
-  any member in before.members {
+  any at, member in before.members {
+    members = before.members.with_item_at(at, Member { ..member, was_skipped: true })
     may_play(before, member.name, :pass)
       and if now - member.cut_off_at >= before.turn_time {
-        has_timed_out(before, after)
+        has_timed_out(Room { ..before, members }, after)
       } else {
-        has_played(before, :pass, after)
+        has_played(Room { ..before, members }, :pass, after)
       }
   }
 }
