@@ -1,21 +1,11 @@
 // Times hints and computer players on the built server, and a game between people beside them.
 import net
 import tasks
-import ./support { start_server, stop_server, wait_for }
+import ./support { ask, check_time, start_server, stop_server, wait_for }
 
 const turn_time = 2s
 const clock_slack = 2s  // The clock is checked once a second, and the news has a second to arrive.
 const hints_per_batch = 2000
-
-fn ask(client: net.Conn, lines: Str, reply: Str) {
-  client.add("{lines}\n".bytes)
-  wait_for(client, reply)
-}
-
-fn check_time(what: Str, since: MonotonicTime, limit: Duration) {
-  taken = Clock.monotonic() - since
-  if taken > limit { panic("{what} took {taken}, which is over {limit}") }
-}
 
 fn start_against_three(ann: net.Conn, room: Str) {
   ask(ann, "join {room} ann\nbot r1 hard\nbot r2 hard\nbot r3 hard\nstart 7", "Your turn")

@@ -4,10 +4,10 @@ import net
 import settings
 import tasks
 
-const patience = 30s  // for one reply. The whole script usually takes under a second.
+const patience = 30s  // for one reply
 
 // Reads until `text` has arrived, and panics with what did arrive if it doesn't come in time.
-pub fn wait_for(stream: net.Conn, text: Str) {
+pub fn wait_for(stream: net.Conn, text: Str) -> ignorable Text {
   var heard = List<u8>()
   tasks.limit_waits(patience, () => {
     while not heard.contains(text) {
@@ -18,6 +18,18 @@ pub fn wait_for(stream: net.Conn, text: Str) {
       if heard.contains("No: ") { panic("refused: {heard.utf8_lossy()}") }
     }
   })
+
+  heard.utf8_lossy()
+}
+
+pub fn ask(client: net.Conn, lines: Str, reply: Str) {
+  client.add("{lines}\n".bytes)
+  wait_for(client, reply)
+}
+
+pub fn check_time(what: Str, since: MonotonicTime, limit: Duration) {
+  taken = Clock.monotonic() - since
+  if taken > limit { panic("{what} took {taken}, which is over {limit}") }
 }
 
 // PROGRAM has the built server's path, and PORT a free port.
