@@ -1277,3 +1277,50 @@ test "a turn that runs out doesn't count as the one that may be skipped" with sc
     expect say("ann", "skip").starts_with("ann skips bo.\nbo passes.\n")
   })
 }
+
+type Lead = Int where 1 <= it <= 9
+type Lag = Int where 0 <= it <= 30
+type Prelude = nothing | schedule | hint | start
+type Preludes = List<Prelude> where it.size <= 3
+
+// The server reads nothing from 50 s until some time after the deadline, as if it were swamped.
+fn say_in_time(name: Str, lines: Str, watch: Stopwatch, lead: Lead, lag: Lag) -> Text {
+  watch.wait_until(50s)
+  scenarios.main_host().pause(10s + lag * 1s)
+  watch.wait_until(60s - lead * 1s)
+  heard = say(name, lines)
+  watch.wait_until(62s + lag * 1s)
+  heard + hear(name)
+}
+
+test "a move that arrives in time counts, however far behind the server is" (
+  lead: Lead,
+  lag: Lag,
+  preludes: Preludes,
+  has_computer: Bool,
+) with scenarios {
+  with_minute_turns(() => {
+    seat(["ann", "bo"])
+    if has_computer { _ = say("ann", "bot robo") }
+    watch = Stopwatch.start()
+    _ = say("ann", "start 7")
+    earlier_lines = preludes.map(prelude => "{prelude.name}\n").join("")
+    heard = say_in_time("ann", "{earlier_lines}plant e3 g5 h1", watch, lead, lag)
+    expect heard.contains("ann plants ") and not heard.contains("out of time")
+  })
+}
+
+test "a key that arrives in time counts, however far behind the server is" (
+  lead: Lead,
+  lag: Lag,
+  is_connection_new: Bool,
+) with scenarios {
+  with_minute_turns(() => {
+    (_, bo_key, _) = start_timed_game()
+    cut_off("bo", "ann")
+    watch = Stopwatch.start()
+    _ = say("ann", "pass")
+    if not is_connection_new { _ = hear("bo") }
+    expect say_in_time("bo", bo_key, watch, lead, lag).contains("bo is back.\nRound 1 of 12\n")
+  })
+}

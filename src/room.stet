@@ -54,6 +54,8 @@ pub type Room {
   // Whatever anyone does, a player who's cut off has a whole turn in which to come back.
   claim every pub method { holds_seats(old self, self) }
   claim every pub method { notes_end_of_game(old self, self) }
+  // Every other room waits while this one changes, so the slow work has to be done elsewhere.
+  claim every pub method { best_move never called and layout.generate never called }
 
 pub type Refusal =
   | room_full
