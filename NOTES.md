@@ -43,7 +43,7 @@ src/rules.txt, which the `rules` command prints, has the rules of play. It repea
 - `rooms` lists the first 50 by name.
 - `bot` is announced and refused as `join` would be, with no key. Like `drop`, it needs a seat in a room with no game. Whatever word follows `drop`, if it isn't a computer player's name the refusal is the same.
 - A computer player's level follows its name in "Seated:" and in `rooms`, and nowhere else.
-- A computer player moves as soon as its turn comes, and nobody is told to wait for it. It's never cut off, out of time or silent, and never counts as connected.
+- A computer player moves as soon as its turn comes, and nobody is told to wait for it. Lines from its room are answered once it has moved, but a key counts at once. It's never cut off, out of time or silent, and never counts as connected.
 - A move's worth is the unpicked fruit in reach of any of the mover's ladders, after the move and before picking. `easy` counts only ripe fruit. `hard` counts ripe fruit twice, and unripe fruit once.
 - Ties go to the first move in this order: the pass; then swings, by ladder number, FROM and TO; then plants, with their feet in order, by first, second and third foot. Points go a1, a2, … a9, b1, … l9.
 - `hint` is private and changes nothing. It always gives a swing's ladder number, and off my turn it's refused as `pass` would be.

@@ -1,9 +1,11 @@
 // The state that all connections share: the clients, what each has yet to be sent, and the rooms.
 // A change runs on a draft, so a command that's refused leaves everything as it was.
-import shared_state { SharedState, Table, Tx, Visitor }
+import shared_state { KeyQueue, SharedState, Table, Tx, Visitor }
 import tasks
 import ./command { Command, Name }
+import ./game { Game }
 import ./room { ClientId, Notice, Refusal, Room }
+import ./strategy { Decision, Level }
 
 pub const max_outbox_size = 64 << 10  // A client that falls further behind is disconnected.
 pub const silence_goodbye: Str = "You were silent for too long."
@@ -12,6 +14,7 @@ const max_rooms_listed = 50
 const rules: Str = embed "rules.txt"
 const clock_check_interval = 1s
 const output_added = tasks.Notify.new()
+pub const computer_awaited: tasks.Notify = tasks.Notify.new()
 
 pub shared port Shared = SharedState<Lobby>
 
@@ -26,6 +29,7 @@ pub type Lobby {
   turn_time: Duration,
   clients: Table<ClientId, Client> = Table(),
   rooms: Table<Name, Room> = Table(),
+  awaiting_computer: KeyQueue<Name> = KeyQueue(),  // rooms that no search has begun for
   clients_ever: Int = 0,
   deserted_games: Int = 0,  // how many games have nobody connected
 }
@@ -33,6 +37,7 @@ pub type Lobby {
 fn Lobby.visit_tables(edit self, edit visitor: Visitor) {
   @clients.visit(edit visitor)
   @rooms.visit(edit visitor)
+  @awaiting_computer.visit(edit visitor)
 }
 
 pub fn new(turn_time: Duration) -> SharedState<Lobby> {
@@ -118,31 +123,36 @@ fn Lobby.leave(edit self, edit tx: Tx, client: ClientId) {
   @change_room(edit tx, room_name, (room, notices) => room.leave(edit notices, client))
 }
 
-// Keeps every game moving and frees the seats of silent players, until the server stops. When many
-// turns end together, the computer players' moves can add up to seconds, so their rooms have a task
-// of their own.
-pub fn enforce_clocks() {
-  _ = tasks.all(
-    () => {
-      while tasks.sleep(clock_check_interval) is :woke {
-        end_overdue_turns(has_computer: false)
-        free_silent_seats()
-      }
-    },
-    () => {
-      while tasks.sleep(clock_check_interval) is :woke { end_overdue_turns(has_computer: true) }
-    },
-  )
+pub fn Lobby.next_awaiting_computer(edit self) -> Name? { @awaiting_computer.pop_front() }
+
+pub fn Lobby.computer_turn(self, name: Name) -> (Game, Level)? {
+  (try @rooms.get(name)).computer_turn()
 }
 
-fn end_overdue_turns(has_computer: Bool) {
-  now = Clock.monotonic()
-  overdue = shared_state.read(Shared, state => {
-    state.rooms.keys_where(
-      (_, room) => room.is_overdue(now) and room.has_computer() == has_computer
-    )
-  })
+pub fn Lobby.play_computer(edit self, edit tx: Tx, name: Name, decision: Decision) {
+  if @rooms.has(name) {
+    @change_room(edit tx, name, (room, notices) => room.play_computer(edit notices, decision))
+  }
+}
 
+// The client is told of whatever ends this wait, so its output signal is woken then.
+pub fn Lobby.must_wait_for_computer(self, client: ClientId) -> Bool {
+  Client { outbox, room, .. } = @clients.at(client)
+  not outbox.is_last and room is some(name) and @rooms.at(name).awaits_computer()
+}
+
+// Ends the turns that run out and frees the seats of silent players, until the server stops.
+pub fn enforce_clocks() {
+  while tasks.sleep(clock_check_interval) is :woke {
+    end_overdue_turns()
+    free_silent_seats()
+  }
+}
+
+fn end_overdue_turns() {
+  now = Clock.monotonic()
+  overdue =
+    shared_state.read(Shared, state => state.rooms.keys_where((_, room) => room.is_overdue(now)))
   for name in overdue {
     // A bug in one room mustn't stop the server.
     tasks.isolated(
@@ -201,12 +211,19 @@ fn Lobby.change_room<R: Owned, E>(
 ) -> R fails E {
   var notices = List<Notice>()
   was_counted = @rooms.at(name).has_deserted_game()
+  was_awaiting = @rooms.at(name).awaits_computer()
   answer = change(edit @rooms.at_to_edit(name), edit notices)
+  if @rooms.at(name).awaits_computer() and not was_awaiting {
+    @awaiting_computer.push_back(name)
+    tx.wake_all(computer_awaited)
+  }
+
   if was_counted { @deserted_games -= 1 }
   if @rooms.at(name).has_deserted_game() and @deserted_games < max_deserted_games {
     @deserted_games += 1
   } else if @rooms.at(name).is_deserted() {
     @rooms.remove(name)
+    @awaiting_computer.remove(name)
   }
 
   for notice in notices { @tell(edit tx, notice.to, notice.text) }

@@ -234,6 +234,51 @@ test "a silent player's seat is settled, whatever is done just as their time run
   expect lobby.has_game() and lobby.rooms.at("shed").names() == "p2, p1"
 }
 
+// Returns the search that the computer player needs.
+fn Crowd.reach_computer_turn(edit self, edit lobby: Lobby) -> (Game, Level) {
+  var tx = Tx.for_test()
+  @act(edit lobby, 0, :join(0))
+  lobby.run(edit tx, @clients[0], :in_room(:bot("robo", :hard)))
+  @act(edit lobby, 1, :join(1))
+  @act(edit lobby, 0, :start)
+  @act(edit lobby, 0, :pass)
+  lobby.computer_turn("shed") else panic("it's robo's turn")
+}
+
+test "a slow search isn't ended by the clock or a skip, and doesn't hold up a key" {
+  var lobby = Lobby { turn_time: 1m }, tx = Tx.for_test()
+  var crowd = Crowd { clients: List.filled_by(4, _ => lobby.connect()) }
+  (game, level) = crowd.reach_computer_turn(edit lobby)
+  expect lobby.next_awaiting_computer() == "shed"
+  crowd.act(edit lobby, 1, :hang_up)
+  _ = tasks.sleep(2m)
+  lobby.enforce_clock(edit tx, "shed")
+  crowd.act(edit lobby, 0, :skip)
+
+  client = crowd.clients[1]
+  lobby.run(edit tx, client, :rejoin("shed", crowd.keys[1]))
+  expect lobby.must_wait_for_computer(client) and lobby.next_awaiting_computer() is none
+  lobby.play_computer(edit tx, "shed", strategy.decide(game, level))
+  expect not lobby.must_wait_for_computer(client)
+  heard = lobby.take_output(client).text
+  expect heard.contains("robo plants ") and not heard.contains("Waiting for")
+  expect heard.ends_with("Your turn, p1: plant, swing or pass. You have 60 seconds.\n")
+}
+
+test "a search for another turn or level makes no move" {
+  var lobby = Lobby { turn_time: 1m }, tx = Tx.for_test()
+  var crowd = Crowd { clients: List.filled_by(4, _ => lobby.connect()) }
+  (game, level) = crowd.reach_computer_turn(edit lobby)
+  var later = copy game
+  later.play(game.mover(), :pass)
+  before = copy lobby.rooms.at("shed")
+  for decision in [strategy.decide(later, level), strategy.decide(game, :easy)] {
+    lobby.play_computer(edit tx, "shed", decision)
+  }
+
+  expect lobby.rooms.at("shed") == before
+}
+
 test "a waiting client is woken at once by a message of any size" {
   size = each(0, 100, 2000, max_outbox_size)
   with Shared = new(1m) {

@@ -3,6 +3,7 @@ import cli
 import net
 import tasks
 import server/listener
+import ./computers
 import ./lobby { Shared }
 import ./talk
 
@@ -24,7 +25,7 @@ fn main() {
       port => Console.line("listening on {address.line_with_port(port)}"),
       connection => talk.handle_connection(edit connection),
       talk.send_goodbye,
-      background: lobby.enforce_clocks,
+      background: () => { _ = tasks.all(lobby.enforce_clocks, computers.play) },
     )
     if not has_listened { tasks.quit(1) }
   }

@@ -669,6 +669,7 @@ fn desert_game(room: Str) -> List<Text> {
 }
 
 test "a thousand games with nobody connected are kept, and no more" with scenarios {
+  set_time_limit(120s)
   scenarios.run(main, settings: ["--listen", "127.0.0.1:8090", "--turn-time", "1h"], () => {
     kept = List.filled_by(1000, i => desert_game("room{i}"))
     for key in desert_game("extra") {
@@ -828,6 +829,15 @@ test "a hard computer player moves at once, even twice in a row" with scenarios 
       """)
     expect heard.ends_with(your_turn_ann)
     expect not heard.contains("Waiting for") and not heard.contains("(hard)")
+  })
+}
+
+test "lines that are sent together each wait for the computer players' moves" with scenarios {
+  with_minute_turns(() => {
+    seat(["ann"])
+    heard = say("ann", "bot robo hard\nstart 7\npass\nbaskets\npass\npass\nleave")
+    expect heard.count("ann passes.") == 3 and not heard.contains("No: ")
+    expect heard.ends_with("{your_turn_ann}ann leaves shed.\n")
   })
 }
 

@@ -3,14 +3,10 @@
 part room_terms
 
 import ./command { Name, RoomCommand }
-import ./game {
-  Foul, Game, Move, Seat, allows, is_playing, max_players, min_players, seat_on_turn, turn_number,
-  turns_left,
-}
+import ./game { Foul, Game, Move, Seat, allows, is_playing, max_players, min_players, turn_number }
 import ./layout { OrchardNumber }
-import ./orchard { Round }
 import ./seat_key { SeatKey }
-import ./strategy { Level, best_move }
+import ./strategy { Decision, Level, best_move }
 import ./view
 
 const max_silence = 30m  // for a seated player, while there's no game
@@ -45,8 +41,9 @@ pub type Room {
 }
   claim @members.size <= 4 and @members.all_distinct(member => member.name)
   claim if @game is some(game) { is_played_by(game, @members) }
-  // A game never waits for a computer player, so no room has a game and no person.
-  claim if @game is some(game) { waits_for_person(game, @members) }
+  claim if @game is not none {
+    any member in @members { member.role is :person(_) }
+  }
   // Whatever anyone does, a turn keeps its deadline, and the next turn gets the full time.
   claim every pub method {
     keeps_deadline(old self, self) and times_new_turn(old self, self)
@@ -101,8 +98,6 @@ pub fn Room.new(name: Name, turn_time: Duration) -> Room {
 }
 
 pub fn Room.has_free_seat(self) -> Bool { @game is none and @members.size < max_players }
-
-pub fn Room.has_computer(self) -> Bool { @members.any(member => member.role is :computer(_)) }
 
 pub fn Room.is_deserted(self) -> Bool { @members.all(member => member.client is none) }
 
@@ -245,9 +240,8 @@ fn Room.unseat(edit self, edit notices: List<Notice>, at: Int) {
 
   var after = copy before
   after.resign(seat_in(before, member))
-  news = play_computers(edit after, @members, before.round)
   @game = unless_over(after)
-  @report_progress(edit notices, before, after, news)
+  @report_progress(edit notices, before, after)
 }
 
 // allow(slow-guard): a room has at most four members.
@@ -326,17 +320,13 @@ fn Room.start(edit self, edit notices: List<Notice>, number: OrchardNumber) {
 
   if @game is not none { fail Refusal.game_on }
   if @members.size < min_players { fail Refusal.too_few }
-  var game = Game.new(layout.generate(number), @members.map(member => Text(member.name)))
+  game = Game.new(layout.generate(number), @members.map(member => Text(member.name)))
   @announce(edit notices, "The game begins, in orchard {number}.\n{view.board(game)}")
 
   // Going first is worth a little, so someone else does next time, whoever leaves in the meantime.
   @members.push(@members.remove(0))
-  spec fresh = game
-  news = play_computers(edit game, @members, 1)
-  proof opening_stops_at_person(fresh, game, @members)
   @game = game
-  for report in news { @announce(edit notices, report) }
-  @begin_turn(edit notices, game, needs_board: not news.is_empty())
+  @begin_turn(edit notices, game, needs_board: false)
 }
 
 fn Room.play(edit self, edit notices: List<Notice>, member: Member, move: Move) {
@@ -353,51 +343,39 @@ fn Room.play(edit self, edit notices: List<Notice>, member: Member, move: Move) 
   var after = copy before
   after.play(seat, move) catch e { fail illegal_move(before, e) }
   @announce(edit notices, view.move_report(before, after, seat, move))
-  news = play_computers(edit after, @members, before.round)
   @game = unless_over(after)
-  @report_progress(edit notices, before, after, news)
+  @report_progress(edit notices, before, after)
 }
 
-// Moves for the computer players until it's a person's turn, or the game is over. Returns a report
-// of each move, and of each round that begins after the one that was last announced.
-fn play_computers(edit game: Game, members: [Member], last_announced: Round) -> List<Text> {
-  proved require game.is_over or is_played_by(game, members)
+pub fn Room.awaits_computer(self) -> Bool {
+  claim result == (@game is some(game) and not waits_for_person(game, @members))
+
+  @game is not none and @members[@position_of_mover()].role is :computer(_)
+}
+
+// What has to be searched, if it's a computer player's turn.
+pub fn Room.computer_turn(self) -> (Game, Level)? {
+  claim (result is not none) == @awaits_computer()
+  claim if result is some((game, level)) { is_computer_turn(self, game, level) }
+
+  game = try @game
+  :computer(level) = @members[@position_of_mover()].role else return none
+  (game, level)
+}
+
+// A decision that's out of date is ignored.
+pub fn Room.play_computer(edit self, edit notices: List<Notice>, decision: Decision) {
   claim never panics
-  claim terminates
-  claim after_computers(old game, members) == game
-  claim game.is_over or (is_played_by(game, members) and waits_for_person(game, members))
-  claim skips_no_person(old game, game, members)
-
-  var news = List<Text>(), round = last_announced
-  while not game.is_over {
-    invariant after_computers(game, members) == after_computers(old game, members)
-    invariant game.is_over or is_played_by(game, members)
-    invariant skips_no_person(old game, game, members)
-    decreases turns_left(game)
-
-    if game.round != round { news.push(view.new_round(game)) }
-    round = game.round
-    level = level_of(members, game.players[game.mover()].name) else break
-    before = copy game
-    move = best_move(before, level)
-    game.play(before.mover(), move) catch e {
-      panic("the best move is allowed, but: {view.explain(before, e)}")
-    }
-
-    news.push(view.move_report(before, game, before.mover(), move))
+  claim if is_computer_turn(old self, decision.game, decision.level) {
+    (@game is none or has_new_turn(old self, self)) and has_played(old self, decision.move, self)
+  } else {
+    identical(self, old self)
   }
 
-  news
-}
-
-// It's none unless a computer player has that name.
-fn level_of(members: [Member], name: Str) -> Level? {
-  claim if result is some(level) {
-    any member in members { member.name == name and member.role == :computer(level) }
-  }
-
-  member = try members.first_where(member => member.name == name)
-  if member.role is :computer(level) { level } else { none }
+  if @game != decision.game { return }
+  mover = @members[@position_of_mover()]
+  if mover.role != :computer(decision.level) { return }
+  @play(edit notices, mover, decision.move) catch e { panic("the best move is allowed, but: {e}") }
 }
 
 fn unless_over(game: Game) -> Game? {
@@ -409,16 +387,22 @@ fn Room.start_clock(edit self) { @turn_ends = Clock.monotonic() + @turn_time }
 // The clock is only checked every so often, so a turn may run a little over.
 fn Room.time_left(self) -> Duration { max(@turn_ends - Clock.monotonic(), 0s) }
 
-pub fn Room.is_overdue(self, now: MonotonicTime) -> Bool { @game is not none and now >= @turn_ends }
+// A computer player is never out of time.
+pub fn Room.is_overdue(self, now: MonotonicTime) -> Bool {
+  @game is not none and now >= @turn_ends and not @awaits_computer()
+}
 
 // A player who runs out of time passes. One who was cut off for the whole turn loses their seat.
 pub fn Room.enforce_clock(edit self, edit notices: List<Notice>) {
   claim never panics
-  claim if old @game is not none and every Clock.monotonic returned now { now >= old @turn_ends } {
+  claim if old @game is some(game)
+      and waits_for_person(game, old @members)
+      and every Clock.monotonic returned now { now >= old @turn_ends } {
     (@game is none or has_new_turn(old self, self)) and has_timed_out(old self, self)
   }
 
   claim if every Clock.monotonic returned now { now < old @turn_ends } { identical(self, old self) }
+  claim if (old self).awaits_computer() { identical(self, old self) }
   claim Room.play never failed
 
   if not @is_overdue(Clock.monotonic()) { return }
@@ -444,7 +428,7 @@ fn Room.skip(edit self, edit notices: List<Notice>, skipper: Member) {
   at = @position_of_mover()
   mover = @members[at]
   if mover.name == skipper.name { fail Refusal.own_turn }
-  if mover.client is not none { fail Refusal.still_connected(mover.name) }
+  if not mover.is_cut_off() { fail Refusal.still_connected(mover.name) }
 
   // A skipped turn may have lasted only a moment, and they get a full turn time to come back.
   time_away = asked_at - mover.cut_off_at
@@ -509,19 +493,13 @@ fn Room.hint(self, member: Member) -> Text {
 
 fn illegal_move(game: Game, foul: Foul) -> Refusal { :illegal_move(view.explain(game, foul)) }
 
-// Tells everyone what follows a move or a resignation: the news, and then the result or a new turn.
-fn Room.report_progress(
-  edit self,
-  edit notices: List<Notice>,
-  before: Game,
-  game: Game,
-  news: [Text],
-) {
+// Tells everyone what follows a move or a resignation: the result, or any new round and turn.
+fn Room.report_progress(edit self, edit notices: List<Notice>, before: Game, game: Game) {
   proved require @game == unless_over(game)
   claim settles_on(self, game, old @members)
 
-  for report in news { @announce(edit notices, report) }
   if game.is_over { return @finish(edit notices, view.outcome(game)) }
+  if game.round != before.round { @announce(edit notices, view.new_round(game)) }
   if game.turn() != before.turn() { @begin_turn(edit notices, game, needs_board: true) }
 }
 
@@ -529,6 +507,7 @@ fn Room.begin_turn(edit self, edit notices: List<Notice>, game: Game, needs_boar
   proved require @game == game
 
   @start_clock()
+  if @awaits_computer() { return }
   for member in @members {
     if needs_board and seat_in(game, member) == game.mover() {
       member.tell(edit notices, view.board(game))
@@ -542,12 +521,13 @@ fn Room.finish(edit self, edit notices: List<Notice>, outcome: Str) {
   proved require @game is none
 
   @announce(edit notices, "{outcome}\nType start to play again.")
-  @members.retain(member => member.client is not none or member.role is :computer(_))
+  @members.retain(member => not member.is_cut_off())
   @last_game_ended = Clock.monotonic()
 }
 
 fn Room.board_for(self, member: Member) -> Text {
-  "{view.board(@current_game())}\n{@prompt(member)}"
+  board = view.board(@current_game())
+  if @awaits_computer() { board } else { "{board}\n{@prompt(member)}" }
 }
 
 fn Room.prompt(self, member: Member) -> Text {
@@ -574,6 +554,8 @@ pub fn Room.names(self) -> Text { @members.map(member => member.label()).join(",
 fn Member.label(self) -> Text {
   if @role is :computer(level) { "{@name} ({level.name})" } else { Text(@name) }
 }
+
+fn Member.is_cut_off(self) -> Bool { @role is :person(_) and @client is none }
 
 fn Member.has_key(self, guess: Str) -> Bool { @role is :person(key) and key.matches(guess) }
 

@@ -21,29 +21,9 @@ spec fn waits_for_person(game: Game, members: [Member]) -> Bool {
   }
 }
 
-// The game has the same players, and any turns that have gone by weren't those of a person who's
-// still playing.
-spec fn skips_no_person(before: Game, after: Game, members: [Member]) -> Bool {
-  after.players == before.players
-    and turn_number(before) <= turn_number(after)
-    and every turn in turn_number(before)..turn_number(after) {
-      player = before.players[seat_on_turn(before, turn)]
-      player.has_resigned or level_of(members, player.name) is not none
-    }
-}
-
-// Every person has a turn in the first round, so computer players can't finish a game as it starts.
-proof fn opening_stops_at_person(fresh: Game, game: Game, members: [Member]) {
-  require turn_number(fresh) == 0,
-    is_played_by(fresh, members),
-    skips_no_person(fresh, game, members)
-  require members.all_distinct(member => member.name),
-    any member in members { member.role is :person(_) }
-  claim not game.is_over
-
-  if members.first_where(member => member.role is :person(_)) is some(person)
-      and fresh.players.find_where(player => player.name == person.name) is some(seat) {
-    prove seat_on_turn(fresh, seat) == seat
+spec fn is_computer_turn(room: Room, game: Game, level: Level) -> Bool {
+  room.game == game and any member in room.members {
+    member.name == game.players[game.mover()].name and member.role == :computer(level)
   }
 }
 
@@ -154,9 +134,7 @@ spec fn is_fresh(game: Game, members: [Member]) -> Bool {
 // The members play this game in their order, and the first goes to the back for the next.
 spec fn has_started(before: Room, after: Room) -> Bool {
   after.game is some(game)
-    and (any fresh: Game {
-      is_fresh(fresh, before.members) and after_computers(fresh, after.members) == game
-    })
+    and is_fresh(game, before.members)
     and before.members.first() is some(first)
     and after.members == before.members[1..] + [first]
 }
@@ -178,6 +156,7 @@ spec fn may_skip(room: Room, name: Str, now: MonotonicTime) -> Bool {
   any member in room.members {
     may_play(room, member.name, :pass)
       and member.name != name
+      and member.role is :person(_)
       and member.client is none
       and (not member.was_skipped or now - member.cut_off_at >= room.turn_time)
   }
@@ -199,29 +178,6 @@ fn after_resignation(game: Game, name: Str) -> Game? {
   after
 }
 
-fn after_best_move(game: Game, level: Level) -> Game? {
-  claim never panics
-  claim terminates
-  claim if result is some(next) { 0 <= turns_left(next) < turns_left(game) }
-
-  after_move(game, best_move(game, level))
-}
-
-// Each computer player whose turn comes makes the best move for its level.
-spec fn after_computers(game: Game, members: [Member]) -> Game? {
-  claim if result is some(played) { turn_number(game) <= turn_number(played) }
-  decreases turns_left(game)
-
-  if game.is_over { return game }
-  level = level_of(members, game.players[game.mover()].name) else return game
-  after_computers(try after_best_move(game, level), members)
-}
-
-// The computer players make their moves in this game, and the room settles on what they leave.
-spec fn goes_on_with(room: Room, game: Game, members: [Member]) -> Bool {
-  after_computers(game, members) is some(played) and settles_on(room, played, members)
-}
-
 // The room has this game and these members. If the game is over it's dropped, and so is anyone
 // who's cut off.
 spec fn settles_on(room: Room, game: Game, members: [Member]) -> Bool {
@@ -237,7 +193,7 @@ spec fn settles_on(room: Room, game: Game, members: [Member]) -> Bool {
 spec fn has_played(before: Room, move: Move, after: Room) -> Bool {
   before.game is some(was)
     and after_move(was, move) is some(now)
-    and goes_on_with(after, now, before.members)
+    and settles_on(after, now, before.members)
 }
 
 // The member at this position has lost their seat, and has resigned any game. If no person is left,
@@ -247,7 +203,7 @@ spec fn has_left(before: Room, at: Int, after: Room) -> Bool {
     and if before.game is some(was)
         and before.members.without(at).any(member => member.role is :person(_)) {
           after_resignation(was, before.members[at].name) is some(now)
-            and goes_on_with(after, now, before.members.without(at))
+            and settles_on(after, now, before.members.without(at))
         } else {
           after.game is none and after.members == before.members.without(at)
         }

@@ -3,6 +3,7 @@
 import shared_state
 import tasks
 import ./command { Command }
+import ./computers
 import ./lobby { Shared }
 import ./room { ClientId }
 
@@ -193,6 +194,7 @@ fn World.send(edit self, person: Person, deed: Deed) -> Bool {
 
 fn World.act(edit self, person: Person, deed: Deed) {
   was_accepted = @send(person, deed)
+  for room in Place.all { computers.play_in(room.name) }
   heard = @clients.map(client => hear(client))
   if was_accepted and deed is :join(place, _) {
     rest = heard[person].text.cut_text("rejoin {place.name} ").1 else panic("no key was given")
@@ -223,7 +225,10 @@ fn World.act(edit self, person: Person, deed: Deed) {
 }
 
 fn World.wait(edit self) {
-  tasks.limit_waits(wait_seconds * 1s + 1ms, () => lobby.enforce_clocks())
+  tasks.limit_waits(wait_seconds * 1s + 1ms, () => {
+    _ = tasks.all(lobby.enforce_clocks, computers.play)
+  })
+
   for edit bench in @benches {
     for _ in 0..wait_seconds { bench.tick() }
   }

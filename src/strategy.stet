@@ -17,6 +17,14 @@ data Prospect { crop: Crop, worth: Int, is_held: Bool }
 
 data Choice { move: Move, worth: Int }
 
+// A search's answer is kept with its question, since the game may move on during the search.
+pub type Decision { pub readonly game: Game, pub readonly level: Level, pub readonly move: Move }
+  claim @move == best_move(@game, @level)
+
+pub fn decide(game: Game, level: Level) -> Decision {
+  Decision { game, level, move: best_move(game, level) }
+}
+
 // The allowed move that's worth most to the player whose turn it is. A tie goes to the move that's
 // tried first, so the order of the search is one of the rules.
 pub fn best_move(game: Game, level: Level) -> Move {

@@ -54,9 +54,20 @@ pub fn handle_connection(edit connection: listener.Connection) {
     shared_state.change(Shared, (state, _) => state.note_line(client))
     text = line.utf8_lossy()
     if text.is_blank() { continue }
+
+    // To a client, the computer players' moves are part of the move that came before them.
+    wait_for_computers(client)
     run_line(client, text, is_first_line)
+    wait_for_computers(client)
     is_first_line = false
   }
+}
+
+// Nobody's clock is running meanwhile, so this costs the client no time.
+fn wait_for_computers(client: ClientId) {
+  have_moved = output_signal(client)
+    .wait_until(() => not shared_state.read(Shared, state => state.must_wait_for_computer(client)))
+  if not have_moved { fail listener.EndReason.draining }
 }
 
 fn run_line(client: ClientId, line: Str, is_first_line: Bool) {

@@ -1,0 +1,43 @@
+// Makes the computer players' moves. A search takes milliseconds, so it runs on a helper thread,
+// while this core goes on reading lines and checking clocks.
+import cores
+import shared_state
+import tasks
+import ./command { Name }
+import ./lobby { Shared, computer_awaited }
+import ./strategy
+
+const retry_delay = 1s
+
+// Serves the rooms in the order that they began to wait, until the server stops.
+pub fn play() {
+  spare_cores = max(cores.count() - 1, 1)
+  tasks.workers(max_tasks: spare_cores, next_room, name => play_in(name))
+}
+
+fn next_room() -> tasks.Next<Name> {
+  computer_awaited.wait_for_item(
+    () => shared_state.change(Shared, (state, _) => state.next_awaiting_computer())
+  )
+}
+
+// Moves until it's a person's turn, or the game is over.
+pub fn play_in(name: Name) {
+  loop {
+    // No clock would end this turn, so a move that's stopped has to be tried again.
+    goes_on = tasks.isolated(() => make_move(name)) catch why {
+      Log.line("a computer player failed in room {name}: {why}")
+      tasks.sleep(retry_delay) is :woke
+    }
+
+    if not goes_on { return }
+  }
+}
+
+// Returns false if there's no move to make, or the server is stopping.
+fn make_move(name: Name) -> Bool {
+  (game, level) = shared_state.read(Shared, state => state.computer_turn(name)) else return false
+  decision = cores.compute(() => strategy.decide(game, level)) else return false
+  shared_state.change(Shared, (state, tx) => state.play_computer(edit tx, name, decision))
+  true
+}
