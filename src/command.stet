@@ -2,6 +2,7 @@
 import ./game { Move }
 import ./geometry { Point }
 import ./layout { OrchardNumber, max_number }
+import ./orchard { Orchard }
 import ./strategy { Level }
 
 const max_name_size = 16
@@ -10,6 +11,10 @@ const max_name_size = 16
 pub type Name = Text where 1 <= it.size <= max_name_size and it.bytes.all(is_name_byte)
 
 fn is_name_byte(byte: u8) -> Bool { byte is 'a'..='z' | '0'..='9' | '-' | '_' }
+
+// A start or a hint needs slow work, which mustn't be done in the lobby. Without a number, `start`
+// picks an orchard at random.
+pub type Request = quick(Command) | start(OrchardNumber?) | hint
 
 pub type Command =
   | help
@@ -21,15 +26,14 @@ pub type Command =
   | quit
   | in_room(RoomCommand)
 
-// The commands that need a seat. Without a number, `start` picks an orchard at random.
+// The commands that need a seat.
 pub type RoomCommand =
   | bot(Name, Level)
   | drop(name: Text)
-  | start(OrchardNumber?)
+  | start(OrchardNumber, Orchard)
   | play(Move)
   | skip
   | test(Move)
-  | hint
   | board
   | schedule
   | baskets
@@ -75,26 +79,32 @@ pub fn help() -> Text {
 }
 
 // Upper and lower case are the same.
-pub fn parse(line: Str) -> Command {
+pub fn parse(line: Str) -> Request {
   claim never panics
-  claim if succeeds { result is not :in_room(:test(:pass)) }
+  claim if succeeds { result is not :quick(:in_room(:test(:pass))) }
 
   lowered = line.lower_ascii()
   words = lowered.words().list()
   verb = Verb.from_name(words.first() else "") else fail ParseError.unknown_command
   match (verb, words[1..]) {
+    (:start, []) => :start(none)
+    (:start, [number]) => :start(parse_orchard(number))
+    (:hint, []) => :hint
+    (_, rest) => :quick(parse_command(verb, rest))
+  }
+}
+
+fn parse_command(verb: Verb, words: [Str]) -> Command {
+  match (verb, words) {
     (:join, [room, name]) => :join(parse_name(room), parse_name(name))
     (:bot, [name]) => :in_room(:bot(parse_name(name), :easy))
     (:bot, [name, word]) if Level.from_name(word) is some(level) =>
       :in_room(:bot(parse_name(name), level))
     (:drop, [name]) => :in_room(:drop(name))
-    (:start, []) => :in_room(:start(none))
-    (:start, [number]) => :in_room(:start(parse_orchard(number)))
     (:plant | :swing | :pass, rest) => :in_room(:play(parse_move(verb, rest)))
     (:skip, []) => :in_room(:skip)
-    (:test, ["plant", ..]) => :in_room(:test(parse_move(:plant, words[2..])))
-    (:test, ["swing", ..]) => :in_room(:test(parse_move(:swing, words[2..])))
-    (:hint, []) => :in_room(:hint)
+    (:test, ["plant", ..]) => :in_room(:test(parse_move(:plant, words[1..])))
+    (:test, ["swing", ..]) => :in_room(:test(parse_move(:swing, words[1..])))
     (:board, []) => :in_room(:board)
     (:schedule, []) => :in_room(:schedule)
     (:baskets, []) => :in_room(:baskets)

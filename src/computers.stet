@@ -1,11 +1,14 @@
-// Makes the computer players' moves. A search takes milliseconds, so it runs on a helper thread,
-// while this core goes on reading lines and checking clocks.
+// Makes the computer players' moves, and gives hints. A search takes milliseconds, so it runs on a
+// helper thread, while this core goes on reading lines and checking clocks.
 import cores
 import shared_state
 import tasks
 import ./command { Name }
+import ./game { Game }
 import ./lobby { Shared, computer_awaited }
+import ./room { ClientId }
 import ./strategy
+import ./view
 
 const retry_delay = 1s
 
@@ -40,4 +43,28 @@ fn make_move(name: Name) -> Bool {
   decision = cores.compute(() => strategy.decide(game, level)) else return false
   shared_state.change(Shared, (state, tx) => state.play_computer(edit tx, name, decision))
   true
+}
+
+pub fn give_hint(client: ClientId) {
+  loop {
+    game = shared_state.read(Shared, state => state.game_for_hint(client))
+    text = cores.compute(() => hint(game)) else return
+
+    // Someone may have resigned during the search, or the turn may have ended.
+    if shared_state.read(Shared, state => state.game_for_hint(client)) == game {
+      return shared_state.change(Shared, (state, tx) => state.tell(edit tx, client, text))
+    }
+  }
+}
+
+fn hint(game: Game) -> Text {
+  claim never panics
+
+  move = strategy.best_move(game, :hard)
+  advice = "Hint: {command.line_for(move)}"
+  placement = game.plan(game.mover(), move) catch e {
+    panic("the best move is allowed, but: {view.explain(game, e)}")
+  }
+
+  "{advice}\n{view.forecast(game, (placement else return advice).ladder)}"
 }

@@ -1,6 +1,9 @@
 // Helpers that the other tests share.
 import ./geometry { Point, Triangle, columns, rows }
+import ./layout
 import ./orchard { Crop, Orchard, Spot, index_of }
+
+pub const orchard_7: Orchard = layout.generate(7)
 
 pub fn point(word: Str) -> Point { Point.parse(word) else panic("{word} isn't a point") }
 

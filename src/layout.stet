@@ -16,6 +16,8 @@ pub fn random_number() -> OrchardNumber { Random.below(max_number + 1) }
 // The schedule mustn't promise fruit that no ladder could get. About half of all drafts do, usually
 // with a tree on a steep bank.
 pub fn generate(number: OrchardNumber) -> Orchard {
+  claim never panics
+
   var rng = random.new(number)
   loop {
     orchard = draft(edit rng)

@@ -123,6 +123,10 @@ fn Lobby.leave(edit self, edit tx: Tx, client: ClientId) {
   @change_room(edit tx, room_name, (room, notices) => room.leave(edit notices, client))
 }
 
+pub fn Lobby.game_for_hint(self, client: ClientId) -> Game {
+  @rooms.at(@clients.at(client).room else fail Refusal.not_seated).game_for_hint(client)
+}
+
 pub fn Lobby.next_awaiting_computer(edit self) -> Name? { @awaiting_computer.pop_front() }
 
 pub fn Lobby.computer_turn(self, name: Name) -> (Game, Level)? {

@@ -1,4 +1,4 @@
-import ./fixtures { three_points }
+import ./fixtures { orchard_7, three_points }
 import ./game { Move }
 
 type Few = Int where 0 <= it < 4
@@ -20,7 +20,7 @@ fn Crowd.request(self, action: Action) -> Command? {
   match action {
     :join(name) => :join("shed", "p{name}")
     :rejoin(who) => :rejoin("shed", @keys[who])
-    :start => :in_room(:start(7))
+    :start => :in_room(:start(7, orchard_7))
     :plant(choice) => :in_room(:play(plant(choice)))
     :pass => :in_room(:play(:pass))
     :skip => :in_room(:skip)

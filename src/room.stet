@@ -5,6 +5,7 @@ part room_terms
 import ./command { Name, RoomCommand }
 import ./game { Foul, Game, Move, Seat, allows, is_playing, max_players, min_players, turn_number }
 import ./layout { OrchardNumber }
+import ./orchard { Orchard }
 import ./seat_key { SeatKey }
 import ./strategy { Decision, Level, best_move }
 import ./view
@@ -267,7 +268,7 @@ pub fn Room.run(edit self, edit notices: List<Notice>, client: ClientId, request
           is_computer_named(member, name) and has_left(old self, at, self)
         }
       }
-    :start(_) => succeeds == (old @game is none and (old @members).size >= 2)
+    :start(_, _) => succeeds == (old @game is none and (old @members).size >= 2)
       and if succeeds { has_started(old self, self) }
     :skip => (old @members).first_where(member => member.client == client) is some(member)
       and (if succeeds { @game is none or has_new_turn(old self, self) })
@@ -278,9 +279,6 @@ pub fn Room.run(edit self, edit notices: List<Notice>, client: ClientId, request
     :test(move) => identical(self, old self)
       and @members.first_where(member => member.client == client) is some(member)
       and succeeds == could_play(self, member.name, move)
-    :hint => identical(self, old self)
-      and @members.first_where(member => member.client == client) is some(member)
-      and succeeds == may_play(self, member.name, :pass)
     :board | :schedule | :baskets => identical(self, old self)
   }
 
@@ -300,18 +298,17 @@ pub fn Room.run(edit self, edit notices: List<Notice>, client: ClientId, request
   match request {
     :bot(name, level) => @seat_computer(edit notices, name, level)
     :drop(name) => @drop_computer(edit notices, name)
-    :start(number) => @start(edit notices, number else layout.random_number())
+    :start(number, orchard) => @start(edit notices, number, orchard)
     :play(move) => @play(edit notices, member, move)
     :skip => @skip(edit notices, member)
     :test(move) => member.tell(edit notices, @forecast(member, move))
-    :hint => member.tell(edit notices, @hint(member))
     :board => member.tell(edit notices, @board_for(member))
     :schedule => member.tell(edit notices, view.schedule(@current_game()))
     :baskets => member.tell(edit notices, view.baskets(@current_game()))
   }
 }
 
-fn Room.start(edit self, edit notices: List<Notice>, number: OrchardNumber) {
+fn Room.start(edit self, edit notices: List<Notice>, number: OrchardNumber, orchard: Orchard) {
   proved require any member in @members { member.role is :person(_) }
   claim succeeds == (old @game is none and (old @members).size >= 2)
   claim if succeeds { has_started(old self, self) } else { identical(self, old self) }
@@ -320,7 +317,7 @@ fn Room.start(edit self, edit notices: List<Notice>, number: OrchardNumber) {
 
   if @game is not none { fail Refusal.game_on }
   if @members.size < min_players { fail Refusal.too_few }
-  game = Game.new(layout.generate(number), @members.map(member => Text(member.name)))
+  game = Game.new(orchard, @members.map(member => Text(member.name)))
   @announce(edit notices, "The game begins, in orchard {number}.\n{view.board(game)}")
 
   // Going first is worth a little, so someone else does next time, whoever leaves in the meantime.
@@ -483,12 +480,20 @@ fn Room.forecast(self, member: Member, move: Move) -> Text {
   view.forecast(game, (placement else panic("a pass isn't tested")).ladder)
 }
 
-fn Room.hint(self, member: Member) -> Text {
+// allow(slow-guard): a room has at most four members.
+pub fn Room.game_for_hint(self, client: ClientId) -> Game {
+  require @has_client(client)
+  claim never panics
+  claim @members.first_where(member => member.client == client) is some(member)
+    and succeeds == may_play(self, member.name, :pass)
+  claim if succeeds { @game == result }
+
   game = @current_game()
-  if seat_in(game, member) != game.mover() { fail illegal_move(game, :not_your_turn) }
-  move = best_move(game, :hard)
-  advice = "Hint: {command.line_for(move)}"
-  if move is :pass { advice } else { "{advice}\n{@forecast(member, move)}" }
+  if seat_in(game, @members[@position_of(client)]) != game.mover() {
+    fail illegal_move(game, :not_your_turn)
+  }
+
+  game
 }
 
 fn illegal_move(game: Game, foul: Foul) -> Refusal { :illegal_move(view.explain(game, foul)) }

@@ -4,6 +4,7 @@ import shared_state
 import tasks
 import ./command { Command }
 import ./computers
+import ./fixtures { orchard_7 }
 import ./lobby { Shared }
 import ./room { ClientId }
 
@@ -179,7 +180,7 @@ fn World.send(edit self, person: Person, deed: Deed) -> Bool {
     :rejoin(place, key_of) => :rejoin(place.name, @keys[key_of])
     :bot(name) => :in_room(:bot("p{name}", :easy))
     :drop(name) => :in_room(:drop("p{name}"))
-    :start => :in_room(:start(7))
+    :start => :in_room(:start(7, orchard_7))
     :pass => :in_room(:play(:pass))
     :skip => :in_room(:skip)
     :leave => :leave

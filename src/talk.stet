@@ -1,9 +1,12 @@
 // Handles one connection: it runs each line that arrives, and sends whatever is in its outbox.
+import cores
 import net
 import shared_state
 import tasks
 import server/listener
-import ./command { ParseError }
+import ./command { Command, ParseError, Request }
+import ./computers
+import ./layout
 import ./lobby { Shared, max_outbox_size, output_signal }
 import ./room { ClientId, Refusal }
 
@@ -79,11 +82,27 @@ fn run_line(client: ClientId, line: Str, is_first_line: Bool) {
     return refuse(client, "{e}")
   }
 
-  shared_state.change(Shared, (state, tx) => state.run(edit tx, client, request)) catch e {
+  run_request(client, request) catch e {
     // Each guess at a key costs a connection.
     if e is :wrong_key { return dismiss(client, "No: {e}") }
     refuse(client, "{e}")
   }
+}
+
+fn run_request(client: ClientId, request: Request) {
+  match request {
+    :quick(quick) => run_command(client, quick)
+    :start(asked) => {
+      number = asked else layout.random_number()
+      orchard = cores.compute(() => layout.generate(number)) else return
+      run_command(client, :in_room(:start(number, orchard)))
+    }
+    :hint => computers.give_hint(client)
+  }
+}
+
+fn run_command(client: ClientId, quick: Command) {
+  shared_state.change(Shared, (state, tx) => state.run(edit tx, client, quick))
 }
 
 // The listener closes what a browser sends, but misses a request that follows a blank line.
