@@ -2,6 +2,7 @@
 // A change runs on a draft, so a command that's refused leaves everything as it was.
 import shared_state { KeyQueue, SharedState, Table, Tx, Visitor }
 import tasks
+import ./backlog
 import ./command { Command, Name }
 import ./game { Game }
 import ./room { ClientId, Notice, Refusal, Room }
@@ -13,6 +14,7 @@ const max_deserted_games = 1000
 const max_rooms_listed = 50
 const rules: Str = embed "rules.txt"
 const clock_check_interval = 1s
+const catch_up_time = 50ms  // how long waiting lines get before the next look at them
 const output_added = tasks.Notify.new()
 pub const computer_awaited: tasks.Notify = tasks.Notify.new()
 
@@ -32,6 +34,7 @@ pub type Lobby {
   awaiting_computer: KeyQueue<Name> = KeyQueue(),  // rooms that no search has begun for
   clients_ever: Int = 0,
   deserted_games: Int = 0,  // how many games have nobody connected
+  keys_read_to: MonotonicTime = MonotonicTime.distant_past(),  // No earlier key is still unread.
 }
 
 fn Lobby.visit_tables(edit self, edit visitor: Visitor) {
@@ -41,7 +44,7 @@ fn Lobby.visit_tables(edit self, edit visitor: Visitor) {
 }
 
 pub fn new(turn_time: Duration) -> SharedState<Lobby> {
-  shared_state.new(Lobby { turn_time }, Lobby.visit_tables)
+  shared_state.new(Lobby { turn_time, keys_read_to: Clock.monotonic() }, Lobby.visit_tables)
 }
 
 pub fn Lobby.connect(edit self) -> ClientId {
@@ -147,25 +150,69 @@ pub fn Lobby.must_wait_for_computer(self, client: ClientId) -> Bool {
 
 // Ends the turns that run out and frees the seats of silent players, until the server stops.
 pub fn enforce_clocks() {
-  while tasks.sleep(clock_check_interval) is :woke {
-    end_overdue_turns()
+  var due = Clock.monotonic() + clock_check_interval
+  while tasks.sleep(max(due - Clock.monotonic(), 0s)) is :woke {
+    now = Clock.monotonic()
+
+    // After a stall, a key may be on a connection that hasn't been accepted yet.
+    if now - due > catch_up_time { _ = tasks.sleep(catch_up_time) }
+    is_caught_up = end_overdue_turns(now)
     free_silent_seats()
+    due = now + if is_caught_up { clock_check_interval } else { catch_up_time }
   }
 }
 
-fn end_overdue_turns() {
-  now = Clock.monotonic()
+// A turn stays open while a line that may have come before its deadline is waiting, either from the
+// mover or from a client that could be rejoining. Returns false if any turn did.
+fn end_overdue_turns(now: MonotonicTime) -> Bool {
   overdue =
     shared_state.read(Shared, state => state.rooms.keys_where((_, room) => room.is_overdue(now)))
+  keys_read_to = note_keys_read(now)
+  var is_caught_up = keys_read_to == now
   for name in overdue {
     // A bug in one room mustn't stop the server.
-    tasks.isolated(
-      () => shared_state.change(Shared, (state, tx) => state.enforce_clock(edit tx, name))
-    ) catch why {
+    read_to = tasks.isolated(() => end_turn_if_caught_up(name, keys_read_to)) catch why {
       Log.line("the clock failed in room {name}: {why}")
+      continue
     }
 
-    if not tasks.yield_now() { return }
+    if read_to < now { is_caught_up = false }
+    if not tasks.yield_now() { break }
+  }
+
+  is_caught_up
+}
+
+// Returns the time that it went by.
+fn end_turn_if_caught_up(name: Name, keys_read_to: MonotonicTime) -> MonotonicTime {
+  mover = shared_state.read(Shared, state => (try state.rooms.get(name)).client_of_mover())
+  read_to = if mover is some(client) {
+    backlog.caught_up_to([client], keys_read_to)
+  } else {
+    keys_read_to
+  }
+
+  shared_state.change(Shared, (state, tx) => state.enforce_clock(edit tx, name, read_to))
+  read_to
+}
+
+fn note_keys_read(now: MonotonicTime) -> MonotonicTime {
+  unseated = shared_state.read(Shared, state => state.unseated_clients())
+  time = backlog.caught_up_to(unseated, now)
+  shared_state.change(Shared, (state, _) => state.keys_read_to = time)
+  time
+}
+
+fn Lobby.unseated_clients(self) -> List<ClientId> {
+  @clients.keys_where((_, client) => client.room is none)
+}
+
+// Waits until any key that arrived a second ago or more has been read. Unless the server is behind,
+// the last check of the clocks has shown that already.
+pub fn wait_for_keys() {
+  time = Clock.monotonic() - clock_check_interval
+  while shared_state.read(Shared, state => state.keys_read_to) < time {
+    if tasks.sleep(catch_up_time) is not :woke { return }
   }
 }
 
@@ -183,8 +230,8 @@ fn free_silent_seats() {
   }
 }
 
-fn Lobby.enforce_clock(edit self, edit tx: Tx, name: Name) {
-  if @rooms.has(name) {
+fn Lobby.enforce_clock(edit self, edit tx: Tx, name: Name, time: MonotonicTime) {
+  if @rooms.has(name) and @rooms.at(name).is_overdue(time) {
     @change_room(edit tx, name, (room, notices) => room.enforce_clock(edit notices))
   }
 }

@@ -66,7 +66,7 @@ test "whatever players do, the clock ends their game and the room closes behind 
       }
       :let_time_run_out => {
         _ = tasks.sleep(1m)
-        lobby.enforce_clock(edit tx, "shed")
+        lobby.enforce_clock(edit tx, "shed", Clock.monotonic())
       }
     }
 
@@ -77,7 +77,7 @@ test "whatever players do, the clock ends their game and the room closes behind 
 
   for _ in 0..4 * 12 {
     _ = tasks.sleep(1m)
-    lobby.enforce_clock(edit tx, "shed")
+    lobby.enforce_clock(edit tx, "shed", Clock.monotonic())
   }
 
   expect not lobby.has_game() and lobby.deserted_games == 0
@@ -126,7 +126,7 @@ test "a key gets a seat, ladder and basket back for a full turn time, whoever el
   }
 
   for _ in 0..60 {
-    lobby.enforce_clock(edit tx, "shed")
+    lobby.enforce_clock(edit tx, "shed", Clock.monotonic())
     _ = tasks.sleep(1s)
   }
 
@@ -176,7 +176,7 @@ test "in the turn time after I'm cut off, at most one of my turns is skipped" (h
       }
       :wait(seconds) => {
         _ = tasks.sleep(seconds * 1s)
-        lobby.enforce_clock(edit tx, "shed")
+        lobby.enforce_clock(edit tx, "shed", Clock.monotonic())
       }
       :come_and_go => {
         crowd.act(edit lobby, 0, :rejoin(0))
@@ -252,7 +252,7 @@ test "a slow search isn't ended by the clock or a skip, and doesn't hold up a ke
   expect lobby.next_awaiting_computer() == "shed"
   crowd.act(edit lobby, 1, :hang_up)
   _ = tasks.sleep(2m)
-  lobby.enforce_clock(edit tx, "shed")
+  lobby.enforce_clock(edit tx, "shed", Clock.monotonic())
   crowd.act(edit lobby, 0, :skip)
 
   client = crowd.clients[1]

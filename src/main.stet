@@ -3,6 +3,7 @@ import cli
 import net
 import tasks
 import server/listener
+import ./backlog { Backlogs }
 import ./computers
 import ./lobby { Shared }
 import ./talk
@@ -17,7 +18,7 @@ data Options is cli.Cli {
 // The exit code is 2 for a bad option, and 1 for any other failure.
 fn main() {
   Options { listen: address, turn_time } = cli.read<Options>("orchard")
-  with Shared = lobby.new(turn_time) {
+  with Shared = lobby.new(turn_time), Backlogs = backlog.new() {
     has_listened = listener.serve(
       address.host,
       address.port,

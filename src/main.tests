@@ -1,4 +1,5 @@
 // These tests run the real main on a simulated network and clock.
+import net
 import tasks
 import server/scenarios { checkpoint, close, send_sigterm, wait, write_bytes }
 import ./game { Game }
@@ -1332,5 +1333,33 @@ test "a key that arrives in time counts, however far behind the server is" (
     _ = say("ann", "pass")
     if not is_connection_new { _ = hear("bo") }
     expect say_in_time("bo", bo_key, watch, lead, lag).contains("bo is back.\nRound 1 of 12\n")
+  })
+}
+
+test "a skip doesn't overtake a key that arrived in time" with scenarios {
+  with_minute_turns(() => {
+    (_, bo_key, watch) = start_timed_game()
+    cut_off("bo", "ann")
+    _ = hear("bo")
+    watch.wait_until(30s)
+    _ = say("ann", "pass")
+    watch.wait_until(50s)
+    scenarios.main_host().pause(15s)
+    _ = say("ann", "skip")
+    _ = say("bo", "start\nrooms\n{bo_key}")
+    watch.wait_until(66s)
+    expect hear("ann") == "bo is back.\nNo: bo is still connected.\n"
+  })
+}
+
+test "the clock doesn't wait for the lines of a client that has stopped reading" with scenarios {
+  with_minute_turns(() => {
+    (ann_key, _, watch) = start_timed_game()
+    watch.wait_until(50s)
+    deaf = net.connect("127.0.0.1", scenarios.port) catch e { panic("{e}") }
+    lines = "{each(ann_key, "rooms")}\n{"rules\n".repeat(200)}"
+    deaf.add(lines.bytes) catch e { panic("{e}") }
+    watch.wait_until(61.5s)
+    expect hear("bo").contains("ann is out of time.\n")
   })
 }

@@ -464,6 +464,10 @@ pub fn Room.is_silence_too_long(self, last_line: MonotonicTime, now: MonotonicTi
   @game is none and now - max(last_line, @last_game_ended) >= max_silence
 }
 
+pub fn Room.client_of_mover(self) -> ClientId? {
+  if @game is none { none } else { @members[@position_of_mover()].client }
+}
+
 fn Room.position_of_mover(self) -> Int {
   proved require @game is not none
   claim never panics

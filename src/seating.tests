@@ -2,6 +2,7 @@
 // The proofs stop at one room, so this is what checks that each client reaches the right one.
 import shared_state
 import tasks
+import ./backlog { Backlogs }
 import ./command { Command }
 import ./computers
 import ./fixtures { orchard_7 }
@@ -256,7 +257,7 @@ fn World.compare(self) {
 }
 
 fn run_events(events: [Event]) {
-  with Shared = lobby.new(turn_seconds * 1s) {
+  with Shared = lobby.new(turn_seconds * 1s), Backlogs = backlog.new() {
     var world = World {
       clients: List.filled_by(people, _ => connect()),
       keys: List.filled(people, "no-key"),

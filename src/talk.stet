@@ -4,6 +4,7 @@ import net
 import shared_state
 import tasks
 import server/listener
+import ./backlog
 import ./command { Command, ParseError, Request }
 import ./computers
 import ./layout
@@ -22,6 +23,7 @@ const welcome = """
 pub const options: listener.Options = listener.Options {
   shutdown_timeout: 4s,
   read_timeout: idle_time_without_seat,
+  queues_new_callers: false,  // The clock can't see a key that's waiting in that queue.
   files_per_connection: 0,
   memory_per_connection: 2 * max_outbox_size,
   limits: tasks.Limits { cpu: :per_slice(10s), memory: 8 << 20 },
@@ -31,11 +33,13 @@ pub const options: listener.Options = listener.Options {
 unique type Presence { client: ClientId } cleanup disconnect(client)
 
 fn disconnect(client: ClientId) {
+  backlog.forget(client)
   shared_state.change(Shared, (state, tx) => state.disconnect(edit tx, client))
 }
 
 pub fn handle_connection(edit connection: listener.Connection) {
   presence = Presence { client: shared_state.change(Shared, (state, _) => state.connect()) }
+  backlog.watch(presence.client, connection.socket)
   connection.send(welcome)
   var is_first_line = true
   loop {
@@ -55,6 +59,7 @@ pub fn handle_connection(edit connection: listener.Connection) {
     ) else continue
 
     shared_state.change(Shared, (state, _) => state.note_line(client))
+    backlog.note_line(client, connection)
     text = line.utf8_lossy()
     if text.is_blank() { continue }
 
@@ -84,15 +89,23 @@ fn run_line(client: ClientId, line: Str, is_first_line: Bool) {
 
   run_request(client, request) catch e {
     // Each guess at a key costs a connection.
-    if e is :wrong_key { return dismiss(client, "No: {e}") }
+    if e is Refusal.wrong_key { return dismiss(client, "No: {e}") }
     refuse(client, "{e}")
   }
 }
 
 fn run_request(client: ClientId, request: Request) {
   match request {
+    :quick(:in_room(:skip)) => {
+      // Like the clock, a skip can take a seat, so it mustn't overtake a key.
+      lobby.wait_for_keys()
+      wait_for_computers(client)
+      run_command(client, :in_room(:skip))
+    }
     :quick(quick) => run_command(client, quick)
     :start(asked) => {
+      // Every clock may be waiting for a client with no seat, so it never waits for a helper.
+      if not shared_state.read(Shared, state => state.is_seated(client)) { fail Refusal.not_seated }
       number = asked else layout.random_number()
       orchard = cores.compute(() => layout.generate(number)) else return
       run_command(client, :in_room(:start(number, orchard)))

@@ -63,6 +63,22 @@ fn time_beside_flood(port: net.Port) {
   tasks.cancel_when(() => watch_turns(port, "barn"), () => flood(ann))
 }
 
+// The clock waits for a mover's lines, but not for an endless stream of them.
+fn time_flooded_turn(port: net.Port) {
+  (ann, bo) = (net.connect("127.0.0.1", port), net.connect("127.0.0.1", port))
+  ask(ann, "join mill ann", "ann joins")
+  ask(bo, "join mill bo\nstart 7", "Waiting for ann.")
+  began = Clock.monotonic()
+  ann.add("hint\n".repeat(3 * hints_per_batch).bytes)
+  _ = tasks.cancel_when(
+    () => wait_for(bo, "ann is out of time."),
+    () => {
+      while (ann.next() catch _ { none }) is not none {}
+    },
+  )
+  check_time("a flooded turn", began, turn_time + clock_slack)
+}
+
 // These games run out of time together, and each then has six moves to search for.
 fn time_beside_deserted_games(port: net.Port) {
   for room in 0..1000 {
@@ -76,6 +92,7 @@ fn main() {
   (server, port) = start_server(turn_time)
   time_moves(net.connect("127.0.0.1", port))
   time_beside_flood(port)
+  time_flooded_turn(port)
   time_beside_deserted_games(port)
   stop_server(server)
 }
