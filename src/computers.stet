@@ -1,21 +1,29 @@
 // Makes the computer players' moves, and gives hints. A search takes milliseconds, so it runs on a
 // helper thread, while this core goes on reading lines and checking clocks.
 import cores
+import semaphore
 import shared_state
 import tasks
 import ./command { Name }
 import ./game { Game }
-import ./lobby { Shared, computer_awaited }
+import ./lobby { Shared, computer_awaited, output_signal }
 import ./room { ClientId }
 import ./strategy
 import ./view
 
 const retry_delay = 1s
 
+// Hints in rooms with computer players wait here, so that they can't queue up for the helpers ahead
+// of a room with only people.
+pub shared port HintPermits = semaphore.Semaphore
+
+pub fn new_permits() -> semaphore.Semaphore { semaphore.Semaphore.new(spare_cores()) }
+
+fn spare_cores() -> Size { max(cores.count() - 1, 1) }
+
 // Serves the rooms in the order that they began to wait, until the server stops.
 pub fn play() {
-  spare_cores = max(cores.count() - 1, 1)
-  tasks.workers(max_tasks: spare_cores, next_room, name => play_in(name))
+  tasks.workers(max_tasks: spare_cores(), next_room, name => play_in(name))
 }
 
 fn next_room() -> tasks.Next<Name> {
@@ -45,16 +53,33 @@ fn make_move(name: Name) -> Bool {
   true
 }
 
+// Waits while it's a computer player's turn in the client's room, which costs nobody any of their
+// time. Returns false if the server is stopping.
+pub fn wait_for_moves(client: ClientId) -> Bool {
+  output_signal(client)
+    .wait_until(() => not shared_state.read(Shared, state => state.must_wait_for_computer(client)))
+}
+
 pub fn give_hint(client: ClientId) {
   loop {
     game = shared_state.read(Shared, state => state.game_for_hint(client))
-    text = cores.compute(() => hint(game)) else return
+    text = search_for_hint(client, game) else return
 
     // Someone may have resigned during the search, or the turn may have ended.
+    if not wait_for_moves(client) { return }
     if shared_state.read(Shared, state => state.game_for_hint(client)) == game {
       return shared_state.change(Shared, (state, tx) => state.tell(edit tx, client, text))
     }
   }
+}
+
+// It's none if the server is stopping.
+fn search_for_hint(client: ClientId, game: Game) -> Text? {
+  if not shared_state.read(Shared, state => state.sits_with_computer(client)) {
+    return cores.compute(() => hint(game))
+  }
+
+  semaphore.with_permit(HintPermits, () => cores.compute(() => hint(game))) catch _ { none }
 }
 
 fn hint(game: Game) -> Text {

@@ -130,6 +130,10 @@ pub fn Lobby.game_for_hint(self, client: ClientId) -> Game {
   @rooms.at(@clients.at(client).room else fail Refusal.not_seated).game_for_hint(client)
 }
 
+pub fn Lobby.sits_with_computer(self, client: ClientId) -> Bool {
+  @clients.at(client).room is some(name) and @rooms.at(name).has_computer()
+}
+
 pub fn Lobby.next_awaiting_computer(edit self) -> Name? { @awaiting_computer.pop_front() }
 
 pub fn Lobby.computer_turn(self, name: Name) -> (Game, Level)? {

@@ -4,7 +4,7 @@ import net
 import tasks
 import server/listener
 import ./backlog { Backlogs }
-import ./computers
+import ./computers { HintPermits }
 import ./lobby { Shared }
 import ./talk
 
@@ -18,7 +18,9 @@ data Options is cli.Cli {
 // The exit code is 2 for a bad option, and 1 for any other failure.
 fn main() {
   Options { listen: address, turn_time } = cli.read<Options>("orchard")
-  with Shared = lobby.new(turn_time), Backlogs = backlog.new() {
+  with Shared = lobby.new(turn_time),
+      Backlogs = backlog.new(),
+      HintPermits = computers.new_permits() {
     has_listened = listener.serve(
       address.host,
       address.port,

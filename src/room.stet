@@ -100,6 +100,8 @@ pub fn Room.new(name: Name, turn_time: Duration) -> Room {
 
 pub fn Room.has_free_seat(self) -> Bool { @game is none and @members.size < max_players }
 
+pub fn Room.has_computer(self) -> Bool { @members.any(member => member.role is :computer(_)) }
+
 pub fn Room.is_deserted(self) -> Bool { @members.all(member => member.client is none) }
 
 pub fn Room.has_deserted_game(self) -> Bool { @game is not none and @is_deserted() }

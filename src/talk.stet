@@ -71,11 +71,8 @@ pub fn handle_connection(edit connection: listener.Connection) {
   }
 }
 
-// Nobody's clock is running meanwhile, so this costs the client no time.
 fn wait_for_computers(client: ClientId) {
-  have_moved = output_signal(client)
-    .wait_until(() => not shared_state.read(Shared, state => state.must_wait_for_computer(client)))
-  if not have_moved { fail listener.EndReason.draining }
+  if not computers.wait_for_moves(client) { fail listener.EndReason.draining }
 }
 
 fn run_line(client: ClientId, line: Str, is_first_line: Bool) {

@@ -75,6 +75,19 @@ fn end_turns_on_time(port: net.Port) {
   })
 }
 
+fn answer_ahead_of_hints(port: net.Port) {
+  crowd = seat_against_computers(port)
+  pairs = seat_pairs(port, "shed", 20)
+  for ann in crowd { ask(ann, "start 7", "Your turn") }
+  for pair in pairs { ask(pair.ann, "start 7", "Your turn") }
+  for ann in crowd { ann.add("hint\nhint\n") }
+  for pair in pairs { pair.ann.add("hint\nhint\n{plant}\n") }
+
+  sent = Clock.monotonic()
+  for pair in pairs { wait_for(pair.ann, "ann plants") }
+  check_time("a move after hints", sent, 1s)
+}
+
 fn on_new_server<E>(trial: fn(net.Port) fails E) {
   (server, port) = start_server(turn_time)
   trial(port)
@@ -84,4 +97,5 @@ fn on_new_server<E>(trial: fn(net.Port) fails E) {
 fn main() {
   on_new_server(answer_lines_sent_in_time)
   on_new_server(end_turns_on_time)
+  on_new_server(answer_ahead_of_hints)
 }
