@@ -72,8 +72,34 @@ def thinking(game):
     game.ann_asks_at(180, "skip", STILL_CONNECTED)
 
 
+def not_sent_to(game):
+    game.ann_asks_at(1, "pass", "Waiting for bo.")
+    game.wait_until(2)
+    game.bo.lose_network()
+    game.ann_asks_at(61, "skip", STILL_CONNECTED)
+    game.ann_asks_at(77, "skip", "ann skips bo.")
+
+
+def sent_to_late(game):
+    """The longest that it can take, since sending starts the count again."""
+    game.wait_until(1)
+    game.bo.lose_network()
+    game.ann_asks_at(60, "pass", "Waiting for bo.")
+    game.ann_asks_at(135, "skip", "ann skips bo.")
+
+
+def patchy(game):
+    game.ann_asks_at(1, "pass", "Waiting for bo.")
+    for lost, regained in [(4, 59), (70, 125), (135, 175)]:
+        game.wait_until(lost)
+        game.bo.lose_network()
+        game.wait_until(regained)
+        game.bo.regain_network()
+    game.ann_asks_at(180, "skip", STILL_CONNECTED)
+
+
 def main():
-    trials = [sent_to, thinking]
+    trials = [sent_to, thinking, not_sent_to, sent_to_late, patchy]
     server = subprocess.Popen([sys.argv[1], "--listen", "127.0.0.1:0"], stdout=subprocess.PIPE)
     try:
         port = int(server.stdout.readline().split(b":")[-1])
