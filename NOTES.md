@@ -32,7 +32,7 @@ src/rules.txt, which the `rules` command prints, has the rules of play. It repea
 - Leaving or quitting during a game resigns it: the player's ladders go, their basket stays but can't win, and the last player left wins.
 - A player who is cut off during a game keeps their seat until the game ends, or until they've been cut off for the whole of one of their turns, from its start until it runs out or is skipped. If they were connected at any moment of a turn, they pass when it ends that way, and still pick.
 - A skip only takes a seat once a full turn time has gone by since its player was last cut off. Until then they pass, and a second skip of them, from anyone, is refused with "No: bo has 50 seconds to come back." That's what is left of the turn time, rounded up. A turn that runs out isn't a skipped one, and a player who rejoins and is cut off again starts afresh.
-- A player counts as connected until the server notices that their connection has ended.
+- A player counts as connected until the server notices that their connection has ended, or that their machine has acknowledged nothing that was sent to it for a minute. That takes up to 15 seconds more.
 - `skip` is refused with "No: it's your own turn." to the mover, and with "No: bo is still connected." to the others if the mover is connected. With no seat or no game, it's refused as `pass` would be. Computer players never send it, and `hint` never suggests it.
 - `rejoin` gets a seat back, with the key that `join` gave. The key also takes the seat from a connection that's still open. A wrong key ends the connection.
 - A room closes as soon as its last person loses their seat, with its computer players and any game. So does one whose game ends with nobody connected.

@@ -51,6 +51,8 @@ A digit is the ground's height, `[3]` is a ladder's foot, `#` a rock and `@` a t
 
 When it's the turn of a player who's cut off, any other person in the game may type `skip`. That ends the one turn at once, as if its time had run out. The player passes and still picks, or loses their seat if they've been cut off since before the turn began. But until a full turn time after they were last cut off, only one of their turns can be skipped, and that skip never takes their seat. Nobody can be skipped while they're connected.
 
+If your network dies without closing the connection, you count as cut off once something that was sent to you has gone unacknowledged by your machine for a minute, within 15 more seconds. When nothing is being sent, the server probes your machine, and notices within 75 seconds of losing it. A message that's sent in that time starts the count again, so the longest is about two and a half minutes. Your machine answers by itself, so thinking never gets you cut off.
+
 In a room with no game, you lose your seat and are disconnected if you send no line for 30 minutes.
 
 ### Computer players and hints

@@ -180,6 +180,14 @@ test "a line that's left unfinished for ten minutes ends even a seated connectio
   })
 }
 
+// The simulated network loses no packets, so slow/dead_network.py tests what this does.
+test "a connection gets a limit on what goes unacknowledged" with scenarios {
+  with_server(() => {
+    seat(["ann"])
+    expect Sockets.set_option(what: :user_timeout, value: :time(65s)) returned :done
+  })
+}
+
 test "a shutdown doesn't wait for an idle player" with scenarios {
   with_server(() => {
     seat(["ann"])

@@ -2,6 +2,7 @@
 import cores
 import net
 import shared_state
+import sockets { OptionValue, SocketOption, Sockets }
 import tasks
 import server/listener
 import ./backlog
@@ -13,6 +14,18 @@ import ./room { ClientId, Refusal }
 
 const max_line_size = 256
 const idle_time_without_seat = 10m
+
+// The system ends a connection when something that it sent has gone unacknowledged for just over a
+// minute. That includes its probes of a quiet connection, which have to start early and repeat, or
+// one lost packet would cut off a player who's only thinking.
+const first_probe = 5s
+
+const socket_options: List<(SocketOption, OptionValue)> = [
+  (:user_timeout, :time(first_probe + 1m)),
+  (:keepalive_idle, :time(first_probe)),
+  (:keepalive_interval, :time(2s)),
+  (:keepalive_probes, :number(30)),
+]
 
 const welcome = """
   Welcome to Three Legs in the Orchard.
@@ -40,6 +53,7 @@ fn disconnect(client: ClientId) {
 pub fn handle_connection(edit connection: listener.Connection) {
   presence = Presence { client: shared_state.change(Shared, (state, _) => state.connect()) }
   backlog.watch(presence.client, connection.socket)
+  watch_for_dead_network(connection.socket)
   connection.send(welcome)
   var is_first_line = true
   loop {
@@ -68,6 +82,14 @@ pub fn handle_connection(edit connection: listener.Connection) {
     run_line(client, text, is_first_line)
     wait_for_computers(client)
     is_first_line = false
+  }
+}
+
+fn watch_for_dead_network(socket: net.ConnId) {
+  for (option, value) in socket_options {
+    if Sockets.set_option(socket, option, value) is :failed(why) {
+      Log.line("couldn't set a connection's {option.name}: {why}")
+    }
   }
 }
 
