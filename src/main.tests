@@ -1371,3 +1371,45 @@ test "the clock doesn't wait for the lines of a client that has stopped reading"
     expect hear("bo").contains("ann is out of time.\n")
   })
 }
+
+// The players pass to the end of the game. Returns the order of play in each round that's left.
+fn pass_to_the_end(names: [Str]) -> List<Text> {
+  var heard = ""
+  _ = hear(names[0])
+  while not heard.contains("Game over") {
+    for name in names[1..] { _ = say(name, "pass") }
+    heard.add(say(names[0], "pass"))
+  }
+
+  heard.split_text(" begins. ").map(round => {
+    round.lines().filter_map(line => line.strip_suffix(" passes.")).join(" ")
+  })
+}
+
+test "two players who are left from four take turns to lead" with scenarios {
+  with_minute_turns(() => {
+    start_game(["ann", "bo", "cy", "di"])
+    for name in ["ann", "bo"] { _ = say(name, "leave") }
+    expect pass_to_the_end(["cy", "di"]) == List<Text>.filled_by(12, i => ["cy di", "di cy"][i % 2])
+  })
+}
+
+test "the lead moves on from a leader who has left" with scenarios {
+  with_minute_turns(() => {
+    start_game(["ann", "bo", "cy"])
+    _ = say("ann", "pass\nleave")
+    orders = pass_to_the_end(["bo", "cy"])
+    expect orders[0] == "bo cy"
+    expect orders[1..] == List<Text>.filled_by(11, i => ["bo cy", "cy bo"][i % 2])
+  })
+}
+
+test "a player who leaves before making a round's first move isn't its leader" with scenarios {
+  with_minute_turns(() => {
+    names = ["ann", "bo", "cy", "di"]
+    start_game(names)
+    for name in names { _ = say(name, "pass") }
+    _ = say("bo", "leave")
+    expect pass_to_the_end(["ann", "cy", "di"])[..3] == ["cy di ann", "di ann cy", "ann cy di"]
+  })
+}
