@@ -162,6 +162,31 @@ test "a player who resigns frees their ground, and has no more turns" {
   expect order.starts_with("122112") and order.size == 22 and not order.contains("0")
 }
 
+type MovesMade = Int where 0 <= it < 40
+
+test "the lead goes to each player in turn, whoever resigns and whenever" (
+  first: (MovesMade, Seat),
+  second: (MovesMade, Seat),
+) {
+  size = each(3, 4)
+  var game = new_game(size), round = 0, last_leader = size - 1
+  for moves_made in 0..12 * size {
+    for (when, seat) in [first, second] {
+      if when == moves_made { game.resign(seat % size) }
+    }
+
+    if game.is_over { return }
+    if game.round != round {
+      var due = (last_leader + 1) % size
+      while game.players[due].has_resigned { due = (due + 1) % size }
+      expect game.mover() == due
+      (round, last_leader) = (game.round, due)
+    }
+
+    game.play(game.mover(), :pass)
+  }
+}
+
 test "resigning on your turn passes it on" {
   var game = new_game(4)
   game.resign(1)

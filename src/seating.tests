@@ -40,14 +40,16 @@ fn Chair.is_computer(self) -> Bool { @key is none }
 data Bench {
   chairs: List<Chair> = [],
   order: List<Text> = [],
-  turn: Int = 0,
+  round: Int = 1,
+  moved: List<Text> = [],  // in this round
+  to_move: List<Text> = [],
   seconds_left: Int = 0,
   has_seen_mover: Bool = false,  // at any moment of this turn
 }
 
 fn Bench.is_playing(self) -> Bool { not @order.is_empty() }
 
-fn Bench.mover(self) -> Text { @order[(@turn / @order.size + @turn) % @order.size] }
+fn Bench.mover(self) -> Text { @to_move[0] }
 
 fn Bench.chair_of_mover(self) -> Int? { @chairs.find_where(chair => chair.name == @mover()) }
 
@@ -59,15 +61,28 @@ fn Bench.is_mover_connected(self) -> Bool {
   @is_playing() and @chair_of_mover() is some(at) and @chairs[at].person is not none
 }
 
-fn Bench.next_turn(edit self) { @begin_turn(@turn + 1) }
+fn Bench.next_turn(edit self) {
+  @move_on()
+  @begin_turn()
+}
+
+// A mover who still has a chair has made a move.
+fn Bench.move_on(edit self) {
+  if @chair_of_mover() is not none { @moved.push(@mover()) }
+  @to_move.remove(0)
+  if not @to_move.is_empty() { return }
+  leader = @order.find(@moved[0]) else panic("the leader is in the order of play")
+  @to_move = @order[leader + 1..] + @order[..leader + 1]
+  @moved = []
+  @round += 1
+}
 
 // A computer player's turn takes no time, so here it's just skipped.
-fn Bench.begin_turn(edit self, turn: Int) {
-  @turn = turn
-  while not (@chair_of_mover() is some(at) and not @chairs[at].is_computer()) { @turn += 1 }
+fn Bench.begin_turn(edit self) {
+  while not (@chair_of_mover() is some(at) and not @chairs[at].is_computer()) { @move_on() }
   @seconds_left = turn_seconds
   @has_seen_mover = @is_mover_connected()
-  if @turn >= 12 * @order.size { @end_game() }
+  if @round > 12 { @end_game() }
 }
 
 // The next game has this one's order, moved on by one, for those who are still here.
@@ -128,7 +143,10 @@ fn Bench.act(edit self, person: Person, deed: Deed, keys: [Text]) -> Bool {
     )
     (:start, some(_)) if not @is_playing() and @chairs.size >= 2 => {
       @order = @chairs.map(chair => chair.name)
-      @begin_turn(0)
+      @round = 1
+      @moved = []
+      @to_move = @order
+      @begin_turn()
     }
     (:pass, some(at)) if @is_playing() and @chair_of_mover() == at => @next_turn()
     (:skip, some(_)) if @is_playing() and not @is_mover_connected() => {
