@@ -18,12 +18,14 @@
 15. The next person to move after a skip gets the full turn time.
 16. For a full turn time after I'm cut off, at most one of my turns is skipped.
 17. What happens in other rooms never costs me a move or a seat that I asked for in time.
+18. The lead goes to each player still in the game in turn.
 
 ## Other rules
 src/rules.txt, which the `rules` command prints, has the rules of play. It repeats the limits in the code, so change them together.
 - The orchard is 12 points by 9, with 18 trees and 7 rocks. Three crops ripen each round: a low one has 1 to 3 fruit, and a high one 3 to 6.
 - A ladder's sides may pass over rocks and trees. A player's own ladders can't overlap each other either.
 - A swinging leg is lifted, so only the new stance is checked.
+- A round's leader is whoever makes its first move, and any pass counts. The next round begins with the next seat after theirs that's still playing, even if the leader has since left. Each round goes on in seat order, with one turn each.
 - Equal baskets share the win.
 - Anyone in a room may start its game, and nobody can join during one. The players stay seated afterward, and the order of play moves on by one for the next game, whoever has left.
 - A player who runs out of time passes, and still picks. The clock is checked once a second.

@@ -80,7 +80,7 @@ In a game:
 - A turn gives the mover exactly the ripe, unpicked crops that are strictly inside their ladders, except the high ones where the ladder is thin or steep. Both are measured as the rules say.
 - No move or resignation changes the schedule, or takes a crop from whoever picked it.
 - A basket is the total fruit of the crops that its player picked. The winners are exactly those who haven't resigned and have the most.
-- Turns go round the seats in order, and leave out only those who have resigned. The lead moves on each round. Unless its room closes, a game ends after round 12 or when one player is left, and no sooner.
+- Turns go round the seats in order, and leave out only those who have resigned. Each player has one turn in a round. A new round begins with the next player still in the game after whoever made the last round's first move. Unless its room closes, a game ends after round 12 or when one player is left, and no sooner.
 - The search for a computer player's move, or for a hint, always ends with a move that the rules allow, and no allowed move is worth more at that level.
 
 In a room:

@@ -35,10 +35,19 @@ pub type Game {
   pub readonly pickers: List<Seat?>,  // who has each of the orchard's crops
   pub readonly round: Round = 1,
   pub readonly is_over: Bool = false,
-  turns_this_round: Seat = 0,
+  first_seat: Seat = 0,        // where this round began, even if that player has resigned
+  turns_this_round: Seat = 0,  // counting those of players who have resigned
+  leader: Seat? = none,        // who made this round's first move
 }
   claim min_players <= @players.size <= max_players
-  claim @turns_this_round < @players.size
+  claim @first_seat < @players.size and @turns_this_round < @players.size
+  claim if @leader is some(leader) {
+    leader < @players.size
+  } else {
+    every seat, player in @players {
+      player.has_resigned or seats_from(@first_seat, seat, @players.size) >= @turns_this_round
+    }
+  }
   claim @pickers.size == @orchard.crops.size
   claim every ladder in @ladders { ladder.owner < @players.size }
   claim every ladder in @ladders {
@@ -52,6 +61,7 @@ pub fn Game.new(take orchard: Orchard, names: [Text]) -> Game {
   require min_players <= names.size <= max_players
   claim result.ladders.is_empty() and every picker in result.pickers { picker is none }
   claim result.orchard == old orchard and turn_number(result) == 0 and not result.is_over
+  claim result.mover() == 0 and result.leader is none
   claim result.players.size == names.size
   claim every seat, player in result.players {
     player.name == names[seat] and not player.has_resigned
@@ -70,11 +80,11 @@ pub fn Game.ladders_planted(self, seat: Seat) -> Int {
   @ladders.count(ladder => ladder.owner == seat)
 }
 
-// The lead passes to the next seat each round, so nobody always gets to new fruit first.
 pub fn Game.mover(self) -> Seat {
-  claim if not @is_over { result == seat_on_turn(self, turn_number(self)) }
+  claim result < @players.size
+    and seats_from(@first_seat, result, @players.size) == @turns_this_round
 
-  (@round - 1 + @turns_this_round) % @players.size
+  (@first_seat + @turns_this_round) % @players.size
 }
 
 // Tells this turn from every other in the game, since a player can have two in a row.
@@ -173,7 +183,7 @@ pub fn Game.play(edit self, seat: Seat, move: Move) fails Foul {
     any ladder in @ladders { not (old @ladders).has(ladder) }
   }
 
-  claim if succeeds { passes_turn(old self, self) }
+  claim if succeeds { passes_turn(old self, old @leader else seat, self) }
   claim @orchard == old @orchard and @players == old @players
   claim every at, ladder in old @ladders { ladder.owner == seat or @ladders.get(at) == ladder }
   claim every at, picker in old @pickers {
@@ -199,6 +209,7 @@ pub fn Game.play(edit self, seat: Seat, move: Move) fails Foul {
   }
 
   @pickers = @pickers_after_turn(seat)
+  if @leader is none { @leader = seat }
   @end_turn()
 }
 
@@ -230,9 +241,13 @@ pub fn Game.resign(edit self, seat: Seat) {
     if @players.count(player => not player.has_resigned) < 2 {
       @is_over
     } else if seat == (old self).mover() {
-      passes_turn(old self, self)
+      passes_turn(old self, old @leader, self)
     } else {
-      not @is_over and @round == old @round and turn_number(self) == turn_number(old self)
+      not @is_over
+        and @round == old @round
+        and turn_number(self) == turn_number(old self)
+        and @first_seat == old @first_seat
+        and @leader == old @leader
     }
   }
 
@@ -242,12 +257,19 @@ pub fn Game.resign(edit self, seat: Seat) {
 }
 
 fn Game.end_turn(edit self) {
-  claim if not old @is_over { passes_turn(old self, self) }
+  proved require @leader is not none or not is_playing(self, @mover())
+  claim if not old @is_over { passes_turn(old self, old @leader, self) }
   claim terminates
 
   @advance()
   while not @is_over and @players[@mover()].has_resigned {
     invariant if not old @is_over { skips_only_resigned(old self, self) }
+    invariant if @round == old @round {
+      @leader == old @leader and @first_seat == old @first_seat
+    } else {
+      @leader is none and if old @leader is some(leader) { @first_seat == seat_after(self, leader) }
+    }
+
     decreases turns_left(self)
 
     @advance()
@@ -255,13 +277,18 @@ fn Game.end_turn(edit self) {
 }
 
 fn Game.advance(edit self) {
+  proved require @leader is not none or not is_playing(self, @mover())
   claim if not old @is_over { turn_number(self) == turn_number(old self) + 1 }
+  claim if not old @is_over { skips_only_resigned(old self, self) }
 
   if @turns_this_round + 1 < @players.size {
     @turns_this_round += 1
   } else if @round < rounds {
     @round += 1
     @turns_this_round = 0
+
+    // The lead moves on, so that nobody gets to new fruit first more than their share.
+    if @leader.take() is some(leader) { @first_seat = (leader + 1) % @players.size }
   } else {
     @is_over = true
   }

@@ -135,19 +135,49 @@ pub spec fn turn_number(game: Game) -> Int {
 
 pub spec fn turns_left(game: Game) -> Int { 12 * game.players.size - turn_number(game) }
 
-// The seats go in order, and each round starts one seat further on.
-pub spec fn seat_on_turn(game: Game, turn: Int) -> Int {
-  (turn / game.players.size + turn % game.players.size) % game.players.size
+// How far round a table of this size it is from one seat to another.
+pub spec fn seats_from(from: Int, to: Int, size: Int) -> Int {
+  if from <= to { to - from } else { to + size - from }
 }
 
-pub spec fn skips_only_resigned(before: Game, after: Game) -> Bool {
-  turn_number(before) < turn_number(after)
-    and every turn in turn_number(before) + 1..turn_number(after) {
-      not is_playing(after, seat_on_turn(after, turn))
+pub spec fn seat_after(game: Game, seat: Int) -> Int {
+  if seat + 1 < game.players.size { seat + 1 } else { 0 }
+}
+
+// It's the turn of the first player after this seat who's still playing.
+pub spec fn follows(game: Game, seat: Seat) -> Bool {
+  (next, size) = (seat_after(game, seat), game.players.size)
+  is_playing(game, game.mover()) and every other: Seat {
+    if is_playing(game, other) {
+      seats_from(next, game.mover(), size) <= seats_from(next, other, size)
     }
+  }
 }
 
-// The turn goes to the next player who hasn't resigned, or the game ends if they have none left.
-pub spec fn passes_turn(before: Game, after: Game) -> Bool {
-  skips_only_resigned(before, after) and (after.is_over or is_playing(after, after.mover()))
+// A player has one turn in each round.
+pub spec fn turns_had(game: Game, seat: Seat) -> Int {
+  if game.is_over { return 12 }
+  has_moved = seats_from(game.first_seat, seat, game.players.size) < game.turns_this_round
+  if has_moved { game.round } else { game.round - 1 }
+}
+
+// Of those who are still playing, only the mover has used up a turn.
+pub spec fn skips_only_resigned(before: Game, after: Game) -> Bool {
+  turn_number(before) < turn_number(after) and every seat: Seat {
+    used = if seat == before.mover() { 1 } else { 0 }
+    if is_playing(after, seat) { turns_had(after, seat) == turns_had(before, seat) + used }
+  }
+}
+
+// The turn goes to the next player who hasn't resigned, or the game ends if they have none left. A
+// new round begins with the next player after the last one's leader.
+pub spec fn passes_turn(before: Game, leader: Seat?, after: Game) -> Bool {
+  skips_only_resigned(before, after)
+    and if not after.is_over {
+      if after.round == before.round {
+        follows(after, before.mover()) and after.leader == leader
+      } else {
+        leader is some(seat) and follows(after, seat) and after.leader is none
+      }
+    }
 }

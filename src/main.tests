@@ -543,7 +543,9 @@ test "a room with no game left closes when nobody in it is connected" with scena
 
 test "a newcomer can read the rules, and find a room with a free seat" with scenarios {
   with_server(() => {
-    expect say("new", "rules").contains("Fruit on an edge stays on the tree.")
+    rules = say("new", "rules")
+    expect rules.contains("Fruit on an edge stays on the tree.")
+    expect rules.contains("the lead moves to the next player still in the game.")
     start_game(["ann", "bo"])
     expect say("new", "rooms").starts_with("No room has a free seat.")
 

@@ -125,6 +125,7 @@ spec fn notes_end_of_game(before: Room, after: Room) -> Bool {
 // Nothing has been played yet, and the players are in the order that they're seated.
 spec fn is_fresh(game: Game, members: [Member]) -> Bool {
   turn_number(game) == 0
+    and game.mover() == 0
     and game.ladders.is_empty()
     and (every picker in game.pickers { picker is none })
     and game.players.size == members.size

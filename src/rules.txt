@@ -1,4 +1,5 @@
-The fullest basket after 12 rounds wins. The lead moves on one seat each round.
+The fullest basket after 12 rounds wins.
+Each round, the lead moves to the next player still in the game.
 
 On your turn, plant a ladder on three points, swing one leg to a new point, or
 pass. Two players have 3 ladders each, and three or four players have 2.
