@@ -223,6 +223,8 @@ fn Room.drop_computer(edit self, edit notices: List<Notice>, name: Str) {
 }
 
 fn Room.unseat(edit self, edit notices: List<Notice>, at: Int) {
+  proved require 0 <= at < @members.size
+  claim never panics
   claim has_left(old self, at, self)
   claim if may_play(old self, (old @members)[at].name, :pass) {
     @game is none or has_new_turn(old self, self)
@@ -329,6 +331,8 @@ fn Room.start(edit self, edit notices: List<Notice>, number: OrchardNumber, orch
 }
 
 fn Room.play(edit self, edit notices: List<Notice>, member: Member, move: Move) {
+  proved require @members.has(member)
+  claim never panics
   claim succeeds == may_play(old self, member.name, move)
   claim if succeeds { has_played(old self, move, self) } else { identical(self, old self) }
   claim if succeeds { @game is none or has_new_turn(old self, self) }
@@ -436,14 +440,28 @@ fn Room.skip(edit self, edit notices: List<Notice>, skipper: Member) {
   }
 
   @members[at].was_skipped = true
+  spec noted = self
   @announce(edit notices, "{skipper.name} skips {mover.name}.")
   @forfeit_turn(edit notices, may_unseat: time_away >= @turn_time)
+  prove has_skipped(old self, asked_at, self)
+  prove if @game is not none {
+    every i, member in old @members {
+      @members.has(noted.members[i])
+        or (i == at and time_away >= @turn_time and has_missed_turn(old self, member))
+    }
+  }
 }
 
 // The mover passes, or may lose their seat if they've been cut off since before the turn began.
 fn Room.forfeit_turn(edit self, edit notices: List<Notice>, may_unseat: Bool) {
   proved require @game is not none
   claim never panics
+  claim if @game is not none {
+    every member in old @members {
+      @members.has(member) or (may_unseat and has_missed_turn(old self, member))
+    }
+  }
+
   claim if may_unseat { has_timed_out(old self, self) } else { has_played(old self, :pass, self) }
   claim @game is none or has_new_turn(old self, self)
   claim keeps_deadline(old self, self) and times_new_turn(old self, self)
@@ -575,6 +593,9 @@ fn Room.has_client(self, client: ClientId) -> Bool {
 }
 
 fn Room.position_of(self, client: ClientId) -> Int {
+  proved require @has_client(client)
+  claim never panics
+
   @members.find_where(member => member.client == client)
     else panic("the lobby only sends a client to its own room")
 }

@@ -19,7 +19,7 @@ data Choice { move: Move, worth: Int }
 
 // A search's answer is kept with its question, since the game may move on during the search.
 pub type Decision { pub readonly game: Game, pub readonly level: Level, pub readonly move: Move }
-  claim @move == best_move(@game, @level)
+  claim @move == best_move(@game, @level) and allows(@game, @game.mover(), @move)
 
 pub fn decide(game: Game, level: Level) -> Decision {
   Decision { game, level, move: best_move(game, level) }
