@@ -194,7 +194,6 @@ fn plants_from(orchard: Orchard, first: Point) -> List<Move> {
 
   var plants = List<Move>()
   for at, second in feet {
-    invariant every move in plants { move is :plant(_, _, _) }
     invariant every b in feet[..at] { has_plants(plants, first, b, feet) }
 
     for j, third in feet {
