@@ -167,7 +167,7 @@ pub fn enforce_clocks() {
 }
 
 // A turn stays open while a line that may have come before its deadline is waiting, either from the
-// mover or from a client that could be rejoining. Returns false if any turn did.
+// mover or from a client that could be rejoining. Returns false if there's such a line.
 fn end_overdue_turns(now: MonotonicTime) -> Bool {
   overdue =
     shared_state.read(Shared, state => state.rooms.keys_where((_, room) => room.is_overdue(now)))
@@ -187,7 +187,7 @@ fn end_overdue_turns(now: MonotonicTime) -> Bool {
   is_caught_up
 }
 
-// Returns the time that it went by.
+// Returns the time up to which the lines that could save this turn have been read.
 fn end_turn_if_caught_up(name: Name, keys_read_to: MonotonicTime) -> MonotonicTime {
   mover = shared_state.read(Shared, state => (try state.rooms.get(name)).client_of_mover())
   read_to = if mover is some(client) {
@@ -201,14 +201,14 @@ fn end_turn_if_caught_up(name: Name, keys_read_to: MonotonicTime) -> MonotonicTi
 }
 
 fn note_keys_read(now: MonotonicTime) -> MonotonicTime {
-  unseated = shared_state.read(Shared, state => state.unseated_clients())
-  time = backlog.caught_up_to(unseated, now)
+  clients = shared_state.read(Shared, state => state.clients_that_may_rejoin())
+  time = backlog.caught_up_to(clients, now)
   shared_state.change(Shared, (state, _) => state.keys_read_to = time)
   time
 }
 
-fn Lobby.unseated_clients(self) -> List<ClientId> {
-  @clients.keys_where((_, client) => client.room is none)
+fn Lobby.clients_that_may_rejoin(self) -> List<ClientId> {
+  @clients.keys_where((_, client) => client.room is none and not client.outbox.is_last)
 }
 
 // Waits until any key that arrived a second ago or more has been read. Unless the server is behind,

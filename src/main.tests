@@ -1362,6 +1362,19 @@ test "a skip doesn't overtake a key that arrived in time" with scenarios {
   })
 }
 
+test "a skip from a client that has no seat, or loses it, can't stop the clocks" with scenarios {
+  with_minute_turns(() => {
+    (_, bo_key, watch) = start_timed_game()
+    for name in ["cy", "bo-again"] { _ = hear(name) }
+    watch.wait_until(10s)
+    scenarios.main_host().pause(5s)
+    _ = say(each("cy", "bo"), "skip\nskip")
+    _ = say("bo-again", bo_key)
+    watch.wait_until(61.5s)
+    expect hear("ann").contains("ann is out of time.\n")
+  })
+}
+
 test "the clock doesn't wait for the lines of a client that has stopped reading" with scenarios {
   with_minute_turns(() => {
     (ann_key, _, watch) = start_timed_game()

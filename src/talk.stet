@@ -116,6 +116,8 @@ fn run_line(client: ClientId, line: Str, is_first_line: Bool) {
 fn run_request(client: ClientId, request: Request) {
   match request {
     :quick(:in_room(:skip)) => {
+      check_seated(client)
+
       // Like the clock, a skip can take a seat, so it mustn't overtake a key.
       lobby.wait_for_keys()
       wait_for_computers(client)
@@ -123,14 +125,18 @@ fn run_request(client: ClientId, request: Request) {
     }
     :quick(quick) => run_command(client, quick)
     :start(asked) => {
-      // Every clock may be waiting for a client with no seat, so it never waits for a helper.
-      if not shared_state.read(Shared, state => state.is_seated(client)) { fail Refusal.not_seated }
+      check_seated(client)
       number = asked else layout.random_number()
       orchard = cores.compute(() => layout.generate(number)) else return
       run_command(client, :in_room(:start(number, orchard)))
     }
     :hint => computers.give_hint(client)
   }
+}
+
+// Every clock may be waiting for the lines of a client with no seat, so those must never wait.
+fn check_seated(client: ClientId) {
+  if not shared_state.read(Shared, state => state.is_seated(client)) { fail Refusal.not_seated }
 }
 
 fn run_command(client: ClientId, quick: Command) {
