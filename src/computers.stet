@@ -17,13 +17,11 @@ const retry_delay = 1s
 // of a room with only people.
 pub shared port HintPermits = semaphore.Semaphore
 
-pub fn new_permits() -> semaphore.Semaphore { semaphore.Semaphore.new(spare_cores()) }
-
-fn spare_cores() -> Size { max(cores.count() - 1, 1) }
+pub fn new_permits() -> semaphore.Semaphore { semaphore.Semaphore.new(cores.count()) }
 
 // Serves the rooms in the order that they began to wait, until the server stops.
 pub fn play() {
-  tasks.workers(max_tasks: spare_cores(), next_room, name => play_in(name))
+  tasks.workers(max_tasks: cores.count(), next_room, name => play_in(name))
 }
 
 fn next_room() -> tasks.Next<Name> {
