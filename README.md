@@ -67,7 +67,18 @@ To play alone, join a room and type `bot robo`, and then `start`.
 
 Anyone seated in a room with no game may use `bot` and `drop`. A computer player counts toward the two to four players, and stays for the next game. It moves as soon as its turn comes, and makes the move that leaves the most unpicked fruit in reach of its ladders. `easy` counts only ripe fruit. `hard` counts ripe fruit twice, and unripe fruit once. A room closes, with its computer players and any game, when its last person loses their seat.
 
-When hundreds of turns run out together in rooms with computer players, turns in such rooms may end some seconds late, though never early. With 1,000 such games, the delay was about 6 seconds.
+### On a busy server
+
+In any room, a move or `rejoin` that reaches the server at least a second before the deadline counts, however late it's answered. In a room with only people, the answer comes within a second, and a turn ends within 2 seconds after its deadline. No turn runs out early. These times hold for up to 2,000 games between people, beside 1,000 with three hard computer players each. Rooms with computer players may then be slow.
+
+These were the longest delays at that load, on four cores:
+
+| When, in every room at once | Rooms with only people | Rooms with computer players |
+|-|-|-|
+| someone moves | answered in 0.2 s | answered in about 3 s |
+| a turn runs out | ended 1 s late | the next person's turn began about 4 s late |
+
+A connection's lines are run in order, so a move that's typed straight after `hint` waits for it. When all 3,000 rooms did that at once, people waited up to 3.5 seconds, and every move counted. The clock doesn't wait for a client that floods the server or has stopped reading.
 
 ## What's proved
 
@@ -84,20 +95,20 @@ In a game:
 - The search for a computer player's move, or for a hint, always ends with a move that the rules allow, and no allowed move is worth more at that level.
 
 In a room:
-- There are at most four players, with different names. During a game they're exactly the players who haven't resigned, and it's always the turn of one of the people, so a game never waits for a computer player.
-- Whenever a computer player's turn comes, it makes the move that the search gives for its level. If no person is left, the game is dropped instead.
+- There are at most four players, with different names. During a game they're exactly the players who haven't resigned, and at least one is a person.
+- A search's answer is played exactly when it's a computer player's turn, and the search was for that position and that player's level. Neither the clock nor a skip ends such a turn. That the search gets run is only tested. If no person is left, the game is dropped.
 - No connection ever has a computer player's seat, whatever key it gives. `bot` is accepted exactly when a `join` with that name would be. `drop` is accepted exactly when there's no game and a computer player has that name, and removes only that player.
 - A room with only computer players has no game, and counts as having nobody connected.
 - `hint` is accepted exactly when a pass would be, and changes nothing.
 - A person's move is accepted only from the client in the mover's seat. Leaving resigns only the leaver, and being cut off during a game doesn't resign anyone.
 - `test` accepts exactly the plants and swings that the asker could make if it were their turn. Like `board`, `schedule` and `baskets`, it changes nothing.
 - The order of play moves on by one from each game to the next, whoever leaves.
-- Each turn gets the full time, even after a skip, and nothing that anyone does moves its deadline, rejoining included. Checking the clock ends the turn if the deadline has come, and otherwise changes nothing. Until that check, a late move still counts. That the check comes on time is only tested.
+- Each turn gets the full time, even after a skip, and nothing that anyone does moves its deadline, rejoining included. Checking the clock ends a person's turn if the deadline has come, and otherwise changes nothing. Until that check, a late move still counts. That the check comes on time, and after any line that arrived in time, is only tested.
 - A player who runs out of time passes, unless they've been cut off since before that turn began, in which case they lose their seat.
 - `skip` is accepted exactly when it's the turn of another player, who's cut off, and who either hasn't been skipped since then or has been gone for a full turn time. A refused one changes nothing. It ends the turn as running out of time would, except that a player who was cut off less than a turn time ago always passes.
 - While a game goes on, only the clock or a skip can take a cut-off player's seat, and nothing changes its key.
 - A player has been silent for too long exactly when their room has no game, and both their last line and its last game were at least 30 minutes ago.
-- No command, lost connection or check of the clock can crash a room, even while it lays out an orchard, draws the board or words a reply.
+- No command, lost connection or check of the clock can crash a room, even while it draws the board or words a reply. Nor can a computer player's move, finding a hint or laying out an orchard.
 - A person's key is 16 fresh random bytes, and joining neither logs it nor tells it to another client. The room can't read the key that it stores.
 - `rejoin` hands over one seat and changes nothing else, and a refused one changes nothing. A key matches only its own text. That `rejoin` checks each seat's key properly, and doesn't show the typed key to the others, is only tested.
 
@@ -105,11 +116,12 @@ No line, whatever is in it, can crash the code that turns it into a command. Oth
 
 ## What's only tested
 
-- The lobby: that each client has one seat and reaches its own room, that messages stay in that room, and that every room's clock is checked each second. src/seating.tests compares it with a plain model. On a very busy server the check can come seconds late, even in rooms with no computer player, as REVIEWS.md reports.
-- Noticing that a player is cut off, which is when `skip` starts to work on them.
+- The lobby: that each client has one seat and reaches its own room, that messages stay in that room, and that every room's clock is checked each second. src/seating.tests compares it with a plain model.
+- That the clock and `skip` don't overtake a move or a key that arrived in time. src/main.tests freezes the server across a deadline.
+- Noticing that a player is cut off, which is when `skip` starts to work on them. `slow/dead_network.py tmp/main` times that for a network that has gone. It takes three minutes, so `stet test` doesn't run it.
 - Games with nobody connected: that they're kept, up to the limit, that their keys work, and that they end and free their rooms.
-- Computer players and hints: which move wins a tie, that a hint shows `hard`'s move, and that the lobby closes a room with no person left. src/strategy.tests compares the search with trying every move.
-- Speed. test/speed.stet times a hint and computer players' moves. It also times a game between people, beside a flood of hints and beside 1,000 abandoned games against computer players.
+- Computer players and hints: that a computer player moves when its turn comes, which move wins a tie, that a hint shows `hard`'s move, and that the lobby closes a room with no person left. src/strategy.tests compares the search with trying every move.
+- Speed. test/speed.stet times a hint and computer players' moves. It also times a game between people, beside a flood of hints and beside 1,000 abandoned games against computer players. test/crowd.stet times answers and turns on a busy server.
 - Silence: noting when each line arrives, and unseating and disconnecting a player whose silence is too long.
 - What each line is read as, and everything that players are shown: the board, the schedule, forecasts, results, the reason for a refusal, and their own key.
 - Connections, with clients that send rubbish or a web request, go silent or stop reading. test/run.stet plays a hundred games at once on real sockets.
@@ -117,4 +129,4 @@ No line, whatever is in it, can crash the code that turns it into a command. Oth
 
 ## Where things are
 
-The rules are in src/geometry.stet, src/footing.stet and src/game.stet, and src/layout.stet makes the orchards. src/strategy.stet chooses the computer's moves. src/talk.stet serves a connection, src/lobby.stet and src/room.stet seat the players, src/seat_key.stet guards their keys, and src/view.stet words what they see. A file that ends in `_terms` defines the words that a module's claims use, and one that ends in `_proofs` has the reasoning.
+The rules are in src/geometry.stet, src/footing.stet and src/game.stet, and src/layout.stet makes the orchards. src/strategy.stet chooses the computer's moves, and src/computers.stet runs its searches on helper threads. src/talk.stet serves a connection, src/lobby.stet and src/room.stet seat the players, src/seat_key.stet guards their keys, src/backlog.stet tells the clock whose lines are still unread, and src/view.stet words what they see. A file that ends in `_terms` defines the words that a module's claims use, and one that ends in `_proofs` has the reasoning.
