@@ -1,8 +1,5 @@
 # Notes
 
-## Open questions
-- **How many of a player's own lines should the clock wait for?** A move that arrives in time counts however late it's answered, but a connection's lines are run in order, so a mover who sent hints without end could hold a turn open for good. Rule 7 is kept: the clock doesn't wait for a line that's behind 32 unanswered ones on its own connection, or for a client with 16 KB of replies that it hasn't taken. Short of that, the move comes first, so a turn can end over 2 seconds late while the mover's own hints are waiting behind thousands of others.
-
 ## Rules that must always hold
 1. No two ladders ever overlap, and ladders that only touch are never refused for it.
 2. No ladder ever stands with its three legs in a straight line, or on bad footing.
@@ -13,7 +10,7 @@
 7. A player who stalls, vanishes or sends rubbish can't hold up my game for good.
 8. Only my key gets my seat. Nobody else is told it, or can work it out.
 9. If I'm cut off during a game, my key gets me my seat, ladders and basket back for at least one full turn time, whoever else is cut off. The only exceptions are that the game ends, that the limit of 1,000 games with nobody connected is reached, or that the server is full and turns my new connection away.
-10. Every turn ends at its deadline, and every game that's abandoned ends and frees its room. In a room with no computer player, a turn ends within 2 seconds after its deadline, and in no room before it. Under load, a room with computer players may be about 10 seconds slow.
+10. Every turn ends at its deadline, and every game that's abandoned ends and frees its room. In a room with no computer player, a turn ends within 2 seconds after its deadline, unless it's waiting for the mover's own hints, and in no room before it. Under load, a room with computer players may be about 10 seconds slow.
 11. A computer player's move, like a hint, is always one that the rules allow, and no allowed move is worth more.
 12. No key gets a computer player's seat, and `drop` never unseats a person.
 13. Computer players never hold up a game, beyond the delay that rule 10 allows, or keep a room open by themselves.
@@ -33,7 +30,7 @@ src/rules.txt, which the `rules` command prints, has the rules of play. It repea
 - Anyone in a room may start its game, and nobody can join during one. The players stay seated afterward, and the order of play moves on by one for the next game, whoever has left.
 - A player who runs out of time passes, and still picks. The clock is checked once a second.
 - A move or `rejoin` that reaches the server at least a second before the deadline counts, however late it's answered. In a room with only people, the answer comes within a second. This time and rule 10's hold for up to 2,000 games between people, beside 1,000 with three hard computer players each.
-- A connection's lines are run in order, so a move waits for a hint that was asked for before it. The clock doesn't wait for a key on a connection that still has another seat.
+- A connection's lines are run in order, so a move waits for its player's own earlier hints, even if that takes over a second or ends the turn late. The clock doesn't wait for a line that's behind 32 unanswered ones, for a client with 16 KB of replies that it hasn't taken, or for a key on a connection that still has another seat.
 - Leaving or quitting during a game resigns it: the player's ladders go, their basket stays but can't win, and the last player left wins.
 - A player who is cut off during a game keeps their seat until the game ends, or until they've been cut off for the whole of one of their turns, from its start until it runs out or is skipped. If they were connected at any moment of a turn, they pass when it ends that way, and still pick.
 - A skip only takes a seat once a full turn time has gone by since its player was last cut off. Until then they pass, and a second skip of them, from anyone, is refused with "No: bo has 50 seconds to come back." That's what is left of the turn time, rounded up. A turn that runs out isn't a skipped one, and a player who rejoins and is cut off again starts afresh.
