@@ -6,8 +6,11 @@ import ./game { Game }
 import ./layout
 import ./view
 
-fn with_server(scenario: fn()) {
-  scenarios.run(main, settings: ["--listen", "127.0.0.1:8090"], scenario)
+// With no turn time, the server uses its default.
+fn with_server(turn_time: Duration? = none, scenario: fn()) {
+  var settings = "--listen 127.0.0.1:{scenarios.port}"
+  if turn_time is some(time) { settings.add(" --turn-time {time}") }
+  scenarios.run(main, settings: settings.words().list(), scenario)
 }
 
 // Sends a line on the named connection, which stays open, and returns what arrives.
@@ -17,14 +20,57 @@ fn say(connection: Str, line: Str) -> Text {
 
 fn hear(connection: Str) -> Text { write_bytes(connection, "", 1s).bytes().utf8_lossy() }
 
-// Each player has a connection of the same name.
-fn seat(names: [Str]) {
-  for name in names {
-    expect say(name, "join shed {name}").contains("{name} joins shed.")
-  }
-
-  for name in names { _ = hear(name) }
+// Returns once the server has noticed, and the listener has heard of it.
+fn cut_off(name: Str, listener: Str) {
+  close(name)
+  expect hear(listener)
+    .ends_with("{name} is cut off, and has until their next turn ends to rejoin.\n")
 }
+
+// Talking takes a little time, so a long test counts its waits from one moment.
+data Stopwatch { started_ms: Int }
+
+fn Stopwatch.start() -> Stopwatch { Stopwatch { started_ms: checkpoint().at } }
+
+fn Stopwatch.elapsed(self) -> Duration { Duration.from_ms(checkpoint().at - @started_ms) }
+
+// A wait of over ten minutes would jump the clock, and skip some of the server's checks of it.
+fn Stopwatch.wait_until(self, elapsed: Duration) {
+  while @elapsed() < elapsed { wait(min(elapsed - @elapsed(), 10m)) }
+}
+
+// Seats a player from a connection of the same name. Returns the line that gets their seat back.
+fn join(name: Str, room: Str = "shed") -> Text {
+  greeting = say(name, "join {room} {name}")
+  expect greeting.contains("{name} joins {room}.")
+  rest = greeting.cut_text("type: ").1 else panic("{name} wasn't given a key")
+  rest.lines()[0]
+}
+
+// The players join in order, and are left with nothing to hear.
+fn seat(names: [Str], room: Str = "shed") -> ignorable Map<Text, Text> {
+  keys = Map.of(names, name => (Text(name), join(name, room)))
+  for name in names[..names.size - 1] { _ = hear(name) }
+  keys
+}
+
+type StartedGame { keys: Map<Text, Text>, watch: Stopwatch }
+
+// Starts a game in orchard 7, which src/view.tests shows. Any computer player sits last, and `bot`
+// is what follows that word in its command.
+fn start_game(names: [Str], bot: Str? = none, room: Str = "shed") -> ignorable StartedGame {
+  keys = seat(names, room)
+  if bot is some(words) { _ = say(names[0], "bot {words}") }
+  watch = Stopwatch.start()
+  expect say(names[0], "start 7").starts_with("The game begins, in orchard 7.\nRound 1 of 12\n")
+  for name in names[1..] { expect hear(name).ends_with("Waiting for {names[0]}.\n") }
+  StartedGame { keys, watch }
+}
+
+// The line that gets this player's seat back.
+fn StartedGame.key(self, name: Str) -> Text { @keys.get(name) else panic("{name} isn't playing") }
+
+fn StartedGame.wait_until(self, elapsed: Duration) { @watch.wait_until(elapsed) }
 
 test "players hear who comes and goes in their own room" with scenarios {
   with_server(() => {
@@ -197,13 +243,6 @@ test "a shutdown doesn't wait for an idle player" with scenarios {
     expect checkpoint().at - since.at < 1000
     expect hear("ann") == "The server is shutting down.\n"
   })
-}
-
-// Starts a game in orchard 7, which src/view.tests shows.
-fn start_game(names: [Str]) {
-  seat(names)
-  expect say(names[0], "start 7").starts_with("The game begins, in orchard 7.\nRound 1 of 12\n")
-  for name in names[1..] { expect hear(name).ends_with("Waiting for {names[0]}.\n") }
 }
 
 test "a game needs two players, and takes no more once it has begun" with scenarios {
@@ -407,7 +446,7 @@ test "a player who stops reading doesn't hold up the others, and loses the seat"
 }
 
 test "a game that nobody plays still ends" with scenarios {
-  scenarios.run(main, settings: ["--listen", "127.0.0.1:8090", "--turn-time", "5s"], () => {
+  with_server(turn_time: 5s, () => {
     start_game(["ann", "bo"])
     wait(3m)
     heard = hear("ann")
@@ -415,31 +454,15 @@ test "a game that nobody plays still ends" with scenarios {
   })
 }
 
-// Seats a player, and returns the line that gets their seat back.
-fn join_for_key(name: Str, room: Str = "shed") -> Text {
-  greeting = say(name, "join {room} {name}")
-  rest = greeting.cut_text("type: ").1 else panic("{name} wasn't given a key")
-  rest.lines()[0]
-}
-
-// Starts a game for ann and the others, and returns the line that gets ann's seat back.
-fn start_game_with_ann(others: [Str]) -> Text {
-  rejoin = join_for_key("ann")
-  seat(others)
-  _ = say("ann", "start 7")
-  for name in others { _ = hear(name) }
-  rejoin
-}
-
 test "a player who is cut off gets their seat back with their key" with scenarios {
   with_server(() => {
-    rejoin = start_game_with_ann(["bo"])
+    game = start_game(["ann", "bo"])
     _ = say("ann", "plant e3 g5 h1")
     close("ann")
     wait(1s)
     expect hear("bo").ends_with("ann is cut off, and has until their next turn ends to rejoin.\n")
 
-    heard = say("ann-again", rejoin)
+    heard = say("ann-again", game.key("ann"))
     expect heard.contains("ann has 1 fruit; ladder 1 at") and heard.ends_with("Waiting for bo.\n")
     expect hear("bo") == "ann is back.\n"
   })
@@ -448,10 +471,9 @@ test "a player who is cut off gets their seat back with their key" with scenario
 test "a key gets its own player's seat, and leaves the others where they are" with scenarios {
   with_server(() => {
     names = ["ann", "bo", "cy"]
-    keys = names.map(name => join_for_key(name))
-    _ = say("ann", "start 7")
+    game = start_game(names)
     who = each(0..3)
-    expect say("again", keys[who]).contains("{names[who]} is back.\n")
+    expect say("again", game.key(names[who])).contains("{names[who]} is back.\n")
     for at, name in names {
       expect hear(name).contains("Your seat has moved") == (at == who)
     }
@@ -463,18 +485,19 @@ test "a key gets its own player's seat, and leaves the others where they are" wi
 
 test "a key is no use to someone who had the same name in the same room before" with scenarios {
   with_server(() => {
-    old_key = join_for_key("ann")
+    old_key = join("ann")
     _ = say("ann", "leave")
-    expect join_for_key("ann") != old_key
+    expect join("ann") != old_key
     expect say("thief", old_key).ends_with("No: no seat in that room has that key.\n")
   })
 }
 
 test "a wrong key, or one for another room, gets no seat and ends the connection" with scenarios {
   with_server(() => {
-    rejoin = start_game_with_ann(["bo"])
+    game = start_game(["ann", "bo"])
     close("ann")
-    guess = each("rejoin shed {"0".repeat(32)}", "{rejoin[..20]}", rejoin.replace("shed", "barn"))
+    key = game.key("ann")
+    guess = each("rejoin shed {"0".repeat(32)}", "{key[..20]}", key.replace("shed", "barn"))
     reply = write_bytes("thief", "{guess}\npass\n", 1s)
     expect reply.bytes().ends_with("No: no seat in that room has that key.\n") and reply.is_closed()
     expect not hear("bo").contains("ann passes")
@@ -483,8 +506,8 @@ test "a wrong key, or one for another room, gets no seat and ends the connection
 
 test "when several connections use a key at once, one ends up with the seat" with scenarios {
   with_server(() => {
-    rejoin = start_game_with_ann(["bo"])
-    replies = simulate(only: [], () => tasks.map_index(3, i => say("ann{i}", rejoin)))
+    game = start_game(["ann", "bo"])
+    replies = simulate(only: [], () => tasks.map_index(3, i => say("ann{i}", game.key("ann"))))
     expect replies.count(reply => reply.contains("Your seat has moved")) == 2
     expect hear("ann").ends_with("Your seat has moved to another connection.\n")
     expect hear("bo") == "ann is back.\n".repeat(3)
@@ -494,10 +517,10 @@ test "when several connections use a key at once, one ends up with the seat" wit
 test "a connection that's being closed can't take its seat back with a line in flight"
     with scenarios {
   with_server(() => {
-    rejoin = start_game_with_ann(["bo"])
+    game = start_game(["ann", "bo"])
     _ = say("ann-again", "help")
     replies = simulate(only: [], () => {
-      tasks.map(["ann-again", "ann"], name => write_bytes(name, "{rejoin}\n", 1s))
+      tasks.map(["ann-again", "ann"], name => write_bytes(name, "{game.key("ann")}\n", 1s))
     })
 
     expect replies.count(reply => reply.is_closed()) == 1
@@ -507,24 +530,24 @@ test "a connection that's being closed can't take its seat back with a line in f
 
 test "a player who is cut off between turns holds up one, and then loses the seat" with scenarios {
   with_server(() => {
-    rejoin = start_game_with_ann(["bo", "cy"])
+    game = start_game(["ann", "bo", "cy"])
     _ = say("ann", "pass")
     close("ann")
     for name in ["bo", "cy", "bo", "cy"] { _ = say(name, "pass") }
     wait(182s)
     expect hear("bo").contains("ann is out of time.\nann leaves shed.\nRound 3 begins.")
     expect hear("cy").contains("Your turn, cy")
-    expect say("ann", rejoin).ends_with("No: no seat in that room has that key.\n")
+    expect say("ann", game.key("ann")).ends_with("No: no seat in that room has that key.\n")
   })
 }
 
 test "dropping the connection and rejoining doesn't buy more time" with scenarios {
   with_server(() => {
-    rejoin = start_game_with_ann(["bo"])
+    game = start_game(["ann", "bo"])
     wait(100s)
     if each(true, false) { close("ann") }
     wait(50s)
-    expect say("ann-again", rejoin).ends_with("You have 30 seconds.\n")
+    expect say("ann-again", game.key("ann")).ends_with("You have 30 seconds.\n")
     wait(31s)
     expect hear("bo").contains("ann is out of time.\nann passes.\n")
   })
@@ -555,117 +578,93 @@ test "a newcomer can read the rules, and find a room with a free seat" with scen
   })
 }
 
-fn with_minute_turns(scenario: fn()) {
-  scenarios.run(main, settings: ["--listen", "127.0.0.1:8090", "--turn-time", "60s"], scenario)
-}
-
-// Talking takes a little time, so a long test counts its waits from one moment.
-data Stopwatch { started_ms: Int }
-
-fn Stopwatch.start() -> Stopwatch { Stopwatch { started_ms: checkpoint().at } }
-
-fn Stopwatch.elapsed(self) -> Duration { Duration.from_ms(checkpoint().at - @started_ms) }
-
-// A wait of over ten minutes would jump the clock, and skip some of the server's checks of it.
-fn Stopwatch.wait_until(self, elapsed: Duration) {
-  while @elapsed() < elapsed { wait(min(elapsed - @elapsed(), 10m)) }
-}
-
-// Starts a game for ann and bo, and returns the lines that get their seats back.
-fn start_timed_game() -> (Text, Text, Stopwatch) {
-  (ann_key, bo_key) = (join_for_key("ann"), join_for_key("bo"))
-  watch = Stopwatch.start()
-  _ = say("ann", "start 7")
-  (ann_key, bo_key, watch)
-}
-
 test "a player who is cut off late in their turn passes, and can still rejoin" with scenarios {
-  with_minute_turns(() => {
-    (ann_key, _, watch) = start_timed_game()
-    watch.wait_until(59s)
+  with_server(turn_time: 1m, () => {
+    game = start_game(["ann", "bo"])
+    game.wait_until(59s)
     close("ann")
-    watch.wait_until(61s)
+    game.wait_until(61s)
     heard = hear("bo")
     expect heard.contains("ann is out of time.\nann passes.\n") and heard.contains("Your turn, bo")
 
-    watch.wait_until(90s)
-    shown = say("ann", ann_key)
+    game.wait_until(90s)
+    shown = say("ann", game.key("ann"))
     expect shown.contains("ann is back.\nRound 1 of 12\n") and shown.ends_with("Waiting for bo.\n")
   })
 }
 
 // Ann is cut off in her first turn. Her second runs from 70 to 130 seconds.
-fn reach_second_turn_without_ann(watch: Stopwatch) {
-  watch.wait_until(10s)
+fn reach_second_turn_without_ann(game: StartedGame) {
+  game.wait_until(10s)
   close("ann")
-  watch.wait_until(61s)
+  game.wait_until(61s)
   expect hear("bo").contains("ann is out of time.\nann passes.\n")
-  watch.wait_until(70s)
+  game.wait_until(70s)
   expect say("bo", "pass\npass").ends_with("Waiting for ann.\n")
 }
 
 test "a player who is cut off in one turn, and for all of the next, loses the seat" with scenarios {
-  with_minute_turns(() => {
-    (ann_key, _, watch) = start_timed_game()
-    reach_second_turn_without_ann(watch)
-    watch.wait_until(128s)
+  with_server(turn_time: 1m, () => {
+    game = start_game(["ann", "bo"])
+    reach_second_turn_without_ann(game)
+    game.wait_until(128s)
     expect hear("bo") == ""
-    watch.wait_until(131s)
+    game.wait_until(131s)
     heard = hear("bo")
     expect heard.starts_with("ann is out of time.\nann leaves shed.\n")
     expect heard.contains("Game over: bo wins.")
-    expect say("ann", ann_key).ends_with("No: no seat in that room has that key.\n")
+    expect say("ann", game.key("ann")).ends_with("No: no seat in that room has that key.\n")
   })
 }
 
 test "a moment's connection saves the seat for that turn, and not for the next" with scenarios {
-  with_minute_turns(() => {
-    (ann_key, _, watch) = start_timed_game()
-    reach_second_turn_without_ann(watch)
-    watch.wait_until(100s)
-    expect say("ann", ann_key).contains("Your turn, ann")
-    watch.wait_until(101s)
+  with_server(turn_time: 1m, () => {
+    game = start_game(["ann", "bo"])
+    reach_second_turn_without_ann(game)
+    game.wait_until(100s)
+    expect say("ann", game.key("ann")).contains("Your turn, ann")
+    game.wait_until(101s)
     close("ann")
 
-    watch.wait_until(131s)
+    game.wait_until(131s)
     heard = hear("bo")
     expect heard.contains("ann is out of time.\nann passes.\nRound 3 begins.")
     expect heard.ends_with("Waiting for ann.\n")
-    watch.wait_until(188s)
+    game.wait_until(188s)
     expect hear("bo") == ""
-    watch.wait_until(192s)
+    game.wait_until(192s)
     expect hear("bo").starts_with("ann is out of time.\nann leaves shed.\n")
   })
 }
 
-fn cut_off_both_after_a_plant(watch: Stopwatch) {
+fn cut_off_both_after_a_plant(game: StartedGame) {
   _ = say("ann", "plant e3 g5 h1")
-  watch.wait_until(5s)
+  game.wait_until(5s)
   for name in ["ann", "bo"] { close(name) }
-  watch.wait_until(10s)
+  game.wait_until(10s)
   expect say("cy", "join shed cy").ends_with("No: a game is being played in that room.\n")
 }
 
 test "players who are all cut off together get their game back" with scenarios {
-  with_minute_turns(() => {
-    (ann_key, bo_key, watch) = start_timed_game()
-    cut_off_both_after_a_plant(watch)
-    watch.wait_until(20.5s)
-    expect say("ann", ann_key).contains("ann has 1 fruit; ladder 1 at e3 h1 g5")
-    expect say("bo", bo_key)
+  with_server(turn_time: 1m, () => {
+    game = start_game(["ann", "bo"])
+    cut_off_both_after_a_plant(game)
+    game.wait_until(20.5s)
+    expect say("ann", game.key("ann")).contains("ann has 1 fruit; ladder 1 at e3 h1 g5")
+    expect say("bo", game.key("bo"))
       .ends_with("Your turn, bo: plant, swing or pass. You have 40 seconds.\n")
   })
 }
 
 test "a game that nobody comes back to ends on the clock, and its room closes" with scenarios {
-  with_minute_turns(() => {
-    (ann_key, bo_key, watch) = start_timed_game()
-    cut_off_both_after_a_plant(watch)
-    watch.wait_until(119s)
+  with_server(turn_time: 1m, () => {
+    game = start_game(["ann", "bo"])
+    cut_off_both_after_a_plant(game)
+    game.wait_until(119s)
     expect say("cy", "join shed cy") == "No: a game is being played in that room.\n"
-    watch.wait_until(130s)
-    expect say("ann", ann_key).ends_with("No: no seat in that room has that key.\n")
-    expect say("bo", bo_key).ends_with("No: no seat in that room has that key.\n")
+    game.wait_until(130s)
+    expect say("ann", game.key("ann")).ends_with("No: no seat in that room has that key.\n")
+    expect say("bo", game.key("bo")).ends_with("No: no seat in that room has that key.\n")
     expect say("cy", "rooms").starts_with("No room has a free seat.")
     expect say("cy", "join shed cy").starts_with("cy joins shed. Seated: cy.\n")
   })
@@ -673,15 +672,15 @@ test "a game that nobody comes back to ends on the clock, and its room closes" w
 
 // Starts a game, cuts off both of its players, and returns the lines that get their seats back.
 fn desert_game(room: Str) -> List<Text> {
-  keys = ["ann", "bo"].map(name => join_for_key(name, room))
-  _ = say("ann", "start 7")
-  for name in ["ann", "bo"] { close(name) }
-  keys
+  names = ["ann", "bo"]
+  game = start_game(names, room: room)
+  for name in names { close(name) }
+  names.map(name => game.key(name))
 }
 
 test "a thousand games with nobody connected are kept, and no more" with scenarios {
   set_time_limit(120s)
-  scenarios.run(main, settings: ["--listen", "127.0.0.1:8090", "--turn-time", "1h"], () => {
+  with_server(turn_time: 1h, () => {
     kept = List.filled_by(1000, i => desert_game("room{i}"))
     for key in desert_game("extra") {
       expect say("cy", key).ends_with("No: no seat in that room has that key.\n")
@@ -703,7 +702,7 @@ test "a thousand games with nobody connected are kept, and no more" with scenari
 }
 
 test "a player who is silent for 30 minutes with no game loses the seat" with scenarios {
-  with_minute_turns(() => {
+  with_server(turn_time: 1m, () => {
     watch = Stopwatch.start()
     seat(["ann"])
     watch.wait_until(10m)
@@ -721,23 +720,19 @@ test "a player who is silent for 30 minutes with no game loses the seat" with sc
 
 test "silence during a game doesn't count, however long the game is" with scenarios {
   turn_time = each(1m, 1h)
-  scenarios.run(
-    main,
-    settings: ["--listen", "127.0.0.1:8090", "--turn-time", "{turn_time}"],
-    () => {
-      (_, _, watch) = start_timed_game()
-      watch.wait_until(turn_time * 24 + 30m - 2s)
-      for name in ["ann", "bo"] { expect hear(name).ends_with("Type start to play again.\n") }
+  with_server(turn_time, () => {
+    game = start_game(["ann", "bo"])
+    game.wait_until(turn_time * 24 + 30m - 2s)
+    for name in ["ann", "bo"] { expect hear(name).ends_with("Type start to play again.\n") }
 
-      // Each of the 24 turns may have run a second over.
-      watch.wait_until(turn_time * 24 + 30m + 25s)
-      for name in ["ann", "bo"] {
-        expect hear(name).ends_with("You were silent for too long.\n")
-      }
+    // Each of the 24 turns may have run a second over.
+    game.wait_until(turn_time * 24 + 30m + 25s)
+    for name in ["ann", "bo"] {
+      expect hear(name).ends_with("You were silent for too long.\n")
+    }
 
-      expect say("cy", "rooms").contains("No room has a free seat.")
-    },
-  )
+    expect say("cy", "rooms").contains("No room has a free seat.")
+  })
 }
 
 // What can happen while ann sits in the shed, and whether it restarts the count of her silence.
@@ -789,7 +784,7 @@ test "a line that's never finished doesn't keep a seat, however slowly it's type
 }
 
 test "a hint is for the mover alone, says what test would, and changes nothing" with scenarios {
-  with_minute_turns(() => {
+  with_server(turn_time: 1m, () => {
     expect say("ann", "hint").ends_with("No: you need a seat first. Type join ROOM NAME.\n")
     seat(["ann", "bo"])
     expect say("ann", "hint") == "No: no game is being played. Type start.\n"
@@ -823,7 +818,7 @@ test "help lists the commands for computer players and hints" with scenarios {
 }
 
 test "a hard computer player moves at once, even twice in a row" with scenarios {
-  with_minute_turns(() => {
+  with_server(turn_time: 1m, () => {
     seat(["ann"])
     expect say("ann", "bot robo hard")
       == "robo joins shed. Seated: ann, robo (hard).\nType start when everyone is here.\n"
@@ -844,7 +839,7 @@ test "a hard computer player moves at once, even twice in a row" with scenarios 
 }
 
 test "lines that are sent together each wait for the computer players' moves" with scenarios {
-  with_minute_turns(() => {
+  with_server(turn_time: 1m, () => {
     seat(["ann"])
     heard = say("ann", "bot robo hard\nstart 7\npass\nbaskets\npass\npass\nleave")
     expect heard.count("ann passes.") == 3 and not heard.contains("No: ")
@@ -854,9 +849,8 @@ test "lines that are sent together each wait for the computer players' moves" wi
 
 test "a computer player is easy by default, and passes if it can reach nothing ripe"
     with scenarios {
-  with_minute_turns(() => {
-    seat(["ann"])
-    _ = say("ann", "bot robo\nstart 7")
+  with_server(turn_time: 1m, () => {
+    start_game(["ann"], bot: "robo")
     heard = say("ann", "plant e3 g5 h1")
     expect heard.contains("robo passes.\nRound 2 begins.")
     expect heard.contains("robo plants ladder 1 at b6 f4 e8 (firm).\n")
@@ -865,9 +859,8 @@ test "a computer player is easy by default, and passes if it can reach nothing r
 }
 
 test "following the hints beats an easy computer player, which leads the next game" with scenarios {
-  with_minute_turns(() => {
-    seat(["ann"])
-    _ = say("ann", "bot robo\nstart 7")
+  with_server(turn_time: 1m, () => {
+    start_game(["ann"], bot: "robo")
     var moves = List<Text>(), heard = ""
     for _ in 0..12 {
       (move, rest) = say("ann", "hint").trim_prefix("Hint: ").cut('\n')
@@ -890,7 +883,7 @@ test "following the hints beats an easy computer player, which leads the next ga
 }
 
 test "a computer player takes a seat as a person would, until it's dropped" with scenarios {
-  with_minute_turns(() => {
+  with_server(turn_time: 1m, () => {
     expect say("ann", "bot r1").ends_with("No: you need a seat first. Type join ROOM NAME.\n")
     seat(["ann"])
     expect say("ann", "bot ann") == "No: someone in that room has that name.\n"
@@ -911,7 +904,7 @@ test "a computer player takes a seat as a person would, until it's dropped" with
 }
 
 test "three computer players finish a game, and go when the last person does" with scenarios {
-  with_minute_turns(() => {
+  with_server(turn_time: 1m, () => {
     seat(["ann"])
     _ = say("ann", "bot r1\nbot r2 hard\nbot r3 hard\nstart 7")
     for line in ["bot r4", "drop r1", "drop nobody"] {
@@ -930,21 +923,18 @@ test "three computer players finish a game, and go when the last person does" wi
   })
 }
 
-// Returns the line that gets ann's seat back.
-fn cut_off_ann_against_robo() -> (Text, Stopwatch) {
-  key = join_for_key("ann")
-  watch = Stopwatch.start()
-  _ = say("ann", "bot robo hard\nstart 7")
-  watch.wait_until(10s)
+fn cut_off_ann_against_robo() -> StartedGame {
+  game = start_game(["ann"], bot: "robo hard")
+  game.wait_until(10s)
   close("ann")
-  (key, watch)
+  game
 }
 
 test "a computer player moves when the clock ends a turn, with nobody connected" with scenarios {
-  with_minute_turns(() => {
-    (key, watch) = cut_off_ann_against_robo()
-    watch.wait_until(90s)
-    shown = say("ann", key)
+  with_server(turn_time: 1m, () => {
+    game = cut_off_ann_against_robo()
+    game.wait_until(90s)
+    shown = say("ann", game.key("ann"))
     expect shown.contains("robo has 8 fruit; ladder 1 at g9 i5 l9 (firm); ladder 2 at b7 f4 e8")
 
     // The clock is checked once a second, so her first turn ran nearly a second over.
@@ -953,17 +943,17 @@ test "a computer player moves when the clock ends a turn, with nobody connected"
 }
 
 test "a room closes when the clock takes its last person's seat" with scenarios {
-  with_minute_turns(() => {
-    (_, watch) = cut_off_ann_against_robo()
-    watch.wait_until(119s)
+  with_server(turn_time: 1m, () => {
+    game = cut_off_ann_against_robo()
+    game.wait_until(119s)
     expect say("cy", "join shed cy").ends_with("No: a game is being played in that room.\n")
-    watch.wait_until(130s)
+    game.wait_until(130s)
     expect say("cy", "join shed cy").starts_with("cy joins shed. Seated: cy.\n")
   })
 }
 
 test "a computer player is never silent, but goes with the last person who is" with scenarios {
-  with_minute_turns(() => {
+  with_server(turn_time: 1m, () => {
     seat(["ann"])
     watch = Stopwatch.start()
     _ = say("ann", "bot robo")
@@ -977,7 +967,7 @@ test "a computer player is never silent, but goes with the last person who is" w
 }
 
 test "a computer player moves when the person before it leaves" with scenarios {
-  with_minute_turns(() => {
+  with_server(turn_time: 1m, () => {
     seat(["ann"])
     _ = say("ann", "bot robo")
     _ = say("bo", "join shed bo\nstart 7")
@@ -989,7 +979,7 @@ test "a computer player moves when the person before it leaves" with scenarios {
 }
 
 test "anyone in its room can drop a computer player, and nobody can drop a person" with scenarios {
-  with_minute_turns(() => {
+  with_server(turn_time: 1m, () => {
     seat(["ann", "bo"])
     _ = say("bo", "bot robo")
     _ = hear("ann")
@@ -1005,7 +995,7 @@ test "anyone in its room can drop a computer player, and nobody can drop a perso
 }
 
 test "people who seat or drop computer players at once are taken one at a time" with scenarios {
-  with_minute_turns(() => {
+  with_server(turn_time: 1m, () => {
     names = ["ann", "bo", "cy"]
     seat(names)
     _ = say("ann", "bot robo")
@@ -1026,35 +1016,28 @@ test "help lists skip" with scenarios {
 
 const round_2_begins = "Round 2 begins. Newly ripe: 4 high at e7, 2 low at e7, 2 low at k8.\n"
 
-// Returns once the server has noticed, and the listener has heard of it.
-fn cut_off(name: Str, listener: Str) {
-  close(name)
-  expect hear(listener)
-    .ends_with("{name} is cut off, and has until their next turn ends to rejoin.\n")
-}
-
 test "a skip ends just one turn of a player who's cut off, and the next has its full time"
     with scenarios {
-  with_minute_turns(() => {
-    (_, bo_key, watch) = start_timed_game()
-    watch.wait_until(5s)
+  with_server(turn_time: 1m, () => {
+    game = start_game(["ann", "bo"])
+    game.wait_until(5s)
     _ = say("ann", "plant e3 g5 h1")
-    watch.wait_until(10s)
+    game.wait_until(10s)
     cut_off("bo", "ann")
-    watch.wait_until(15s)
+    game.wait_until(15s)
     expect say("ann", "skip") == "ann skips bo.\nbo passes.\n{round_2_begins}Waiting for bo.\n"
-    watch.wait_until(25.5s)
-    expect say("bo", bo_key)
+    game.wait_until(25.5s)
+    expect say("bo", game.key("bo"))
       .ends_with("Your turn, bo: plant, swing or pass. You have 50 seconds.\n")
   })
 }
 
 test "a skipped player still picks, and gets their seat, ladder and basket back" with scenarios {
-  with_minute_turns(() => {
-    (_, bo_key, watch) = start_timed_game()
+  with_server(turn_time: 1m, () => {
+    game = start_game(["ann", "bo"])
     _ = say("ann", "plant e3 g5 h1")
     _ = say("bo", "plant d6 e8 f6")
-    watch.wait_until(10s)
+    game.wait_until(10s)
     cut_off("bo", "ann")
     heard = say("ann", "skip")
     expect heard.starts_with("""
@@ -1064,12 +1047,12 @@ test "a skipped player still picks, and gets their seat, ladder and basket back"
       Round 2 of 12
       """)
     expect heard.ends_with(your_turn_ann)
-    expect say("bo", bo_key).contains("bo has 6 fruit; ladder 1 at d6 f6 e8")
+    expect say("bo", game.key("bo")).contains("bo has 6 fruit; ladder 1 at d6 f6 e8")
   })
 }
 
 test "a skip that's refused is private, and leaves the clock alone" with scenarios {
-  with_minute_turns(() => {
+  with_server(turn_time: 1m, () => {
     seat(["ann", "bo"])
     expect say("ann", "skip") == "No: no game is being played. Type start.\n"
     expect hear("bo") == ""
@@ -1092,68 +1075,65 @@ test "a skip that's refused is private, and leaves the clock alone" with scenari
 }
 
 test "a player who has rejoined can't be skipped" with scenarios {
-  with_minute_turns(() => {
-    (_, bo_key, watch) = start_timed_game()
-    watch.wait_until(5s)
+  with_server(turn_time: 1m, () => {
+    game = start_game(["ann", "bo"])
+    game.wait_until(5s)
     _ = say("ann", "pass")
-    watch.wait_until(10s)
+    game.wait_until(10s)
     cut_off("bo", "ann")
-    watch.wait_until(20s)
-    _ = say("bo", bo_key)
-    watch.wait_until(21s)
+    game.wait_until(20s)
+    _ = say("bo", game.key("bo"))
+    game.wait_until(21s)
     expect say("ann", "skip") == "bo is back.\nNo: bo is still connected.\n"
-    watch.wait_until(64s)
+    game.wait_until(64s)
     expect hear("ann") == ""
-    watch.wait_until(66s)
+    game.wait_until(66s)
     expect hear("ann").starts_with("bo is out of time.\nbo passes.\n")
   })
 }
 
 test "a skip unseats a player who was cut off before the turn, over a turn time ago"
     with scenarios {
-  with_minute_turns(() => {
-    seat(["ann", "bo"])
-    cy_key = join_for_key("cy")
-    watch = Stopwatch.start()
-    _ = say("ann", "start 7")
-    watch.wait_until(5s)
+  with_server(turn_time: 1m, () => {
+    game = start_game(["ann", "bo", "cy"])
+    game.wait_until(5s)
     close("cy")
-    watch.wait_until(50s)
+    game.wait_until(50s)
     _ = say("ann", "pass")
-    watch.wait_until(100s)
+    game.wait_until(100s)
     _ = say("bo", "pass")
     _ = hear("ann")
 
-    watch.wait_until(105s)
+    game.wait_until(105s)
     (heard, news) = (say("bo", "skip"), "bo skips cy.\ncy leaves shed.\n{round_2_begins}")
     expect heard.starts_with(news)
     expect heard.ends_with("Your turn, bo: plant, swing or pass. You have 60 seconds.\n")
     expect hear("ann") == "{news}Waiting for bo.\n"
     expect say("bo", "baskets").ends_with("cy has 0 fruit; resigned\n")
-    expect say("cy", cy_key).ends_with("No: no seat in that room has that key.\n")
+    expect say("cy", game.key("cy")).ends_with("No: no seat in that room has that key.\n")
   })
 }
 
 test "a skip can't take a seat until a turn time after its player was last cut off" with scenarios {
-  with_minute_turns(() => {
-    (_, bo_key, watch) = start_timed_game()
+  with_server(turn_time: 1m, () => {
+    game = start_game(["ann", "bo"])
     cut_off("bo", "ann")
-    watch.wait_until(30s)
-    _ = say("bo", bo_key)
+    game.wait_until(30s)
+    _ = say("bo", game.key("bo"))
     cut_off("bo", "ann")
-    watch.wait_until(50s)
+    game.wait_until(50s)
     _ = say("ann", "pass")
 
     // He has two turns in a row, and both began after he was cut off.
-    watch.wait_until(89.5s)
+    game.wait_until(89.5s)
     expect say("ann", "skip").starts_with("ann skips bo.\nbo passes.\n")
     expect say("ann", "skip") == "No: bo has 1 second to come back.\n"
     if each(true, false) {
-      expect say("bo", bo_key).contains("bo is back.\n")
+      expect say("bo", game.key("bo")).contains("bo is back.\n")
       return
     }
 
-    watch.wait_until(92s)
+    game.wait_until(92s)
     heard = say("ann", "skip")
     expect heard.starts_with("ann skips bo.\nbo leaves shed.\n")
     expect heard.contains("Game over: ann wins.\n")
@@ -1161,7 +1141,7 @@ test "a skip can't take a seat until a turn time after its player was last cut o
 }
 
 test "a computer player moves after a skip" with scenarios {
-  with_minute_turns(() => {
+  with_server(turn_time: 1m, () => {
     seat(["ann", "bo"])
     _ = say("ann", "bot robo hard\nstart 7\nplant e3 g5 h1")
     cut_off("bo", "ann")
@@ -1176,7 +1156,7 @@ test "a computer player moves after a skip" with scenarios {
 }
 
 test "skipping the last turn ends the game, which the skipped player can win" with scenarios {
-  with_minute_turns(() => {
+  with_server(turn_time: 1m, () => {
     start_game(["ann", "bo"])
     _ = say("ann", "plant e3 g5 h1")
     for turn in 1..23 {
@@ -1197,7 +1177,7 @@ test "skipping the last turn ends the game, which the skipped player can win" wi
 }
 
 test "nobody can skip from another room, or from a seat that they've left" with scenarios {
-  with_minute_turns(() => {
+  with_server(turn_time: 1m, () => {
     start_game(["ann", "bo", "cy"])
     _ = say("cy", "leave")
     _ = say("di", "join barn di")
@@ -1209,7 +1189,7 @@ test "nobody can skip from another room, or from a seat that they've left" with 
 }
 
 test "people who skip at once end one turn between them" with scenarios {
-  with_minute_turns(() => {
+  with_server(turn_time: 1m, () => {
     start_game(["ann", "bo", "cy", "di"])
     cut_off("ann", "bo")
     replies = simulate(only: [], () => tasks.map(["bo", "cy", "di"], name => say(name, "skip")))
@@ -1224,11 +1204,11 @@ test "people who skip at once end one turn between them" with scenarios {
 
 test "a player who rejoins just as they're skipped is only skipped before they're back"
     with scenarios {
-  with_minute_turns(() => {
-    rejoin = start_game_with_ann(["bo"])
+  with_server(turn_time: 1m, () => {
+    game = start_game(["ann", "bo"])
     cut_off("ann", "bo")
     _ = say("ann", "help")
-    lines: List<(Str, Str)> = [("bo", "skip"), ("ann", rejoin)]
+    lines: List<(Str, Str)> = [("bo", "skip"), ("ann", game.key("ann"))]
     replies = simulate(only: [], () => tasks.map(lines, ((name, line)) => say(name, line)))
     if replies[0].starts_with("ann is back.\n") {
       expect replies[0] == "ann is back.\nNo: ann is still connected.\n"
@@ -1241,27 +1221,27 @@ test "a player who rejoins just as they're skipped is only skipped before they'r
 }
 
 // Bo leads 6 to 1 when he's cut off at 10 s, and ann hurries the game on.
-fn skip_bo_and_try_again(watch: Stopwatch) {
+fn skip_bo_and_try_again(game: StartedGame) {
   _ = say("ann", "plant e3 g5 h1")
   _ = say("bo", "plant d6 e8 f6\npass")
-  watch.wait_until(10s)
+  game.wait_until(10s)
   cut_off("bo", "ann")
-  watch.wait_until(15s)
+  game.wait_until(15s)
   _ = say("ann", "swing h1 h2\npass")
   heard = say("ann", "skip")
   expect heard.starts_with("ann skips bo.\nbo passes.\nRound 4 begins.")
   expect heard.ends_with("Waiting for bo.\n")
-  watch.wait_until(20.5s)
+  game.wait_until(20.5s)
   expect say("ann", "skip") == "No: bo has 50 seconds to come back.\n"
 }
 
 test "a second skip is refused until a turn time after the player was cut off" with scenarios {
-  with_minute_turns(() => {
-    (_, _, watch) = start_timed_game()
-    skip_bo_and_try_again(watch)
-    watch.wait_until(69.5s)
+  with_server(turn_time: 1m, () => {
+    game = start_game(["ann", "bo"])
+    skip_bo_and_try_again(game)
+    game.wait_until(69.5s)
     expect say("ann", "skip") == "No: bo has 1 second to come back.\n"
-    watch.wait_until(71s)
+    game.wait_until(71s)
     heard = say("ann", "skip")
     expect heard.starts_with("ann skips bo.\nbo leaves shed.\n")
     expect heard.contains("Game over: ann wins.\n")
@@ -1269,31 +1249,31 @@ test "a second skip is refused until a turn time after the player was cut off" w
 }
 
 test "a player who rejoins and is cut off again can be skipped once more" with scenarios {
-  with_minute_turns(() => {
-    (_, bo_key, watch) = start_timed_game()
-    skip_bo_and_try_again(watch)
-    watch.wait_until(30.5s)
-    shown = say("bo", bo_key)
+  with_server(turn_time: 1m, () => {
+    game = start_game(["ann", "bo"])
+    skip_bo_and_try_again(game)
+    game.wait_until(30.5s)
+    shown = say("bo", game.key("bo"))
     expect shown.contains("Round 4 of 12\n") and shown.contains("bo has 6 fruit; ladder 1 at d6")
     expect shown.ends_with("Your turn, bo: plant, swing or pass. You have 45 seconds.\n")
 
-    watch.wait_until(35s)
+    game.wait_until(35s)
     cut_off("bo", "ann")
-    watch.wait_until(36s)
+    game.wait_until(36s)
     expect say("ann", "skip").starts_with("ann skips bo.\nbo passes.\n")
     _ = say("ann", "pass\npass")
-    watch.wait_until(40.5s)
+    game.wait_until(40.5s)
     expect say("ann", "skip") == "No: bo has 55 seconds to come back.\n"
   })
 }
 
 test "a turn that runs out doesn't count as the one that may be skipped" with scenarios {
-  with_minute_turns(() => {
-    (_, _, watch) = start_timed_game()
+  with_server(turn_time: 1m, () => {
+    game = start_game(["ann", "bo"])
     _ = say("ann", "pass")
-    watch.wait_until(50s)
+    game.wait_until(50s)
     cut_off("bo", "ann")
-    watch.wait_until(62s)
+    game.wait_until(62s)
     expect hear("ann").starts_with("bo is out of time.\nbo passes.\n")
     expect say("ann", "skip").starts_with("ann skips bo.\nbo passes.\n")
   })
@@ -1320,13 +1300,10 @@ test "a move that arrives in time counts, however far behind the server is" (
   preludes: Preludes,
   has_computer: Bool,
 ) with scenarios {
-  with_minute_turns(() => {
-    seat(["ann", "bo"])
-    if has_computer { _ = say("ann", "bot robo") }
-    watch = Stopwatch.start()
-    _ = say("ann", "start 7")
+  with_server(turn_time: 1m, () => {
+    game = start_game(["ann", "bo"], bot: if has_computer { "robo" } else { none })
     earlier_lines = preludes.map(prelude => "{prelude.name}\n").join("")
-    heard = say_in_time("ann", "{earlier_lines}plant e3 g5 h1", watch, lead, lag)
+    heard = say_in_time("ann", "{earlier_lines}plant e3 g5 h1", game.watch, lead, lag)
     expect heard.contains("ann plants ") and not heard.contains("out of time")
   })
 }
@@ -1336,53 +1313,54 @@ test "a key that arrives in time counts, however far behind the server is" (
   lag: Lag,
   is_connection_new: Bool,
 ) with scenarios {
-  with_minute_turns(() => {
-    (_, bo_key, _) = start_timed_game()
+  with_server(turn_time: 1m, () => {
+    game = start_game(["ann", "bo"])
     cut_off("bo", "ann")
     watch = Stopwatch.start()
     _ = say("ann", "pass")
     if not is_connection_new { _ = hear("bo") }
-    expect say_in_time("bo", bo_key, watch, lead, lag).contains("bo is back.\nRound 1 of 12\n")
+    expect say_in_time("bo", game.key("bo"), watch, lead, lag)
+      .contains("bo is back.\nRound 1 of 12\n")
   })
 }
 
 test "a skip doesn't overtake a key that arrived in time" with scenarios {
-  with_minute_turns(() => {
-    (_, bo_key, watch) = start_timed_game()
+  with_server(turn_time: 1m, () => {
+    game = start_game(["ann", "bo"])
     cut_off("bo", "ann")
     _ = hear("bo")
-    watch.wait_until(30s)
+    game.wait_until(30s)
     _ = say("ann", "pass")
-    watch.wait_until(50s)
+    game.wait_until(50s)
     scenarios.main_host().pause(15s)
     _ = say("ann", "skip")
-    _ = say("bo", "start\nrooms\n{bo_key}")
-    watch.wait_until(66s)
+    _ = say("bo", "start\nrooms\n{game.key("bo")}")
+    game.wait_until(66s)
     expect hear("ann") == "bo is back.\nNo: bo is still connected.\n"
   })
 }
 
 test "a skip from a client that has no seat, or loses it, can't stop the clocks" with scenarios {
-  with_minute_turns(() => {
-    (_, bo_key, watch) = start_timed_game()
+  with_server(turn_time: 1m, () => {
+    game = start_game(["ann", "bo"])
     for name in ["cy", "bo-again"] { _ = hear(name) }
-    watch.wait_until(10s)
+    game.wait_until(10s)
     scenarios.main_host().pause(5s)
     _ = say(each("cy", "bo"), "skip\nskip")
-    _ = say("bo-again", bo_key)
-    watch.wait_until(61.5s)
+    _ = say("bo-again", game.key("bo"))
+    game.wait_until(61.5s)
     expect hear("ann").contains("ann is out of time.\n")
   })
 }
 
 test "the clock doesn't wait for the lines of a client that has stopped reading" with scenarios {
-  with_minute_turns(() => {
-    (ann_key, _, watch) = start_timed_game()
-    watch.wait_until(50s)
+  with_server(turn_time: 1m, () => {
+    game = start_game(["ann", "bo"])
+    game.wait_until(50s)
     deaf = net.connect("127.0.0.1", scenarios.port) catch e { panic("{e}") }
-    lines = "{each(ann_key, "rooms")}\n{"rules\n".repeat(200)}"
+    lines = "{each(game.key("ann"), "rooms")}\n{"rules\n".repeat(200)}"
     deaf.add(lines.bytes) catch e { panic("{e}") }
-    watch.wait_until(61.5s)
+    game.wait_until(61.5s)
     expect hear("bo").contains("ann is out of time.\n")
   })
 }
@@ -1402,7 +1380,7 @@ fn pass_to_the_end(names: [Str]) -> List<Text> {
 }
 
 test "two players who are left from four take turns to lead" with scenarios {
-  with_minute_turns(() => {
+  with_server(turn_time: 1m, () => {
     start_game(["ann", "bo", "cy", "di"])
     for name in ["ann", "bo"] { _ = say(name, "leave") }
     expect pass_to_the_end(["cy", "di"]) == List<Text>.filled_by(12, i => ["cy di", "di cy"][i % 2])
@@ -1410,7 +1388,7 @@ test "two players who are left from four take turns to lead" with scenarios {
 }
 
 test "the lead moves on from a leader who has left" with scenarios {
-  with_minute_turns(() => {
+  with_server(turn_time: 1m, () => {
     start_game(["ann", "bo", "cy"])
     _ = say("ann", "pass\nleave")
     orders = pass_to_the_end(["bo", "cy"])
@@ -1420,7 +1398,7 @@ test "the lead moves on from a leader who has left" with scenarios {
 }
 
 test "a player who leaves before making a round's first move isn't its leader" with scenarios {
-  with_minute_turns(() => {
+  with_server(turn_time: 1m, () => {
     names = ["ann", "bo", "cy", "di"]
     start_game(names)
     for name in names { _ = say(name, "pass") }
