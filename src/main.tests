@@ -1,76 +1,14 @@
 // These tests run the real main on a simulated network and clock.
 import net
 import tasks
-import server/scenarios { checkpoint, close, send_sigterm, wait, write_bytes }
+import server/scenarios { close, wait, write_bytes }
 import ./game { Game }
 import ./layout
 import ./view
-
-// With no turn time, the server uses its default.
-fn with_server(turn_time: Duration? = none, scenario: fn()) {
-  var settings = "--listen 127.0.0.1:{scenarios.port}"
-  if turn_time is some(time) { settings.add(" --turn-time {time}") }
-  scenarios.run(main, settings: settings.words().list(), scenario)
+import ./scenes/support {
+  StartedGame, Stopwatch, cut_off, hear, join, round_2_begins, say, seat, start_game, with_server,
+  your_turn_ann,
 }
-
-// Sends a line on the named connection, which stays open, and returns what arrives.
-fn say(connection: Str, line: Str) -> Text {
-  write_bytes(connection, "{line}\n", 1s).bytes().utf8_lossy()
-}
-
-fn hear(connection: Str) -> Text { write_bytes(connection, "", 1s).bytes().utf8_lossy() }
-
-// Returns once the server has noticed, and the listener has heard of it.
-fn cut_off(name: Str, listener: Str) {
-  close(name)
-  expect hear(listener)
-    .ends_with("{name} is cut off, and has until their next turn ends to rejoin.\n")
-}
-
-// Talking takes a little time, so a long test counts its waits from one moment.
-data Stopwatch { started_ms: Int }
-
-fn Stopwatch.start() -> Stopwatch { Stopwatch { started_ms: checkpoint().at } }
-
-fn Stopwatch.elapsed(self) -> Duration { Duration.from_ms(checkpoint().at - @started_ms) }
-
-// A wait of over ten minutes would jump the clock, and skip some of the server's checks of it.
-fn Stopwatch.wait_until(self, elapsed: Duration) {
-  while @elapsed() < elapsed { wait(min(elapsed - @elapsed(), 10m)) }
-}
-
-// Seats a player from a connection of the same name. Returns the line that gets their seat back.
-fn join(name: Str, room: Str = "shed") -> Text {
-  greeting = say(name, "join {room} {name}")
-  expect greeting.contains("{name} joins {room}.")
-  rest = greeting.cut_text("type: ").1 else panic("{name} wasn't given a key")
-  rest.lines()[0]
-}
-
-// The players join in order, and are left with nothing to hear.
-fn seat(names: [Str], room: Str = "shed") -> ignorable Map<Text, Text> {
-  keys = Map.of(names, name => (Text(name), join(name, room)))
-  for name in names[..names.size - 1] { _ = hear(name) }
-  keys
-}
-
-type StartedGame { keys: Map<Text, Text>, watch: Stopwatch }
-
-// Starts a game in orchard 7, which src/view.tests shows. Any computer player sits last, and `bot`
-// is what follows that word in its command.
-fn start_game(names: [Str], bot: Str? = none, room: Str = "shed") -> ignorable StartedGame {
-  keys = seat(names, room)
-  if bot is some(words) { _ = say(names[0], "bot {words}") }
-  watch = Stopwatch.start()
-  expect say(names[0], "start 7").starts_with("The game begins, in orchard 7.\nRound 1 of 12\n")
-  for name in names[1..] { expect hear(name).ends_with("Waiting for {names[0]}.\n") }
-  StartedGame { keys, watch }
-}
-
-// The line that gets this player's seat back.
-fn StartedGame.key(self, name: Str) -> Text { @keys.get(name) else panic("{name} isn't playing") }
-
-fn StartedGame.wait_until(self, elapsed: Duration) { @watch.wait_until(elapsed) }
 
 test "players hear who comes and goes in their own room" with scenarios {
   with_server(() => {
@@ -102,146 +40,6 @@ test "of five who join at once, four get a seat" with scenarios {
     replies = simulate(only: [], () => tasks.map_index(5, i => say("p{i}", "join shed p{i}")))
     expect replies.count(reply => reply.contains("No: that room already has 4 players.")) == 1
     expect replies.count(reply => reply.contains(" joins shed.")) == 4
-  })
-}
-
-test "a typo is forgiven, even as the first line" with scenarios {
-  with_server(() => {
-    expect say("ann", "\r\nhelp\r").contains("join ROOM NAME")
-    expect say("ann", "dance") == "No: that isn't a command. Type help for the list.\n"
-
-    expect say("cy", "hello").ends_with("No: that isn't a command. Type help for the list.\n")
-    expect say("cy", "join barn cy").starts_with("cy joins barn.")
-  })
-}
-
-// The replies to a line and then a join, without any key. It quits, so that it leaves no seat
-// taken.
-fn replies_to(connection: Str, line: [u8]) -> Text {
-  heard = write_bytes(connection, concat([line, "\r\njoin shed ann\r\nquit\r\n"]), 1s)
-    .bytes()
-    .utf8_lossy()
-  heard.lines().filter(reply => not reply.starts_with("If you're cut off")).join("\n")
-}
-
-fn same_replies_first_or_later(line: [u8]) -> Text {
-  _ = hear("first")
-  _ = say("later", "help")
-  replies = replies_to("first", line)
-  expect replies == replies_to("later", line)
-  replies
-}
-
-test "any line gets the same reply as the first as it does later" (line: List<u8>) with scenarios {
-  // A web request doesn't, and has its own test.
-  if line.lower_ascii().contains("http/") { return }
-  with_server(() => { _ = same_replies_first_or_later(line) })
-}
-
-test "a join gets the same reply as the first line as it does later" with scenarios {
-  with_server(() => {
-    expect same_replies_first_or_later("join - -").starts_with("- joins -.")
-  })
-}
-
-test "telnet's negotiation, or a typo that looks a little like the web, is only refused"
-    with scenarios {
-  negotiation: List<u8> = [0xff, 0xfd, 0x03, 0xff, 0xfb, 0x18, 0xff, 0xfb, 0x20]
-  line = each<List<u8>>(
-    concat([negotiation, "help"]),
-    concat(["GET HELP"]),
-    concat(["CONNECT shed ann"]),
-    concat(["jion /shed ann"]),
-    concat(["does this speak HTTP/1.1"]),
-  )
-  with_server(() => {
-    replies = same_replies_first_or_later(line)
-    expect replies.starts_with("No: that isn't a command.") and replies.contains("ann joins shed.")
-  })
-}
-
-test "a web request is closed, and its body isn't run" with scenarios {
-  with_server(() => {
-    _ = say("cy", "join barn cy")
-    opening = each<Text>(
-      "POST / HTTP/1.1",
-      "PROPFIND /a?b HTTP/1.0",
-      "\r\nPOST / HTTP/1.1",
-      "post / http/1.1",
-      "GET /{"a".repeat(300)} HTTP/1.1",
-    )
-    request = "{opening}\r\nContent-Length: 13\r\n\r\njoin barn di\n"
-    split = each(0, 2, 9)
-    _ = write_bytes("di", request[..split], 1s)
-    reply = write_bytes("di", request[split..], 1s)
-    expect reply.is_closed() and not reply.bytes().contains("joins")
-    expect hear("cy") == ""
-  })
-}
-
-test "a command that's misused is forgiven, even as the first line" with scenarios {
-  with_server(() => {
-    expect say("ann", "join shed").ends_with("No: write it as: join ROOM NAME\n")
-    expect say("ann", "join shed ann").starts_with("ann joins shed.")
-  })
-}
-
-test "a line may have 256 bytes, and no more" with scenarios {
-  with_server(() => {
-    expect say("ann", "rooms".pad_end(256)).contains("No room has a free seat.")
-    expect say("ann", "rooms".pad_end(257)) == "That line was too long.\n"
-  })
-}
-
-test "quitting, or an endless line, ends the connection and frees the seat" with scenarios {
-  with_server(() => {
-    seat(["ann", "bo"])
-    (line, goodbye) = each(("quit\n", "Goodbye.\n"), ("x".repeat(300), "That line was too long.\n"))
-    reply = write_bytes("bo", "{line}", 1s)
-    expect reply.bytes().ends_with(goodbye) and reply.is_closed()
-    expect hear("ann") == "bo leaves shed.\n"
-  })
-}
-
-test "ten minutes of silence only drop a client that has no seat" with scenarios {
-  with_server(() => {
-    seat(["ann"])
-    _ = say("bo", "help")
-    wait(590s)
-    expect hear("bo") == ""
-    wait(10s)
-    expect hear("bo") == "You were silent for too long.\n"
-    expect say("ann", "leave") == "ann leaves shed.\n"
-  })
-}
-
-test "a line that's left unfinished for ten minutes ends even a seated connection" with scenarios {
-  with_server(() => {
-    seat(["ann", "bo"])
-    _ = write_bytes("ann", "sta", 1s)
-    wait(590s)
-    expect hear("bo") == ""
-    wait(10s)
-    expect hear("bo") == "ann leaves shed.\n"
-  })
-}
-
-// The simulated network loses no packets, so slow/dead_network.py tests what this does.
-test "a connection gets a limit on what goes unacknowledged" with scenarios {
-  with_server(() => {
-    seat(["ann"])
-    expect Sockets.set_option(what: :user_timeout, value: :time(65s)) returned :done
-  })
-}
-
-test "a shutdown doesn't wait for an idle player" with scenarios {
-  with_server(() => {
-    seat(["ann"])
-    since = checkpoint()
-    send_sigterm()
-    expect since.exit_codes() == [0]
-    expect checkpoint().at - since.at < 1000
-    expect hear("ann") == "The server is shutting down.\n"
   })
 }
 
@@ -428,20 +226,6 @@ test "a player who stops partway through a line loses the turn, but not the seat
     wait(181s)
     expect hear("bo").starts_with("ann is out of time.\nann passes.\n")
     expect say("ann", "ets").contains("::: ann has 0 fruit")
-  })
-}
-
-// Each of bo's games sends ann a board, until her connection is full.
-test "a player who stops reading doesn't hold up the others, and loses the seat" with scenarios {
-  with_server(() => {
-    seat(["ann"])
-    for _ in 0..50 {
-      expect say("bo", "join shed bo\nstart 7\nleave").ends_with("bo leaves shed.\n")
-    }
-
-    expect say("bo", "join shed bo").contains("Seated: ann, bo.")
-    wait(1m)
-    expect hear("bo") == "ann leaves shed.\n"
   })
 }
 
@@ -701,88 +485,6 @@ test "a thousand games with nobody connected are kept, and no more" with scenari
   })
 }
 
-test "a player who is silent for 30 minutes with no game loses the seat" with scenarios {
-  with_server(turn_time: 1m, () => {
-    watch = Stopwatch.start()
-    seat(["ann"])
-    watch.wait_until(10m)
-    seat(["bo"])
-    watch.wait_until(30m - 2s)
-    expect hear("ann").ends_with("Type start when everyone is here.\n")
-
-    watch.wait_until(30m + 1s)
-    reply = write_bytes("ann", "", 1s)
-    expect reply.bytes().utf8_lossy() == "You were silent for too long.\n" and reply.is_closed()
-    expect hear("bo") == "ann leaves shed.\n"
-    expect say("bo", "rooms") == "Rooms with a free seat:\n  shed: bo\n"
-  })
-}
-
-test "silence during a game doesn't count, however long the game is" with scenarios {
-  turn_time = each(1m, 1h)
-  with_server(turn_time, () => {
-    game = start_game(["ann", "bo"])
-    game.wait_until(turn_time * 24 + 30m - 2s)
-    for name in ["ann", "bo"] { expect hear(name).ends_with("Type start to play again.\n") }
-
-    // Each of the 24 turns may have run a second over.
-    game.wait_until(turn_time * 24 + 30m + 25s)
-    for name in ["ann", "bo"] {
-      expect hear(name).ends_with("You were silent for too long.\n")
-    }
-
-    expect say("cy", "rooms").contains("No room has a free seat.")
-  })
-}
-
-// What can happen while ann sits in the shed, and whether it restarts the count of her silence.
-table Stir  | who: Str | line: Str                      | restarts: Bool {
-  command   | "ann"    | "rooms"                        | true
-  refusal   | "ann"    | "pass"                         | true
-  typo      | "ann"    | "dance"                        | true
-  blank     | "ann"    | ""                             | true
-  arrival   | "bo"     | "join shed bo"                 | false
-  chatter   | "bo"     | "board"                        | false
-  departure | "bo"     | "leave"                        | false
-  game      | "bo"     | "join shed bo\nstart 7\nleave" | true
-}
-
-type Sevens = Int where 0 <= it <= 4
-type Stirs = List<(Sevens, Stir)> where it.size <= 8
-
-test "a seat is lost 30 minutes after its player's last line or game, whatever else happens" (
-  stirs: Stirs,
-) with scenarios {
-  with_server(() => {
-    var silence = Stopwatch.start()
-    seat(["ann"])
-    for (sevens, stir) in stirs {
-      if silence.elapsed() + 7m * sevens < 29m { wait(7m * sevens) }
-      _ = hear("bo")  // If he has been disconnected, his next line opens a new connection.
-      if stir.restarts { silence = Stopwatch.start() }
-      _ = say(stir.who, stir.line)
-    }
-
-    silence.wait_until(30m - 2s)
-    expect not write_bytes("ann", "", 1s).is_closed()
-    silence.wait_until(30m + 1s)
-    expect hear("ann").ends_with("You were silent for too long.\n")
-  })
-}
-
-test "a line that's never finished doesn't keep a seat, however slowly it's typed" with scenarios {
-  with_server(() => {
-    seat(["ann"])
-    for _ in 0..3 {
-      wait(9m)
-      expect not write_bytes("ann", "x", 1s).is_closed()
-    }
-
-    wait(3m)
-    expect hear("ann") == "You were silent for too long.\n"
-  })
-}
-
 test "a hint is for the mover alone, says what test would, and changes nothing" with scenarios {
   with_server(turn_time: 1m, () => {
     expect say("ann", "hint").ends_with("No: you need a seat first. Type join ROOM NAME.\n")
@@ -805,8 +507,6 @@ test "a hint is for the mover alone, says what test would, and changes nothing" 
     expect hear("bo") == ""
   })
 }
-
-const your_turn_ann = "Your turn, ann: plant, swing or pass. You have 60 seconds.\n"
 
 test "help lists the commands for computer players and hints" with scenarios {
   with_server(() => {
@@ -952,20 +652,6 @@ test "a room closes when the clock takes its last person's seat" with scenarios 
   })
 }
 
-test "a computer player is never silent, but goes with the last person who is" with scenarios {
-  with_server(turn_time: 1m, () => {
-    seat(["ann"])
-    watch = Stopwatch.start()
-    _ = say("ann", "bot robo")
-    watch.wait_until(10m)
-    _ = say("bo", "join shed bo")
-    watch.wait_until(30m + 1s)
-    expect say("cy", "rooms").ends_with("  shed: robo (easy), bo\n")
-    watch.wait_until(40m + 1s)
-    expect say("di", "rooms").contains("No room has a free seat.")
-  })
-}
-
 test "a computer player moves when the person before it leaves" with scenarios {
   with_server(turn_time: 1m, () => {
     seat(["ann"])
@@ -1013,8 +699,6 @@ test "people who seat or drop computer players at once are taken one at a time" 
 test "help lists skip" with scenarios {
   with_server(() => { expect say("ann", "help").contains("\n  skip  ") })
 }
-
-const round_2_begins = "Round 2 begins. Newly ripe: 4 high at e7, 2 low at e7, 2 low at k8.\n"
 
 test "a skip ends just one turn of a player who's cut off, and the next has its full time"
     with scenarios {
