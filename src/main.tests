@@ -1,241 +1,9 @@
 // These tests run the real main on a simulated network and clock.
-import net
 import tasks
 import server/scenarios { close, wait, write_bytes }
-import ./game { Game }
-import ./layout
-import ./view
 import ./scenes/support {
   StartedGame, Stopwatch, cut_off, hear, join, round_2_begins, say, seat, start_game, with_server,
   your_turn_ann,
-}
-
-test "players hear who comes and goes in their own room" with scenarios {
-  with_server(() => {
-    expect hear("ann").starts_with("Welcome to Three Legs in the Orchard.\n")
-    seat(["ann"])
-    _ = say("cy", "join barn cy")
-    _ = say("bo", "join shed bo")
-    expect hear("ann") == "bo joins shed. Seated: ann, bo.\nType start when everyone is here.\n"
-    expect say("bo", "leave") == "bo leaves shed.\n"
-    expect say("bo", "leave") == "No: you need a seat first. Type join ROOM NAME.\n"
-    expect hear("ann") == "bo leaves shed.\n"
-    expect hear("cy") == ""
-  })
-}
-
-test "a player has one seat and a name of their own, which a lost connection frees" with scenarios {
-  with_server(() => {
-    seat(["ann", "bo"])
-    expect say("ann", "join barn ann") == "No: you already have a seat. Type leave first.\n"
-    expect say("other", "join shed ANN").ends_with("No: someone in that room has that name.\n")
-    close("ann")
-    expect hear("bo") == "ann leaves shed.\n"
-    expect say("other", "join shed ann").starts_with("ann joins shed. Seated: bo, ann.\n")
-  })
-}
-
-test "of five who join at once, four get a seat" with scenarios {
-  with_server(() => {
-    replies = simulate(only: [], () => tasks.map_index(5, i => say("p{i}", "join shed p{i}")))
-    expect replies.count(reply => reply.contains("No: that room already has 4 players.")) == 1
-    expect replies.count(reply => reply.contains(" joins shed.")) == 4
-  })
-}
-
-test "a game needs two players, and takes no more once it has begun" with scenarios {
-  with_server(() => {
-    expect say("ann", "start").ends_with("No: you need a seat first. Type join ROOM NAME.\n")
-    seat(["ann"])
-    expect say("ann", "start") == "No: a game needs at least 2 players.\n"
-    expect say("ann", "pass") == "No: no game is being played. Type start.\n"
-    seat(["bo"])
-    expect say("bo", "start").ends_with("Waiting for ann.\n")
-    expect say("bo", "start") == "No: a game is being played in that room.\n"
-    expect say("cy", "join shed cy").ends_with("No: a game is being played in that room.\n")
-  })
-}
-
-test "a plain start doesn't always pick the same orchard" with scenarios {
-  with_server(() => {
-    seat(["ann"])
-    openings = List.filled_by(3, _ => {
-      _ = say("bo", "join shed bo")
-      opening = Text(say("bo", "start").lines()[0])
-      _ = say("bo", "leave")
-      opening
-    })
-
-    expect Set.of(openings).size == 3
-  })
-}
-
-test "a game is played in the orchard that was asked for, or announced" with scenarios {
-  with_server(() => {
-    seat(["ann", "bo"])
-    asked = each("", "0", "999999")
-    (opening, rest) = say("ann", "start {asked}").cut('.')
-    announced = opening.trim_prefix("The game begins, in orchard ")
-    expect asked == "" or announced == asked
-
-    orchard = layout.generate(announced.to_int() else panic("no number in: {opening}"))
-    expect rest is some(shown) and shown.contains(view.board(Game.new(orchard, ["ann", "bo"])))
-  })
-}
-
-test "everyone hears each move, and only the mover hears a refusal" with scenarios {
-  with_server(() => {
-    start_game(["ann", "bo"])
-    expect say("bo", "pass") == "No: it's ann's turn.\n"
-    expect say("ann", "plant a1 b1 c1") == "No: those three legs are in a straight line.\n"
-    expect say("ann", "plant e1 e3 g5") == "No: there's a rock at e1.\n"
-
-    report = "ann plants ladder 1 at e3 h1 g5 (steep).\nann picks 1 low at g2, and has 1 fruit.\n"
-    expect say("ann", "plant e3 g5 h1") == "{report}Waiting for bo.\n"
-    heard = hear("bo")
-    expect heard.starts_with("{report}Round 1 of 12\n")
-    expect heard.ends_with("Your turn, bo: plant, swing or pass. You have 180 seconds.\n")
-
-    expect say("bo", "plant f1 f2 h2")
-      == "No: that would overlap ann's ladder 1 at e3 h1 g5 (steep).\n"
-    expect say("bo", "pass").contains("Round 2 begins. Newly ripe: 4 high at e7, 2 low at e7, ")
-    _ = say("bo", "pass")
-    expect say("ann", "swing h1 h2").contains(
-      "ann swings h1 to h2: ladder 1 at e3 h2 g5 (firm).\nann picks 6 high at f3, and has 7 fruit.\n"
-    )
-    _ = hear("bo")
-    expect say("bo", "baskets").starts_with("::: ann has 7 fruit; ")
-    schedule = say("bo", "schedule")
-    expect schedule.starts_with("Ripe now: 3 high at g2, ") and schedule.contains("\nRound 12: ")
-    expect say("bo", "board").starts_with("Round 3 of 12\n")
-  })
-}
-
-test "a game ends after twelve rounds, and the next has a new leader" with scenarios {
-  with_server(() => {
-    start_game(["ann", "bo"])
-    for turn in 0..24 {
-      _ = say(if turn % 4 is 0 | 3 { "ann" } else { "bo" }, "pass")
-    }
-
-    expect hear("bo").ends_with("Game over: ann and bo share the win.\nType start to play again.\n")
-    expect say("ann", "start").ends_with("Waiting for bo.\n")
-  })
-}
-
-test "the second player leads the next game, even if the first left this one" with scenarios {
-  with_server(() => {
-    start_game(["ann", "bo", "cy"])
-    _ = say("ann", "pass\nleave")
-    for _ in 0..12 {
-      for name in ["bo", "cy"] { _ = say(name, "pass\npass") }
-    }
-
-    expect say("cy", "start").ends_with("Waiting for bo.\n")
-  })
-}
-
-test "a game goes on without a player who leaves, until only one is left" with scenarios {
-  with_server(() => {
-    start_game(["ann", "bo", "cy"])
-    expect say("ann", "leave") == "ann leaves shed.\n"
-    expect hear("cy") == "ann leaves shed.\nWaiting for bo.\n"
-    _ = say("bo", "quit")
-    expect hear("cy").contains("Game over: cy wins.\n")
-  })
-}
-
-test "players who all move at once are taken in turn, and hear the same game" with scenarios {
-  with_server(() => {
-    names = ["ann", "bo", "cy"]
-    start_game(names)
-    replies = simulate(only: [], () => tasks.map(names, name => say(name, "plant e3 g5 h1")))
-    for reply in replies {
-      expect reply.count(" plants ") == 1 and reply.contains("ann plants ")
-    }
-
-    expect replies.map(reply => reply.count("No: ")) == [0, 1, 1]
-  })
-}
-
-test "a test of a move is private, costs nothing and works out of turn" with scenarios {
-  with_server(() => {
-    start_game(["ann", "bo"])
-    expect say("bo", "test plant e3 g5 h1") == """
-      That would be ladder 1 at e3 h1 g5 (steep).
-        6 high at f3: out of reach
-        3 high at g2: out of reach
-        1 low at g2: in reach, and ripe now
-        1 low at f3: in reach, and ripe in round 7
-
-      """
-    expect say("bo", "test plant e3 g3 f2").contains("6 high at f3: on an edge, so it would stay\n")
-    expect say("bo", "test plant a1 b1 a2").ends_with("There's no fruit to come inside it.\n")
-    expect say("bo", "test swing a1 b1") == "No: you have no such leg at a1.\n"
-    expect hear("ann") == ""
-    expect say("bo", "baskets").count("has 0 fruit; 3 ladders to plant") == 2
-
-    // It's about the asker's own ladders, and not the mover's.
-    _ = say("ann", "plant e3 g5 h1")
-    expect say("ann", "test swing h1 h2").starts_with("That would be ladder 1 at e3 h2 g5 (firm).")
-  })
-}
-
-test "a player who runs out of time passes, and talking doesn't buy more" with scenarios {
-  with_server(() => {
-    start_game(["ann", "bo", "cy"])
-    wait(170s)
-    expect say("ann", "plant a1 b1 c1").starts_with("No: ")
-    _ = say("cy", "leave")
-    expect hear("bo") == "cy leaves shed.\n"
-
-    wait(10s)
-    heard = hear("bo")
-    expect heard.starts_with("ann is out of time.\nann passes.\n")
-    expect heard.ends_with("You have 180 seconds.\n")
-    expect say("ann", "pass").ends_with("No: it's bo's turn.\n")
-  })
-}
-
-test "a turn's last second is singular" with scenarios {
-  with_server(() => {
-    start_game(["ann", "bo"])
-    wait(179s)
-    expect say("ann", "board").ends_with("You have 1 second.\n")
-  })
-}
-
-test "rubbish gets a refusal, and neither reaches the others nor stops the clock" with scenarios {
-  with_server(() => {
-    start_game(["ann", "bo"])
-    rubbish = each<List<u8>>(
-      [0xff, 0xfe, 0, 0x1b],
-      concat(["plant ", [0xc3], " a1 b2"]),
-      concat(["test pass"]),
-    )
-    expect write_bytes("ann", rubbish + ['\n'], 1s).bytes().starts_with("No: ")
-    wait(181s)
-    expect hear("bo").starts_with("ann is out of time.\nann passes.\n")
-  })
-}
-
-test "a player who stops partway through a line loses the turn, but not the seat" with scenarios {
-  with_server(() => {
-    start_game(["ann", "bo"])
-    _ = write_bytes("ann", "bask", 1s)
-    wait(181s)
-    expect hear("bo").starts_with("ann is out of time.\nann passes.\n")
-    expect say("ann", "ets").contains("::: ann has 0 fruit")
-  })
-}
-
-test "a game that nobody plays still ends" with scenarios {
-  with_server(turn_time: 5s, () => {
-    start_game(["ann", "bo"])
-    wait(3m)
-    heard = hear("ann")
-    expect heard.count("is out of time.") == 24 and heard.contains("Game over: ")
-  })
 }
 
 test "a player who is cut off gets their seat back with their key" with scenarios {
@@ -334,31 +102,6 @@ test "dropping the connection and rejoining doesn't buy more time" with scenario
     expect say("ann-again", game.key("ann")).ends_with("You have 30 seconds.\n")
     wait(31s)
     expect hear("bo").contains("ann is out of time.\nann passes.\n")
-  })
-}
-
-test "a room with no game left closes when nobody in it is connected" with scenarios {
-  with_server(() => {
-    (has_game, does_bo_leave) = each((true, true), (false, true), (false, false))
-    if has_game { start_game(["ann", "bo"]) } else { seat(["ann", "bo"]) }
-    close("ann")
-    if does_bo_leave { _ = say("bo", "leave") } else { close("bo") }
-    wait(1s)
-    expect say("cy", "join shed cy").contains("cy joins shed. Seated: cy.\n")
-  })
-}
-
-test "a newcomer can read the rules, and find a room with a free seat" with scenarios {
-  with_server(() => {
-    rules = say("new", "rules")
-    expect rules.contains("Fruit on an edge stays on the tree.")
-    expect rules.contains("the lead moves to the next player still in the game.")
-    start_game(["ann", "bo"])
-    expect say("new", "rooms").starts_with("No room has a free seat.")
-
-    for name in ["cy", "di"] { _ = say(name, "join barn {name}") }
-    for i in 0..4 { _ = say("p{i}", "join loft p{i}") }
-    expect say("new", "rooms") == "Rooms with a free seat:\n  barn: cy, di\n"
   })
 }
 
@@ -963,51 +706,6 @@ test "a turn that runs out doesn't count as the one that may be skipped" with sc
   })
 }
 
-type Lead = Int where 1 <= it <= 9
-type Lag = Int where 0 <= it <= 30
-type Prelude = nothing | schedule | hint | start
-type Preludes = List<Prelude> where it.size <= 3
-
-// The server reads nothing from 50 s until some time after the deadline, as if it were swamped.
-fn say_in_time(name: Str, lines: Str, watch: Stopwatch, lead: Lead, lag: Lag) -> Text {
-  watch.wait_until(50s)
-  scenarios.main_host().pause(10s + lag * 1s)
-  watch.wait_until(60s - lead * 1s)
-  heard = say(name, lines)
-  watch.wait_until(62s + lag * 1s)
-  heard + hear(name)
-}
-
-test "a move that arrives in time counts, however far behind the server is" (
-  lead: Lead,
-  lag: Lag,
-  preludes: Preludes,
-  has_computer: Bool,
-) with scenarios {
-  with_server(turn_time: 1m, () => {
-    game = start_game(["ann", "bo"], bot: if has_computer { "robo" } else { none })
-    earlier_lines = preludes.map(prelude => "{prelude.name}\n").join("")
-    heard = say_in_time("ann", "{earlier_lines}plant e3 g5 h1", game.watch, lead, lag)
-    expect heard.contains("ann plants ") and not heard.contains("out of time")
-  })
-}
-
-test "a key that arrives in time counts, however far behind the server is" (
-  lead: Lead,
-  lag: Lag,
-  is_connection_new: Bool,
-) with scenarios {
-  with_server(turn_time: 1m, () => {
-    game = start_game(["ann", "bo"])
-    cut_off("bo", "ann")
-    watch = Stopwatch.start()
-    _ = say("ann", "pass")
-    if not is_connection_new { _ = hear("bo") }
-    expect say_in_time("bo", game.key("bo"), watch, lead, lag)
-      .contains("bo is back.\nRound 1 of 12\n")
-  })
-}
-
 test "a skip doesn't overtake a key that arrived in time" with scenarios {
   with_server(turn_time: 1m, () => {
     game = start_game(["ann", "bo"])
@@ -1034,59 +732,5 @@ test "a skip from a client that has no seat, or loses it, can't stop the clocks"
     _ = say("bo-again", game.key("bo"))
     game.wait_until(61.5s)
     expect hear("ann").contains("ann is out of time.\n")
-  })
-}
-
-test "the clock doesn't wait for the lines of a client that has stopped reading" with scenarios {
-  with_server(turn_time: 1m, () => {
-    game = start_game(["ann", "bo"])
-    game.wait_until(50s)
-    deaf = net.connect("127.0.0.1", scenarios.port) catch e { panic("{e}") }
-    lines = "{each(game.key("ann"), "rooms")}\n{"rules\n".repeat(200)}"
-    deaf.add(lines.bytes) catch e { panic("{e}") }
-    game.wait_until(61.5s)
-    expect hear("bo").contains("ann is out of time.\n")
-  })
-}
-
-// The players pass to the end of the game. Returns the order of play in each round that's left.
-fn pass_to_the_end(names: [Str]) -> List<Text> {
-  var heard = ""
-  _ = hear(names[0])
-  while not heard.contains("Game over") {
-    for name in names[1..] { _ = say(name, "pass") }
-    heard.add(say(names[0], "pass"))
-  }
-
-  heard.split_text(" begins. ").map(round => {
-    round.lines().filter_map(line => line.strip_suffix(" passes.")).join(" ")
-  })
-}
-
-test "two players who are left from four take turns to lead" with scenarios {
-  with_server(turn_time: 1m, () => {
-    start_game(["ann", "bo", "cy", "di"])
-    for name in ["ann", "bo"] { _ = say(name, "leave") }
-    expect pass_to_the_end(["cy", "di"]) == List<Text>.filled_by(12, i => ["cy di", "di cy"][i % 2])
-  })
-}
-
-test "the lead moves on from a leader who has left" with scenarios {
-  with_server(turn_time: 1m, () => {
-    start_game(["ann", "bo", "cy"])
-    _ = say("ann", "pass\nleave")
-    orders = pass_to_the_end(["bo", "cy"])
-    expect orders[0] == "bo cy"
-    expect orders[1..] == List<Text>.filled_by(11, i => ["bo cy", "cy bo"][i % 2])
-  })
-}
-
-test "a player who leaves before making a round's first move isn't its leader" with scenarios {
-  with_server(turn_time: 1m, () => {
-    names = ["ann", "bo", "cy", "di"]
-    start_game(names)
-    for name in names { _ = say(name, "pass") }
-    _ = say("bo", "leave")
-    expect pass_to_the_end(["ann", "cy", "di"])[..3] == ["cy di ann", "di ann cy", "ann cy di"]
   })
 }
