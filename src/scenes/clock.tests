@@ -91,6 +91,19 @@ test "a move that arrives in time counts, however far behind the server is" (
   })
 }
 
+test "the clock waits for a move behind 31 unanswered lines" {
+  with_server(turn_time: 1m, () => {
+    game = start_game(["ann", "bo"])
+    heard = say_in_time("ann", "{"hint\n".repeat(31)}plant e3 g5 h1", game.watch, 5, 5)
+    expect heard.count("Hint: ") == 31 and heard.contains("ann plants ")
+    expect not heard.contains("out of time")
+
+    news = hear("bo")
+    expect news.starts_with("ann plants ") and news.contains("\nRound 1 of 12\n")
+    expect not news.contains("out of time")
+  })
+}
+
 test "a key that arrives in time counts, however far behind the server is" (
   lead: Lead,
   lag: Lag,

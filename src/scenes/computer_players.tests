@@ -1,7 +1,9 @@
 // Seating computer players, and when they move.
 import tasks
 import server/scenarios { close }
-import ./support { StartedGame, hear, say, seat, start_game, with_server, your_turn_ann }
+import ./support {
+  StartedGame, hear, round_2_begins, say, seat, start_game, with_server, your_turn_ann,
+}
 
 with scenarios
 
@@ -123,6 +125,23 @@ test "a computer player moves when the person before it leaves" {
     heard = hear("bo")
     expect heard.starts_with("ann leaves shed.\nrobo plants ladder 1 at d4 h1 h6 (firm).\n")
     expect heard.ends_with("Your turn, bo: plant, swing or pass. You have 60 seconds.\n")
+  })
+}
+
+test "a person who leaves on their turn doesn't hear the computer player's moves that follow" {
+  with_server(turn_time: 1m, () => {
+    start_game(["ann", "bo"], bot: "robo hard")
+    _ = say("ann", "plant e3 g5 h1")
+    _ = hear("bo")
+    expect say("bo", "leave") == "bo leaves shed.\n"
+    heard = hear("ann")
+    expect heard.starts_with("""
+      bo leaves shed.
+      robo plants ladder 1 at g9 i5 l9 (firm).
+      {round_2_begins}robo plants ladder 2 at b7 f4 e8 (firm).
+      """)
+    expect heard.contains("robo has 8 fruit") and heard.ends_with(your_turn_ann)
+    expect hear("bo") == ""
   })
 }
 

@@ -1,6 +1,7 @@
 // What a connection may send, and how it ends.
+import net
 import server/scenarios { checkpoint, send_sigterm, wait, write_bytes }
-import ./support { hear, say, seat, with_server }
+import ./support { hear, key_in, say, seat, with_server, your_turn_ann }
 
 with scenarios
 
@@ -98,6 +99,23 @@ test "quitting, or an endless line, ends the connection and frees the seat" {
     reply = write_bytes("bo", "{line}", 1s)
     expect reply.bytes().ends_with(goodbye) and reply.is_closed()
     expect hear("ann") == "bo leaves shed.\n"
+  })
+}
+
+test "a client that closes only its sending side reads every answer, and can rejoin" {
+  with_server(turn_time: 1m, () => {
+    ann = net.connect("127.0.0.1", scenarios.port) catch e { panic("{e}") }
+    lines = "join shed ann\nbot robo hard\nstart 7\nplant e3 g5 h1\nhint\nbaskets\n"
+    ann.add(lines.bytes) catch e { panic("{e}") }
+    Net.shutdown(ann)
+    var heard = ""
+    while (ann.next() catch e { panic("{e}") }) is some(more) { heard.add(more.utf8_lossy()) }
+
+    expect heard.cut_text("Hint: plant g5 i2 k5\n").1 is some(baskets)
+      and baskets.contains("ann has 1 fruit")
+      and baskets.contains("robo has 8 fruit")
+    shown = say("ann", key_in(heard))
+    expect shown.contains("ann is back.\nRound 2 of 12\n") and shown.ends_with(your_turn_ann)
   })
 }
 

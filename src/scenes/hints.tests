@@ -27,6 +27,17 @@ test "a hint is for the mover alone, says what test would, and changes nothing" 
   })
 }
 
+test "hints and a move that are sent together are answered in order" {
+  with_server(turn_time: 1m, () => {
+    start_game(["ann", "bo"])
+    hint = "Hint: plant g9 i5 l9\n{say("ann", "test plant g9 i5 l9")}"
+    report = "ann plants ladder 1 at e3 h1 g5 (steep).\nann picks 1 low at g2, and has 1 fruit.\n"
+    expect say("ann", "hint\nplant e3 g5 h1\nhint")
+      == "{hint}{report}Waiting for bo.\nNo: it's bo's turn.\n"
+    expect hear("bo") == report + say("bo", "board")
+  })
+}
+
 test "following the hints beats an easy computer player, which leads the next game" {
   with_server(turn_time: 1m, () => {
     start_game(["ann"], bot: "robo")

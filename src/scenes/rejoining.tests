@@ -1,7 +1,7 @@
 // Keys, and how long a seat or a game is kept for players who are cut off.
 import tasks
 import server/scenarios { close, wait, write_bytes }
-import ./support { StartedGame, hear, join, say, start_game, with_server }
+import ./support { StartedGame, hear, join, say, seat, start_game, with_server }
 
 with scenarios
 
@@ -78,6 +78,24 @@ test "a wrong key, or one for another room, gets no seat and ends the connection
     reply = write_bytes("thief", "{guess}\npass\n", 1s)
     expect reply.bytes().ends_with("No: no seat in that room has that key.\n") and reply.is_closed()
     expect not hear("bo").contains("ann passes")
+  })
+}
+
+test "a key takes over a seat in a room with no game, but not for a client that has one" {
+  with_server(turn_time: 1m, () => {
+    key = join("ann")
+    seat(["bo"])
+    _ = hear("ann")
+    for line in [key, "rejoin shed 0"] {
+      expect say("bo", line) == "No: you already have a seat. Type leave first.\n"
+    }
+
+    _ = hear("ann-again")
+    expect say("ann-again", key) == "ann is back.\n"
+    expect hear("bo") == "ann is back.\n"
+    reply = write_bytes("ann", "", 1s)
+    expect reply.bytes().utf8_lossy() == "Your seat has moved to another connection.\n"
+    expect reply.is_closed()
   })
 }
 

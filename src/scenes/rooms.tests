@@ -79,6 +79,26 @@ test "a game needs two players, and takes no more once it has begun" {
   })
 }
 
+test "a line that's badly written is refused for that, even from a client with no seat" {
+  with_server(turn_time: 1m, () => {
+    start_game(["ann", "bo"])
+    _ = hear("cy")
+    expect say("cy", "start 1000000") == "No: orchards are numbered from 0 to 999999.\n"
+    expect say("cy", "start 7 8") == "No: write it as: start [ORCHARD]\n"
+    expect say("cy", "hint now") == "No: write it as: hint\n"
+  })
+}
+
+test "a start during a game is refused in private, and leaves the orchard as it was" {
+  with_server(turn_time: 1m, () => {
+    start_game(["ann", "bo"])
+    schedule = say("bo", "schedule")
+    expect say("bo", "start 8") == "No: a game is being played in that room.\n"
+    expect say("bo", "schedule") == schedule
+    expect hear("ann") == ""
+  })
+}
+
 test "a plain start doesn't always pick the same orchard" {
   with_server(() => {
     seat(["ann"])

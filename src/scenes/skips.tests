@@ -210,6 +210,23 @@ test "a second skip is refused until a turn time after the player was cut off" {
   })
 }
 
+test "a second skip is refused even if it's from another player" {
+  with_server(turn_time: 1m, () => {
+    game = start_game(["ann", "bo", "cy"])
+    game.wait_until(10s)
+    cut_off("cy", "ann")
+    for name in ["ann", "bo"] { _ = say(name, "pass") }
+    _ = hear("ann")
+    expect say("ann", "skip").starts_with("ann skips cy.\ncy passes.\n")
+    _ = say("bo", "pass")
+    _ = hear("ann")
+
+    game.wait_until(20.5s)
+    expect say("bo", "skip") == "No: cy has 50 seconds to come back.\n"
+    expect hear("ann") == ""
+  })
+}
+
 test "a player who rejoins and is cut off again can be skipped once more" {
   with_server(turn_time: 1m, () => {
     game = start_game(["ann", "bo"])

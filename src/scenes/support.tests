@@ -44,7 +44,11 @@ pub fn Stopwatch.wait_until(self, elapsed: Duration) {
 pub fn join(name: Str, room: Str = "shed") -> Text {
   greeting = say(name, "join {room} {name}")
   expect greeting.contains("{name} joins {room}.")
-  rest = greeting.cut_text("type: ").1 else panic("{name} wasn't given a key")
+  key_in(greeting)
+}
+
+pub fn key_in(greeting: Str) -> Text {
+  rest = greeting.cut_text("type: ").1 else panic("there's no key in: {greeting}")
   rest.lines()[0]
 }
 
