@@ -2,7 +2,6 @@
 // A change runs on a draft, so a command that's refused leaves everything as it was.
 import shared_state { KeyQueue, SharedState, Table, Tx, Visitor }
 import tasks
-import ./backlog
 import ./command { Command, Name }
 import ./game { Game }
 import ./room { ClientId, Notice, Refusal, Room }
@@ -13,8 +12,6 @@ pub const silence_goodbye: Str = "You were silent for too long."
 const max_deserted_games = 1000
 const max_rooms_listed = 50
 const rules: Str = embed "rules.txt"
-const clock_check_interval = 1s
-const catch_up_time = 50ms  // how long waiting lines get before the next look at them
 const output_added = tasks.Notify.new()
 pub const computer_awaited: tasks.Notify = tasks.Notify.new()
 
@@ -34,7 +31,6 @@ pub type Lobby {
   awaiting_computer: KeyQueue<Name> = KeyQueue(),  // rooms that no search has begun for
   clients_ever: Int = 0,
   deserted_games: Int = 0,  // how many games have nobody connected
-  keys_read_to: MonotonicTime = MonotonicTime.distant_past(),  // No earlier key is still unread.
 }
 
 fn Lobby.visit_tables(edit self, edit visitor: Visitor) {
@@ -44,7 +40,7 @@ fn Lobby.visit_tables(edit self, edit visitor: Visitor) {
 }
 
 pub fn new(turn_time: Duration) -> SharedState<Lobby> {
-  shared_state.new(Lobby { turn_time, keys_read_to: Clock.monotonic() }, Lobby.visit_tables)
+  shared_state.new(Lobby { turn_time }, Lobby.visit_tables)
 }
 
 pub fn Lobby.connect(edit self) -> ClientId {
@@ -64,9 +60,8 @@ pub fn Lobby.disconnect(edit self, edit tx: Tx, client: ClientId) {
 
 pub fn Lobby.is_seated(self, client: ClientId) -> Bool { @clients.at(client).room is not none }
 
-// Any line ends a silence, even one that's blank or refused, so this is a change of its own.
-pub fn Lobby.note_line(edit self, client: ClientId) {
-  @clients.at_to_edit(client).last_line = Clock.monotonic()
+pub fn Lobby.check_seated(self, client: ClientId) {
+  if not @is_seated(client) { fail Refusal.not_seated }
 }
 
 pub fn Lobby.run(edit self, edit tx: Tx, client: ClientId, request: Command) {
@@ -152,104 +147,38 @@ pub fn Lobby.must_wait_for_computer(self, client: ClientId) -> Bool {
   not outbox.is_last and room is some(name) and @rooms.at(name).awaits_computer()
 }
 
-// Ends the turns that run out and frees the seats of silent players, until the server stops.
-pub fn enforce_clocks() {
-  var due = Clock.monotonic() + clock_check_interval
-  while tasks.sleep(max(due - Clock.monotonic(), 0s)) is :woke {
-    now = Clock.monotonic()
-
-    // After a stall, a key may be on a connection that hasn't been accepted yet.
-    if now - due > catch_up_time { _ = tasks.sleep(catch_up_time) }
-    is_caught_up = end_overdue_turns(now)
-    free_silent_seats()
-    due = now + if is_caught_up { clock_check_interval } else { catch_up_time }
-  }
+pub fn Lobby.overdue_rooms(self, now: MonotonicTime) -> List<Name> {
+  @rooms.keys_where((_, room) => room.is_overdue(now))
 }
 
-// A turn stays open while a line that may have come before its deadline is waiting, either from the
-// mover or from a client that could be rejoining. Returns false if there's such a line.
-fn end_overdue_turns(now: MonotonicTime) -> Bool {
-  overdue =
-    shared_state.read(Shared, state => state.rooms.keys_where((_, room) => room.is_overdue(now)))
-  keys_read_to = note_keys_read(now)
-  var is_caught_up = keys_read_to == now
-  for name in overdue {
-    // A bug in one room mustn't stop the server.
-    read_to = tasks.isolated(() => end_turn_if_caught_up(name, keys_read_to)) catch why {
-      Log.line("the clock failed in room {name}: {why}")
-      continue
-    }
-
-    if read_to < now { is_caught_up = false }
-    if not tasks.yield_now() { break }
-  }
-
-  is_caught_up
+pub fn Lobby.client_of_mover(self, name: Name) -> ClientId? {
+  (try @rooms.get(name)).client_of_mover()
 }
 
-// Returns the time up to which the lines that could save this turn have been read.
-fn end_turn_if_caught_up(name: Name, keys_read_to: MonotonicTime) -> MonotonicTime {
-  mover = shared_state.read(Shared, state => (try state.rooms.get(name)).client_of_mover())
-  read_to = if mover is some(client) {
-    backlog.caught_up_to([client], keys_read_to)
-  } else {
-    keys_read_to
-  }
-
-  shared_state.change(Shared, (state, tx) => state.enforce_clock(edit tx, name, read_to))
-  read_to
-}
-
-fn note_keys_read(now: MonotonicTime) -> MonotonicTime {
-  clients = shared_state.read(Shared, state => state.clients_that_may_rejoin())
-  time = backlog.caught_up_to(clients, now)
-  shared_state.change(Shared, (state, _) => state.keys_read_to = time)
-  time
-}
-
-fn Lobby.clients_that_may_rejoin(self) -> List<ClientId> {
+pub fn Lobby.clients_that_may_rejoin(self) -> List<ClientId> {
   @clients.keys_where((_, client) => client.room is none and not client.outbox.is_last)
 }
 
-// Waits until any key that arrived a second ago or more has been read. Unless the server is behind,
-// the last check of the clocks has shown that already.
-pub fn wait_for_keys() {
-  time = Clock.monotonic() - clock_check_interval
-  while shared_state.read(Shared, state => state.keys_read_to) < time {
-    if tasks.sleep(catch_up_time) is not :woke { return }
-  }
-}
-
-fn free_silent_seats() {
-  now = Clock.monotonic()
-  for client in shared_state.read(Shared, state => state.silent_clients(now)) {
-    tasks.isolated(
-      () => shared_state.change(
-        Shared,
-        (state, tx) => state.dismiss_if_silent(edit tx, client, now),
-      )
-    ) catch why {
-      Log.line("couldn't free a silent player's seat: {why}")
-    }
-  }
-}
-
-fn Lobby.enforce_clock(edit self, edit tx: Tx, name: Name, time: MonotonicTime) {
+pub fn Lobby.enforce_clock(edit self, edit tx: Tx, name: Name, time: MonotonicTime) {
   if @rooms.has(name) and @rooms.at(name).is_overdue(time) {
     @change_room(edit tx, name, (room, notices) => room.enforce_clock(edit notices))
   }
+}
+
+pub fn Lobby.end_silence(edit self, client: ClientId) {
+  @clients.at_to_edit(client).last_line = Clock.monotonic()
 }
 
 fn Lobby.is_silent(self, client: Client, now: MonotonicTime) -> Bool {
   client.room is some(name) and @rooms.at(name).is_silence_too_long(client.last_line, now)
 }
 
-fn Lobby.silent_clients(self, now: MonotonicTime) -> List<ClientId> {
+pub fn Lobby.silent_clients(self, now: MonotonicTime) -> List<ClientId> {
   @clients.keys_where((_, client) => @is_silent(client, now))
 }
 
 // The seat is freed at once, or a game could start with it before the connection has closed.
-fn Lobby.dismiss_if_silent(edit self, edit tx: Tx, client: ClientId, now: MonotonicTime) {
+pub fn Lobby.dismiss_if_silent(edit self, edit tx: Tx, client: ClientId, now: MonotonicTime) {
   if @clients.get(client) is some(found) and @is_silent(found, now) {
     @dismiss(edit tx, client, silence_goodbye)
     @leave(edit tx, client)

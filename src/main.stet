@@ -3,7 +3,7 @@ import cli
 import net
 import tasks
 import server/listener
-import ./backlog { Backlogs }
+import ./clocks { Backlogs }
 import ./computers { HintPermits }
 import ./lobby { Shared }
 import ./talk
@@ -19,7 +19,7 @@ data Options is cli.Cli {
 fn main() {
   Options { listen: address, turn_time } = cli.read<Options>("orchard")
   with Shared = lobby.new(turn_time),
-      Backlogs = backlog.new(),
+      Backlogs = clocks.new_backlogs(),
       HintPermits = computers.new_permits() {
     has_listened = listener.serve(
       address.host,
@@ -28,7 +28,7 @@ fn main() {
       port => Console.line("listening on {address.line_with_port(port)}"),
       connection => talk.handle_connection(edit connection),
       talk.send_goodbye,
-      background: () => { _ = tasks.all(lobby.enforce_clocks, computers.play) },
+      background: () => { _ = tasks.all(clocks.enforce, computers.play) },
     )
     if not has_listened { tasks.quit(1) }
   }

@@ -2,7 +2,7 @@
 // The proofs stop at one room, so this is what checks that each client reaches the right one.
 import shared_state
 import tasks
-import ./backlog { Backlogs }
+import ./clocks { Backlogs }
 import ./command { Command }
 import ./computers
 import ./fixtures { orchard_7 }
@@ -246,7 +246,7 @@ fn World.act(edit self, person: Person, deed: Deed) {
 
 fn World.wait(edit self) {
   tasks.limit_waits(wait_seconds * 1s + 1ms, () => {
-    _ = tasks.all(lobby.enforce_clocks, computers.play)
+    _ = tasks.all(clocks.enforce, computers.play)
   })
 
   for edit bench in @benches {
@@ -275,7 +275,7 @@ fn World.compare(self) {
 }
 
 fn run_events(events: [Event]) {
-  with Shared = lobby.new(turn_seconds * 1s), Backlogs = backlog.new() {
+  with Shared = lobby.new(turn_seconds * 1s), Backlogs = clocks.new_backlogs() {
     var world = World {
       clients: List.filled_by(people, _ => connect()),
       keys: List.filled(people, "no-key"),

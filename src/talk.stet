@@ -5,7 +5,7 @@ import shared_state
 import sockets { OptionValue, SocketOption, Sockets }
 import tasks
 import server/listener
-import ./backlog
+import ./clocks
 import ./command { Command, ParseError, Request }
 import ./computers
 import ./layout
@@ -46,13 +46,13 @@ pub const options: listener.Options = listener.Options {
 unique type Presence { client: ClientId } cleanup disconnect(client)
 
 fn disconnect(client: ClientId) {
-  backlog.forget(client)
+  clocks.forget(client)
   shared_state.change(Shared, (state, tx) => state.disconnect(edit tx, client))
 }
 
 pub fn handle_connection(edit connection: listener.Connection) {
   presence = Presence { client: shared_state.change(Shared, (state, _) => state.connect()) }
-  backlog.watch(presence.client, connection.socket)
+  clocks.watch(presence.client, connection.socket)
   watch_for_dead_network(connection.socket)
   connection.send(welcome)
   var is_first_line = true
@@ -72,8 +72,7 @@ pub fn handle_connection(edit connection: listener.Connection) {
       () => shared_state.read(Shared, state => state.has_output(client)),
     ) else continue
 
-    shared_state.change(Shared, (state, _) => state.note_line(client))
-    backlog.note_line(client, connection)
+    clocks.note_line(client, connection)
     text = line.utf8_lossy()
     if text.is_blank() { continue }
 
@@ -116,27 +115,21 @@ fn run_line(client: ClientId, line: Str, is_first_line: Bool) {
 fn run_request(client: ClientId, request: Request) {
   match request {
     :quick(:in_room(:skip)) => {
-      check_seated(client)
-
       // Like the clock, a skip can take a seat, so it mustn't overtake a key.
-      lobby.wait_for_keys()
+      clocks.wait_for_keys(client)
       wait_for_computers(client)
       run_command(client, :in_room(:skip))
     }
     :quick(quick) => run_command(client, quick)
     :start(asked) => {
-      check_seated(client)
+      // A client with no seat mustn't wait for a helper thread, as src/clocks.stet explains.
+      shared_state.read(Shared, state => state.check_seated(client))
       number = asked else layout.random_number()
       orchard = cores.compute(() => layout.generate(number)) else return
       run_command(client, :in_room(:start(number, orchard)))
     }
     :hint => computers.give_hint(client)
   }
-}
-
-// Every clock may be waiting for the lines of a client with no seat, so those must never wait.
-fn check_seated(client: ClientId) {
-  if not shared_state.read(Shared, state => state.is_seated(client)) { fail Refusal.not_seated }
 }
 
 fn run_command(client: ClientId, quick: Command) {
