@@ -1,9 +1,11 @@
 // Helpers that the other tests share.
+import ./game { Move }
 import ./geometry { Point, Triangle, columns, rows }
 import ./layout
-import ./orchard { Crop, Orchard, Spot, index_of }
+import ./orchard { Branch, Crop, Orchard, Spot, index_of }
 
 pub const orchard_7: Orchard = layout.generate(7)
+pub const four_names: List<Text> = ["ann", "bo", "cy", "di"]
 
 pub fn point(word: Str) -> Point { Point.parse(word) else panic("{word} isn't a point") }
 
@@ -15,6 +17,15 @@ pub fn three_points(words: Str) -> [Point; 3] {
 pub fn triangle(corners: Str) -> Triangle {
   [a, b, c] = three_points(corners)
   Triangle.of(a, b, c) else panic("{corners} are in a line")
+}
+
+pub fn plant(feet: Str) -> Move {
+  [a, b, c] = three_points(feet)
+  :plant(a, b, c)
+}
+
+pub fn crop_at(tree: Str, branch: Branch, fruit: Int, ripens: Int = 1) -> Crop {
+  Crop { tree: point(tree), branch, fruit, ripens }
 }
 
 // Level grass, with a tree for each crop.

@@ -1,14 +1,7 @@
-import ./fixtures { meadow, point, three_points, triangle }
-import ./orchard { Branch, Crop }
+import ./fixtures { crop_at, four_names, meadow, plant, point, three_points, triangle }
 
 fn new_game(player_count: Int = 2, crops: [Crop] = []) -> Game {
-  names: List<Text> = ["ann", "bo", "cy", "di"]
-  Game.new(meadow(crops), names[..player_count])
-}
-
-fn plant(feet: Str) -> Move {
-  [a, b, c] = three_points(feet)
-  :plant(a, b, c)
+  Game.new(meadow(crops), four_names[..player_count])
 }
 
 fn swing(from: Str, to: Str, number: Int? = none) -> Move { :swing(number, point(from), point(to)) }
@@ -91,28 +84,24 @@ test "a foot that two of your ladders share needs a ladder's number" {
   expect game.ladders[1].stance.corners().has(point("d5"))
 }
 
-fn crop(tree: Str, branch: Branch, fruit: Int, ripens: Int = 1) -> Crop {
-  Crop { tree: point(tree), branch, fruit, ripens }
-}
-
 test "a ladder picks what's inside it, and leaves what's on an edge or outside" {
-  on_edge = crop("c1", :low, 2)
-  outside = crop("a4", :low, 4)
-  var game = new_game(2, [crop("c2", :low, 1), on_edge, outside, crop("c3", :high, 8)])
+  on_edge = crop_at("c1", :low, 2)
+  outside = crop_at("a4", :low, 4)
+  var game = new_game(2, [crop_at("c2", :low, 1), on_edge, outside, crop_at("c3", :high, 8)])
   game.play(0, plant("a1 e1 c4"))
   expect game.basket(0) == 9 and game.basket(1) == 0
   expect game.crops_held_by(none) == [on_edge, outside]
 }
 
 test "fruit on an edge stays there, even between two of your own ladders" {
-  var game = new_game(2, [crop("c4", :low, 3)])
+  var game = new_game(2, [crop_at("c4", :low, 3)])
   game.play(0, plant("a4 e4 c7"))
   game.play_next(0, plant("a4 e4 c1"))
   expect game.basket(0) == 0
 }
 
 test "the high branches wait until a thin stance is widened" {
-  var game = new_game(2, [crop("c2", :low, 1), crop("c2", :high, 5)])
+  var game = new_game(2, [crop_at("c2", :low, 1), crop_at("c2", :high, 5)])
   game.play(0, plant("a1 f1 c3"))
   expect game.basket(0) == 1
   game.play_next(0, swing("c3", "c4"))
@@ -120,7 +109,7 @@ test "the high branches wait until a thin stance is widened" {
 }
 
 test "a waiting ladder picks a crop once, on its owner's turn in the round that it ripens" {
-  var game = new_game(2, [crop("c2", :high, 5, ripens: 2)])
+  var game = new_game(2, [crop_at("c2", :high, 5, ripens: 2)])
   game.play(0, plant("a1 e1 c4"))
   game.play(1, :pass)
   game.play(1, :pass)
@@ -133,14 +122,14 @@ test "a waiting ladder picks a crop once, on its owner's turn in the round that 
 }
 
 test "the most fruit wins, however many crops it came in" {
-  var game = new_game(2, [crop("c2", :low, 1), crop("c3", :low, 1), crop("j2", :high, 3)])
+  var game = new_game(2, [crop_at("c2", :low, 1), crop_at("c3", :low, 1), crop_at("j2", :high, 3)])
   game.play(0, plant("a1 e1 c4"))
   game.play(1, plant("h1 l1 j4"))
   expect game.crops_held_by(0).size == 2 and game.leaders() == [1]
 }
 
 test "the very last turn still picks" {
-  var game = new_game(2, [crop("c2", :low, 2, ripens: 12)])
+  var game = new_game(2, [crop_at("c2", :low, 2, ripens: 12)])
   for _ in 0..23 { game.play(game.mover(), :pass) }
   game.play(0, plant("a1 e1 c4"))
   expect game.is_over and game.basket(0) == 2
@@ -195,7 +184,7 @@ test "resigning on your turn passes it on" {
 }
 
 test "the last player left wins, even with the smaller basket" {
-  var game = new_game(2, [crop("c2", :low, 3)])
+  var game = new_game(2, [crop_at("c2", :low, 3)])
   game.play(0, plant("a1 e1 c4"))
   game.resign(0)
   expect game.is_over and game.leaders() == [1]

@@ -1,4 +1,4 @@
-import ./fixtures { meadow, point }
+import ./fixtures { crop_at, meadow }
 import ./orchard { Branch }
 
 test "a number names one orchard" {
@@ -30,7 +30,7 @@ test "three crops ripen in every round" (number: OrchardNumber) {
 }
 
 test "only the low branches of a tree on a steep bank can be picked" {
-  crop = Crop { tree: point("f5"), branch: :high, fruit: 4, ripens: 1 }
+  crop = crop_at("f5", :high, 4)
   var orchard = meadow([crop])
   expect can_be_picked(orchard, crop)
 

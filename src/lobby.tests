@@ -1,5 +1,4 @@
-import ./fixtures { orchard_7, three_points }
-import ./game { Move }
+import ./fixtures { orchard_7, plant }
 
 type Few = Int where 0 <= it < 4
 type Action = join(Few) | rejoin(Few) | start | plant(Few) | pass | skip | look | leave | hang_up
@@ -7,11 +6,6 @@ type Step = act(who: Few, action: Action) | let_time_run_out
 
 // The first two overlap, and the last is in a line.
 const stances: List<Text> = ["e3 g5 h1", "f1 f2 h2", "d6 e8 f6", "a1 b1 c1"]
-
-fn plant(choice: Few) -> Move {
-  [a, b, c] = three_points(stances[choice])
-  :plant(a, b, c)
-}
 
 // The clients of one room, as four people's terminals would see them.
 type Crowd { clients: List<ClientId>, keys: List<Text> = List.filled(4, "none") }
@@ -21,7 +15,7 @@ fn Crowd.request(self, action: Action) -> Command? {
     :join(name) => :join("shed", "p{name}")
     :rejoin(who) => :rejoin("shed", @keys[who])
     :start => :in_room(:start(7, orchard_7))
-    :plant(choice) => :in_room(:play(plant(choice)))
+    :plant(choice) => :in_room(:play(plant(stances[choice])))
     :pass => :in_room(:play(:pass))
     :skip => :in_room(:skip)
     :look => :in_room(:board)

@@ -1,18 +1,7 @@
 import random
-import ./fixtures { meadow, point, three_points }
+import ./fixtures { crop_at, four_names, meadow, plant, point }
 import ./layout { OrchardNumber }
 import ./orchard { all_points }
-
-const names: List<Text> = ["ann", "bo", "cy", "di"]
-
-fn plant(feet: Str) -> Move {
-  [a, b, c] = three_points(feet)
-  :plant(a, b, c)
-}
-
-fn low_crop(tree: Str, fruit: Int, ripens: Int = 1) -> Crop {
-  Crop { tree: point(tree), branch: :low, fruit, ripens }
-}
 
 // A slow model, which shares nothing with the search. It's none for a move that isn't allowed.
 fn model_worth(game: Game, level: Level, move: Move) -> Int? {
@@ -61,7 +50,10 @@ fn model_best_moves(game: Game, level: Level) -> List<Move> {
 
 test "easy goes for ripe fruit only, and hard counts it as twice the unripe" {
   (unripe, hard_basket) = each((3, 2), (5, 0))
-  game = Game.new(meadow([low_crop("b2", 2), low_crop("k8", unripe, ripens: 2)]), names[..2])
+  game = Game.new(
+    meadow([crop_at("b2", :low, 2), crop_at("k8", :low, unripe, ripens: 2)]),
+    four_names[..2],
+  )
   for (level, basket) in [(Level.easy, 2), (Level.hard, hard_basket)] {
     var after = copy game
     after.play(0, best_move(game, level))
@@ -70,7 +62,7 @@ test "easy goes for ripe fruit only, and hard counts it as twice the unripe" {
 }
 
 test "a pass wins a tie, so a ladder that's waiting for its crop stays put" {
-  var game = Game.new(meadow([low_crop("c2", 5, ripens: 12)]), names[..2])
+  var game = Game.new(meadow([crop_at("c2", :low, 5, ripens: 12)]), four_names[..2])
   expect best_move(game, :easy) == :pass
   game.play(0, :pass)
   game.play(1, plant("a1 e1 c4"))
@@ -78,7 +70,7 @@ test "a pass wins a tie, so a ladder that's waiting for its crop stays put" {
 }
 
 test "a tie between plants goes to the one whose feet come first" {
-  var game = Game.new(layout.generate(7), names[..2])
+  var game = Game.new(layout.generate(7), four_names[..2])
   game.play(0, plant("e3 g5 h1"))
   game.play(1, plant("g9 i5 l9"))
   expect model_best_moves(game, :hard) == ["b7 e8 f4", "b7 f4 f9", "d4 e8 h6"].map(plant)
@@ -87,7 +79,7 @@ test "a tie between plants goes to the one whose feet come first" {
 }
 
 test "a swing can lift a foot that two ladders share, and a tie goes to the first ladder" {
-  var game = Game.new(meadow([low_crop("d3", 3)]), names[..2])
+  var game = Game.new(meadow([crop_at("d3", :low, 3)]), four_names[..2])
   for move in [plant("a3 c1 c3"), :pass, :pass, plant("a3 c3 c5")] { game.play(game.mover(), move) }
   expect model_best_moves(game, :easy).has(:swing(2, point("a3"), point("e2")))
   expect best_move(game, :easy) == :swing(1, point("a3"), point("e4"))
@@ -115,7 +107,7 @@ test "the search agrees with trying every move" (
   rounds_played: RoundsPlayed,
   level: Level,
 ) {
-  var game = Game.new(layout.generate(number), names[..players]), rng = random.new(number)
+  var game = Game.new(layout.generate(number), four_names[..players]), rng = random.new(number)
   for _ in 0..rounds_played * players + rng.below(players) { game.play_somehow(edit rng) }
   expect best_move(game, level) == model_best_moves(game, level)[0]
 }

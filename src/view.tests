@@ -1,16 +1,11 @@
-import ./fixtures { meadow, point, three_points, triangle }
+import ./fixtures { crop_at, four_names, meadow, orchard_7, plant, point, triangle }
 import ./layout { OrchardNumber }
 import ./orchard { index_of }
 
-fn Game.plant(edit self, feet: Str) {
-  [a, b, c] = three_points(feet)
-  @play(@mover(), :plant(a, b, c))
-}
-
 fn sample_game() -> Game {
-  var game = Game.new(layout.generate(7), ["ann", "bo"])
-  game.plant("e3 g5 h1")
-  game.plant("d6 e8 f6")
+  var game = Game.new(orchard_7, ["ann", "bo"])
+  game.play(game.mover(), plant("e3 g5 h1"))
+  game.play(game.mover(), plant("d6 e8 f6"))
   game
 }
 
@@ -97,10 +92,9 @@ test "a ladder is only called firm if it reaches the high branches" {
 }
 
 test "a forecast leaves out what's been picked, and doesn't call next round's fruit ripe" {
-  tree = point("c2")
-  crops = [1, 2, 3].map(round => Crop { tree, branch: :low, fruit: round, ripens: round })
+  crops = [1, 2, 3].map(round => crop_at("c2", :low, round, ripens: round))
   var game = Game.new(meadow(crops), ["ann", "bo"])
-  game.plant("a1 e1 c4")
+  game.play(game.mover(), plant("a1 e1 c4"))
   game.play(1, :pass)
   expect forecast(game, game.ladders[0]) == """
     That would be ladder 1 at a1 e1 c4 (firm).
@@ -110,15 +104,15 @@ test "a forecast leaves out what's been picked, and doesn't call next round's fr
 }
 
 test "a report names who moved which ladder, and all that they picked, and they win by it" {
-  old_fruit = Crop { tree: point("j2"), branch: :high, fruit: 5, ripens: 1 }
-  new_fruit = Crop { tree: point("c2"), branch: :low, fruit: 2, ripens: 12 }
+  old_fruit = crop_at("j2", :high, 5)
+  new_fruit = crop_at("c2", :low, 2, ripens: 12)
   var game = Game.new(meadow([old_fruit, new_fruit]), ["ann", "bo"])
   game.play(0, :pass)
-  game.plant("a1 e1 c4")
+  game.play(game.mover(), plant("a1 e1 c4"))
   while game.round < 12 { game.play(game.mover(), :pass) }
 
   before = copy game
-  move: Move = :plant(point("h1"), point("l1"), point("j4"))
+  move = plant("h1 l1 j4")
   game.play(1, move)
   expect move_report(before, game, 1, move) == """
     bo plants ladder 2 at h1 l1 j4 (firm).
@@ -129,13 +123,11 @@ test "a report names who moved which ladder, and all that they picked, and they 
   expect outcome(game).ends_with("Game over: bo wins.")
 }
 
-const four_names: List<Text> = ["ann", "bo", "cy", "di"]
-
 test "each player's ladders are shown as theirs, on the map and in a refusal" {
   (seat, shade) = each((0, ":::"), (1, "~~~"), (2, "+++"), (3, "==="))
   var game = Game.new(meadow(), four_names)
   for _ in 0..seat { game.play(game.mover(), :pass) }
-  game.plant("a1 e1 c4")
+  game.play(game.mover(), plant("a1 e1 c4"))
   expect map(game).contains(shade)
   expect baskets(game).contains("{shade} {four_names[seat]} has 0 fruit; ladder 1 at a1 e1 c4")
   expect explain(game, :overlap(game.ladders[0]))

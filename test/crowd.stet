@@ -1,11 +1,10 @@
 // Times games between people on the built server, beside 1,000 with three hard computer players.
 import net
 import tasks
-import ./support { ask, check_time, start_server, stop_server, wait_for }
+import ./support { ask, check_time, seat_against_computers, start_server, stop_server, wait_for }
 
 const turn_time = 10s
 const plant = "plant e3 g5 h1"
-const three_computers = "bot r1 hard\nbot r2 hard\nbot r3 hard"
 
 type Pair { ann: net.Conn, bo: net.Conn, bo_key: Text }
 
@@ -20,12 +19,8 @@ fn seat_pairs(port: net.Port, prefix: Str, count: Size) -> List<Pair> {
   })
 }
 
-fn seat_against_computers(port: net.Port) -> List<net.Conn> {
-  List.filled_by(1000, room => {
-    ann = net.connect("127.0.0.1", port)
-    ask(ann, "join loft{room} ann\n{three_computers}", "r3 joins")
-    ann
-  })
+fn seat_crowd(port: net.Port) -> List<net.Conn> {
+  List.filled_by(1000, room => seat_against_computers(port, "loft{room}"))
 }
 
 fn sleep_until(time: MonotonicTime) {
@@ -34,7 +29,7 @@ fn sleep_until(time: MonotonicTime) {
 }
 
 fn answer_lines_sent_in_time(port: net.Port) {
-  crowd = seat_against_computers(port)
+  crowd = seat_crowd(port)
   movers = seat_pairs(port, "shed", 20)
   var returners = seat_pairs(port, "barn", 20)
   began = Clock.monotonic()
@@ -62,7 +57,7 @@ fn answer_lines_sent_in_time(port: net.Port) {
 }
 
 fn end_turns_on_time(port: net.Port) {
-  crowd = seat_against_computers(port)
+  crowd = seat_crowd(port)
   pairs = seat_pairs(port, "shed", 2000)
   tasks.each_index(pairs.size, room => {
     if room % 2 == 0 { crowd[room / 2].add("start 7\n") }
@@ -76,7 +71,7 @@ fn end_turns_on_time(port: net.Port) {
 }
 
 fn answer_ahead_of_hints(port: net.Port) {
-  crowd = seat_against_computers(port)
+  crowd = seat_crowd(port)
   pairs = seat_pairs(port, "shed", 20)
   for ann in crowd { ask(ann, "start 7", "Your turn") }
   for pair in pairs { ask(pair.ann, "start 7", "Your turn") }

@@ -1,19 +1,16 @@
 // Times hints and computer players on the built server, and a game between people beside them.
 import net
 import tasks
-import ./support { ask, check_time, start_server, stop_server, wait_for }
+import ./support { ask, check_time, seat_against_computers, start_server, stop_server, wait_for }
 
 const turn_time = 2s
 const clock_slack = 2s  // The clock is checked once a second, and the news has a second to arrive.
 const hints_per_batch = 2000
 
-fn start_against_three(ann: net.Conn, room: Str) {
-  ask(ann, "join {room} ann\nbot r1 hard\nbot r2 hard\nbot r3 hard\nstart 7", "Your turn")
-}
-
 // An empty orchard has the most moves to choose from. Ann's pass is followed by six in a row.
-fn time_moves(ann: net.Conn) {
-  start_against_three(ann, "loft")
+fn time_moves(port: net.Port) {
+  ann = seat_against_computers(port, "loft")
+  ask(ann, "start 7", "Your turn")
   for (line, reply, moves) in [("hint", "Hint: plant", 1), ("pass", "Your turn", 6)] {
     asked = Clock.monotonic()
     ask(ann, line, reply)
@@ -82,7 +79,7 @@ fn time_flooded_turn(port: net.Port) {
 // These games run out of time together, and each then has six moves to search for.
 fn time_beside_deserted_games(port: net.Port) {
   for room in 0..1000 {
-    start_against_three(net.connect("127.0.0.1", port), "room{room}")
+    ask(seat_against_computers(port, "room{room}"), "start 7", "Your turn")
   }
 
   watch_turns(port, "yard")
@@ -90,7 +87,7 @@ fn time_beside_deserted_games(port: net.Port) {
 
 fn main() {
   (server, port) = start_server(turn_time)
-  time_moves(net.connect("127.0.0.1", port))
+  time_moves(port)
   time_beside_flood(port)
   time_flooded_turn(port)
   time_beside_deserted_games(port)

@@ -27,6 +27,13 @@ pub fn ask(client: net.Conn, lines: Str, reply: Str) {
   wait_for(client, reply)
 }
 
+// Seats ann and three hard computer players in a room, and returns her connection.
+pub fn seat_against_computers(port: net.Port, room: Str) -> net.Conn {
+  ann = net.connect("127.0.0.1", port)
+  ask(ann, "join {room} ann\nbot r1 hard\nbot r2 hard\nbot r3 hard", "r3 joins")
+  ann
+}
+
 pub fn check_time(what: Str, since: MonotonicTime, limit: Duration) {
   taken = Clock.monotonic() - since
   if taken > limit { panic("{what} took {taken}, which is over {limit}") }
