@@ -1,8 +1,11 @@
 // Helpers that the other tests share.
+import shared_state
 import ./game { Move }
 import ./geometry { Point, Triangle, columns, rows }
 import ./layout
+import ./lobby { Shared }
 import ./orchard { Branch, Crop, Orchard, Spot, index_of }
+import ./room { ClientId }
 
 pub const orchard_7: Orchard = layout.generate(7)
 pub const four_names: List<Text> = ["ann", "bo", "cy", "di"]
@@ -33,4 +36,14 @@ pub fn meadow(crops: [Crop] = []) -> Orchard {
   var spots = [Spot { height: 0 }; columns * rows]
   for crop in crops { spots[index_of(crop.tree)].cover = :tree }
   Orchard { spots, crops }
+}
+
+pub fn connect() -> ClientId { shared_state.change(Shared, (state, _) => state.connect()) }
+
+pub fn hang_up(client: ClientId) {
+  shared_state.change(Shared, (state, tx) => state.disconnect(edit tx, client))
+}
+
+pub fn hear(client: ClientId) -> lobby.Outbox {
+  shared_state.change(Shared, (state, _) => state.take_output(client))
 }

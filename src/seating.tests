@@ -5,7 +5,7 @@ import tasks
 import ./clocks { Backlogs }
 import ./command { Command }
 import ./computers
-import ./fixtures { orchard_7 }
+import ./fixtures { connect, hang_up, hear, orchard_7 }
 import ./lobby { Shared }
 import ./room { ClientId }
 
@@ -169,11 +169,8 @@ fn Bench.act(edit self, person: Person, deed: Deed, keys: [Text]) -> Bool {
 // The real clients, beside the model.
 type World { clients: List<ClientId>, keys: List<Text>, benches: [Bench; 2] }
 
-fn connect() -> ClientId { shared_state.change(Shared, (state, _) => state.connect()) }
-
 fn World.reconnect(edit self, person: Person) {
-  client = @clients[person]
-  shared_state.change(Shared, (state, tx) => state.disconnect(edit tx, client))
+  hang_up(@clients[person])
   @clients[person] = connect()
 }
 
@@ -183,10 +180,6 @@ fn is_accepted(client: ClientId, request: Command) -> Bool {
   }
 
   true
-}
-
-fn hear(client: ClientId) -> lobby.Outbox {
-  shared_state.change(Shared, (state, _) => state.take_output(client))
 }
 
 fn World.place_of(self, person: Person) -> Place? {
