@@ -2,7 +2,6 @@
 import ./game { Move }
 import ./geometry { Point }
 import ./layout { OrchardNumber, max_number }
-import ./orchard { Orchard }
 import ./strategy { Level }
 
 const max_name_size = 16
@@ -12,10 +11,6 @@ pub type Name = Text where 1 <= it.size <= max_name_size and it.bytes.all(is_nam
 
 fn is_name_byte(byte: u8) -> Bool { byte is 'a'..='z' | '0'..='9' | '-' | '_' }
 
-// A start or a hint needs slow work, which mustn't be done in the lobby. Without a number, `start`
-// picks an orchard at random.
-pub type Request = quick(Command) | start(OrchardNumber?) | hint
-
 pub type Command =
   | help
   | rules
@@ -24,16 +19,13 @@ pub type Command =
   | rejoin(room: Name, key: Text)
   | leave
   | quit
-  | in_room(RoomCommand)
-
-// The commands that need a seat.
-pub type RoomCommand =
   | bot(Name, Level)
   | drop(name: Text)
-  | start(OrchardNumber, Orchard)
+  | start(OrchardNumber?)  // With no number, the orchard is picked at random.
   | play(Move)
   | skip
   | test(Move)
+  | hint
   | board
   | schedule
   | baskets
@@ -79,35 +71,32 @@ pub fn help() -> Text {
 }
 
 // Upper and lower case are the same.
-pub fn parse(line: Str) -> Request {
+pub fn parse(line: Str) -> Command {
   claim never panics
-  claim if succeeds { result is not :quick(:in_room(:test(:pass))) }
+  claim if succeeds { result is not :test(:pass) }
 
   lowered = line.lower_ascii()
   words = lowered.words().list()
   verb = Verb.from_name(words.first() else "") else fail ParseError.unknown_command
-  match (verb, words[1..]) {
-    (:start, []) => :start(none)
-    (:start, [number]) => :start(parse_orchard(number))
-    (:hint, []) => :hint
-    (_, rest) => :quick(parse_command(verb, rest))
-  }
+  parse_command(verb, words[1..])
 }
 
 fn parse_command(verb: Verb, words: [Str]) -> Command {
   match (verb, words) {
     (:join, [room, name]) => :join(parse_name(room), parse_name(name))
-    (:bot, [name]) => :in_room(:bot(parse_name(name), :easy))
-    (:bot, [name, word]) if Level.from_name(word) is some(level) =>
-      :in_room(:bot(parse_name(name), level))
-    (:drop, [name]) => :in_room(:drop(name))
-    (:plant | :swing | :pass, rest) => :in_room(:play(parse_move(verb, rest)))
-    (:skip, []) => :in_room(:skip)
-    (:test, ["plant", ..]) => :in_room(:test(parse_move(:plant, words[1..])))
-    (:test, ["swing", ..]) => :in_room(:test(parse_move(:swing, words[1..])))
-    (:board, []) => :in_room(:board)
-    (:schedule, []) => :in_room(:schedule)
-    (:baskets, []) => :in_room(:baskets)
+    (:bot, [name]) => :bot(parse_name(name), :easy)
+    (:bot, [name, word]) if Level.from_name(word) is some(level) => :bot(parse_name(name), level)
+    (:drop, [name]) => :drop(name)
+    (:start, []) => :start(none)
+    (:start, [number]) => :start(parse_orchard(number))
+    (:plant | :swing | :pass, rest) => :play(parse_move(verb, rest))
+    (:skip, []) => :skip
+    (:test, ["plant", ..]) => :test(parse_move(:plant, words[1..]))
+    (:test, ["swing", ..]) => :test(parse_move(:swing, words[1..]))
+    (:hint, []) => :hint
+    (:board, []) => :board
+    (:schedule, []) => :schedule
+    (:baskets, []) => :baskets
     (:rejoin, [room, key]) => :rejoin(parse_name(room), key)
     (:leave, []) => :leave
     (:rules, []) => :rules

@@ -1,8 +1,6 @@
 import ./fixtures { point }
 
-test "case and spacing don't matter" {
-  expect parse("  JOIN  Shed\tAnn ") == :quick(:join("shed", "ann"))
-}
+test "case and spacing don't matter" { expect parse("  JOIN  Shed\tAnn ") == :join("shed", "ann") }
 
 test "a line that can't be read says why" {
   expect parse("") fails :unknown_command
@@ -12,7 +10,7 @@ test "a line that can't be read says why" {
 }
 
 test "a name is short and plain" {
-  expect parse("join shed {"a".repeat(16)}") is :quick(:join(_, _))
+  expect parse("join shed {"a".repeat(16)}") is :join(_, _)
   expect parse("join shed {each("a".repeat(17), "ann:", "\u{1b}[2J", "é")}") fails :bad_name
 }
 
@@ -27,10 +25,10 @@ test "any line is read or refused" (line: Text) {
 
 test "moves name their points, and a swing may name its ladder" {
   (a, b, c) = (point("a1"), point("e1"), point("c4"))
-  expect parse("plant A1 e1 c4") == :quick(:in_room(:play(:plant(a, b, c))))
-  expect parse("swing a1 e1") == :quick(:in_room(:play(:swing(none, a, b))))
+  expect parse("plant A1 e1 c4") == :play(:plant(a, b, c))
+  expect parse("swing a1 e1") == :play(:swing(none, a, b))
   ladder = each(1, 2, 3)
-  expect parse("swing {ladder} a1 e1") == :quick(:in_room(:play(:swing(ladder, a, b))))
+  expect parse("swing {ladder} a1 e1") == :play(:swing(ladder, a, b))
   expect parse("plant a1 e1") fails :misused(:plant)
   expect parse("swing a1 e1 c4") fails :misused(:swing)
   expect parse("plant a1 e1 m4") fails :bad_point
@@ -42,11 +40,10 @@ test "an orchard's number has to be in range" {
 }
 
 test "only a plant or a swing can be tested" {
-  expect parse("test swing a1 e1")
-    == :quick(:in_room(:test(:swing(none, point("a1"), point("e1")))))
+  expect parse("test swing a1 e1") == :test(:swing(none, point("a1"), point("e1")))
   expect parse(each("test", "test pass")) fails :misused(:test)
 }
 
 test "the line for a move is read back as that move" (move: Move) {
-  expect parse(line_for(move)) == :quick(:in_room(:play(move)))
+  expect parse(line_for(move)) == :play(move)
 }

@@ -2,7 +2,7 @@
 // A change runs on a draft, so a command that's refused leaves everything as it was.
 import shared_state { KeyQueue, SharedState, Table, Tx, Visitor }
 import tasks
-import ./command { Command, Name }
+import ./command { Name }
 import ./game { Game }
 import ./room { ClientId, Notice, Refusal, Room }
 import ./strategy { Decision, Level }
@@ -11,7 +11,6 @@ pub const max_outbox_size = 64 << 10  // A client that falls further behind is d
 pub const silence_goodbye: Str = "You were silent for too long."
 const max_deserted_games = 1000
 const max_rooms_listed = 50
-const rules: Str = embed "rules.txt"
 const output_added = tasks.Notify.new()
 pub const computer_awaited: tasks.Notify = tasks.Notify.new()
 
@@ -64,28 +63,13 @@ pub fn Lobby.check_seated(self, client: ClientId) {
   if not @is_seated(client) { fail Refusal.not_seated }
 }
 
-pub fn Lobby.run(edit self, edit tx: Tx, client: ClientId, request: Command) {
-  // A line can still arrive from a client whose connection is about to be closed.
-  if @clients.at(client).outbox.is_last { return }
-  match request {
-    :help => @tell(edit tx, client, command.help())
-    :rules => @tell(edit tx, client, rules.trim_end())
-    :rooms => @tell(edit tx, client, @list_rooms())
-    :join(room_name, name) => @join(edit tx, client, room_name, name)
-    :rejoin(room_name, key) => @rejoin(edit tx, client, room_name, key)
-    :leave => @leave(edit tx, client)
-    :quit => {
-      if @is_seated(client) { @leave(edit tx, client) }
-      @dismiss(edit tx, client, "Goodbye.")
-    }
-    :in_room(inner) => {
-      room_name = copy (@clients.at(client).room else fail Refusal.not_seated)
-      @change_room(edit tx, room_name, (room, notices) => room.run(edit notices, client, inner))
-    }
-  }
+pub fn Lobby.room_name_of(self, client: ClientId) -> Name {
+  @clients.at(client).room else fail Refusal.not_seated
 }
 
-fn Lobby.list_rooms(self) -> Text {
+pub fn Lobby.room_of(self, client: ClientId) -> read Room { @rooms.at(@room_name_of(client)) }
+
+pub fn Lobby.list_rooms(self) -> Text {
   names = @rooms.keys_where((_, room) => room.has_free_seat()).sorted()
   if names.is_empty() {
     return "No room has a free seat. Type join ROOM NAME to open one."
@@ -96,14 +80,14 @@ fn Lobby.list_rooms(self) -> Text {
   "Rooms with a free seat:\n{lines.join("\n")}"
 }
 
-fn Lobby.join(edit self, edit tx: Tx, client: ClientId, room_name: Name, name: Name) {
+pub fn Lobby.join(edit self, edit tx: Tx, client: ClientId, room_name: Name, name: Name) {
   if @is_seated(client) { fail Refusal.seated }
   if not @rooms.has(room_name) { @rooms.put(room_name, Room.new(room_name, @turn_time)) }
   @clients.at_to_edit(client).room = room_name
   @change_room(edit tx, room_name, (room, notices) => room.join(edit notices, client, name))
 }
 
-fn Lobby.rejoin(edit self, edit tx: Tx, client: ClientId, room_name: Name, key: Str) {
+pub fn Lobby.rejoin(edit self, edit tx: Tx, client: ClientId, room_name: Name, key: Str) {
   if @is_seated(client) { fail Refusal.seated }
   if not @rooms.has(room_name) { fail Refusal.wrong_key }
   @clients.at_to_edit(client).room = room_name
@@ -116,13 +100,18 @@ fn Lobby.rejoin(edit self, edit tx: Tx, client: ClientId, room_name: Name, key: 
   @dismiss(edit tx, displaced, "Your seat has moved to another connection.")
 }
 
-fn Lobby.leave(edit self, edit tx: Tx, client: ClientId) {
+pub fn Lobby.leave(edit self, edit tx: Tx, client: ClientId) {
   room_name = @clients.at_to_edit(client).room.take() else fail Refusal.not_seated
   @change_room(edit tx, room_name, (room, notices) => room.leave(edit notices, client))
 }
 
+pub fn Lobby.quit(edit self, edit tx: Tx, client: ClientId) {
+  if @is_seated(client) { @leave(edit tx, client) }
+  @dismiss(edit tx, client, "Goodbye.")
+}
+
 pub fn Lobby.game_for_hint(self, client: ClientId) -> Game {
-  @rooms.at(@clients.at(client).room else fail Refusal.not_seated).game_for_hint(client)
+  @room_of(client).game_for_hint(client)
 }
 
 pub fn Lobby.sits_with_computer(self, client: ClientId) -> Bool {
@@ -187,7 +176,7 @@ pub fn Lobby.dismiss_if_silent(edit self, edit tx: Tx, client: ClientId, now: Mo
 
 // Every change to a room goes through here, so that its notices are sent. A room that's left
 // deserted closes, unless it has a game and there's a place for that among the deserted games.
-fn Lobby.change_room<R: Owned, E>(
+pub fn Lobby.change_room<R: Owned, E>(
   edit self,
   edit tx: Tx,
   name: Name,
@@ -227,6 +216,8 @@ pub fn Lobby.dismiss(edit self, edit tx: Tx, client: ClientId, text: Str) {
   @tell(edit tx, client, text)
   @clients.at_to_edit(client).outbox.is_last = true
 }
+
+pub fn Lobby.is_dismissed(self, client: ClientId) -> Bool { @clients.at(client).outbox.is_last }
 
 pub fn output_signal(client: ClientId) -> tasks.Notify { output_added.derive(Int(client)) }
 

@@ -1,6 +1,9 @@
-import ./fixtures { connect, hang_up, hear, orchard_7, plant }
+import ./clocks { Backlogs }
+import ./command { Command }
+import ./dispatch
+import ./fixtures { connect, hang_up, hear, plant }
 
-with Shared = new(1m)
+with Shared = new(1m), Backlogs = clocks.new_backlogs()
 
 type Few = Int where 0 <= it < 4
 type Action = join(Few) | rejoin(Few) | start | plant(Few) | pass | skip | look | leave | hang_up
@@ -12,8 +15,9 @@ const stances: List<Text> = ["e3 g5 h1", "f1 f2 h2", "d6 e8 f6", "a1 b1 c1"]
 // The clients of one room, as four people's terminals would see them.
 type Crowd { clients: List<ClientId>, keys: List<Text> = List.filled(4, "none") }
 
-// The first few of them sit down.
+// The first few of them sit down. They have no sockets, so a skip never has a key to wait for.
 fn Crowd.new(seated: Int) -> Crowd {
+  Backlogs.note_keys_read(MonotonicTime.distant_future())
   var crowd = Crowd { clients: List.filled_by(4, _ => connect()) }
   for who in 0..seated { crowd.act(who, :join(who)) }
   crowd
@@ -23,11 +27,11 @@ fn Crowd.request(self, action: Action) -> Command? {
   match action {
     :join(name) => :join("shed", "p{name}")
     :rejoin(who) => :rejoin("shed", @keys[who])
-    :start => :in_room(:start(7, orchard_7))
-    :plant(choice) => :in_room(:play(plant(stances[choice])))
-    :pass => :in_room(:play(:pass))
-    :skip => :in_room(:skip)
-    :look => :in_room(:board)
+    :start => :start(7)
+    :plant(choice) => :play(plant(stances[choice]))
+    :pass => :play(:pass)
+    :skip => :skip
+    :look => :board
     :leave => :leave
     :hang_up => none
   }
@@ -36,7 +40,7 @@ fn Crowd.request(self, action: Action) -> Command? {
 // An action that's refused does nothing.
 fn Crowd.act(edit self, who: Few, action: Action) {
   if @request(action) is some(request) {
-    send(@clients[who], request) catch _ { return }
+    dispatch.run(@clients[who], request) catch _ { return }
   } else {
     hang_up(@clients[who])
     @clients[who] = connect()
@@ -44,10 +48,6 @@ fn Crowd.act(edit self, who: Few, action: Action) {
 
   output = hear(@clients[who])
   if output.text.cut_text("rejoin shed ").1 is some(rest) { @keys[who] = rest[..32] }
-}
-
-fn send(client: ClientId, request: Command) {
-  shared_state.change(Shared, (state, tx) => state.run(edit tx, client, request))
 }
 
 fn flood(client: ClientId, size: Size) {
@@ -131,7 +131,7 @@ test "a key gets a seat, ladder and basket back for a full turn time, whoever el
     _ = tasks.sleep(1s)
   }
 
-  expect send(crowd.clients[0], :rejoin("shed", crowd.keys[0])) succeeds
+  expect dispatch.run(crowd.clients[0], :rejoin("shed", crowd.keys[0])) succeeds
   expect hear(crowd.clients[0]).text.contains("p0 has 1 fruit; ladder 1 at e3 h1 g5")
 }
 
@@ -169,7 +169,7 @@ test "in the turn time after I'm cut off, at most one of my turns is skipped" (h
     match haste {
       :hurry => {
         for who in 1..4 { crowd.act(who, :pass) }
-        send(crowd.clients[1], :in_room(:skip)) catch _ { continue }
+        dispatch.run(crowd.clients[1], :skip) catch _ { continue }
         heard = hear(crowd.clients[1]).text
         if Clock.monotonic() - cut_off_at < 1m { skips += heard.count("p1 skips p0.") }
         expect skips <= 1
@@ -195,13 +195,13 @@ test "a client that has been told its last can do nothing more" (action: Action)
   // It quits, loses its seat to another connection, or falls too far behind.
   client = crowd.clients[0]
   match each(0..3) {
-    0 => send(client, :quit)
+    0 => dispatch.run(client, :quit)
     1 => crowd.act(3, :rejoin(0))
     else => flood(client, max_outbox_size)
   }
 
   before = snapshot()
-  send(client, crowd.request(action) else return) catch _ { return }
+  dispatch.run(client, crowd.request(action) else return) catch _ { return }
   expect snapshot().rooms.at("shed") == before.rooms.at("shed")
   for other in crowd.clients {
     expect snapshot().clients.at(other) == before.clients.at(other)
@@ -235,7 +235,7 @@ test "a silent player's seat is settled, whatever is done just as their time run
 // Returns the search that the computer player needs.
 fn Crowd.reach_computer_turn(edit self) -> (Game, Level) {
   @act(0, :join(0))
-  send(@clients[0], :in_room(:bot("robo", :hard)))
+  dispatch.run(@clients[0], :bot("robo", :hard))
   @act(1, :join(1))
   @act(0, :start)
   @act(0, :pass)
@@ -253,10 +253,13 @@ test "a slow search isn't ended by the clock or a skip, and doesn't hold up a ke
   crowd.act(1, :hang_up)
   _ = tasks.sleep(2m)
   check_clock()
-  crowd.act(0, :skip)
+
+  // A typed skip would wait for the search, so this one goes straight to the room.
+  var room = copy snapshot().rooms.at("shed"), notices = List<Notice>()
+  expect room.skip(edit notices, crowd.clients[0]) fails :still_connected("robo")
 
   client = crowd.clients[1]
-  send(client, :rejoin("shed", crowd.keys[1]))
+  dispatch.run(client, :rejoin("shed", crowd.keys[1]))
   expect snapshot().must_wait_for_computer(client) and next_in_queue() is none
   decision = strategy.decide(game, level)
   shared_state.change(Shared, (state, tx) => state.play_computer(edit tx, "shed", decision))
@@ -305,7 +308,7 @@ test "a client that never reads is cut off before its outbox grows large" {
 test "a long list of rooms is sorted, and cut short" {
   for i in reverse 0..53 {
     client = connect()
-    send(client, :join("room{i.zero_pad(2)}", "ann"))
+    dispatch.run(client, :join("room{i.zero_pad(2)}", "ann"))
   }
 
   expect snapshot().list_rooms().ends_with("  room49: ann\n  and 3 more")

@@ -2,7 +2,7 @@
 // client should be told to a list of notices.
 part room_terms
 
-import ./command { Name, RoomCommand }
+import ./command { Name }
 import ./game { Foul, Game, Move, Seat, allows, is_playing, max_players, min_players, turn_number }
 import ./layout { OrchardNumber }
 import ./orchard { Orchard }
@@ -144,7 +144,17 @@ pub fn Room.join(edit self, edit notices: List<Notice>, client: ClientId, name: 
   if @members.size == min_players { @announce(edit notices, invitation_to_start) }
 }
 
-fn Room.seat_computer(edit self, edit notices: List<Notice>, name: Name, level: Level) {
+pub fn Room.seat_computer(edit self, edit notices: List<Notice>, name: Name, level: Level) {
+  claim never panics
+  claim succeeds == has_seat_for(old self, name)
+  claim if fails { identical(self, old self) }
+  claim if succeeds {
+    identical(self, Room {
+      ..old self,
+      members: old @members + [Member { name, role: :computer(level) }],
+    })
+  }
+
   @check_seat_for(name)
   @members.push(Member { name, role: :computer(level) })
   @announce(edit notices, @arrival(name))
@@ -215,7 +225,17 @@ pub fn Room.leave(edit self, edit notices: List<Notice>, client: ClientId) {
   @unseat(edit notices, @position_of(client))
 }
 
-fn Room.drop_computer(edit self, edit notices: List<Notice>, name: Str) {
+pub fn Room.drop_computer(edit self, edit notices: List<Notice>, name: Str) {
+  claim never panics
+  claim succeeds
+    == (old @game is none and any member in old @members { is_computer_named(member, name) })
+  claim if fails { identical(self, old self) }
+  claim if succeeds {
+    any at, member in old @members {
+      is_computer_named(member, name) and has_left(old self, at, self)
+    }
+  }
+
   if @game is not none { fail Refusal.game_on }
   at = @members.find_where(member => member.name == name and member.role is :computer(_))
     else fail Refusal.no_such_computer
@@ -250,74 +270,12 @@ fn Room.unseat(edit self, edit notices: List<Notice>, at: Int) {
 }
 
 // allow(slow-guard): a room has at most four members.
-pub fn Room.run(edit self, edit notices: List<Notice>, client: ClientId, request: RoomCommand) {
-  require @has_client(client), request is not :test(:pass)
+pub fn Room.start(edit self, edit notices: List<Notice>, number: OrchardNumber, orchard: Orchard) {
+  require not @is_deserted()
   claim never panics
-  claim if fails { identical(self, old self) }
-  claim match request {
-    :play(move) => (old @members).first_where(member => member.client == client) is some(member)
-      and succeeds == may_play(old self, member.name, move)
-      and if succeeds { has_played(old self, move, self) }
-    :bot(name, level) => succeeds == has_seat_for(old self, name)
-      and if succeeds {
-        identical(self, Room {
-          ..old self,
-          members: old @members + [Member { name, role: :computer(level) }],
-        })
-      }
-    :drop(name) => succeeds
-        == (old @game is none and any member in old @members { is_computer_named(member, name) })
-      and if succeeds {
-        any at, member in old @members {
-          is_computer_named(member, name) and has_left(old self, at, self)
-        }
-      }
-    :start(_, _) => succeeds == (old @game is none and (old @members).size >= 2)
-      and if succeeds { has_started(old self, self) }
-    :skip => (old @members).first_where(member => member.client == client) is some(member)
-      and (if succeeds { @game is none or has_new_turn(old self, self) })
-      and any Clock.monotonic returned now {
-        succeeds == may_skip(old self, member.name, now)
-          and if succeeds { has_skipped(old self, now, self) }
-      }
-    :test(move) => identical(self, old self)
-      and @members.first_where(member => member.client == client) is some(member)
-      and succeeds == could_play(self, member.name, move)
-    :board | :schedule | :baskets => identical(self, old self)
-  }
-
-  // While I'm connected and it's my turn, no command from anyone else changes the room.
-  claim every member in old @members {
-    if may_play(old self, member.name, :pass) and member.client is some(mine) and mine != client {
-      identical(self, old self)
-    }
-  }
-
-  // However fast the others play, a game doesn't go on without me until I've had a full turn time.
-  claim if request is :play(_) | :skip and @game is not none {
-    unseats_only_long_gone(old self, self)
-  }
-
-  member = @members[@position_of(client)]
-  match request {
-    :bot(name, level) => @seat_computer(edit notices, name, level)
-    :drop(name) => @drop_computer(edit notices, name)
-    :start(number, orchard) => @start(edit notices, number, orchard)
-    :play(move) => @play(edit notices, member, move)
-    :skip => @skip(edit notices, member)
-    :test(move) => member.tell(edit notices, @forecast(member, move))
-    :board => member.tell(edit notices, @board_for(member))
-    :schedule => member.tell(edit notices, view.schedule(@current_game()))
-    :baskets => member.tell(edit notices, view.baskets(@current_game()))
-  }
-}
-
-fn Room.start(edit self, edit notices: List<Notice>, number: OrchardNumber, orchard: Orchard) {
-  proved require any member in @members { member.role is :person(_) }
   claim succeeds == (old @game is none and (old @members).size >= 2)
   claim if succeeds { has_started(old self, self) } else { identical(self, old self) }
   claim every member in old @members { @members.has(member) }
-  claim holds_seats(old self, self)
 
   if @game is not none { fail Refusal.game_on }
   if @members.size < min_players { fail Refusal.too_few }
@@ -328,6 +286,19 @@ fn Room.start(edit self, edit notices: List<Notice>, number: OrchardNumber, orch
   @members.push(@members.remove(0))
   @game = game
   @begin_turn(edit notices, game, needs_board: false)
+}
+
+// allow(slow-guard): a room has at most four members.
+pub fn Room.play_person(edit self, edit notices: List<Notice>, client: ClientId, move: Move) {
+  require @has_client(client)
+  claim never panics
+  claim (old @members).first_where(member => member.client == client) is some(member)
+    and succeeds == may_play(old self, member.name, move)
+  claim if succeeds { has_played(old self, move, self) } else { identical(self, old self) }
+  claim spares_connected_mover(old self, client, self)
+  claim if @game is not none { unseats_only_long_gone(old self, self) }
+
+  @play(edit notices, @members[@position_of(client)], move)
 }
 
 fn Room.play(edit self, edit notices: List<Notice>, member: Member, move: Move) {
@@ -413,19 +384,22 @@ pub fn Room.enforce_clock(edit self, edit notices: List<Notice>) {
   @forfeit_turn(edit notices, may_unseat: true)
 }
 
-fn Room.skip(edit self, edit notices: List<Notice>, skipper: Member) {
+// allow(slow-guard): a room has at most four members.
+pub fn Room.skip(edit self, edit notices: List<Notice>, client: ClientId) {
+  require @has_client(client)
+  claim never panics
   claim if succeeds { @game is none or has_new_turn(old self, self) }
   claim if fails { identical(self, old self) }
-  claim any Clock.monotonic returned now {
-    succeeds == may_skip(old self, skipper.name, now)
-      and if succeeds { has_skipped(old self, now, self) }
-  }
+  claim (old @members).first_where(member => member.client == client) is some(member)
+    and any Clock.monotonic returned now {
+      succeeds == may_skip(old self, member.name, now)
+        and if succeeds { has_skipped(old self, now, self) }
+    }
 
+  claim spares_connected_mover(old self, client, self)
   claim if @game is not none { unseats_only_long_gone(old self, self) }
-  claim holds_seats(old self, self)
-  claim keeps_deadline(old self, self) and times_new_turn(old self, self)
-  claim notes_end_of_game(old self, self)
 
+  skipper = @members[@position_of(client)]
   asked_at = Clock.monotonic()
   if @game is none { fail Refusal.no_game }
   at = @position_of_mover()
@@ -498,8 +472,35 @@ fn Room.position_of_mover(self) -> Int {
     else panic("a player who has left gets no turns")
 }
 
-fn Room.forecast(self, member: Member, move: Move) -> Text {
+// allow(slow-guard): a room has at most four members.
+pub fn Room.board(self, client: ClientId) -> Text {
+  require @has_client(client)
+  claim never panics
+
+  @board_for(@members[@position_of(client)])
+}
+
+pub fn Room.schedule(self) -> Text {
+  claim never panics
+
+  view.schedule(@current_game())
+}
+
+pub fn Room.baskets(self) -> Text {
+  claim never panics
+
+  view.baskets(@current_game())
+}
+
+// allow(slow-guard): a room has at most four members.
+pub fn Room.forecast(self, client: ClientId, move: Move) -> Text {
+  require @has_client(client), move is not :pass
+  claim never panics
+  claim @members.first_where(member => member.client == client) is some(member)
+    and succeeds == could_play(self, member.name, move)
+
   game = @current_game()
+  member = @members[@position_of(client)]
   placement = game.plan(seat_in(game, member), move) catch e { fail illegal_move(game, e) }
   view.forecast(game, (placement else panic("a pass isn't tested")).ladder)
 }

@@ -82,7 +82,17 @@ spec fn holds_seats(before: Room, after: Room) -> Bool {
   }
 }
 
-// Anyone who has lost their seat had been cut off for a full turn time.
+// While I'm connected and it's my turn, nothing that another client does changes the room.
+spec fn spares_connected_mover(before: Room, client: ClientId, after: Room) -> Bool {
+  every member in before.members {
+    if may_play(before, member.name, :pass) and member.client is some(mine) and mine != client {
+      identical(after, before)
+    }
+  }
+}
+
+// However fast the others play, a game doesn't go on without me until I've been cut off for a full
+// turn time.
 spec fn unseats_only_long_gone(before: Room, after: Room) -> Bool {
   every member in before.members {
     after.members.has(member)

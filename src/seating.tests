@@ -5,7 +5,8 @@ import tasks
 import ./clocks { Backlogs }
 import ./command { Command }
 import ./computers
-import ./fixtures { connect, hang_up, hear, orchard_7 }
+import ./dispatch
+import ./fixtures { connect, hang_up, hear }
 import ./lobby { Shared }
 import ./room { ClientId }
 
@@ -175,9 +176,7 @@ fn World.reconnect(edit self, person: Person) {
 }
 
 fn is_accepted(client: ClientId, request: Command) -> Bool {
-  shared_state.change(Shared, (state, tx) => state.run(edit tx, client, request)) catch _ {
-    return false
-  }
+  dispatch.run(client, request) catch _ { return false }
 
   true
 }
@@ -190,11 +189,11 @@ fn World.send(edit self, person: Person, deed: Deed) -> Bool {
   request: Command = match deed {
     :join(place, name) => :join(place.name, "p{name}")
     :rejoin(place, key_of) => :rejoin(place.name, @keys[key_of])
-    :bot(name) => :in_room(:bot("p{name}", :easy))
-    :drop(name) => :in_room(:drop("p{name}"))
-    :start => :in_room(:start(7, orchard_7))
-    :pass => :in_room(:play(:pass))
-    :skip => :in_room(:skip)
+    :bot(name) => :bot("p{name}", :easy)
+    :drop(name) => :drop("p{name}")
+    :start => :start(7)
+    :pass => :play(:pass)
+    :skip => :skip
     :leave => :leave
     :hang_up => {
       @reconnect(person)
@@ -255,7 +254,7 @@ fn World.compare(self) {
     place = @place_of(person)
     expect shared_state.read(Shared, state => state.is_seated(client)) == (place is not none)
     bench = @benches[Int(place else continue)]
-    expect is_accepted(client, :in_room(:board)) == bench.is_playing()
+    expect is_accepted(client, :board) == bench.is_playing()
     if not bench.is_playing() { continue }
     expect hear(client).text.ends_with(
       if bench.chair_of(person) == bench.chair_of_mover() {

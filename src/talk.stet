@@ -1,14 +1,13 @@
 // Handles one connection: it runs each line that arrives, and sends whatever is in its outbox.
-import cores
 import net
 import shared_state
 import sockets { OptionValue, SocketOption, Sockets }
 import tasks
 import server/listener
 import ./clocks
-import ./command { Command, ParseError, Request }
+import ./command
 import ./computers
-import ./layout
+import ./dispatch
 import ./lobby { Shared, max_outbox_size, output_signal }
 import ./room { ClientId, Refusal }
 
@@ -102,47 +101,19 @@ fn run_line(client: ClientId, line: Str, is_first_line: Bool) {
       return dismiss(client, "No: this isn't a web server.")
     }
 
-    return refuse(client, "{e}")
+    return dispatch.tell(client, "No: {e}")
   }
 
-  run_request(client, request) catch e {
+  dispatch.run(client, request) catch e {
     // Each guess at a key costs a connection.
     if e is Refusal.wrong_key { return dismiss(client, "No: {e}") }
-    refuse(client, "{e}")
+    dispatch.tell(client, "No: {e}")
   }
-}
-
-fn run_request(client: ClientId, request: Request) {
-  match request {
-    :quick(:in_room(:skip)) => {
-      // Like the clock, a skip can take a seat, so it mustn't overtake a key.
-      clocks.wait_for_keys(client)
-      wait_for_computers(client)
-      run_command(client, :in_room(:skip))
-    }
-    :quick(quick) => run_command(client, quick)
-    :start(asked) => {
-      // A client with no seat mustn't wait for a helper thread, as src/clocks.stet explains.
-      shared_state.read(Shared, state => state.check_seated(client))
-      number = asked else layout.random_number()
-      orchard = cores.compute(() => layout.generate(number)) else return
-      run_command(client, :in_room(:start(number, orchard)))
-    }
-    :hint => computers.give_hint(client)
-  }
-}
-
-fn run_command(client: ClientId, quick: Command) {
-  shared_state.change(Shared, (state, tx) => state.run(edit tx, client, quick))
 }
 
 // The listener closes what a browser sends, but misses a request that follows a blank line.
 fn is_web_request(line: Str) -> Bool {
   line.words().list() is [_, _, version] and version.upper_ascii().starts_with("HTTP/")
-}
-
-fn refuse(client: ClientId, reason: Str) {
-  shared_state.change(Shared, (state, tx) => state.tell(edit tx, client, "No: {reason}"))
 }
 
 fn dismiss(client: ClientId, text: Str) {
