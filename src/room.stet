@@ -18,18 +18,13 @@ pub type ClientId = distinct Int
 // The text is one or more lines, without the last line's end.
 pub data Notice { to: ClientId, text: Text }
 
-type Role = person(SeatKey) | computer(Level)
+// When a person was cut off, in which of the game's turns, and whether they've been skipped since.
+type Absence { since: MonotonicTime, turn: Int, was_skipped: Bool = false }
 
-// A person who has lost their connection has no client, and can only get back in with the key.
-type Member {
-  name: Name,
-  role: Role,
-  client: ClientId? = none,
-  cut_off_in_turn: Int = 0,  // if they're cut off, the game's turn when that happened
-  cut_off_at: MonotonicTime = MonotonicTime.distant_past(),  // and the time
-  was_skipped: Bool = false,  // and whether one of their turns has been skipped since
-}
-  claim if @role is :computer(_) { @client is none }
+// A person who's cut off can only get back in with their key.
+type Link = connected(ClientId) | cut_off(Absence)
+type Role = person(SeatKey, Link) | computer(Level)
+type Member { name: Name, role: Role }
 
 // A game is dropped as soon as it's over, and nobody joins during one.
 pub type Room {
@@ -43,7 +38,7 @@ pub type Room {
   claim @members.size <= 4 and @members.all_distinct(member => member.name)
   claim if @game is some(game) { is_played_by(game, @members) }
   claim if @game is not none {
-    any member in @members { member.role is :person(_) }
+    any member in @members { member.role is :person(_, _) }
   }
   // Whatever anyone does, a turn keeps its deadline, and the next turn gets the full time.
   claim every pub method {
@@ -102,7 +97,9 @@ pub fn Room.has_free_seat(self) -> Bool { @game is none and @members.size < max_
 
 pub fn Room.has_computer(self) -> Bool { @members.any(member => member.role is :computer(_)) }
 
-pub fn Room.is_deserted(self) -> Bool { @members.all(member => member.client is none) }
+pub fn Room.is_deserted(self) -> Bool {
+  not @members.any(member => member.role is :person(_, :connected(_)))
+}
 
 pub fn Room.has_deserted_game(self) -> Bool { @game is not none and @is_deserted() }
 
@@ -121,7 +118,7 @@ pub fn Room.join(edit self, edit notices: List<Notice>, client: ClientId, name: 
     any SeatKey.issue returned issued {
       identical(self, Room {
         ..old self,
-        members: old @members + [Member { name, role: :person(issued.0), client }],
+        members: old @members + [Member { name, role: :person(issued.0, :connected(client)) }],
       })
     }
   }
@@ -135,13 +132,9 @@ pub fn Room.join(edit self, edit notices: List<Notice>, client: ClientId, name: 
       or notice.text == invitation_to_start
   }
 
-  @check_seat_for(name)
   (key, key_text) = SeatKey.issue()
-  member = Member { name, role: :person(key), client }
-  @members.push(member)
-  @announce(edit notices, @arrival(name))
-  member.tell(edit notices, "If you're cut off during a game, type: rejoin {@name} {key_text}")
-  if @members.size == min_players { @announce(edit notices, invitation_to_start) }
+  advice = "If you're cut off during a game, type: rejoin {@name} {key_text}"
+  @seat(edit notices, Member { name, role: :person(key, :connected(client)) }, advice)
 }
 
 pub fn Room.seat_computer(edit self, edit notices: List<Notice>, name: Name, level: Level) {
@@ -155,16 +148,19 @@ pub fn Room.seat_computer(edit self, edit notices: List<Notice>, name: Name, lev
     })
   }
 
-  @check_seat_for(name)
-  @members.push(Member { name, role: :computer(level) })
-  @announce(edit notices, @arrival(name))
-  if @members.size == min_players { @announce(edit notices, invitation_to_start) }
+  @seat(edit notices, Member { name, role: :computer(level) }, none)
 }
 
-fn Room.check_seat_for(self, name: Name) {
+// Only the newcomer is told the advice.
+fn Room.seat(edit self, edit notices: List<Notice>, newcomer: Member, advice: Str?) {
   if @game is not none { fail Refusal.game_on }
   if @members.size >= max_players { fail Refusal.room_full }
-  if @members.any(member => member.name == name) { fail Refusal.name_taken }
+  if @members.any(member => member.name == newcomer.name) { fail Refusal.name_taken }
+
+  @members.push(newcomer)
+  @announce(edit notices, @arrival(newcomer.name))
+  if advice is some(text) { newcomer.tell(edit notices, text) }
+  if @members.size == min_players { @announce(edit notices, invitation_to_start) }
 }
 
 fn Room.arrival(self, name: Name) -> Text { "{name} joins {@name}. Seated: {@names()}." }
@@ -178,13 +174,14 @@ pub fn Room.rejoin(edit self, edit notices: List<Notice>, client: ClientId, key:
   claim if succeeds {
     any at, member in old @members {
       member.has_key(key)
-        and result == member.client
-        and identical(self, with_client(old self, at, client))
+        and result == member.client()
+        and identical(self, with_link(old self, at, :connected(client)))
     }
   }
 
   at = @members.find_where(member => member.has_key(key)) else fail Refusal.wrong_key
-  displaced = replace(edit @members[at].client, client)
+  displaced = @members[at].client()
+  @members[at].set_link(:connected(client))
   @announce(edit notices, "{@members[at].name} is back.")
   if @game is not none { @members[at].tell(edit notices, @board_for(@members[at])) }
   displaced
@@ -196,20 +193,17 @@ pub fn Room.disconnect(edit self, edit notices: List<Notice>, client: ClientId) 
   require @has_client(client)
   claim never panics
   claim any at, member in old @members {
-    member.client == client
+    member.client() == client
       and if old @game is none {
         has_left(old self, at, self)
       } else {
-        is_cut_off(old self, at, self)
+        has_lost_connection(old self, at, self)
       }
   }
 
   game = @game else return @leave(edit notices, client)
   at = @position_of(client)
-  @members[at].client = none
-  @members[at].cut_off_in_turn = game.turn()
-  @members[at].cut_off_at = Clock.monotonic()
-  @members[at].was_skipped = false
+  @members[at].set_link(:cut_off(Absence { since: Clock.monotonic(), turn: game.turn() }))
   @announce(
     edit notices,
     "{@members[at].name} is cut off, and has until their next turn ends to rejoin.",
@@ -220,7 +214,9 @@ pub fn Room.disconnect(edit self, edit notices: List<Notice>, client: ClientId) 
 pub fn Room.leave(edit self, edit notices: List<Notice>, client: ClientId) {
   require @has_client(client)
   claim never panics
-  claim any at, member in old @members { member.client == client and has_left(old self, at, self) }
+  claim any at, member in old @members {
+    member.client() == client and has_left(old self, at, self)
+  }
 
   @unseat(edit notices, @position_of(client))
 }
@@ -259,8 +255,7 @@ fn Room.unseat(edit self, edit notices: List<Notice>, at: Int) {
   if @members.all(other => other.role is :computer(_)) {
     // With no game and nobody connected, the room closes.
     @game = none
-    @last_game_ended = Clock.monotonic()
-    return
+    return @finish()
   }
 
   var after = copy before
@@ -292,7 +287,7 @@ pub fn Room.start(edit self, edit notices: List<Notice>, number: OrchardNumber, 
 pub fn Room.play_person(edit self, edit notices: List<Notice>, client: ClientId, move: Move) {
   require @has_client(client)
   claim never panics
-  claim (old @members).first_where(member => member.client == client) is some(member)
+  claim (old @members).first_where(member => member.client() == client) is some(member)
     and succeeds == may_play(old self, member.name, move)
   claim if succeeds { has_played(old self, move, self) } else { identical(self, old self) }
   claim spares_connected_mover(old self, client, self)
@@ -390,7 +385,7 @@ pub fn Room.skip(edit self, edit notices: List<Notice>, client: ClientId) {
   claim never panics
   claim if succeeds { @game is none or has_new_turn(old self, self) }
   claim if fails { identical(self, old self) }
-  claim (old @members).first_where(member => member.client == client) is some(member)
+  claim (old @members).first_where(member => member.client() == client) is some(member)
     and any Clock.monotonic returned now {
       succeeds == may_skip(old self, member.name, now)
         and if succeeds { has_skipped(old self, now, self) }
@@ -405,15 +400,15 @@ pub fn Room.skip(edit self, edit notices: List<Notice>, client: ClientId) {
   at = @position_of_mover()
   mover = @members[at]
   if mover.name == skipper.name { fail Refusal.own_turn }
-  if not mover.is_cut_off() { fail Refusal.still_connected(mover.name) }
+  absence = mover.absence() else fail Refusal.still_connected(mover.name)
 
   // A skipped turn may have lasted only a moment, and they get a full turn time to come back.
-  time_away = asked_at - mover.cut_off_at
-  if mover.was_skipped and time_away < @turn_time {
+  time_away = asked_at - absence.since
+  if absence.was_skipped and time_away < @turn_time {
     fail Refusal.may_come_back(mover.name, @turn_time - time_away)
   }
 
-  @members[at].was_skipped = true
+  @members[at].set_link(:cut_off(Absence { ..absence, was_skipped: true }))
   spec noted = self
   @announce(edit notices, "{skipper.name} skips {mover.name}.")
   @forfeit_turn(edit notices, may_unseat: time_away >= @turn_time)
@@ -444,7 +439,7 @@ fn Room.forfeit_turn(edit self, edit notices: List<Notice>, may_unseat: Bool) {
   game = @game else panic("there are only turns during a game")
   at = @position_of_mover()
   mover = @members[at]
-  if may_unseat and mover.client is none and mover.cut_off_in_turn < game.turn() {
+  if may_unseat and mover.absence() is some(absence) and absence.turn < game.turn() {
     return @unseat(edit notices, at)
   }
 
@@ -459,7 +454,7 @@ pub fn Room.is_silence_too_long(self, last_line: MonotonicTime, now: MonotonicTi
 }
 
 pub fn Room.client_of_mover(self) -> ClientId? {
-  if @game is none { none } else { @members[@position_of_mover()].client }
+  if @game is none { none } else { @members[@position_of_mover()].client() }
 }
 
 fn Room.position_of_mover(self) -> Int {
@@ -496,7 +491,7 @@ pub fn Room.baskets(self) -> Text {
 pub fn Room.forecast(self, client: ClientId, move: Move) -> Text {
   require @has_client(client), move is not :pass
   claim never panics
-  claim @members.first_where(member => member.client == client) is some(member)
+  claim @members.first_where(member => member.client() == client) is some(member)
     and succeeds == could_play(self, member.name, move)
 
   game = @current_game()
@@ -509,7 +504,7 @@ pub fn Room.forecast(self, client: ClientId, move: Move) -> Text {
 pub fn Room.game_for_hint(self, client: ClientId) -> Game {
   require @has_client(client)
   claim never panics
-  claim @members.first_where(member => member.client == client) is some(member)
+  claim @members.first_where(member => member.client() == client) is some(member)
     and succeeds == may_play(self, member.name, :pass)
   claim if succeeds { @game == result }
 
@@ -528,7 +523,11 @@ fn Room.report_progress(edit self, edit notices: List<Notice>, before: Game, gam
   proved require @game == unless_over(game)
   claim settles_on(self, game, old @members)
 
-  if game.is_over { return @finish(edit notices, view.outcome(game)) }
+  if game.is_over {
+    @announce(edit notices, "{view.outcome(game)}\nType start to play again.")
+    return @finish()
+  }
+
   if game.round != before.round { @announce(edit notices, view.new_round(game)) }
   if game.turn() != before.turn() { @begin_turn(edit notices, game, needs_board: true) }
 }
@@ -547,11 +546,12 @@ fn Room.begin_turn(edit self, edit notices: List<Notice>, game: Game, needs_boar
   }
 }
 
-fn Room.finish(edit self, edit notices: List<Notice>, outcome: Str) {
+// This follows every game, whether it was played out or dropped.
+fn Room.finish(edit self) {
   proved require @game is none
+  claim if every member in old @members { member.role is :computer(_) } { @members == old @members }
 
-  @announce(edit notices, "{outcome}\nType start to play again.")
-  @members.retain(member => not member.is_cut_off())
+  @members.retain(member => member.absence() is none)
   @last_game_ended = Clock.monotonic()
 }
 
@@ -585,19 +585,36 @@ fn Member.label(self) -> Text {
   if @role is :computer(level) { "{@name} ({level.name})" } else { Text(@name) }
 }
 
-fn Member.is_cut_off(self) -> Bool { @role is :person(_) and @client is none }
+fn Member.client(self) -> ClientId? {
+  claim every client: ClientId {
+    (result == client) == (@role is :person(_, link) and link == :connected(client))
+  }
 
-fn Member.has_key(self, guess: Str) -> Bool { @role is :person(key) and key.matches(guess) }
+  if @role is :person(_, :connected(client)) { client } else { none }
+}
+
+fn Member.absence(self) -> Absence? {
+  if @role is :person(_, :cut_off(absence)) { absence } else { none }
+}
+
+fn Member.set_link(edit self, link: Link) {
+  proved require @role is :person(_, _)
+
+  :person(key, _) = @role else panic("a computer player has no connection")
+  @role = :person(key, link)
+}
+
+fn Member.has_key(self, guess: Str) -> Bool { @role is :person(key, _) and key.matches(guess) }
 
 fn Room.has_client(self, client: ClientId) -> Bool {
-  @members.any(member => member.client == client)
+  @members.any(member => member.client() == client)
 }
 
 fn Room.position_of(self, client: ClientId) -> Int {
   proved require @has_client(client)
   claim never panics
 
-  @members.find_where(member => member.client == client)
+  @members.find_where(member => member.client() == client)
     else panic("the lobby only sends a client to its own room")
 }
 
@@ -606,5 +623,5 @@ fn Room.announce(self, edit notices: List<Notice>, text: Str) {
 }
 
 fn Member.tell(self, edit notices: List<Notice>, text: Str) {
-  if @client is some(client) { notices.push(Notice { to: client, text }) }
+  if @client() is some(client) { notices.push(Notice { to: client, text }) }
 }

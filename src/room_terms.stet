@@ -17,7 +17,7 @@ spec fn is_played_by(game: Game, members: [Member]) -> Bool {
 
 spec fn waits_for_person(game: Game, members: [Member]) -> Bool {
   any member in members {
-    member.name == game.players[game.mover()].name and member.role is :person(_)
+    member.name == game.players[game.mover()].name and member.role is :person(_, _)
   }
 }
 
@@ -37,46 +37,60 @@ spec fn is_computer_named(member: Member, name: Str) -> Bool {
   member.name == name and member.role is :computer(_)
 }
 
-// The room with a different client in one seat, and everything else as it was, even the clock.
-spec fn with_client(room: Room, at: Int, client: ClientId?) -> Room {
-  Room { ..room, members: room.members.with_item_at(at, Member { ..room.members[at], client }) }
+// The same person, with the same key.
+spec fn relinked(member: Member, link: Link) -> Member {
+  if member.role is :person(key, _) {
+    Member { ..member, role: :person(key, link) }
+  } else {
+    member
+  }
 }
 
-// The member at this position has just lost their client, in this turn, and nothing else has
-// changed.
-spec fn is_cut_off(before: Room, at: Int, after: Room) -> Bool {
+// The room with a different link for one person, and everything else as it was, even the clock.
+spec fn with_link(room: Room, at: Int, link: Link) -> Room {
+  Room { ..room, members: room.members.with_item_at(at, relinked(room.members[at], link)) }
+}
+
+spec fn after_skip(absence: Absence) -> Link { :cut_off(Absence { ..absence, was_skipped: true }) }
+
+// The member at this position has just been cut off, in this turn, and nothing else has changed.
+spec fn has_lost_connection(before: Room, at: Int, after: Room) -> Bool {
   before.game is some(game)
     and after.members.get(at) is some(member)
-    and member.cut_off_in_turn == turn_number(game)
-    and (any Clock.monotonic returned now { member.cut_off_at == now })
-    and member == Member {
-      ..before.members[at],
-      client: none,
-      cut_off_in_turn: member.cut_off_in_turn,
-      cut_off_at: member.cut_off_at,
-      was_skipped: false,
-    }
-    and identical(after, Room { ..before, members: before.members.with_item_at(at, member) })
+    and member.role is :person(_, :cut_off(absence))
+    and absence.turn == turn_number(game)
+    and (any Clock.monotonic returned now { absence.since == now })
+    and not absence.was_skipped
+    and identical(after, with_link(before, at, :cut_off(absence)))
 }
 
 // It's this member's turn, and they've been cut off since before it began.
 spec fn has_missed_turn(room: Room, member: Member) -> Bool {
   room.game is some(game)
     and game.players[game.mover()].name == member.name
-    and member.client is none
-    and member.cut_off_in_turn < turn_number(game)
+    and member.role is :person(_, :cut_off(absence))
+    and absence.turn < turn_number(game)
 }
 
-// While a game goes on, a member who's cut off keeps their seat and its key, until a turn that
-// they've missed from its start. Even then it's theirs until the deadline, or for a full turn time
-// since they were cut off.
+// This member has been cut off for a full turn time.
+spec fn is_long_gone(room: Room, member: Member, now: MonotonicTime) -> Bool {
+  member.role is :person(_, :cut_off(absence)) and now - absence.since >= room.turn_time
+}
+
+spec fn is_same_player(was: Member, now: Member) -> Bool {
+  now == if now.role is :person(_, link) { relinked(was, link) } else { was }
+}
+
+// While a game goes on, a computer player keeps its seat. A person who's cut off keeps their seat
+// and its key, until a turn that they've missed from its start. Even then it's theirs until the
+// deadline, or for a full turn time since they were cut off.
 spec fn holds_seats(before: Room, after: Room) -> Bool {
   every member in before.members {
-    if member.client is none and after.game is not none {
-      (any kept in after.members { kept.name == member.name and kept.role == member.role })
+    if member.role is not :person(_, :connected(_)) and after.game is not none {
+      (any kept in after.members { is_same_player(member, kept) })
         or (has_missed_turn(before, member)
           and any Clock.monotonic returned now {
-            now >= before.turn_ends or now - member.cut_off_at >= before.turn_time
+            now >= before.turn_ends or is_long_gone(before, member, now)
           })
     }
   }
@@ -85,7 +99,9 @@ spec fn holds_seats(before: Room, after: Room) -> Bool {
 // While I'm connected and it's my turn, nothing that another client does changes the room.
 spec fn spares_connected_mover(before: Room, client: ClientId, after: Room) -> Bool {
   every member in before.members {
-    if may_play(before, member.name, :pass) and member.client is some(mine) and mine != client {
+    if may_play(before, member.name, :pass)
+        and member.role is :person(_, :connected(mine))
+        and mine != client {
       identical(after, before)
     }
   }
@@ -96,9 +112,9 @@ spec fn spares_connected_mover(before: Room, client: ClientId, after: Room) -> B
 spec fn unseats_only_long_gone(before: Room, after: Room) -> Bool {
   every member in before.members {
     after.members.has(member)
-      or after.members.has(Member { ..member, was_skipped: true })
-      or (member.client is none
-        and any Clock.monotonic returned now { now - member.cut_off_at >= before.turn_time })
+      or (member.role is :person(_, :cut_off(absence))
+        and after.members.has(relinked(member, after_skip(absence))))
+      or any Clock.monotonic returned now { is_long_gone(before, member, now) }
   }
 }
 
@@ -167,9 +183,8 @@ spec fn may_skip(room: Room, name: Str, now: MonotonicTime) -> Bool {
   any member in room.members {
     may_play(room, member.name, :pass)
       and member.name != name
-      and member.role is :person(_)
-      and member.client is none
-      and (not member.was_skipped or now - member.cut_off_at >= room.turn_time)
+      and member.role is :person(_, :cut_off(absence))
+      and (not absence.was_skipped or is_long_gone(room, member, now))
   }
 }
 
@@ -194,8 +209,7 @@ fn after_resignation(game: Game, name: Str) -> Game? {
 spec fn settles_on(room: Room, game: Game, members: [Member]) -> Bool {
   if game.is_over {
     room.game is none
-      and room.members
-        == members.filter(member => member.client is not none or member.role is :computer(_))
+      and room.members == members.filter(member => member.role is not :person(_, :cut_off(_)))
   } else {
     room.game == game and room.members == members
   }
@@ -212,7 +226,7 @@ spec fn has_played(before: Room, move: Move, after: Room) -> Bool {
 spec fn has_left(before: Room, at: Int, after: Room) -> Bool {
   0 <= at < before.members.size
     and if before.game is some(was)
-        and before.members.without(at).any(member => member.role is :person(_)) {
+        and before.members.without(at).any(member => member.role is :person(_, _)) {
           after_resignation(was, before.members[at].name) is some(now)
             and settles_on(after, now, before.members.without(at))
         } else {
@@ -236,12 +250,12 @@ spec fn has_timed_out(before: Room, after: Room) -> Bool {
 // was cut off less than a turn time ago always passes.
 spec fn has_skipped(before: Room, now: MonotonicTime, after: Room) -> Bool {
   any at, member in before.members {
-    members = before.members.with_item_at(at, Member { ..member, was_skipped: true })
     may_play(before, member.name, :pass)
-      and if now - member.cut_off_at >= before.turn_time {
-        has_timed_out(Room { ..before, members }, after)
+      and member.role is :person(_, :cut_off(absence))
+      and if is_long_gone(before, member, now) {
+        has_timed_out(with_link(before, at, after_skip(absence)), after)
       } else {
-        has_played(Room { ..before, members }, :pass, after)
+        has_played(with_link(before, at, after_skip(absence)), :pass, after)
       }
   }
 }
