@@ -157,7 +157,7 @@ fn Ladder.answers_to(self, seat: Seat, number: Int?, foot: Point) -> Bool {
 
 // Checks a new stance against the ground, and against every ladder but the one that's `lifted`.
 fn Game.fit(self, a: Point, b: Point, c: Point, lifted: Size?) -> Triangle {
-  claim succeeds == has_room(self, a, b, c, lifted)
+  claim succeeds == has_clear_ground(self, a, b, c, lifted)
   claim if succeeds {
     Triangle.of(a, b, c) == result and fits(self, result, lifted)
   }
@@ -263,7 +263,7 @@ fn Game.end_turn(edit self) {
 
   @advance()
   while not @is_over and @players[@mover()].has_resigned {
-    invariant if not old @is_over { skips_only_resigned(old self, self) }
+    invariant if not old @is_over { uses_only_movers_turn(old self, self) }
     invariant if @round == old @round {
       @leader == old @leader and @first_seat == old @first_seat
     } else {
@@ -279,7 +279,7 @@ fn Game.end_turn(edit self) {
 fn Game.advance(edit self) {
   proved require @leader is not none or not is_playing(self, @mover())
   claim if not old @is_over { turn_number(self) == turn_number(old self) + 1 }
-  claim if not old @is_over { skips_only_resigned(old self, self) }
+  claim if not old @is_over { uses_only_movers_turn(old self, self) }
 
   if @turns_this_round + 1 < @players.size {
     @turns_this_round += 1
@@ -333,8 +333,8 @@ pub fn Game.basket(self, seat: Seat) -> Int {
 }
 
 // The seats with the fullest basket, which share the win. A player who resigned can't win.
-pub fn Game.leaders(self) -> List<Seat> {
-  claim every seat: Seat { result.has(seat) == is_leading(self, seat) }
+pub fn Game.winners(self) -> List<Seat> {
+  claim every seat: Seat { result.has(seat) == is_winning(self, seat) }
 
   seats = @contenders()
   seats.filter(seat => seats.all(other => @basket(other) <= @basket(seat)))

@@ -113,19 +113,19 @@ test "a waiting ladder picks a crop once, on its owner's turn in the round that 
   game.play(0, plant("a1 e1 c4"))
   game.play(1, :pass)
   game.play(1, :pass)
-  expect game.basket(0) == 0 and game.leaders() == [0, 1]
+  expect game.basket(0) == 0 and game.winners() == [0, 1]
 
   game.play(0, :pass)
   expect game.basket(0) == 5
   while not game.is_over { game.play(game.mover(), :pass) }
-  expect game.basket(0) == 5 and game.leaders() == [0]
+  expect game.basket(0) == 5 and game.winners() == [0]
 }
 
 test "the most fruit wins, however many crops it came in" {
   var game = new_game(2, [crop_at("c2", :low, 1), crop_at("c3", :low, 1), crop_at("j2", :high, 3)])
   game.play(0, plant("a1 e1 c4"))
   game.play(1, plant("h1 l1 j4"))
-  expect game.crops_held_by(0).size == 2 and game.leaders() == [1]
+  expect game.crops_held_by(0).size == 2 and game.winners() == [1]
 }
 
 test "the very last turn still picks" {
@@ -187,7 +187,7 @@ test "the last player left wins, even with the smaller basket" {
   var game = new_game(2, [crop_at("c2", :low, 3)])
   game.play(0, plant("a1 e1 c4"))
   game.resign(0)
-  expect game.is_over and game.leaders() == [1]
+  expect game.is_over and game.winners() == [1]
 }
 
 test "a swing changes one foot, or is refused" (from: Point, to: Point, foot: Seat) {

@@ -13,7 +13,7 @@ pub spec fn is_legal(game: Game, seat: Seat, placement: Placement) -> Bool {
 }
 
 // A ladder could stand on these points, if the one that's `lifted` were out of the way.
-pub spec fn has_room(game: Game, a: Point, b: Point, c: Point, lifted: Size?) -> Bool {
+pub spec fn has_clear_ground(game: Game, a: Point, b: Point, c: Point, lifted: Size?) -> Bool {
   can_stand(game.orchard, a, b, c)
     and Triangle.of(a, b, c) is some(stance)
     and every at, other in game.ladders { lifted == at or not share_area(stance, other.stance) }
@@ -25,7 +25,7 @@ pub spec fn ladders_owned(game: Game, seat: Seat) -> Int {
 
 pub spec fn can_plant(game: Game, seat: Seat, a: Point, b: Point, c: Point) -> Bool {
   ladders_owned(game, seat) < (if game.players.size == 2 { 3 } else { 2 })
-    and has_room(game, a, b, c, none)
+    and has_clear_ground(game, a, b, c, none)
 }
 
 // A swing could mean this ladder.
@@ -39,14 +39,14 @@ pub spec fn swung(foot: Point, from: Point, to: Point) -> Point {
   if foot == from { to } else { foot }
 }
 
-// The swing names just one ladder, and there's room for it with that foot moved.
+// The swing names just one ladder, and there's clear ground for it with that foot moved.
 pub spec fn can_swing(game: Game, seat: Seat, number: Int?, from: Point, to: Point) -> Bool {
   from != to
     and game.ladders.count(ladder => is_named(ladder, seat, number, from)) == 1
     and every at, ladder in game.ladders {
       Triangle { a, b, c } = ladder.stance
       if is_named(ladder, seat, number, from) {
-        has_room(game, swung(a, from, to), swung(b, from, to), swung(c, from, to), at)
+        has_clear_ground(game, swung(a, from, to), swung(b, from, to), swung(c, from, to), at)
       }
     }
 }
@@ -121,13 +121,14 @@ pub spec fn is_playing(game: Game, seat: Int) -> Bool {
 }
 
 // Nobody who's still playing has more fruit.
-pub spec fn is_leading(game: Game, seat: Seat) -> Bool {
+pub spec fn is_winning(game: Game, seat: Seat) -> Bool {
   is_playing(game, seat) and every other: Seat {
     if is_playing(game, other) { fruit_picked(game, other) <= fruit_picked(game, seat) }
   }
 }
 
-// How many turns have gone by, counting those that were skipped. Every seat has one in each round.
+// How many turns have gone by, counting one in each round for every seat, even if its player has
+// resigned.
 pub spec fn turn_number(game: Game) -> Int {
   if game.is_over { return 12 * game.players.size }
   (game.round - 1) * game.players.size + game.turns_this_round
@@ -162,7 +163,7 @@ pub spec fn turns_had(game: Game, seat: Seat) -> Int {
 }
 
 // Of those who are still playing, only the mover has used up a turn.
-pub spec fn skips_only_resigned(before: Game, after: Game) -> Bool {
+pub spec fn uses_only_movers_turn(before: Game, after: Game) -> Bool {
   turn_number(before) < turn_number(after) and every seat: Seat {
     used = if seat == before.mover() { 1 } else { 0 }
     if is_playing(after, seat) { turns_had(after, seat) == turns_had(before, seat) + used }
@@ -172,7 +173,7 @@ pub spec fn skips_only_resigned(before: Game, after: Game) -> Bool {
 // The turn goes to the next player who hasn't resigned, or the game ends if they have none left. A
 // new round begins with the next player after the last one's leader.
 pub spec fn passes_turn(before: Game, leader: Seat?, after: Game) -> Bool {
-  skips_only_resigned(before, after)
+  uses_only_movers_turn(before, after)
     and if not after.is_over {
       if after.round == before.round {
         follows(after, before.mover()) and after.leader == leader

@@ -78,7 +78,7 @@ fn Bench.move_on(edit self) {
   @round += 1
 }
 
-// A computer player's turn takes no time, so here it's just skipped.
+// A computer player's turn takes no time, so here it's left out.
 fn Bench.begin_turn(edit self) {
   while not (@chair_of_mover() is some(at) and not @chairs[at].is_computer()) { @move_on() }
   @seconds_left = turn_seconds

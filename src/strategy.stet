@@ -2,7 +2,7 @@
 part strategy_terms, strategy_proofs
 
 import ./footing { can_pick, can_stand, is_within_span, max_span }
-import ./game { Game, Ladder, Move, allows, fruit_from, has_room, is_named, swung }
+import ./game { Game, Ladder, Move, allows, fruit_from, has_clear_ground, is_named, swung }
 import ./geometry { Point, Triangle, columns, rows, share_area }
 import ./orchard { Crop, Orchard }
 

@@ -125,8 +125,8 @@ proof fn overlap_ignores_order(stance: Triangle, turned: Triangle, other: Triang
 }
 
 proof fn room_ignores_order(game: Game, a: Point, b: Point, c: Point) {
-  claim has_room(game, a, b, c, none) == has_room(game, b, a, c, none)
-  claim has_room(game, a, b, c, none) == has_room(game, a, c, b, none)
+  claim has_clear_ground(game, a, b, c, none) == has_clear_ground(game, b, a, c, none)
+  claim has_clear_ground(game, a, b, c, none) == has_clear_ground(game, a, c, b, none)
 
   if Triangle.of(a, b, c) is some(stance)
       and Triangle.of(b, a, c) is some(second)

@@ -147,7 +147,7 @@ pub fn new_round(game: Game) -> Text {
 }
 
 pub fn outcome(game: Game) -> Text {
-  names = game.leaders().map(seat => game.players[seat].name)
+  names = game.winners().map(seat => game.players[seat].name)
   verdict = if names.size == 1 { "wins" } else { "share the win" }
   "{baskets(game)}\nGame over: {names.join(" and ")} {verdict}."
 }
