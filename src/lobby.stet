@@ -31,6 +31,30 @@ pub type Lobby {
   clients_ever: Int = 0,
   deserted_games: Int = 0,  // how many games have nobody connected
 }
+  // No clock ends a computer player's turn, so a room that begins to wait for one has to be queued.
+  claim every pub method {
+    if succeeds { queues_new_waits(old self, self) }
+  }
+
+spec fn is_waiting(lobby: Lobby, name: Name) -> Bool {
+  lobby.rooms.get(name) is some(room) and room.awaits_computer()
+}
+
+spec fn queues_new_waits(before: Lobby, after: Lobby) -> Bool {
+  every name: Name {
+    if is_waiting(after, name) and not is_waiting(before, name) {
+      after.awaiting_computer.has(name)
+    }
+  }
+}
+
+spec fn keeps_queue(before: Lobby, after: Lobby) -> Bool {
+  every name: Name {
+    if is_waiting(after, name) and before.awaiting_computer.has(name) {
+      after.awaiting_computer.has(name)
+    }
+  }
+}
 
 fn Lobby.visit_tables(edit self, edit visitor: Visitor) {
   @clients.visit(edit visitor)
@@ -118,7 +142,13 @@ pub fn Lobby.sits_with_computer(self, client: ClientId) -> Bool {
   @clients.at(client).room is some(name) and @rooms.at(name).has_computer()
 }
 
-pub fn Lobby.next_awaiting_computer(edit self) -> Name? { @awaiting_computer.pop_front() }
+pub fn Lobby.next_awaiting_computer(edit self) -> Name? {
+  claim every name: Name {
+    if (old @awaiting_computer).has(name) { result == name or @awaiting_computer.has(name) }
+  }
+
+  @awaiting_computer.pop_front()
+}
 
 pub fn Lobby.computer_turn(self, name: Name) -> (Game, Level)? {
   (try @rooms.get(name)).computer_turn()
@@ -182,6 +212,10 @@ pub fn Lobby.change_room<R: Owned, E>(
   name: Name,
   change: fn(edit Room, edit List<Notice>) -> R fails E,
 ) -> R fails E {
+  claim if succeeds {
+    queues_new_waits(old self, self) and keeps_queue(old self, self)
+  }
+
   var notices = List<Notice>()
   was_counted = @rooms.at(name).has_deserted_game()
   was_awaiting = @rooms.at(name).awaits_computer()
