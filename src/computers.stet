@@ -31,17 +31,22 @@ fn next_room() -> tasks.Next<Name> {
 }
 
 // Moves until it's a person's turn, or the game is over.
-pub fn play_in(name: Name) {
+fn play_in(name: Name) {
+  // No clock would end this turn, so a move that's stopped has to be tried again.
+  claim make_move(name) returned false or wait_to_retry returned false
+
   loop {
-    // No clock would end this turn, so a move that's stopped has to be tried again.
     goes_on = tasks.isolated(() => make_move(name)) catch why {
       Log.line("a computer player failed in room {name}: {why}")
-      tasks.sleep(retry_delay) is :woke
+      wait_to_retry()
     }
 
     if not goes_on { return }
   }
 }
+
+// Returns false if the server is stopping.
+fn wait_to_retry() -> Bool { tasks.sleep(retry_delay) is :woke }
 
 // Returns false if there's no move to make, or the server is stopping.
 fn make_move(name: Name) -> Bool {
@@ -59,6 +64,16 @@ pub fn wait_for_moves(client: ClientId) -> Bool {
 }
 
 pub fn give_hint(client: ClientId) {
+  // A hint is only shown if, after its search, the game was still the one that it was found for.
+  claim before lobby.Lobby.tell(_, _, told, text) {
+    told == client
+      and last search_for_hint(_, searched) returned some(found)
+      and found == text
+      and last lobby.Lobby.game_for_hint(_, client) returned current
+      and current == searched
+      and after search_for_hint returned _ { lobby.Lobby.game_for_hint called }
+  }
+
   loop {
     game = shared_state.read(Shared, state => state.game_for_hint(client))
     text = search_for_hint(client, game) else return

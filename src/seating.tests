@@ -206,7 +206,7 @@ fn World.send(edit self, person: Person, deed: Deed) -> Bool {
 
 fn World.act(edit self, person: Person, deed: Deed) {
   was_accepted = @send(person, deed)
-  for room in Place.all { computers.play_in(room.name) }
+  tasks.limit_waits(1ms, computers.play)
   heard = @clients.map(client => hear(client))
   if was_accepted and deed is :join(place, _) {
     rest = heard[person].text.cut_text("rejoin {place.name} ").1 else panic("no key was given")
