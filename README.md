@@ -1,43 +1,42 @@
 # Three Legs in the Orchard
 
-A board game for two to four players, served over TCP. Each ladder stands on three points of a sloping grid, and picks the ripe fruit inside its triangle. The fullest basket after 12 rounds wins. [src/rules.txt](src/rules.txt) has the rules, on one page.
+This is a server for a board game that two to four players, people or computers, play by typing lines over TCP. Each ladder stands on three points of a sloping grid, and picks the ripe fruit inside its triangle. On your turn you plant a ladder, swing one of its legs to a new point, or pass. Ladders can't overlap, and a thin or steep one can't reach the high branches. The fullest basket after 12 rounds wins. [src/rules.txt](src/rules.txt) has all the rules of play, on one page.
 
-## Running it
+## Running the server
 
     stet build
     tmp/main --listen 127.0.0.1:7300
 
-`--turn-time 90s` changes the three minutes that a player has for a move. Games are kept in memory, and end when the server stops.
+A player has three minutes for a move, which an option such as `--turn-time 90s` changes. Games are kept in memory, and end when the server stops.
 
-**The server is for a network whose users trust each other.** Nothing is encrypted, so keys can be read in transit. There's no rate limit or quota, and a stranger can disrupt a room that has no game. A server that's full turns away every new connection, even that of a player who wants to rejoin.
+**The server is for a network whose users trust each other.** Nothing is encrypted, so the keys to players' seats can be read in transit. There's no rate limit or quota, and a stranger can disrupt a room that has no game.
 
-## Playing
+## Your first game
 
-Each player connects with any line-by-line client, such as `nc 127.0.0.1 7300` or telnet.
+In another terminal, connect with any line-by-line client, such as `nc 127.0.0.1 7300`. Then type these lines, to play against the computer.
 
-| Who | Types | What happens |
-|-|-|-|
-| Ann | `join shed ann` | opens the room "shed" |
-| Bo | `join shed bo` | sits down with her |
-| Ann | `start 7` | starts a game in orchard 7. A plain `start` picks one at random |
-| Ann | `test plant e3 g5 h1` | warns that this stance is steep, so the high fruit is out of reach |
-| Ann | `plant e3 g5 h1` | picks 1 low fruit at g2 |
-| Bo | `plant d6 e8 f6` | surrounds the tree at e7, which ripens next round |
-| Bo | `pass` | leads round 2, and picks 6 |
-| Ann | `swing h1 h2` | firms up her ladder, and picks the 6 high fruit at f3 |
+| You type | What happens |
+|-|-|
+| `join shed ann` | You open a room called shed, and sit down as ann. |
+| `bot robo` | A computer player called robo sits down with you. |
+| `start 7` | A game starts in orchard 7. A plain `start` picks an orchard at random. |
+| `test plant e3 g5 h1` | You're warned that this ladder would be steep, so the high fruit is out of reach. |
+| `plant e3 g5 h1` | You plant it anyway, and pick 1 fruit. Robo passes, moves first in round 2, and picks 6. |
+| `swing h1 h2` | Your ladder is now firm, and picks the 6 high fruit at f3. You move first in round 3. |
+| `hint` | The server suggests `plant g9 i5 l9`. |
 
-This is part of the board after the two ladders are planted:
+This is part of the board that you see before the swing:
 
         a    b    c    d    e    f    g    h    i    j    k    l
     8|  7    8    8    7   [6]   @    4    @    1    2  (2@-)  5  |8
-     |                     ~~~                                    |
-    7|  6    7    @    6  (2@4)  5    4    2    1    2    4    #  |7
-     |                   ~~~~~~~                                  |
-    6|  5    6    #   [6]~~~5~~~[4]   @    4    @    3    @    6  |6
-     |                                                            |
-    5|  4    @    5    5    @    #   [5]   5    6    6    6    7  |5
-     |                              :::                           |
-    4|  3    3    4    4    4    5::::5:   @    #    @    7    7  |4
+     |                   ~~~~                                     |
+    7|  6    7    @  ~~6~~~~@~   5    4    2    1    2    4    #  |7
+     |           ~~~~~~~~~~~~~                                    |
+    6|  5   [6]~~~#~~~~6~~~~5~~  4    @    4    @    3    @    6  |6
+     |            ~~~~~~~~~~~~~~                                  |
+    5|  4    @    5    5~~~~@~~~ #   [5]   5    6    6    6    7  |5
+     |                      ~~~~~   :::                           |
+    4|  3    3    4    4    4   [5]:::5:   @    #    @    7    7  |4
      |                         :::::::::                          |
     3|  2    #    3    @   [3]:(-@6)::4::  4    @    5    6    6  |3
      |                          ::::::::::                        |
@@ -45,31 +44,33 @@ This is part of the board after the two ladders are planted:
      |                                  :::                       |
     1|  0    0    0    1    #    1    #   [2]   3    3    3    4  |1
 
-A digit is the ground's height, `[3]` is a ladder's foot, `#` a rock and `@` a tree. `(2@4)` is a tree with 2 ripe fruit on its low branches and 4 on its high ones. `schedule` shows when every crop ripens, and `help` lists the other commands. A refusal begins with `No:`.
+Your ladder is shaded with `:`, and robo's with `~`. A digit is the ground's height, `[3]` is a ladder's foot, `#` is a rock and `@` is a tree. `(2@-)` is a tree with 2 ripe fruit on its low branches, and `(-@6)` has 6 on its high ones. `schedule` shows when every crop ripens, `quit` disconnects you, and `help` lists the other commands. A refusal begins with `No:`.
 
-`join` gives each player a key. If you're cut off during a game, `rejoin ROOM KEY` gets your seat back, until you've missed the whole of one of your turns or the game ends. A game with nobody connected goes on by the clock. The server keeps at most 1,000 such games, and while it has that many, another game that loses its last connection closes at once. A game stops counting when someone rejoins it or it ends.
+## Computer players and hints
 
-When it's the turn of a player who's cut off, any other person in the game may type `skip`. That ends the one turn at once, as if its time had run out. The player passes and still picks, or loses their seat if they've been cut off since before the turn began. But until a full turn time after they were last cut off, only one of their turns can be skipped, and that skip never takes their seat. Nobody can be skipped while they're connected.
+Between games, anyone in a room can seat a computer player with `bot NAME`, or remove one with `drop NAME`. It counts toward the two to four players, and stays for the next game. It moves as soon as its turn comes, and makes the move that leaves the most unpicked fruit in reach of its ladders.
 
-If your network dies without closing the connection, you count as cut off once something that was sent to you has gone unacknowledged by your machine for a minute, within 15 more seconds. When nothing is being sent, the server probes your machine, and notices within 75 seconds of losing it. A message that's sent in that time starts the count again, so the longest is about two and a half minutes. Your machine answers by itself, so thinking never gets you cut off.
+A computer player is easy unless you type `bot NAME hard`. An easy one counts only ripe fruit. A hard one counts ripe fruit twice, and unripe fruit once. On your turn, `hint` tells only you the move that a hard one would make, and what `test` says of it.
 
-In a room with no game, you lose your seat and are disconnected if you send no line for 30 minutes.
+## Playing with friends
 
-### Computer players and hints
+Each friend connects and joins your room under a name of their own, as in `join shed bo`. Anyone in the room may then type `start`, and nobody can join during the game. A player who runs out of time passes, and their ladders still pick.
 
-To play alone, join a room and type `bot robo`, and then `start`.
+When you join, you're given a key. If you're cut off during a game, connect again and type `rejoin ROOM KEY`. Your seat is kept until the game ends, or until you've been cut off for the whole of one of your turns. Even with nobody connected, the game goes on by the clock.
 
-| Command | What it does |
-|-|-|
-| `bot NAME [easy\|hard]` | seats a computer player, which is `easy` unless you say `hard` |
-| `drop NAME` | removes one |
-| `hint` | on your turn, tells only you the move that `hard` would make, and what `test` says of it |
+The others don't have to wait for a player who's cut off. Any of them can type `skip`, which ends that turn as if its time had run out. But until a full turn time after the player was last cut off, only one of their turns can be skipped, and that skip never takes their seat.
 
-Anyone seated in a room with no game may use `bot` and `drop`. A computer player counts toward the two to four players, and stays for the next game. It moves as soon as its turn comes, and makes the move that leaves the most unpicked fruit in reach of its ladders. `easy` counts only ripe fruit. `hard` counts ripe fruit twice, and unripe fruit once. A room closes, with its computer players and any game, when its last person loses their seat.
+## Limits
+
+- A room closes, with its computer players and any game, when its last person loses their seat.
+- In a room with no game, you lose your seat and are disconnected if you send no line for 30 minutes.
+- The server keeps at most 1,000 games that have nobody connected. While it has that many, another game that loses its last connection closes at once. A game stops counting when someone rejoins it or it ends.
+- A server that's full turns away every new connection, even that of a player who wants to rejoin.
+- If your network dies without closing the connection, you count as cut off 60 to 75 seconds after your machine first fails to acknowledge something. When nothing is being sent, the server probes your machine, and notices within 75 seconds of losing it. A message that's sent in that time starts the count again, so the longest is about two and a half minutes. Your machine answers by itself, so thinking never gets you cut off.
 
 ### On a busy server
 
-In any room, a move or `rejoin` that reaches the server at least a second before the deadline counts, however late it's answered. In a room with only people, the answer comes within a second, and a turn ends within 2 seconds after its deadline. No turn runs out early. These times hold for up to 2,000 games between people, beside 1,000 with three hard computer players each. Rooms with computer players may then be slow.
+A move or a `rejoin` that reaches the server at least a second before the deadline counts, however late it's answered. In a room with only people, the answer comes within a second, and a turn ends within 2 seconds after its deadline. No turn runs out early. These times hold for up to 2,000 games between people, beside 1,000 with three hard computer players each. Rooms with computer players may then be slow.
 
 These were the longest delays at that load, on four cores:
 
@@ -78,55 +79,48 @@ These were the longest delays at that load, on four cores:
 | someone moves | answered in 0.2 s | answered in about 3 s |
 | a turn runs out | ended 1 s late | the next person's turn began about 4 s late |
 
-A connection's lines are run in order, so a move that's typed straight after `hint` waits for it. When all 3,000 rooms did that at once, people waited up to 3.5 seconds, and every move counted. The clock doesn't wait for a client that floods the server or has stopped reading.
+Your lines are run in order, so a move waits for your own earlier hints, even if that takes over a second or ends the turn late. When all 3,000 rooms sent a hint and a move at once, people waited up to 3.5 seconds, and every move counted. The clock doesn't wait for a line that's behind 32 unanswered ones, or for a client that has left 16 KB of replies untaken.
 
-## What's proved
+## What is proved
 
-In a game:
-- No two ladders ever share any area, however small. The overlap check is exact, so ladders that only touch are never refused for it.
-- Every ladder stands on grass, with its feet at most 5 steps apart and never in a straight line.
-- Whether a tree is inside, on an edge or outside is decided exactly, for every triangle on the grid.
-- Only the seat whose turn it is can move, and its move is accepted exactly when the rules allow it. A pass always is. A plant needs a spare ladder, and a swing has to take a foot of just one of the mover's ladders to a new point. Both need good footing that overlaps no other ladder. A refused move changes nothing, and no move can crash or hang the rules.
-- A planted ladder stands on the points that were asked for. A swing takes the foot that was named to the point that was named. No other foot of any ladder moves.
-- A turn gives the mover exactly the ripe, unpicked crops that are strictly inside their ladders, except the high ones where the ladder is thin or steep. Both are measured as the rules say.
-- No move or resignation changes the schedule, or takes a crop from whoever picked it.
-- A basket is the total fruit of the crops that its player picked. The winners are exactly those who haven't resigned and have the most.
-- Turns go round the seats in order, and leave out only those who have resigned. Each player has one turn in a round. A new round begins with the next player still in the game after whoever made the last round's first move. Unless its room closes, a game ends after round 12 or when one player is left, and no sooner.
-- The search for a computer player's move, or for a hint, always ends with a move that the rules allow, and no allowed move is worth more at that level.
+`stet prove` shows that these hold for every game that could be played.
 
-In a room:
-- There are at most four players, with different names. During a game they're exactly the players who haven't resigned, and at least one is a person.
-- A search's answer is played exactly when it's a computer player's turn, and the search was for that position and that player's level. Neither the clock nor a skip ends such a turn. That the search gets run is only tested. If no person is left, the game is dropped.
-- No connection ever has a computer player's seat, whatever key it gives. `bot` is accepted exactly when a `join` with that name would be. `drop` is accepted exactly when there's no game and a computer player has that name, and removes only that player.
-- A room with only computer players has no game, and counts as having nobody connected.
-- `hint` is accepted exactly when a pass would be, and changes nothing.
-- A person's move is accepted only from the client in the mover's seat. Leaving resigns only the leaver, and being cut off during a game doesn't resign anyone.
-- `test` accepts exactly the plants and swings that the asker could make if it were their turn. Like `board`, `schedule` and `baskets`, it changes nothing.
-- The order of play moves on by one from each game to the next, whoever leaves.
-- Each turn gets the full time, even after a skip, and nothing that anyone does moves its deadline, rejoining included. Checking the clock ends a person's turn if the deadline has come, and otherwise changes nothing. Until that check, a late move still counts. That the check comes on time, and after any line that arrived in time, is only tested.
-- A player who runs out of time passes, unless they've been cut off since before that turn began, in which case they lose their seat.
-- `skip` is accepted exactly when it's the turn of another player, who's cut off, and who either hasn't been skipped since then or has been gone for a full turn time. A refused one changes nothing. It ends the turn as running out of time would, except that a player who was cut off less than a turn time ago always passes.
-- While a game goes on, only the clock or a skip can take a cut-off player's seat, and nothing changes its key.
-- A player has been silent for too long exactly when their room has no game, and both their last line and its last game were at least 30 minutes ago.
-- No command, lost connection or check of the clock can crash a room, even while it draws the board or words a reply. Nor can a computer player's move, finding a hint or laying out an orchard.
-- A person's key is 16 fresh random bytes, and joining neither logs it nor tells it to another client. The room can't read the key that it stores.
-- `rejoin` hands over one seat and changes nothing else, and a refused one changes nothing. A key matches only its own text. That `rejoin` checks each seat's key properly, and doesn't show the typed key to the others, is only tested.
+- **Ladders stand properly.** They never overlap, and they're never refused just for touching. Their feet are on grass, at most 5 steps apart and never in a straight line.
+- **You get exactly the fruit that you've earned.** That's the ripe fruit inside your ladders, apart from what's too high for a thin or steep one. Fruit on an edge stays on the tree, and no rounding decides where an edge is. The schedule never changes, nobody takes fruit from your basket, and the fullest basket still in the game wins.
+- **Your moves are yours.** On your turn, any move that the rules allow is accepted, and does what you asked. Nobody else can move your ladders, and a refused move changes nothing. `test` accepts the same plants and swings without making them.
+- **Turns are fair.** Everyone still playing has one turn in each round, and the first move passes round the table, from round to round and from game to game. A game lasts 12 rounds, unless only one player or no person is left.
+- **You get your full time.** Nothing that anyone does moves a turn's deadline, and nobody can skip you while you're connected. If you're connected when your time runs out, you only pass.
+- **A room keeps your seat while you're cut off,** for as long as "Playing with friends" says, however the others hurry the game on. Rejoining changes nothing but who has that seat. Your key is random, and joining doesn't log it or tell it to anyone else.
+- **Seats don't get mixed up.** A room has at most four players, with different names. Leaving resigns only the leaver, `drop` never removes a person, and no key gets a computer player's seat. Nobody counts as silent during a game, or before their 30 minutes are up.
+- **Computer players play by the rules.** Their search always ends with an allowed move, and no allowed move is worth more at their level. A room that begins to wait for one is always queued for its search, and a search that crashes is tried again. Its move is only played in the position that it was found for.
+- **A hint is up to date.** It's only shown if the game is still the same once its search has ended.
+- **Nothing that you type can crash the rules,** a room, or the code that turns a line into a command.
 
-No line, whatever is in it, can crash the code that turns it into a command. Otherwise, the proofs stop at the room. They don't cover reading a line as the right command, taking it to the right room, or the words that come back.
+## What is only tested
 
-## What's only tested
+`stet test --scripts` checks the rest, on a simulated network and on real sockets.
 
-- The lobby: that each client has one seat and reaches its own room, that messages stay in that room, and that every room's clock is checked each second. src/seating.tests compares it with a plain model.
-- That the clock and `skip` don't overtake a move or a key that arrived in time. src/main.tests freezes the server across a deadline.
-- Noticing that a player is cut off, which is when `skip` starts to work on them. `slow/dead_network.py tmp/main` times that for a network that has gone. It takes three minutes, so `stet test` doesn't run it.
-- Games with nobody connected: that they're kept, up to the limit, that their keys work, and that they end and free their rooms.
-- Computer players and hints: that a computer player moves when its turn comes, which move wins a tie, that a hint shows `hard`'s move, and that the lobby closes a room with no person left. src/strategy.tests compares the search with trying every move.
-- Speed. test/speed.stet times a hint and computer players' moves. It also times a game between people, beside a flood of hints and beside 1,000 abandoned games against computer players. test/crowd.stet times answers and turns on a busy server.
-- Silence: noting when each line arrives, and unseating and disconnecting a player whose silence is too long.
-- What each line is read as, and everything that players are shown: the board, the schedule, forecasts, results, the reason for a refusal, and their own key.
-- Connections, with clients that send rubbish or a web request, go silent or stop reading. test/run.stet plays a hundred games at once on real sockets.
-- Laying out orchards: that it finishes, and that a game gets the one that was asked for. That some stance can pick every crop is checked at run time, as each orchard is made.
+- Tests check that a line is read as the right command, that it reaches the right room, and that messages stay in that room. src/seating.tests compares the lobby with a plain model.
+- Everything that players are shown is only tested, including the board, forecasts, refusals, and that a hint names a hard computer player's move. So is which move wins a tie.
+- Tests check that `rejoin` gives the right seat for a key and doesn't show that key to the others. They also check that games with nobody connected are kept up to the limit, and that empty rooms close.
+- That the queue of waiting rooms gets served, so that a computer player really moves, is only tested.
+- All timing is only tested: that the clocks are checked each second, that silent players are disconnected, and that neither the clock nor a skip overtakes a line that came in time. test/speed.stet and test/crowd.stet time a busy server.
+- Connections are tested with clients that send rubbish or a web request, vanish or stop reading. `slow/dead_network.py tmp/main` times how soon a dead network is noticed. It takes three minutes, so `stet test` doesn't run it.
+- Tests check that laying out an orchard finishes, and that a game gets the orchard that was asked for. That every crop can be picked is checked as each orchard is made.
 
 ## Where things are
 
-The rules are in src/geometry.stet, src/footing.stet and src/game.stet, and src/layout.stet makes the orchards. src/strategy.stet chooses the computer's moves, and src/computers.stet runs its searches on helper threads. src/talk.stet serves a connection, src/lobby.stet and src/room.stet seat the players, src/seat_key.stet guards their keys, src/backlog.stet tells the clock whose lines are still unread, and src/view.stet words what they see. A file that ends in `_terms` defines the words that a module's claims use, and one that ends in `_proofs` has the reasoning.
+A line goes through these files in src/, from top to bottom.
+
+| File | Its job |
+|-|-|
+| talk.stet | It serves one connection. |
+| command.stet, dispatch.stet | They read a line as a command, and carry it out. |
+| lobby.stet | It holds the clients and rooms that all connections share. |
+| room.stet, seat_key.stet | They seat the players of one game, and guard their keys. |
+| game.stet, footing.stet, geometry.stet | They have the rules of play. |
+| view.stet | It words what players see. |
+
+Beside them, clocks.stet ends the turns that run out, and says who may wait for whom. strategy.stet chooses the computer's moves, computers.stet runs those searches on helper threads, and layout.stet makes the orchards.
+
+A file that ends in `_terms` defines the words that a module's claims use, and one that ends in `_proofs` has the reasoning. A module's tests are beside it, and src/scenes/ tests the whole server, with a file for each subject. [NOTES.md](NOTES.md) has the rules that must always hold, and the finer points.

@@ -19,6 +19,22 @@ fn pass_to_the_end(names: [Str]) -> List<Text> {
   })
 }
 
+test "the first game in README.md goes as it says" {
+  with_server(() => {
+    for (line, reply) in [
+      ("join shed ann", "ann joins shed."),
+      ("bot robo", "Seated: ann, robo (easy)."),
+      ("start 7", "The game begins, in orchard 7."),
+      ("test plant e3 g5 h1", "(steep).\n  6 high at f3: out of reach"),
+      ("plant e3 g5 h1", "robo picks 4 high at e7, 2 low at e7, and has 6 fruit."),
+      ("swing h1 h2", "(firm).\nann picks 6 high at f3, and has 7 fruit.\nRound 3 begins."),
+      ("hint", "Hint: plant g9 i5 l9\n"),
+    ] {
+      expect say("ann", line).contains(reply)
+    }
+  })
+}
+
 test "everyone hears each move, and only the mover hears a refusal" {
   with_server(() => {
     start_game(["ann", "bo"])
