@@ -48,6 +48,7 @@ spec fn queues_new_waits(before: Lobby, after: Lobby) -> Bool {
   }
 }
 
+// No room drops out of the queue while it's still waiting.
 spec fn keeps_queue(before: Lobby, after: Lobby) -> Bool {
   every name: Name {
     if is_waiting(after, name) and before.awaiting_computer.has(name) {

@@ -410,6 +410,9 @@ pub fn Room.skip(edit self, edit notices: List<Notice>, client: ClientId) {
 
   @members[at].set_link(:cut_off(Absence { ..absence, was_skipped: true }))
   spec noted = self
+
+  // Noting the skip changes nobody's name or key, so whoever stays seated still holds their seat.
+  prove every i, member in old @members { is_same_player(member, noted.members[i]) }
   @announce(edit notices, "{skipper.name} skips {mover.name}.")
   @forfeit_turn(edit notices, may_unseat: time_away >= @turn_time)
   prove has_skipped(old self, asked_at, self)
